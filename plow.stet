@@ -1,0 +1,1 @@
+// Follows snow, packed ice and salt on each lane through a storm, for a dispatcher's console.
