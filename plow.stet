@@ -1,1 +1,93 @@
 // Follows snow, packed ice and salt on each lane through a storm, for a dispatcher's console.
+//
+// Every number comes in as a plain Int and is checked here. A narrower type would make a mistyped
+// order stop the C call, and the exercise would be lost with it.
+
+must not panic
+
+import ./src/problem { Problem }
+import ./src/road { Road, max_road_fall }
+import ./src/units {
+  Grams, Meters, Minutes, Snowfall, Temperature, WidthCm, max_lanes, max_minutes,
+}
+
+// A road's lanes are numbered from 0, from its left to its right as the console's map has them.
+pub data LaneId { road: Int, lane: Int }
+
+// What's on a lane. The weights are for the whole lane.
+pub data LaneReport {
+  area_m2: Int,
+
+  // Tenths of a degree Celsius.
+  pavement: Int,
+
+  // Loose snow that's spread over the lane.
+  snow: Grams,
+}
+
+// Where all the snow that fell on a road is now.
+pub data RoadReport { fallen: Grams, on_lanes: Grams }
+
+// One exercise, with its roads and its clock.
+pub type Storm { roads: List<Road> = [], minute: Minutes = 0 }
+  // This is why no road's totals can overflow.
+  claim every road in @roads { road.fallen <= @minute * max_road_fall }
+
+export fn Storm.new() -> Storm { Storm {} }
+
+// Adds a stretch of road with a shoulder on each side, and returns its number. Roads are numbered
+// from 0. Its lanes start bare, at 0 °C, with no snow falling.
+export fn Storm.add_road(edit self, length_m: Int, lane_widths_cm: [Int]) -> Int fails Problem {
+  claim if fails { identical(self, old self) }
+
+  length = Meters.of(length_m) else fail :bad_length
+  if not 1 <= lane_widths_cm.size <= max_lanes { fail :bad_lane_count }
+
+  var widths = List<WidthCm>()
+  for width in lane_widths_cm { widths.push(WidthCm.of(width) else fail :bad_width) }
+  @roads.push(Road.new(length, widths))
+  @roads.size - 1
+}
+
+// Sets a lane's weather from now on. `snowfall` is in grams per square meter per hour, where 1,000
+// is about a centimeter of fresh snow. `pavement` is in tenths of a degree Celsius.
+export fn Storm.set_weather(edit self, id: LaneId, snowfall: Int, pavement: Int) fails Problem {
+  claim if fails { identical(self, old self) }
+
+  @check_lane(id)
+  rate = Snowfall.of(snowfall) else fail :bad_snowfall
+  temperature = Temperature.of(pavement) else fail :bad_temperature
+  @roads[id.road].set_weather(id.lane, rate, temperature)
+}
+
+// Moves the clock on. One long step gives the same result as many short ones.
+export fn Storm.advance(edit self, minutes: Int) fails Problem {
+  claim if fails { identical(self, old self) }
+
+  if not 0 <= minutes <= max_minutes - @minute { fail :bad_minutes }
+  for edit road in @roads { road.advance(minutes) }
+  @minute += minutes
+}
+
+// Returns the minutes since the exercise began.
+export fn Storm.clock(self) -> Int { @minute }
+
+export fn Storm.lane(self, id: LaneId) -> LaneReport fails Problem {
+  @check_lane(id)
+  lane = @roads[id.road].lanes[id.lane]
+  LaneReport { area_m2: lane.area, pavement: lane.pavement, snow: lane.snow }
+}
+
+export fn Storm.road(self, id: Int) -> RoadReport fails Problem {
+  claim if succeeds { result.fallen == result.on_lanes }
+
+  road = @roads.get(id) else fail :unknown_road
+  RoadReport { fallen: road.fallen, on_lanes: road.lanes.sum(lane => lane.snow) }
+}
+
+fn Storm.check_lane(self, id: LaneId) fails Problem {
+  claim succeeds == (0 <= id.road < @roads.size and 0 <= id.lane < @roads[id.road].lanes.size)
+
+  road = @roads.get(id.road) else fail :unknown_road
+  if not 0 <= id.lane < road.lanes.size { fail :unknown_lane }
+}

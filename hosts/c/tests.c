@@ -1,0 +1,75 @@
+// Calls the library as a console would, to check what crosses between C and Stet.
+#include <stdio.h>
+#include <stdlib.h>
+#include <string.h>
+
+#include "plow.h"
+
+#define EXPECT(condition) \
+  do { \
+    if (!(condition)) { \
+      fprintf(stderr, "tests.c:%d: failed: %s\n", __LINE__, #condition); \
+      exit(1); \
+    } \
+  } while (0)
+
+// Gives what a call returned, and fails the test if the call was refused.
+#define OK(type, call) \
+  ({ \
+    plow_##type##OrProblem answer = (call); \
+    EXPECT(answer.kind == plow_##type##OrProblem_ok); \
+    answer.ok; \
+  })
+
+#define DO(call) EXPECT((call).kind == plow_NothingOrProblem_ok)
+
+#define REFUSED(type, call, problem) \
+  do { \
+    plow_##type##OrProblem answer = (call); \
+    EXPECT(answer.kind == plow_##type##OrProblem_failed && answer.failed == plow_Problem_##problem); \
+  } while (0)
+
+static const plow_LaneId left_lane = {.road = 0, .lane = 0};
+static const plow_LaneId right_lane = {.road = 0, .lane = 1};
+
+// Starts a storm with one road of two lanes, of 1,000 square meters each.
+static void start(plow_Storm *storm) {
+  const int64_t widths[] = {400, 400};
+  plow_Storm_new(storm);
+  EXPECT(OK(Int, plow_Storm_add_road(storm, 250, (plow_IntSlice){widths, 2})) == 0);
+}
+
+static void snow_piles_up(plow_Storm *storm) {
+  DO(plow_Storm_set_weather(storm, &left_lane, 1000, -50));
+  DO(plow_Storm_advance(storm, 90));
+  EXPECT(plow_Storm_clock(storm) == 90);
+  EXPECT(OK(LaneReport, plow_Storm_lane(storm, &left_lane)).snow == 1500000);
+  EXPECT(OK(LaneReport, plow_Storm_lane(storm, &right_lane)).snow == 0);
+}
+
+static void mistakes_are_refused_and_the_exercise_goes_on(plow_Storm *storm) {
+  REFUSED(Int, plow_Storm_add_road(storm, 100, (plow_IntSlice){NULL, 0}), bad_lane_count);
+  REFUSED(Nothing, plow_Storm_set_weather(storm, &left_lane, INT64_MAX, 0), bad_snowfall);
+  REFUSED(Nothing, plow_Storm_advance(storm, INT64_MIN), bad_minutes);
+  REFUSED(RoadReport, plow_Storm_road(storm, -1), unknown_road);
+
+  const char *expected = "there's no such road";
+  plow_Str message = plow_Problem_describe(plow_Problem_unknown_road);
+  EXPECT(message.size == strlen(expected) && memcmp(message.data, expected, message.size) == 0);
+
+  snow_piles_up(storm);
+}
+
+int main(void) {
+  void (*const tests[])(plow_Storm *) = {
+      snow_piles_up,
+      mistakes_are_refused_and_the_exercise_goes_on,
+  };
+
+  for (size_t i = 0; i < sizeof tests / sizeof *tests; i++) {
+    plow_Storm storm;
+    start(&storm);
+    tests[i](&storm);
+    plow_drop_Storm(&storm);
+  }
+}

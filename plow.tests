@@ -1,0 +1,51 @@
+const left_lane = LaneId { road: 0, lane: 0 }
+const right_lane = LaneId { road: 0, lane: 1 }
+
+// Returns a storm with one road of two lanes. Each has 1,000 m², so a kilogram is 1 g/m².
+fn two_lanes() -> Storm {
+  var storm = Storm.new()
+  _ = storm.add_road(250, [400, 400])
+  storm
+}
+
+test "snow piles up on each lane at its own rate" {
+  var storm = two_lanes()
+  storm.set_weather(left_lane, 1000, -50)
+  storm.set_weather(right_lane, 600, -50)
+  storm.advance(90)
+  expect storm.clock() == 90
+  expect storm.lane(left_lane).snow == 1_500_000 and storm.lane(right_lane).snow == 900_000
+  expect storm.road(0).fallen == 2_400_000
+}
+
+test "a flurry of less than a gram a minute still adds up" {
+  var storm = Storm.new()
+  _ = storm.add_road(1, [100])
+  storm.set_weather(left_lane, 7, -50)
+  storm.advance(120)
+  expect storm.lane(left_lane).snow == 14
+}
+
+test "a road that makes no sense is refused" {
+  var storm = Storm.new()
+  expect storm.add_road(each(0, 50_001), [350]) fails :bad_length
+  expect storm.add_road(100, List.filled(each(0, 33), 350)) fails :bad_lane_count
+  expect storm.add_road(100, [350, each(99, 2001)]) fails :bad_width
+  expect storm.add_road(1, [100]) == 0
+  expect storm.add_road(50_000, List.filled(32, 2000)) == 1
+}
+
+test "weather that makes no sense is refused" {
+  var storm = two_lanes()
+  expect storm.set_weather(LaneId { road: each(-1, 1), lane: 0 }, 0, 0) fails :unknown_road
+  expect storm.set_weather(LaneId { road: 0, lane: each(-1, 2) }, 0, 0) fails :unknown_lane
+  expect storm.set_weather(left_lane, each(-1, 60_001), 0) fails :bad_snowfall
+  expect storm.set_weather(left_lane, 0, each(-1001, 1001)) fails :bad_temperature
+}
+
+test "the clock only goes forward, for up to 366 days" {
+  var storm = Storm.new()
+  expect storm.advance(-1) fails :bad_minutes
+  storm.advance(366 * 24 * 60)
+  expect storm.advance(1) fails :bad_minutes
+}

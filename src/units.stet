@@ -1,0 +1,27 @@
+// The units that the library counts in. All are whole numbers, so nothing is lost to rounding.
+// Their limits are far beyond any real road or storm, and keep every total within 64 bits.
+
+export const max_length_m = 50_000
+export const min_width_cm = 100
+export const max_width_cm = 2_000
+export const max_lanes = 32
+export const max_snowfall = 60_000
+export const min_temperature = -1_000
+export const max_temperature = 1_000
+export const max_minutes = 527_040  // This is a leap year.
+
+pub const max_area = max_length_m * max_width_cm / 100
+pub const max_grams = 100_000_000_000_000_000
+
+// Snow, ice, water and salt are all counted by weight.
+pub type Grams = Int where 0 <= it <= max_grams
+pub type Meters = Int where 1 <= it <= max_length_m
+pub type WidthCm = Int where min_width_cm <= it <= max_width_cm
+pub type SquareMeters = Int where 1 <= it <= max_area
+pub type Minutes = Int where 0 <= it <= max_minutes
+
+// Grams on each square meter in an hour. 1,000 is about a centimeter of fresh snow.
+pub type Snowfall = Int where 0 <= it <= max_snowfall
+
+// Tenths of a degree Celsius.
+pub type Temperature = Int where min_temperature <= it <= max_temperature
