@@ -6,7 +6,7 @@
 must not panic
 
 import ./src/problem { Problem }
-import ./src/road { Road, max_road_fall }
+import ./src/road { Road, is_plowed, max_road_fall }
 import ./src/units {
   Grams, Meters, Minutes, Snowfall, Temperature, WidthCm, max_lanes, max_minutes,
 }
@@ -23,10 +23,22 @@ pub data LaneReport {
 
   // Loose snow that's spread over the lane.
   snow: Grams,
+
+  // Snow that a blade pushed here from the next lane.
+  ridge: Grams,
 }
 
+// Which side of the road a blade pushes snow toward, as the console's map has it.
+pub type Blade = raised | left | right
+
+// One trip down the whole length of a lane.
+pub data Pass { lane: LaneId, blade: Blade }
+
+// What a pass did.
+pub data PassReport { snow_moved: Grams }
+
 // Where all the snow that fell on a road is now.
-pub data RoadReport { fallen: Grams, on_lanes: Grams }
+pub data RoadReport { fallen: Grams, on_lanes: Grams, left_bank: Grams, right_bank: Grams }
 
 // One exercise, with its roads and its clock.
 pub type Storm { roads: List<Road> = [], minute: Minutes = 0 }
@@ -60,6 +72,38 @@ export fn Storm.set_weather(edit self, id: LaneId, snowfall: Int, pavement: Int)
   @roads[id.road].set_weather(id.lane, rate, temperature)
 }
 
+// Makes a pass, which takes no time on the clock.
+export fn Storm.make_pass(edit self, pass: Pass) -> PassReport fails Problem {
+  spec id = pass.lane
+  claim if fails { identical(self, old self) }
+
+  // A blade moves snow next door, and other roads are left alone.
+  claim if succeeds {
+    before = (old self).roads[id.road]
+    after = @roads[id.road]
+    match pass.blade {
+      :raised => result.snow_moved == 0
+      :left => is_plowed(before, after, id.lane, :left, result.snow_moved)
+      :right => is_plowed(before, after, id.lane, :right, result.snow_moved)
+    }
+  }
+
+  claim @roads.size == old @roads.size
+  claim every other in 0..@roads.size {
+    other == id.road or identical(@roads[other], (old self).roads[other])
+  }
+
+  @check_lane(pass.lane)
+  edit road = @roads[pass.lane.road]
+  snow_moved = match pass.blade {
+    :raised => 0
+    :left => road.plow(pass.lane.lane, :left)
+    :right => road.plow(pass.lane.lane, :right)
+  }
+
+  PassReport { snow_moved }
+}
+
 // Moves the clock on. One long step gives the same result as many short ones.
 export fn Storm.advance(edit self, minutes: Int) fails Problem {
   claim if fails { identical(self, old self) }
@@ -75,14 +119,21 @@ export fn Storm.clock(self) -> Int { @minute }
 export fn Storm.lane(self, id: LaneId) -> LaneReport fails Problem {
   @check_lane(id)
   lane = @roads[id.road].lanes[id.lane]
-  LaneReport { area_m2: lane.area, pavement: lane.pavement, snow: lane.snow }
+  LaneReport { area_m2: lane.area, pavement: lane.pavement, snow: lane.snow, ridge: lane.ridge }
 }
 
 export fn Storm.road(self, id: Int) -> RoadReport fails Problem {
-  claim if succeeds { result.fallen == result.on_lanes }
+  claim if succeeds {
+    result.fallen == result.on_lanes + result.left_bank + result.right_bank
+  }
 
   road = @roads.get(id) else fail :unknown_road
-  RoadReport { fallen: road.fallen, on_lanes: road.lanes.sum(lane => lane.snow) }
+  RoadReport {
+    fallen: road.fallen,
+    on_lanes: road.lanes.sum(lane => lane.snow + lane.ridge),
+    left_bank: road.left.bank,
+    right_bank: road.right.bank,
+  }
 }
 
 fn Storm.check_lane(self, id: LaneId) fails Problem {

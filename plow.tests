@@ -49,3 +49,41 @@ test "the clock only goes forward, for up to 366 days" {
   storm.advance(366 * 24 * 60)
   expect storm.advance(1) fails :bad_minutes
 }
+
+// Returns two cold lanes with 1,000 kg of snow on each, and no more falling.
+fn snowy_lanes() -> Storm {
+  var storm = two_lanes()
+  for lane in [left_lane, right_lane] { storm.set_weather(lane, 1000, -50) }
+  storm.advance(60)
+  for lane in [left_lane, right_lane] { storm.set_weather(lane, 0, -50) }
+  storm
+}
+
+// Makes a pass with no salt, and returns the weight of snow that it moved.
+fn Storm.plow(edit self, lane: LaneId, blade: Blade) -> Int {
+  @make_pass(Pass { lane, blade }).snow_moved
+}
+
+test "a second pass carries the first one's ridge on to the shoulder" {
+  var storm = snowy_lanes()
+  expect storm.plow(left_lane, :right) == 1_000_000
+  expect storm.lane(left_lane).snow == 0
+  expect storm.lane(right_lane).snow == 1_000_000 and storm.lane(right_lane).ridge == 1_000_000
+
+  expect storm.plow(right_lane, :right) == 2_000_000
+  expect storm.road(0) is RoadReport { on_lanes: 0, left_bank: 0, right_bank: 2_000_000, .. }
+}
+
+test "plowing in the wrong order puts a ridge on the lane that was just cleared" {
+  var storm = snowy_lanes()
+  _ = storm.plow(left_lane, :left)
+  _ = storm.plow(right_lane, :left)
+  expect storm.lane(left_lane).ridge == 1_000_000
+  expect storm.road(0) is RoadReport { left_bank: 1_000_000, right_bank: 0, .. }
+}
+
+test "a raised blade moves nothing" {
+  var storm = snowy_lanes()
+  expect storm.plow(left_lane, :raised) == 0
+  expect storm.lane(left_lane).snow == 1_000_000
+}

@@ -13,10 +13,11 @@ pub data Lane {
   // Sixtieths of a gram that have fallen, and don't yet make a whole one.
   flakes: Int where 0 <= it < 60 = 0,
   snow: Grams = 0,
+  ridge: Grams = 0,
 }
 
 // All the water on the lane, in whatever form.
-pub spec fn Lane.held(self) -> Int { @snow }
+pub spec fn Lane.held(self) -> Int { @snow + @ridge }
 
 // Lets a minute's snow fall, and returns its weight.
 pub fn Lane.catch_snow(edit self) -> Grams {
@@ -29,4 +30,14 @@ pub fn Lane.catch_snow(edit self) -> Grams {
   @flakes = sixtieths % 60
   @snow += fallen
   fallen
+}
+
+// Runs a blade down the lane, and returns the weight that it took off.
+pub fn Lane.scrape(edit self) -> Grams {
+  proved require @held() <= max_grams
+  claim @held() == old @held() - result and @snow == 0 and @ridge == 0
+
+  scraped = @snow + @ridge
+  (@snow, @ridge) = (0, 0)
+  scraped
 }

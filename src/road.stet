@@ -1,6 +1,7 @@
 // A stretch of road. Nothing moves from one road to another, so each keeps its own books.
 
 import ./lane { Lane, max_fall }
+import ./shoulder { Shoulder, Side }
 import ./units { Grams, Meters, Minutes, Snowfall, Temperature, WidthCm, max_grams, max_lanes }
 
 // The most snow that can land on one road in a minute.
@@ -9,12 +10,40 @@ pub const max_road_fall = max_lanes * max_fall
 pub type Road {
   pub readonly length: Meters,
   pub readonly lanes: List<Lane>,  // These go from left to right.
+  pub readonly left: Shoulder = Shoulder {},
+  pub readonly right: Shoulder = Shoulder {},
   pub readonly fallen: Grams = 0,
 }
   claim 1 <= @lanes.size <= max_lanes
 
   // No snow is lost.
-  claim @fallen == @lanes.sum(lane => lane.held())
+  claim @fallen == @lanes.sum(lane => lane.held()) + @left.held() + @right.held()
+
+// What lies at one place across the road. The left shoulder is at -1, and the right one comes after
+// the last lane.
+spec fn Road.held_at(self, place: Int) -> Int {
+  if place < 0 {
+    @left.held()
+  } else if place < @lanes.size {
+    @lanes[place].held()
+  } else {
+    @right.held()
+  }
+}
+
+// Whether `moved` grams went from the lane `at` to the next place on `side`, leaving no loose snow
+// behind, while every other place kept what it had.
+pub spec fn is_plowed(before: Road, after: Road, at: Int, side: Side, moved: Int) -> Bool {
+  next = if side == :left { at - 1 } else { at + 1 }
+  0 <= at < after.lanes.size
+    and after.lanes.size == before.lanes.size
+    and after.lanes[at].snow == 0
+    and after.lanes[at].ridge == 0
+    and every place in -1..=after.lanes.size {
+      change = if place == at { -moved } else if place == next { moved } else { 0 }
+      after.held_at(place) == before.held_at(place) + change
+    }
+}
 
 pub fn Road.new(length: Meters, widths: [WidthCm]) -> Road {
   proved require 1 <= widths.size <= max_lanes
@@ -28,6 +57,22 @@ pub fn Road.set_weather(edit self, at: Size, snowfall: Snowfall, pavement: Tempe
 
   @lanes[at].snowfall = snowfall
   @lanes[at].pavement = pavement
+}
+
+// Pushes a lane's snow to one side, and returns its weight. On a lane, it lands as a ridge.
+pub fn Road.plow(edit self, at: Size, side: Side) -> Grams {
+  proved require at < @lanes.size
+  claim is_plowed(old self, self, at, side, result)
+
+  moved = @lanes[at].scrape()
+  match side {
+    :left if at == 0 => @left.receive(moved)
+    :left => @lanes[at - 1].ridge += moved
+    :right if at == @lanes.size - 1 => @right.receive(moved)
+    :right => @lanes[at + 1].ridge += moved
+  }
+
+  moved
 }
 
 pub fn Road.advance(edit self, minutes: Minutes) {
@@ -47,7 +92,7 @@ fn Road.run_minute(edit self) {
 
   for at in 0..@lanes.size {
     invariant @fallen <= old @fallen + at * max_fall
-    invariant @fallen == @lanes.sum(lane => lane.held())
+    invariant @fallen == @lanes.sum(lane => lane.held()) + @left.held() + @right.held()
 
     @fallen += @lanes[at].catch_snow()
   }
