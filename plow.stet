@@ -7,12 +7,16 @@ must not panic
 
 import ./src/problem { Problem }
 import ./src/road { Road, is_plowed, max_road_fall }
+import ./src/shoulder { Side }
 import ./src/units {
   Grams, Meters, Minutes, Snowfall, Temperature, WidthCm, max_lanes, max_minutes,
 }
 
 // A road's lanes are numbered from 0, from its left to its right as the console's map has them.
 pub data LaneId { road: Int, lane: Int }
+
+// The junctions on each side of a road are numbered from 0, in the order that they were added.
+pub data JunctionId { road: Int, side: Side, junction: Int }
 
 // What's on a lane. The weights are for the whole lane.
 pub data LaneReport {
@@ -37,8 +41,17 @@ pub data Pass { lane: LaneId, blade: Blade }
 // What a pass did.
 pub data PassReport { snow_moved: Grams }
 
+// The snow that blades have left across a junction's mouth.
+pub data JunctionReport { width_m: Int, ridge: Grams }
+
 // Where all the snow that fell on a road is now.
-pub data RoadReport { fallen: Grams, on_lanes: Grams, left_bank: Grams, right_bank: Grams }
+pub data RoadReport {
+  fallen: Grams,
+  on_lanes: Grams,
+  across_junctions: Grams,
+  left_bank: Grams,
+  right_bank: Grams,
+}
 
 // One exercise, with its roads and its clock.
 pub type Storm { roads: List<Road> = [], minute: Minutes = 0 }
@@ -59,6 +72,18 @@ export fn Storm.add_road(edit self, length_m: Int, lane_widths_cm: [Int]) -> Int
   for width in lane_widths_cm { widths.push(WidthCm.of(width) else fail :bad_width) }
   @roads.push(Road.new(length, widths))
   @roads.size - 1
+}
+
+// Adds the mouth of a side road or a driveway. A crossroads is a junction on each side.
+export fn Storm.add_junction(edit self, road: Int, side: Side, width_m: Int) -> JunctionId
+    fails Problem {
+  claim if fails { identical(self, old self) }
+
+  if not 0 <= road < @roads.size { fail :unknown_road }
+  width = Meters.of(width_m) else fail :bad_junction
+  junction = @roads[road].shoulder(side).junctions.size
+  if not @roads[road].add_junction(side, width) { fail :bad_junction }
+  JunctionId { road, side, junction }
 }
 
 // Sets a lane's weather from now on. `snowfall` is in grams per square meter per hour, where 1,000
@@ -104,6 +129,14 @@ export fn Storm.make_pass(edit self, pass: Pass) -> PassReport fails Problem {
   PassReport { snow_moved }
 }
 
+// Pushes a junction's ridge aside onto the shoulder's bank, and returns its weight.
+export fn Storm.clear_junction(edit self, id: JunctionId) -> Grams fails Problem {
+  claim if fails { identical(self, old self) }
+
+  @check_junction(id)
+  @roads[id.road].clear_junction(id.side, id.junction)
+}
+
 // Moves the clock on. One long step gives the same result as many short ones.
 export fn Storm.advance(edit self, minutes: Int) fails Problem {
   claim if fails { identical(self, old self) }
@@ -122,15 +155,23 @@ export fn Storm.lane(self, id: LaneId) -> LaneReport fails Problem {
   LaneReport { area_m2: lane.area, pavement: lane.pavement, snow: lane.snow, ridge: lane.ridge }
 }
 
+export fn Storm.junction(self, id: JunctionId) -> JunctionReport fails Problem {
+  @check_junction(id)
+  junction = @roads[id.road].shoulder(id.side).junctions[id.junction]
+  JunctionReport { width_m: junction.width, ridge: junction.ridge }
+}
+
 export fn Storm.road(self, id: Int) -> RoadReport fails Problem {
   claim if succeeds {
-    result.fallen == result.on_lanes + result.left_bank + result.right_bank
+    result.fallen
+      == result.on_lanes + result.across_junctions + result.left_bank + result.right_bank
   }
 
   road = @roads.get(id) else fail :unknown_road
   RoadReport {
     fallen: road.fallen,
     on_lanes: road.lanes.sum(lane => lane.snow + lane.ridge),
+    across_junctions: road.left.ridges() + road.right.ridges(),
     left_bank: road.left.bank,
     right_bank: road.right.bank,
   }
@@ -141,4 +182,13 @@ fn Storm.check_lane(self, id: LaneId) fails Problem {
 
   road = @roads.get(id.road) else fail :unknown_road
   if not 0 <= id.lane < road.lanes.size { fail :unknown_lane }
+}
+
+fn Storm.check_junction(self, id: JunctionId) fails Problem {
+  claim succeeds
+    == (0 <= id.road < @roads.size
+      and 0 <= id.junction < @roads[id.road].shoulder(id.side).junctions.size)
+
+  road = @roads.get(id.road) else fail :unknown_road
+  if not 0 <= id.junction < road.shoulder(id.side).junctions.size { fail :unknown_junction }
 }

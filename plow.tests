@@ -87,3 +87,44 @@ test "a raised blade moves nothing" {
   expect storm.plow(left_lane, :raised) == 0
   expect storm.lane(left_lane).snow == 1_000_000
 }
+
+test "a junction gets the snow that's thrown across its mouth, until it's cleared" {
+  var storm = snowy_lanes()
+  street = storm.add_junction(0, :right, 10)
+  driveway = storm.add_junction(0, :right, 3)
+  opposite = storm.add_junction(0, :left, 10)
+  _ = storm.plow(left_lane, :right)
+  expect storm.junction(street).ridge == 0
+
+  _ = storm.plow(right_lane, :right)
+  expect storm.junction(street).ridge == 80_000 and storm.junction(driveway).ridge == 24_000
+  expect storm.junction(opposite).ridge == 0
+  expect storm.road(0) is RoadReport { across_junctions: 104_000, right_bank: 1_896_000, .. }
+
+  expect storm.clear_junction(street) == 80_000
+  expect storm.junction(street).ridge == 0 and storm.junction(driveway).ridge == 24_000
+  expect storm.road(0).right_bank == 1_976_000
+}
+
+test "snow that won't divide among junctions goes to the bank" {
+  var storm = Storm.new()
+  _ = storm.add_road(3, [100])
+  for _ in 0..3 { _ = storm.add_junction(0, :left, 1) }
+  storm.set_weather(left_lane, 100, -50)
+  storm.advance(1)
+  expect storm.plow(left_lane, :left) == 5
+  expect storm.road(0) is RoadReport { across_junctions: 3, left_bank: 2, .. }
+}
+
+test "the junctions on one side must fit along the road" {
+  var storm = two_lanes()
+  _ = storm.add_junction(0, :left, 200)
+  expect storm.add_junction(0, :left, each(0, 51)) fails :bad_junction
+  expect storm.add_junction(1, :left, 5) fails :unknown_road
+  expect storm.add_junction(0, :left, 50) == JunctionId { road: 0, side: :left, junction: 1 }
+  expect storm.clear_junction(JunctionId {
+    road: 0,
+    side: :right,
+    junction: 0,
+  }) fails :unknown_junction
+}

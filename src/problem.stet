@@ -1,13 +1,15 @@
 // Why a call was refused. A call that's refused changes nothing.
-pub table Problem | message: Str {
-  unknown_road    | "there's no such road"
-  unknown_lane    | "the road has no such lane"
-  bad_length      | "a road must be 1 to 50,000 m long"
-  bad_lane_count  | "a road must have 1 to 32 lanes"
-  bad_width       | "a lane must be 100 to 2,000 cm wide"
-  bad_snowfall    | "snowfall must be 0 to 60,000 g per square meter per hour"
-  bad_temperature | "a temperature must be -1,000 to 1,000 tenths of a degree Celsius"
-  bad_minutes     | "the clock can't go backward, or past 366 days"
+pub table Problem  | message: Str {
+  unknown_road     | "there's no such road"
+  unknown_lane     | "the road has no such lane"
+  unknown_junction | "that side of the road has no such junction"
+  bad_length       | "a road must be 1 to 50,000 m long"
+  bad_lane_count   | "a road must have 1 to 32 lanes"
+  bad_width        | "a lane must be 100 to 2,000 cm wide"
+  bad_junction     | "a junction must be at least 1 m wide, and fit beside the road's others"
+  bad_snowfall     | "snowfall must be 0 to 60,000 g per square meter per hour"
+  bad_temperature  | "a temperature must be -1,000 to 1,000 tenths of a degree Celsius"
+  bad_minutes      | "the clock can't go backward, or past 366 days"
 }
 
 // Returns a sentence to show the dispatcher.

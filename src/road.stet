@@ -8,10 +8,9 @@ import ./units { Grams, Meters, Minutes, Snowfall, Temperature, WidthCm, max_gra
 pub const max_road_fall = max_lanes * max_fall
 
 pub type Road {
-  pub readonly length: Meters,
   pub readonly lanes: List<Lane>,  // These go from left to right.
-  pub readonly left: Shoulder = Shoulder {},
-  pub readonly right: Shoulder = Shoulder {},
+  pub readonly left: Shoulder,
+  pub readonly right: Shoulder,
   pub readonly fallen: Grams = 0,
 }
   claim 1 <= @lanes.size <= max_lanes
@@ -49,7 +48,19 @@ pub fn Road.new(length: Meters, widths: [WidthCm]) -> Road {
   proved require 1 <= widths.size <= max_lanes
   claim result.fallen == 0
 
-  Road { length, lanes: widths.map(width => Lane { area: length * width / 100 }) }
+  lanes = widths.map(width => Lane { area: length * width / 100 })
+  Road { lanes, left: Shoulder(length), right: Shoulder(length) }
+}
+
+pub fn Road.shoulder(self, side: Side) -> read Shoulder {
+  if side == :left { @left } else { @right }
+}
+
+// Returns false, and adds nothing, if that side has no room for it.
+pub fn Road.add_junction(edit self, side: Side, width: Meters) -> Bool {
+  claim result or identical(self, old self)
+
+  if side == :left { @left.add_junction(width) } else { @right.add_junction(width) }
 }
 
 pub fn Road.set_weather(edit self, at: Size, snowfall: Snowfall, pavement: Temperature) {
@@ -73,6 +84,12 @@ pub fn Road.plow(edit self, at: Size, side: Side) -> Grams {
   }
 
   moved
+}
+
+pub fn Road.clear_junction(edit self, side: Side, at: Size) -> Grams {
+  proved require at < @shoulder(side).junctions.size
+
+  if side == :left { @left.clear_junction(at) } else { @right.clear_junction(at) }
 }
 
 pub fn Road.advance(edit self, minutes: Minutes) {

@@ -1,18 +1,75 @@
-// The ground beside a road, where plowed snow ends up.
+// The ground beside a road, where plowed snow ends up, and the junctions that open through it.
 
-import ./units { Grams, max_grams }
+import ./units { Grams, Meters, max_grams, share }
 
 // A side of a road, as the console's map has it, whichever way a truck is driving.
 pub type Side = left | right
 
-pub data Shoulder { bank: Grams = 0 }
+// The mouth of a side road or a driveway.
+pub data Junction { width: Meters, ridge: Grams = 0 }
 
-pub spec fn Shoulder.held(self) -> Int { @bank }
+pub type Shoulder {
+  length: Meters,
+  pub readonly bank: Grams = 0,
+  pub readonly junctions: List<Junction> = [],
+}
+  claim @junctions.sum(junction => junction.width) <= @length
 
-// Takes snow that's thrown off the road along its whole length.
+pub fn Shoulder.new(length: Meters) -> Shoulder { Shoulder { length } }
+
+pub spec fn Shoulder.held(self) -> Int { @bank + @junctions.sum(junction => junction.ridge) }
+
+// Returns the weight of all the snow across its junctions.
+pub fn Shoulder.ridges(self) -> Grams {
+  proved require @held() <= max_grams
+  claim result == @held() - @bank
+
+  var total = 0
+  for at, junction in @junctions {
+    invariant total == @junctions[..at].sum(each => each.ridge)
+
+    total += junction.ridge
+  }
+
+  total
+}
+
+// Returns false, and adds nothing, if the shoulder has no room for it.
+pub fn Shoulder.add_junction(edit self, width: Meters) -> Bool {
+  claim @held() == old @held()
+  claim result or identical(self, old self)
+
+  if @junctions.sum(junction => junction.width) + width > @length { return false }
+  @junctions.push(Junction { width })
+  true
+}
+
+// Takes snow that's thrown off the road along its whole length. Each junction gets the part that
+// lands across its mouth, rounded down, and the bank gets the rest.
 pub fn Shoulder.receive(edit self, snow: Grams) {
   proved require @held() + snow <= max_grams
   claim @held() == old @held() + snow
 
-  @bank += snow
+  var rest = snow
+  for at in 0..@junctions.size {
+    invariant @held() + rest == old @held() + snow
+    invariant (snow - rest) * @length <= snow * @junctions[..at].sum(junction => junction.width)
+
+    across = share(snow, @junctions[at].width, @length)
+    @junctions[at].ridge += across
+    rest -= across
+  }
+
+  @bank += rest
+}
+
+// Pushes a junction's ridge aside onto the bank, and returns its weight.
+pub fn Shoulder.clear_junction(edit self, at: Size) -> Grams {
+  proved require at < @junctions.size and @held() <= max_grams
+  claim @held() == old @held()
+  claim @junctions[at].ridge == 0 and @bank == old @bank + result
+
+  ridge = replace(edit @junctions[at].ridge, 0)
+  @bank += ridge
+  ridge
 }

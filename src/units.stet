@@ -25,3 +25,11 @@ pub type Snowfall = Int where 0 <= it <= max_snowfall
 
 // Tenths of a degree Celsius.
 pub type Temperature = Int where min_temperature <= it <= max_temperature
+
+// Returns `part` out of every `whole` of an amount, rounded down.
+pub fn share(amount: Grams, part: Int, whole: Int) -> Grams {
+  proved require 0 <= part <= whole and whole > 0
+  claim result == amount * part / whole and result <= amount
+
+  Int(i128(amount) * i128(part) / i128(whole))
+}
