@@ -8,8 +8,9 @@ must not panic
 import ./src/problem { Problem }
 import ./src/road { Road, is_plowed, max_road_fall }
 import ./src/shoulder { Side }
+import ./src/truck { Truck }
 import ./src/units {
-  Grams, Meters, Minutes, Snowfall, Temperature, WidthCm, max_lanes, max_minutes,
+  Grams, Meters, Minutes, SaltRate, Snowfall, Temperature, WidthCm, max_lanes, max_minutes,
 }
 
 // A road's lanes are numbered from 0, from its left to its right as the console's map has them.
@@ -30,31 +31,55 @@ pub data LaneReport {
 
   // Snow that a blade pushed here from the next lane.
   ridge: Grams,
+  salt: Grams,
 }
 
 // Which side of the road a blade pushes snow toward, as the console's map has it.
 pub type Blade = raised | left | right
 
-// One trip down the whole length of a lane.
-pub data Pass { lane: LaneId, blade: Blade }
+// One trip down the whole length of a lane. The salt goes down behind the blade.
+pub data Pass {
+  truck: Int,
+  lane: LaneId,
+  blade: Blade,
+
+  // Grams per square meter, or 0 to leave the spreader off.
+  salt_rate: Int,
+}
 
 // What a pass did.
-pub data PassReport { snow_moved: Grams }
+pub data PassReport {
+  snow_moved: Grams,
+  salt_spread: Grams,
+
+  // The salt that was ordered and not spread, because the truck ran out.
+  salt_short: Grams,
+}
 
 // The snow that blades have left across a junction's mouth.
 pub data JunctionReport { width_m: Int, ridge: Grams }
 
-// Where all the snow that fell on a road is now.
+// Where all the snow that fell on a road is now, and the salt that was spread on it.
 pub data RoadReport {
   fallen: Grams,
   on_lanes: Grams,
   across_junctions: Grams,
   left_bank: Grams,
   right_bank: Grams,
+  salt_spread: Grams,
 }
 
-// One exercise, with its roads and its clock.
-pub type Storm { roads: List<Road> = [], minute: Minutes = 0 }
+// One exercise, with its roads, its trucks and its clock.
+pub type Storm {
+  roads: List<Road> = [],
+  trucks: List<Truck> = [],
+  salt_loaded: Grams = 0,
+  minute: Minutes = 0,
+}
+  // All the salt on the roads came out of a truck, which was loaded with it first.
+  claim @roads.sum(road => road.salt_spread) == @trucks.sum(truck => truck.spread)
+  claim @salt_loaded == @trucks.sum(truck => truck.salt + truck.spread)
+
   // This is why no road's totals can overflow.
   claim every road in @roads { road.fallen <= @minute * max_road_fall }
 
@@ -86,6 +111,26 @@ export fn Storm.add_junction(edit self, road: Int, side: Side, width_m: Int) -> 
   JunctionId { road, side, junction }
 }
 
+// Adds an empty truck that can carry `capacity` grams of salt, and returns its number. Trucks are
+// numbered from 0.
+export fn Storm.add_truck(edit self, capacity: Int) -> Int fails Problem {
+  claim if fails { identical(self, old self) }
+
+  @trucks.push(Truck { capacity: Grams.of(capacity) else fail :bad_weight })
+  @trucks.size - 1
+}
+
+// Adds to the salt that a truck has on board.
+export fn Storm.load_salt(edit self, truck: Int, grams: Int) fails Problem {
+  claim if fails { identical(self, old self) }
+
+  edit loading = @trucks.get(truck) else fail :unknown_truck
+  salt = Grams.of(grams) else fail :bad_weight
+  if loading.salt + salt > loading.capacity { fail :overloaded }
+  @salt_loaded = Grams.of(@salt_loaded + salt) else fail :too_much_salt
+  loading.salt += salt
+}
+
 // Sets a lane's weather from now on. `snowfall` is in grams per square meter per hour, where 1,000
 // is about a centimeter of fresh snow. `pavement` is in tenths of a degree Celsius.
 export fn Storm.set_weather(edit self, id: LaneId, snowfall: Int, pavement: Int) fails Problem {
@@ -97,7 +142,8 @@ export fn Storm.set_weather(edit self, id: LaneId, snowfall: Int, pavement: Int)
   @roads[id.road].set_weather(id.lane, rate, temperature)
 }
 
-// Makes a pass, which takes no time on the clock.
+// Makes a pass, which takes no time on the clock. A truck that's short of salt still plows, and
+// spreads what it has.
 export fn Storm.make_pass(edit self, pass: Pass) -> PassReport fails Problem {
   spec id = pass.lane
   claim if fails { identical(self, old self) }
@@ -118,7 +164,19 @@ export fn Storm.make_pass(edit self, pass: Pass) -> PassReport fails Problem {
     other == id.road or identical(@roads[other], (old self).roads[other])
   }
 
+  // A truck spreads what was ordered or else all that it has, so an empty one spreads none.
+  claim if succeeds {
+    before = (old self).roads[id.road].lanes[id.lane]
+    carried = (old self).trucks[pass.truck].salt
+    result.salt_spread == min(pass.salt_rate * before.area, carried)
+      and @trucks[pass.truck].salt == carried - result.salt_spread
+      and @roads[id.road].lanes[id.lane].salt == before.salt + result.salt_spread
+  }
+
   @check_lane(pass.lane)
+  edit truck = @trucks.get(pass.truck) else fail :unknown_truck
+  rate = SaltRate.of(pass.salt_rate) else fail :bad_salt_rate
+
   edit road = @roads[pass.lane.road]
   snow_moved = match pass.blade {
     :raised => 0
@@ -126,7 +184,10 @@ export fn Storm.make_pass(edit self, pass: Pass) -> PassReport fails Problem {
     :right => road.plow(pass.lane.lane, :right)
   }
 
-  PassReport { snow_moved }
+  wanted = rate * road.lanes[pass.lane.lane].area
+  salt_spread = truck.dispense(wanted)
+  road.spread(pass.lane.lane, salt_spread)
+  PassReport { snow_moved, salt_spread, salt_short: wanted - salt_spread }
 }
 
 // Pushes a junction's ridge aside onto the shoulder's bank, and returns its weight.
@@ -152,7 +213,13 @@ export fn Storm.clock(self) -> Int { @minute }
 export fn Storm.lane(self, id: LaneId) -> LaneReport fails Problem {
   @check_lane(id)
   lane = @roads[id.road].lanes[id.lane]
-  LaneReport { area_m2: lane.area, pavement: lane.pavement, snow: lane.snow, ridge: lane.ridge }
+  LaneReport {
+    area_m2: lane.area,
+    pavement: lane.pavement,
+    snow: lane.snow,
+    ridge: lane.ridge,
+    salt: lane.salt,
+  }
 }
 
 export fn Storm.junction(self, id: JunctionId) -> JunctionReport fails Problem {
@@ -174,7 +241,12 @@ export fn Storm.road(self, id: Int) -> RoadReport fails Problem {
     across_junctions: road.left.ridges() + road.right.ridges(),
     left_bank: road.left.bank,
     right_bank: road.right.bank,
+    salt_spread: road.salt_spread,
   }
+}
+
+export fn Storm.truck(self, id: Int) -> Truck fails Problem {
+  @trucks.get(id) else fail :unknown_truck
 }
 
 fn Storm.check_lane(self, id: LaneId) fails Problem {

@@ -1,10 +1,12 @@
 const left_lane = LaneId { road: 0, lane: 0 }
 const right_lane = LaneId { road: 0, lane: 1 }
 
-// Returns a storm with one road of two lanes. Each has 1,000 m², so a kilogram is 1 g/m².
+// Returns a storm with an empty truck, and one road of two lanes. Each lane has 1,000 m², so a
+// kilogram is 1 g/m².
 fn two_lanes() -> Storm {
   var storm = Storm.new()
   _ = storm.add_road(250, [400, 400])
+  _ = storm.add_truck(100_000)
   storm
 }
 
@@ -61,7 +63,7 @@ fn snowy_lanes() -> Storm {
 
 // Makes a pass with no salt, and returns the weight of snow that it moved.
 fn Storm.plow(edit self, lane: LaneId, blade: Blade) -> Int {
-  @make_pass(Pass { lane, blade }).snow_moved
+  @make_pass(Pass { truck: 0, lane, blade, salt_rate: 0 }).snow_moved
 }
 
 test "a second pass carries the first one's ridge on to the shoulder" {
@@ -109,6 +111,7 @@ test "a junction gets the snow that's thrown across its mouth, until it's cleare
 test "snow that won't divide among junctions goes to the bank" {
   var storm = Storm.new()
   _ = storm.add_road(3, [100])
+  _ = storm.add_truck(0)
   for _ in 0..3 { _ = storm.add_junction(0, :left, 1) }
   storm.set_weather(left_lane, 100, -50)
   storm.advance(1)
@@ -127,4 +130,46 @@ test "the junctions on one side must fit along the road" {
     side: :right,
     junction: 0,
   }) fails :unknown_junction
+}
+
+test "a truck spreads what's ordered, then what's left, and then nothing" {
+  var storm = two_lanes()
+  storm.load_salt(0, 50_000)
+  pass = Pass { truck: 0, lane: left_lane, blade: :raised, salt_rate: 30 }
+  expect storm.make_pass(pass) is PassReport { salt_spread: 30_000, salt_short: 0, .. }
+  expect storm.make_pass(pass) is PassReport { salt_spread: 20_000, salt_short: 10_000, .. }
+  expect storm.make_pass(pass) is PassReport { salt_spread: 0, salt_short: 30_000, .. }
+  expect storm.truck(0) == Truck { capacity: 100_000, salt: 0, spread: 50_000 }
+  expect storm.lane(left_lane).salt == 50_000 and storm.lane(right_lane).salt == 0
+}
+
+test "an empty truck still plows" {
+  var storm = snowy_lanes()
+  report = storm.make_pass(Pass { truck: 0, lane: left_lane, blade: :left, salt_rate: 30 })
+  expect report == PassReport { snow_moved: 1_000_000, salt_spread: 0, salt_short: 30_000 }
+}
+
+test "a truck can be filled to the brim, and no further" {
+  var storm = two_lanes()
+  storm.load_salt(0, 60_000)
+  expect storm.load_salt(0, 40_001) fails :overloaded
+  expect storm.load_salt(0, -1) fails :bad_weight
+  expect storm.load_salt(1, 1) fails :unknown_truck
+  storm.load_salt(0, 40_000)
+  expect storm.truck(0).salt == 100_000
+}
+
+test "salt that would overflow the totals is refused" {
+  var storm = two_lanes()
+  huge = storm.add_truck(100_000_000_000_000_000)
+  storm.load_salt(huge, 100_000_000_000_000_000)
+  expect storm.load_salt(0, 1) fails :too_much_salt
+}
+
+test "a pass with a mistake in it doesn't plow" {
+  var storm = snowy_lanes()
+  pass = Pass { truck: 0, lane: left_lane, blade: :left, salt_rate: 0 }
+  expect storm.make_pass(Pass { ..pass, truck: 1 }) fails :unknown_truck
+  expect storm.make_pass(Pass { ..pass, salt_rate: each(-1, 1001) }) fails :bad_salt_rate
+  expect storm.lane(left_lane).snow == 1_000_000
 }

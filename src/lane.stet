@@ -14,6 +14,7 @@ pub data Lane {
   flakes: Int where 0 <= it < 60 = 0,
   snow: Grams = 0,
   ridge: Grams = 0,
+  salt: Grams = 0,
 }
 
 // All the water on the lane, in whatever form.

@@ -12,11 +12,15 @@ pub type Road {
   pub readonly left: Shoulder,
   pub readonly right: Shoulder,
   pub readonly fallen: Grams = 0,
+  pub readonly salt_spread: Grams = 0,
 }
   claim 1 <= @lanes.size <= max_lanes
 
   // No snow is lost.
   claim @fallen == @lanes.sum(lane => lane.held()) + @left.held() + @right.held()
+
+  // All the salt on the road was spread there.
+  claim @salt_spread == @lanes.sum(lane => lane.salt)
 
 // What lies at one place across the road. The left shoulder is at -1, and the right one comes after
 // the last lane.
@@ -46,7 +50,7 @@ pub spec fn is_plowed(before: Road, after: Road, at: Int, side: Side, moved: Int
 
 pub fn Road.new(length: Meters, widths: [WidthCm]) -> Road {
   proved require 1 <= widths.size <= max_lanes
-  claim result.fallen == 0
+  claim result.fallen == 0 and result.salt_spread == 0
 
   lanes = widths.map(width => Lane { area: length * width / 100 })
   Road { lanes, left: Shoulder(length), right: Shoulder(length) }
@@ -86,6 +90,14 @@ pub fn Road.plow(edit self, at: Size, side: Side) -> Grams {
   moved
 }
 
+pub fn Road.spread(edit self, at: Size, salt: Grams) {
+  proved require at < @lanes.size and @salt_spread + salt <= max_grams
+  claim @salt_spread == old @salt_spread + salt
+
+  @lanes[at].salt += salt
+  @salt_spread += salt
+}
+
 pub fn Road.clear_junction(edit self, side: Side, at: Size) -> Grams {
   proved require at < @shoulder(side).junctions.size
 
@@ -110,6 +122,8 @@ fn Road.run_minute(edit self) {
   for at in 0..@lanes.size {
     invariant @fallen <= old @fallen + at * max_fall
     invariant @fallen == @lanes.sum(lane => lane.held()) + @left.held() + @right.held()
+
+    invariant @salt_spread == @lanes.sum(lane => lane.salt)
 
     @fallen += @lanes[at].catch_snow()
   }

@@ -6,6 +6,7 @@ export const min_width_cm = 100
 export const max_width_cm = 2_000
 export const max_lanes = 32
 export const max_snowfall = 60_000
+export const max_salt_rate = 1_000
 export const min_temperature = -1_000
 export const max_temperature = 1_000
 export const max_minutes = 527_040  // This is a leap year.
@@ -22,6 +23,9 @@ pub type Minutes = Int where 0 <= it <= max_minutes
 
 // Grams on each square meter in an hour. 1,000 is about a centimeter of fresh snow.
 pub type Snowfall = Int where 0 <= it <= max_snowfall
+
+// Grams on each square meter in one pass.
+pub type SaltRate = Int where 0 <= it <= max_salt_rate
 
 // Tenths of a degree Celsius.
 pub type Temperature = Int where min_temperature <= it <= max_temperature

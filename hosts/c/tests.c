@@ -47,6 +47,21 @@ static void snow_piles_up(plow_Storm *storm) {
   EXPECT(OK(LaneReport, plow_Storm_lane(storm, &right_lane)).snow == 0);
 }
 
+static void a_pass_leaves_a_ridge_and_empties_the_truck(plow_Storm *storm) {
+  plow_JunctionId street = OK(JunctionId, plow_Storm_add_junction(storm, 0, plow_Side_left, 10));
+  int64_t truck = OK(Int, plow_Storm_add_truck(storm, 100000));
+  DO(plow_Storm_load_salt(storm, truck, 25000));
+  snow_piles_up(storm);
+
+  plow_Pass pass = {.truck = truck, .lane = left_lane, .blade = plow_Blade_left, .salt_rate = 30};
+  plow_PassReport done = OK(PassReport, plow_Storm_make_pass(storm, &pass));
+  EXPECT(done.snow_moved == 1500000 && done.salt_spread == 25000 && done.salt_short == 5000);
+  EXPECT(OK(JunctionReport, plow_Storm_junction(storm, &street)).ridge == 60000);
+  EXPECT(OK(RoadReport, plow_Storm_road(storm, 0)).left_bank == 1440000);
+  EXPECT(OK(Truck, plow_Storm_truck(storm, truck)).salt == 0);
+  EXPECT(OK(PassReport, plow_Storm_make_pass(storm, &pass)).salt_spread == 0);
+}
+
 static void mistakes_are_refused_and_the_exercise_goes_on(plow_Storm *storm) {
   REFUSED(Int, plow_Storm_add_road(storm, 100, (plow_IntSlice){NULL, 0}), bad_lane_count);
   REFUSED(Nothing, plow_Storm_set_weather(storm, &left_lane, INT64_MAX, 0), bad_snowfall);
@@ -63,6 +78,7 @@ static void mistakes_are_refused_and_the_exercise_goes_on(plow_Storm *storm) {
 int main(void) {
   void (*const tests[])(plow_Storm *) = {
       snow_piles_up,
+      a_pass_leaves_a_ridge_and_empties_the_truck,
       mistakes_are_refused_and_the_exercise_goes_on,
   };
 
