@@ -5,6 +5,7 @@
 
 must not panic
 
+import ./src/brine { Curve, FreezingPoint }
 import ./src/problem { Problem }
 import ./src/road { Road, is_plowed, max_road_fall }
 import ./src/shoulder { Side }
@@ -71,6 +72,7 @@ pub data RoadReport {
 
 // One exercise, with its roads, its trucks and its clock.
 pub type Storm {
+  curve: Curve,
   roads: List<Road> = [],
   trucks: List<Truck> = [],
   salt_loaded: Grams = 0,
@@ -83,7 +85,13 @@ pub type Storm {
   // This is why no road's totals can overflow.
   claim every road in @roads { road.fallen <= @minute * max_road_fall }
 
-export fn Storm.new() -> Storm { Storm {} }
+// Begins an exercise. The table of freezing points starts with pure water, and ends at the strength
+// that freezes lowest, which is at most 1,000. Straight lines join its rows.
+export fn Storm.new(freezing_points: [FreezingPoint]) -> Storm fails Problem {
+  claim if succeeds { result.curve.is_from(freezing_points) }
+
+  Storm { curve: Curve(freezing_points) }
+}
 
 // Adds a stretch of road with a shoulder on each side, and returns its number. Roads are numbered
 // from 0. Its lanes start bare, at 0 °C, with no snow falling.

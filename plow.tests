@@ -1,10 +1,18 @@
+const rock_salt: [FreezingPoint; 5] = [
+  FreezingPoint { strength: 0, temperature: 0 },
+  FreezingPoint { strength: 50, temperature: -30 },
+  FreezingPoint { strength: 100, temperature: -66 },
+  FreezingPoint { strength: 200, temperature: -165 },
+  FreezingPoint { strength: 233, temperature: -211 },
+]
+
 const left_lane = LaneId { road: 0, lane: 0 }
 const right_lane = LaneId { road: 0, lane: 1 }
 
 // Returns a storm with an empty truck, and one road of two lanes. Each lane has 1,000 m², so a
 // kilogram is 1 g/m².
 fn two_lanes() -> Storm {
-  var storm = Storm.new()
+  var storm = Storm.new(rock_salt)
   _ = storm.add_road(250, [400, 400])
   _ = storm.add_truck(100_000)
   storm
@@ -21,7 +29,7 @@ test "snow piles up on each lane at its own rate" {
 }
 
 test "a flurry of less than a gram a minute still adds up" {
-  var storm = Storm.new()
+  var storm = Storm.new(rock_salt)
   _ = storm.add_road(1, [100])
   storm.set_weather(left_lane, 7, -50)
   storm.advance(120)
@@ -29,7 +37,7 @@ test "a flurry of less than a gram a minute still adds up" {
 }
 
 test "a road that makes no sense is refused" {
-  var storm = Storm.new()
+  var storm = Storm.new(rock_salt)
   expect storm.add_road(each(0, 50_001), [350]) fails :bad_length
   expect storm.add_road(100, List.filled(each(0, 33), 350)) fails :bad_lane_count
   expect storm.add_road(100, [350, each(99, 2001)]) fails :bad_width
@@ -46,7 +54,7 @@ test "weather that makes no sense is refused" {
 }
 
 test "the clock only goes forward, for up to 366 days" {
-  var storm = Storm.new()
+  var storm = Storm.new(rock_salt)
   expect storm.advance(-1) fails :bad_minutes
   storm.advance(366 * 24 * 60)
   expect storm.advance(1) fails :bad_minutes
@@ -109,7 +117,7 @@ test "a junction gets the snow that's thrown across its mouth, until it's cleare
 }
 
 test "snow that won't divide among junctions goes to the bank" {
-  var storm = Storm.new()
+  var storm = Storm.new(rock_salt)
   _ = storm.add_road(3, [100])
   _ = storm.add_truck(0)
   for _ in 0..3 { _ = storm.add_junction(0, :left, 1) }

@@ -1,20 +1,21 @@
 // Why a call was refused. A call that's refused changes nothing.
-pub table Problem  | message: Str {
-  unknown_road     | "there's no such road"
-  unknown_lane     | "the road has no such lane"
-  unknown_junction | "that side of the road has no such junction"
-  unknown_truck    | "there's no such truck"
-  bad_length       | "a road must be 1 to 50,000 m long"
-  bad_lane_count   | "a road must have 1 to 32 lanes"
-  bad_width        | "a lane must be 100 to 2,000 cm wide"
-  bad_junction     | "a junction must be at least 1 m wide, and fit beside the road's others"
-  bad_snowfall     | "snowfall must be 0 to 60,000 g per square meter per hour"
-  bad_temperature  | "a temperature must be -1,000 to 1,000 tenths of a degree Celsius"
-  bad_weight       | "a weight must be 0 to 10^17 g"
-  bad_salt_rate    | "a salt rate must be 0 to 1,000 g per square meter"
-  overloaded       | "the truck has no room for that much salt"
-  too_much_salt    | "one exercise can't use more than 10^17 g of salt"
-  bad_minutes      | "the clock can't go backward, or past 366 days"
+pub table Problem    | message: Str {
+  unknown_road       | "there's no such road"
+  unknown_lane       | "the road has no such lane"
+  unknown_junction   | "that side of the road has no such junction"
+  unknown_truck      | "there's no such truck"
+  bad_freezing_table | "the table must start at strength 0, and get stronger and no warmer"
+  bad_length         | "a road must be 1 to 50,000 m long"
+  bad_lane_count     | "a road must have 1 to 32 lanes"
+  bad_width          | "a lane must be 100 to 2,000 cm wide"
+  bad_junction       | "a junction must be at least 1 m wide, and fit beside the road's others"
+  bad_snowfall       | "snowfall must be 0 to 60,000 g per square meter per hour"
+  bad_temperature    | "a temperature must be -1,000 to 1,000 tenths of a degree Celsius"
+  bad_weight         | "a weight must be 0 to 10^17 g"
+  bad_salt_rate      | "a salt rate must be 0 to 1,000 g per square meter"
+  overloaded         | "the truck has no room for that much salt"
+  too_much_salt      | "one exercise can't use more than 10^17 g of salt"
+  bad_minutes        | "the clock can't go backward, or past 366 days"
 }
 
 // Returns a sentence to show the dispatcher.

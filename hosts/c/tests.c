@@ -35,7 +35,13 @@ static const plow_LaneId right_lane = {.road = 0, .lane = 1};
 // Starts a storm with one road of two lanes, of 1,000 square meters each.
 static void start(plow_Storm *storm) {
   const int64_t widths[] = {400, 400};
-  plow_Storm_new(storm);
+  const plow_FreezingPoint table[] = {
+      {.strength = 0, .temperature = 0},
+      {.strength = 50, .temperature = -30},
+      {.strength = 233, .temperature = -211},
+  };
+
+  *storm = OK(Storm, plow_Storm_new((plow_FreezingPointSlice){table, 3}));
   EXPECT(OK(Int, plow_Storm_add_road(storm, 250, (plow_IntSlice){widths, 2})) == 0);
 }
 
@@ -63,6 +69,7 @@ static void a_pass_leaves_a_ridge_and_empties_the_truck(plow_Storm *storm) {
 }
 
 static void mistakes_are_refused_and_the_exercise_goes_on(plow_Storm *storm) {
+  REFUSED(Storm, plow_Storm_new((plow_FreezingPointSlice){NULL, 0}), bad_freezing_table);
   REFUSED(Int, plow_Storm_add_road(storm, 100, (plow_IntSlice){NULL, 0}), bad_lane_count);
   REFUSED(Nothing, plow_Storm_set_weather(storm, &left_lane, INT64_MAX, 0), bad_snowfall);
   REFUSED(Nothing, plow_Storm_advance(storm, INT64_MIN), bad_minutes);

@@ -1,0 +1,82 @@
+// When brine freezes, by the table that the console supplies.
+
+import ./problem { Problem }
+import ./units { Grams, Temperature }
+
+// One row of the table. `strength` is the grams of salt in a kilogram of brine, and `temperature`
+// is where that brine freezes, in tenths of a degree Celsius.
+pub data FreezingPoint { strength: Int, temperature: Int }
+
+type Strength = Int where 0 <= it <= 1000
+data Row { strength: Strength, temperature: Temperature }
+
+// Straight lines join the rows, and brine that's stronger than the last row freezes as that does.
+pub type Curve { rows: List<Row> }
+  claim @rows.size > 0 and @rows[0].strength == 0
+  claim every weak in 0..@rows.size {
+    every strong in weak + 1..@rows.size {
+      @rows[weak].strength < @rows[strong].strength
+        and @rows[weak].temperature >= @rows[strong].temperature
+    }
+  }
+
+// A table that turns back up is refused. Past its lowest point it's the salt that comes out of the
+// brine and not ice, so following it would refreeze a lane for having too much salt.
+pub fn Curve.new(points: [FreezingPoint]) -> Curve fails Problem {
+  claim if succeeds { result.is_from(points) }
+
+  var rows = List<Row>()
+  for point in points {
+    strength = Strength.of(point.strength) else fail :bad_freezing_table
+    temperature = Temperature.of(point.temperature) else fail :bad_temperature
+    if rows.last() is some(last) and (strength <= last.strength or temperature > last.temperature) {
+      fail :bad_freezing_table
+    }
+
+    rows.push(Row { strength, temperature })
+  }
+
+  if rows.is_empty() or rows[0].strength != 0 { fail :bad_freezing_table }
+  Curve { rows }
+}
+
+pub spec fn Curve.is_from(self, points: [FreezingPoint]) -> Bool {
+  @rows.size == points.size and every at, row in @rows {
+    row.strength == points[at].strength and row.temperature == points[at].temperature
+  }
+}
+
+// Whether `temperature` is below the curve at this brine's strength, with nothing rounded.
+pub spec fn Curve.is_colder(self, temperature: Int, salt: Int, water: Int) -> Bool {
+  brine = salt + water
+  last = @rows[@rows.size - 1]
+  if salt == 0 { return temperature < @rows[0].temperature }
+  if 1000 * salt >= last.strength * brine { return temperature < last.temperature }
+
+  any at in 1..@rows.size {
+    (weak, strong) = (@rows[at - 1], @rows[at])
+    weak.strength * brine <= 1000 * salt < strong.strength * brine
+      and (weak.temperature - temperature) * (strong.strength - weak.strength) * brine
+        > (weak.temperature - strong.temperature) * (1000 * salt - weak.strength * brine)
+  }
+}
+
+// Returns the coldest temperature at which this brine stays liquid.
+pub fn Curve.freezing_point(self, salt: Grams, water: Grams) -> Temperature {
+  claim every temperature: Temperature {
+    (temperature < result) == @is_colder(temperature, salt, water)
+  }
+
+  if salt == 0 { return @rows[0].temperature }
+
+  // Strengths are multiplied by the brine's weight, which saves dividing by it.
+  brine = i128(salt + water)
+  strength = 1000 * i128(salt)
+  at = @rows.find_where(row => strength < i128(row.strength) * brine)
+    else return @rows[@rows.size - 1].temperature
+
+  (weak, strong) = (@rows[at - 1], @rows[at])
+  along = strength - i128(weak.strength) * brine
+  span = i128(strong.strength - weak.strength) * brine
+  weak.temperature - Int(i128(weak.temperature - strong.temperature) * along / span)
+}
