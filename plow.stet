@@ -7,7 +7,7 @@ must not panic
 
 import ./src/brine { Curve, FreezingPoint }
 import ./src/problem { Problem }
-import ./src/road { Road, is_plowed, max_road_fall }
+import ./src/road { Road, is_plowed, max_road_fall, refroze_only_where_cold }
 import ./src/shoulder { Side }
 import ./src/truck { Truck }
 import ./src/units {
@@ -27,11 +27,20 @@ pub data LaneReport {
   // Tenths of a degree Celsius.
   pavement: Int,
 
+  // The coldest pavement on which the lane's brine stays liquid, in the same unit.
+  freezing_point: Int,
+
   // Loose snow that's spread over the lane.
   snow: Grams,
 
   // Snow that a blade pushed here from the next lane.
   ridge: Grams,
+
+  // Meltwater that has frozen again.
+  glaze: Grams,
+
+  // The water and the salt together are the lane's brine.
+  water: Grams,
   salt: Grams,
 }
 
@@ -210,8 +219,16 @@ export fn Storm.clear_junction(edit self, id: JunctionId) -> Grams fails Problem
 export fn Storm.advance(edit self, minutes: Int) fails Problem {
   claim if fails { identical(self, old self) }
 
+  // A wet lane refreezes only in a minute that it begins colder than its brine's freezing point.
+  claim @roads.size == old @roads.size
+  claim if minutes == 1 {
+    every at, road in @roads {
+      refroze_only_where_cold((old @roads)[at].lanes, road.lanes, @curve)
+    }
+  }
+
   if not 0 <= minutes <= max_minutes - @minute { fail :bad_minutes }
-  for edit road in @roads { road.advance(minutes) }
+  for edit road in @roads { road.advance(minutes, @curve) }
   @minute += minutes
 }
 
@@ -224,8 +241,11 @@ export fn Storm.lane(self, id: LaneId) -> LaneReport fails Problem {
   LaneReport {
     area_m2: lane.area,
     pavement: lane.pavement,
+    freezing_point: @curve.freezing_point(lane.salt, lane.water),
     snow: lane.snow,
     ridge: lane.ridge,
+    glaze: lane.glaze,
+    water: lane.water,
     salt: lane.salt,
   }
 }
@@ -245,7 +265,7 @@ export fn Storm.road(self, id: Int) -> RoadReport fails Problem {
   road = @roads.get(id) else fail :unknown_road
   RoadReport {
     fallen: road.fallen,
-    on_lanes: road.lanes.sum(lane => lane.snow + lane.ridge),
+    on_lanes: road.lanes.sum(lane => lane.snow + lane.ridge + lane.glaze + lane.water),
     across_junctions: road.left.ridges() + road.right.ridges(),
     left_bank: road.left.bank,
     right_bank: road.right.bank,

@@ -1,7 +1,7 @@
 // When brine freezes, by the table that the console supplies.
 
 import ./problem { Problem }
-import ./units { Grams, Temperature }
+import ./units { Grams, Temperature, max_grams }
 
 // One row of the table. `strength` is the grams of salt in a kilogram of brine, and `temperature`
 // is where that brine freezes, in tenths of a degree Celsius.
@@ -79,4 +79,18 @@ pub fn Curve.freezing_point(self, salt: Grams, water: Grams) -> Temperature {
   along = strength - i128(weak.strength) * brine
   span = i128(strong.strength - weak.strength) * brine
   weak.temperature - Int(i128(weak.temperature - strong.temperature) * along / span)
+}
+
+// Returns the most water that this much salt can keep liquid, or max_grams if there's no limit.
+pub fn Curve.liquid_limit(self, salt: Grams, temperature: Temperature) -> Grams {
+  at = @rows.find_where(row => row.temperature <= temperature) else return 0
+  if at == 0 { return max_grams }
+
+  // The weakest brine that stays liquid has `weakest / drop` grams of salt in each kilogram.
+  (weak, strong) = (@rows[at - 1], @rows[at])
+  drop = weak.temperature - strong.temperature
+  weakest =
+    weak.strength * drop + (strong.strength - weak.strength) * (weak.temperature - temperature)
+  water = i128(salt) * i128(1000 * drop - weakest) / i128(weakest)
+  Int(min(water, i128(max_grams)))
 }

@@ -1,5 +1,3 @@
-import ./units { max_grams }
-
 fn curve_of(rows: [(Int, Int)]) -> Curve {
   Curve(rows.map(((strength, temperature)) => FreezingPoint { strength, temperature }))
 }
@@ -35,4 +33,16 @@ test "a table must start at pure water, and get stronger and no warmer" {
   expect curve_of([(0, 0), (50, -30), (each(40, 50, 1001), -40)]) fails :bad_freezing_table
   expect curve_of([(0, 0), (233, -211), (260, -20)]) fails :bad_freezing_table
   expect curve_of([(0, 0), (50, -1001)]) fails :bad_temperature
+}
+
+test "the liquid limit is the last gram before the brine freezes" (salt: u32, degrees: u8) {
+  curve = rock_salt()
+  temperature = -Int(degrees)
+  limit = curve.liquid_limit(salt, temperature)
+  if temperature == 0 {
+    expect limit == max_grams
+  } else {
+    expect limit == 0 or temperature >= curve.freezing_point(salt, limit)
+    expect temperature < curve.freezing_point(salt, limit + 1)
+  }
 }

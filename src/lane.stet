@@ -1,9 +1,14 @@
 // One lane of one road, which is taken to be the same from end to end.
 
+import ./brine { Curve }
 import ./units { Grams, Snowfall, SquareMeters, Temperature, max_area, max_grams, max_snowfall }
 
 // The most snow that can land on one lane in a minute.
 pub const max_fall = max_area * max_snowfall / 60
+
+// Grams that melt or freeze on a square meter in a minute, for each degree between the pavement and
+// the freezing point.
+const thaw_rate = 3
 
 pub data Lane {
   area: SquareMeters,
@@ -14,11 +19,18 @@ pub data Lane {
   flakes: Int where 0 <= it < 60 = 0,
   snow: Grams = 0,
   ridge: Grams = 0,
+  glaze: Grams = 0,
+  water: Grams = 0,
   salt: Grams = 0,
 }
 
 // All the water on the lane, in whatever form.
-pub spec fn Lane.held(self) -> Int { @snow + @ridge }
+pub spec fn Lane.held(self) -> Int { @snow + @ridge + @glaze + @water }
+
+// Whether the pavement is colder than the freezing point of the lane's brine.
+pub spec fn Lane.is_freezing(self, curve: Curve) -> Bool {
+  curve.is_colder(@pavement, @salt, @water)
+}
 
 // Lets a minute's snow fall, and returns its weight.
 pub fn Lane.catch_snow(edit self) -> Grams {
@@ -41,4 +53,40 @@ pub fn Lane.scrape(edit self) -> Grams {
   scraped = @snow + @ridge
   (@snow, @ridge) = (0, 0)
   scraped
+}
+
+// Melts or freezes for a minute. Either one stops where the brine's freezing point meets the
+// pavement's temperature, or else a lane would swing between the two.
+pub fn Lane.melt_or_freeze(edit self, curve: Curve) {
+  proved require @held() <= max_grams
+  claim @held() == old @held() and @salt == old @salt
+  claim if @glaze > old @glaze { (old self).is_freezing(curve) }
+
+  margin = @pavement - curve.freezing_point(@salt, @water)
+  limit = curve.liquid_limit(@salt, @pavement)
+  most = (@area * thaw_rate * margin.abs()).ceil_div(10)
+  if margin < 0 and @water > limit {
+    frozen = min(most, @water - limit)
+    @water -= frozen
+    @glaze += frozen
+  } else if margin > 0 and @water < limit {
+    @melt(min(most, limit - @water))
+  }
+}
+
+// Melts up to `most`, from the pavement upward.
+fn Lane.melt(edit self, most: Grams) {
+  proved require @held() <= max_grams
+  claim @held() == old @held() and @glaze <= old @glaze
+
+  var melted = take_up_to(edit @glaze, most)
+  melted += take_up_to(edit @snow, most - melted)
+  melted += take_up_to(edit @ridge, most - melted)
+  @water += melted
+}
+
+fn take_up_to(edit store: Grams, most: Grams) -> Grams {
+  taken = min(store, most)
+  store -= taken
+  taken
 }

@@ -1,5 +1,6 @@
 // A stretch of road. Nothing moves from one road to another, so each keeps its own books.
 
+import ./brine { Curve }
 import ./lane { Lane, max_fall }
 import ./shoulder { Shoulder, Side }
 import ./units { Grams, Meters, Minutes, Snowfall, Temperature, WidthCm, max_grams, max_lanes }
@@ -46,6 +47,12 @@ pub spec fn is_plowed(before: Road, after: Road, at: Int, side: Side, moved: Int
       change = if place == at { -moved } else if place == next { moved } else { 0 }
       after.held_at(place) == before.held_at(place) + change
     }
+}
+
+// Whether each lane that gained glaze began colder than the freezing point of its brine.
+pub spec fn refroze_only_where_cold(before: [Lane], after: [Lane], curve: Curve) -> Bool {
+  after.size == before.size
+    and every at, lane in before { after[at].glaze <= lane.glaze or lane.is_freezing(curve) }
 }
 
 pub fn Road.new(length: Meters, widths: [WidthCm]) -> Road {
@@ -104,20 +111,24 @@ pub fn Road.clear_junction(edit self, side: Side, at: Size) -> Grams {
   if side == :left { @left.clear_junction(at) } else { @right.clear_junction(at) }
 }
 
-pub fn Road.advance(edit self, minutes: Minutes) {
+pub fn Road.advance(edit self, minutes: Minutes, curve: Curve) {
   proved require @fallen + minutes * max_road_fall <= max_grams
   claim @fallen <= old @fallen + minutes * max_road_fall
+  claim if minutes == 1 { refroze_only_where_cold(old @lanes, @lanes, curve) }
 
   for done in 0..minutes {
     invariant @fallen <= old @fallen + done * max_road_fall
+    invariant if done == 0 { identical(self, old self) }
+    invariant if done == 1 { refroze_only_where_cold(old @lanes, @lanes, curve) }
 
-    @run_minute()
+    @run_minute(curve)
   }
 }
 
-fn Road.run_minute(edit self) {
+fn Road.run_minute(edit self, curve: Curve) {
   proved require @fallen + max_road_fall <= max_grams
   claim @fallen <= old @fallen + max_road_fall
+  claim refroze_only_where_cold(old @lanes, @lanes, curve)
 
   for at in 0..@lanes.size {
     invariant @fallen <= old @fallen + at * max_fall
@@ -125,6 +136,11 @@ fn Road.run_minute(edit self) {
 
     invariant @salt_spread == @lanes.sum(lane => lane.salt)
 
+    invariant refroze_only_where_cold(old @lanes, @lanes, curve)
+    invariant every later in at..@lanes.size { identical(@lanes[later], (old @lanes)[later]) }
+
+    // This comes first, so that it goes by the brine that the console last saw.
+    @lanes[at].melt_or_freeze(curve)
     @fallen += @lanes[at].catch_snow()
   }
 }

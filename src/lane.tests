@@ -1,0 +1,55 @@
+import ./brine { FreezingPoint }
+
+// This one falls by 0.1 °C for each gram of salt in a kilogram of brine.
+fn curve() -> Curve {
+  Curve([
+    FreezingPoint { strength: 0, temperature: 0 },
+    FreezingPoint { strength: 200, temperature: -200 },
+  ])
+}
+
+// Returns the lane after some minutes of melting or freezing.
+fn settled(take start: Lane, minutes: Int) -> Lane {
+  var lane = start
+  for _ in 0..minutes { lane.melt_or_freeze(curve()) }
+  lane
+}
+
+test "snow melts on warm pavement, and not at the freezing point" {
+  lane = Lane { area: 100, snow: 10_000 }
+  expect settled(Lane { ..lane, pavement: 20 }, 1) is Lane { snow: 9400, water: 600, .. }
+  expect settled(Lane { ..lane, pavement: each(0, -1) }, 60) is Lane { snow: 10_000, water: 0, .. }
+}
+
+test "salt melts snow until the brine is too weak to melt more" {
+  lane = Lane { area: 100, pavement: -50, snow: 100_000, salt: 2000 }
+
+  // These are the weights of water whose freezing point rounds to -5.0 °C.
+  expect settled(lane, 600) is Lane { glaze: 0, water: 37_216..=38_000, .. }
+}
+
+test "salt does nothing on pavement that's colder than the whole table" {
+  lane = Lane { area: 100, pavement: -201, snow: 100_000, salt: 50_000 }
+  expect settled(lane, 60) == lane
+}
+
+test "ice at the pavement melts before the snow on top of it" {
+  lane = Lane { area: 100, pavement: 20, glaze: 500, snow: 500, ridge: 500 }
+  expect settled(lane, 1) is Lane { glaze: 0, snow: 400, ridge: 500, water: 600, .. }
+}
+
+test "brine stays liquid at its freezing point, and freezes a tenth of a degree below it" {
+  lane = Lane { area: 100, water: 38_000, salt: 2000 }
+  expect settled(Lane { ..lane, pavement: -50 }, 60).glaze == 0
+  expect settled(Lane { ..lane, pavement: -51 }, 1).glaze == 30
+}
+
+test "freezing leaves the salt behind, and stops once the brine is strong enough" {
+  lane = Lane { area: 100, pavement: -100, water: 38_000, salt: 2000 }
+  expect settled(lane, 600) is Lane { glaze: 20_000, water: 18_000, salt: 2000, .. }
+}
+
+test "plain water freezes solid" {
+  lane = Lane { area: 1, pavement: -1, water: 50 }
+  expect settled(lane, 60) is Lane { glaze: 50, water: 0, .. }
+}
