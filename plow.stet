@@ -6,6 +6,7 @@
 must not panic
 
 import ./src/brine { Curve, FreezingPoint }
+import ./src/lane { Surface }
 import ./src/problem { Problem }
 import ./src/road { Road, is_plowed, max_road_fall, refroze_only_where_cold }
 import ./src/shoulder { Side }
@@ -22,6 +23,7 @@ pub data JunctionId { road: Int, side: Side, junction: Int }
 
 // What's on a lane. The weights are for the whole lane.
 pub data LaneReport {
+  surface: Surface,
   area_m2: Int,
 
   // Tenths of a degree Celsius.
@@ -76,7 +78,13 @@ pub data RoadReport {
   across_junctions: Grams,
   left_bank: Grams,
   right_bank: Grams,
+
+  // Meltwater that has left the road.
+  runoff: Grams,
   salt_spread: Grams,
+
+  // The part of that salt that's no longer on a lane.
+  salt_lost: Grams,
 }
 
 // One exercise, with its roads, its trucks and its clock.
@@ -239,6 +247,7 @@ export fn Storm.lane(self, id: LaneId) -> LaneReport fails Problem {
   @check_lane(id)
   lane = @roads[id.road].lanes[id.lane]
   LaneReport {
+    surface: lane.surface(),
     area_m2: lane.area,
     pavement: lane.pavement,
     freezing_point: @curve.freezing_point(lane.salt, lane.water),
@@ -259,7 +268,11 @@ export fn Storm.junction(self, id: JunctionId) -> JunctionReport fails Problem {
 export fn Storm.road(self, id: Int) -> RoadReport fails Problem {
   claim if succeeds {
     result.fallen
-      == result.on_lanes + result.across_junctions + result.left_bank + result.right_bank
+      == result.on_lanes
+        + result.across_junctions
+        + result.left_bank
+        + result.right_bank
+        + result.runoff
   }
 
   road = @roads.get(id) else fail :unknown_road
@@ -269,7 +282,9 @@ export fn Storm.road(self, id: Int) -> RoadReport fails Problem {
     across_junctions: road.left.ridges() + road.right.ridges(),
     left_bank: road.left.bank,
     right_bank: road.right.bank,
+    runoff: road.runoff,
     salt_spread: road.salt_spread,
+    salt_lost: road.salt_lost,
   }
 }
 

@@ -181,3 +181,41 @@ test "a pass with a mistake in it doesn't plow" {
   expect storm.make_pass(Pass { ..pass, salt_rate: each(-1, 1001) }) fails :bad_salt_rate
   expect storm.lane(left_lane).snow == 1_000_000
 }
+
+// Spreads salt with the blade up.
+fn Storm.salt(edit self, lane: LaneId, salt_rate: Int) {
+  @load_salt(0, salt_rate * @lane(lane).area_m2)
+  _ = @make_pass(Pass { truck: 0, lane, blade: :raised, salt_rate })
+}
+
+test "steady snow dilutes a salted lane until it refreezes, with no change of temperature" {
+  var storm = two_lanes()
+  storm.salt(left_lane, 20)
+  storm.set_weather(left_lane, 400, -40)
+  storm.advance(30)
+  expect storm.lane(left_lane) is LaneReport { surface: :wet, glaze: 0, .. }
+
+  while storm.lane(left_lane).freezing_point <= -40 and storm.clock() < 120 { storm.advance(1) }
+  expect storm.lane(left_lane).glaze == 0
+  storm.advance(1)
+  expect storm.lane(left_lane).glaze > 0
+
+  storm.advance(120)
+  expect storm.lane(left_lane).surface == :glazed
+
+  storm.salt(left_lane, 60)
+  storm.advance(20)
+  expect storm.lane(left_lane).glaze == 0
+}
+
+test "a thaw drains away, and what's left turns to black ice overnight" {
+  var storm = snowy_lanes()
+  storm.set_weather(left_lane, 0, 30)
+  storm.advance(600)
+  expect storm.lane(left_lane) is LaneReport { surface: :wet, snow: 0, .. }
+  expect storm.road(0).runoff == 1_000_000 - storm.lane(left_lane).water
+
+  storm.set_weather(left_lane, 0, -20)
+  storm.advance(60)
+  expect storm.lane(left_lane) is LaneReport { surface: :glazed, water: 0, .. }
+}

@@ -1,7 +1,9 @@
 // One lane of one road, which is taken to be the same from end to end.
 
 import ./brine { Curve }
-import ./units { Grams, Snowfall, SquareMeters, Temperature, max_area, max_grams, max_snowfall }
+import ./units {
+  Grams, Snowfall, SquareMeters, Temperature, max_area, max_grams, max_snowfall, share,
+}
 
 // The most snow that can land on one lane in a minute.
 pub const max_fall = max_area * max_snowfall / 60
@@ -9,6 +11,25 @@ pub const max_fall = max_area * max_snowfall / 60
 // Grams that melt or freeze on a square meter in a minute, for each degree between the pavement and
 // the freezing point.
 const thaw_rate = 3
+
+// The most snowfall that a wet lane can dissolve, in grams on a square meter in a minute.
+const soak_rate = 10
+
+// The water that clings to a square meter of pavement, in grams, and the percentage of the rest
+// that drains off in a minute.
+const film = 150
+const drain_percent = 2
+
+// The grams on each square meter that it takes to make a lane icy, snowy or wet.
+export const icy_from = 100
+export const snowy_from = 250
+export const wet_from = 50
+
+// What a driver would find. If several fit, it's the first.
+pub type Surface = glazed | snowy | wet | dry
+
+// Brine that has left the road.
+pub data Runoff { water: Grams, salt: Grams }
 
 pub data Lane {
   area: SquareMeters,
@@ -32,7 +53,14 @@ pub spec fn Lane.is_freezing(self, curve: Curve) -> Bool {
   curve.is_colder(@pavement, @salt, @water)
 }
 
-// Lets a minute's snow fall, and returns its weight.
+pub fn Lane.surface(self) -> Surface {
+  if @glaze >= icy_from * @area { return :glazed }
+  if @snow + @ridge >= snowy_from * @area { return :snowy }
+  if @water >= wet_from * @area { :wet } else { :dry }
+}
+
+// Lets a minute's snow fall, and returns its weight. On a wet lane it dissolves and dilutes the
+// brine, even past the point where that starts to freeze.
 pub fn Lane.catch_snow(edit self) -> Grams {
   proved require @held() + max_fall <= max_grams
   claim result <= max_fall and @held() == old @held() + result
@@ -41,7 +69,9 @@ pub fn Lane.catch_snow(edit self) -> Grams {
   sixtieths = @snowfall * @area + @flakes
   fallen = sixtieths / 60
   @flakes = sixtieths % 60
-  @snow += fallen
+  dissolved = if @surface() == :wet { min(fallen, soak_rate * @area) } else { 0 }
+  @water += dissolved
+  @snow += fallen - dissolved
   fallen
 }
 
@@ -72,6 +102,18 @@ pub fn Lane.melt_or_freeze(edit self, curve: Curve) {
   } else if margin > 0 and @water < limit {
     @melt(min(most, limit - @water))
   }
+}
+
+// Lets brine run off for a minute.
+pub fn Lane.drain(edit self) -> Runoff {
+  claim @held() + result.water == old @held() and @salt + result.salt == old @salt
+
+  if @water <= film * @area { return Runoff { water: 0, salt: 0 } }
+  water = share(@water - film * @area, drain_percent, 100)
+  salt = share(@salt, water, @water)
+  @water -= water
+  @salt -= salt
+  Runoff { water, salt }
 }
 
 // Melts up to `most`, from the pavement upward.

@@ -53,3 +53,25 @@ test "plain water freezes solid" {
   lane = Lane { area: 1, pavement: -1, water: 50 }
   expect settled(lane, 60) is Lane { glaze: 50, water: 0, .. }
 }
+
+test "the surface is named for the worst thing on it" {
+  lane = Lane { area: 10, glaze: 1000, snow: 2000, ridge: 500, water: 500 }
+  expect lane.surface() == :glazed
+  expect Lane { ..lane, glaze: 999 }.surface() == :snowy
+  expect Lane { ..lane, glaze: 999, ridge: 499 }.surface() == :wet
+  expect Lane { area: 10, water: 499 }.surface() == :dry
+}
+
+test "a wet lane dissolves light snow, and heavy snow settles on it" {
+  var lane = Lane { area: 10, snowfall: 900, water: 500 }
+  expect lane.catch_snow() == 150
+  expect lane.water == 600 and lane.snow == 50
+}
+
+test "brine drains at its own strength, and a film stays" {
+  var lane = Lane { area: 100, water: 20_000, salt: 1000 }
+  expect lane.drain() == Runoff { water: 100, salt: 5 }
+
+  lane.water = 15_000
+  expect lane.drain() == Runoff { water: 0, salt: 0 }
+}

@@ -13,15 +13,17 @@ pub type Road {
   pub readonly left: Shoulder,
   pub readonly right: Shoulder,
   pub readonly fallen: Grams = 0,
+  pub readonly runoff: Grams = 0,
   pub readonly salt_spread: Grams = 0,
+  pub readonly salt_lost: Grams = 0,
 }
   claim 1 <= @lanes.size <= max_lanes
 
   // No snow is lost.
-  claim @fallen == @lanes.sum(lane => lane.held()) + @left.held() + @right.held()
+  claim @fallen == @lanes.sum(lane => lane.held()) + @left.held() + @right.held() + @runoff
 
-  // All the salt on the road was spread there.
-  claim @salt_spread == @lanes.sum(lane => lane.salt)
+  // Nor is any salt.
+  claim @salt_spread == @lanes.sum(lane => lane.salt) + @salt_lost
 
 // What lies at one place across the road. The left shoulder is at -1, and the right one comes after
 // the last lane.
@@ -132,9 +134,9 @@ fn Road.run_minute(edit self, curve: Curve) {
 
   for at in 0..@lanes.size {
     invariant @fallen <= old @fallen + at * max_fall
-    invariant @fallen == @lanes.sum(lane => lane.held()) + @left.held() + @right.held()
+    invariant @fallen == @lanes.sum(lane => lane.held()) + @left.held() + @right.held() + @runoff
 
-    invariant @salt_spread == @lanes.sum(lane => lane.salt)
+    invariant @salt_spread == @lanes.sum(lane => lane.salt) + @salt_lost
 
     invariant refroze_only_where_cold(old @lanes, @lanes, curve)
     invariant every later in at..@lanes.size { identical(@lanes[later], (old @lanes)[later]) }
@@ -142,5 +144,8 @@ fn Road.run_minute(edit self, curve: Curve) {
     // This comes first, so that it goes by the brine that the console last saw.
     @lanes[at].melt_or_freeze(curve)
     @fallen += @lanes[at].catch_snow()
+    drained = @lanes[at].drain()
+    @runoff += drained.water
+    @salt_lost += drained.salt
   }
 }
