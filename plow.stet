@@ -12,7 +12,7 @@ import ./src/road { Road, is_plowed, max_road_fall, refroze_only_where_cold }
 import ./src/shoulder { Side }
 import ./src/truck { Truck }
 import ./src/units {
-  Grams, Meters, Minutes, SaltRate, Snowfall, Temperature, WidthCm, max_lanes, max_minutes,
+  Grams, Meters, Minutes, SaltRate, Snowfall, Temperature, Traffic, WidthCm, max_lanes, max_minutes,
 }
 
 // A road's lanes are numbered from 0, from its left to its right as the console's map has them.
@@ -37,6 +37,9 @@ pub data LaneReport {
 
   // Snow that a blade pushed here from the next lane.
   ridge: Grams,
+
+  // Snow that traffic has pressed into ice.
+  packed: Grams,
 
   // Meltwater that has frozen again.
   glaze: Grams,
@@ -111,7 +114,7 @@ export fn Storm.new(freezing_points: [FreezingPoint]) -> Storm fails Problem {
 }
 
 // Adds a stretch of road with a shoulder on each side, and returns its number. Roads are numbered
-// from 0. Its lanes start bare, at 0 °C, with no snow falling.
+// from 0. Its lanes start bare, at 0 °C, with no snow falling and no traffic.
 export fn Storm.add_road(edit self, length_m: Int, lane_widths_cm: [Int]) -> Int fails Problem {
   claim if fails { identical(self, old self) }
 
@@ -165,6 +168,15 @@ export fn Storm.set_weather(edit self, id: LaneId, snowfall: Int, pavement: Int)
   rate = Snowfall.of(snowfall) else fail :bad_snowfall
   temperature = Temperature.of(pavement) else fail :bad_temperature
   @roads[id.road].set_weather(id.lane, rate, temperature)
+}
+
+// Sets a lane's traffic from now on.
+export fn Storm.set_traffic(edit self, id: LaneId, vehicles_per_hour: Int) fails Problem {
+  claim if fails { identical(self, old self) }
+
+  @check_lane(id)
+  traffic = Traffic.of(vehicles_per_hour) else fail :bad_traffic
+  @roads[id.road].set_traffic(id.lane, traffic)
 }
 
 // Makes a pass, which takes no time on the clock. A truck that's short of salt still plows, and
@@ -253,6 +265,7 @@ export fn Storm.lane(self, id: LaneId) -> LaneReport fails Problem {
     freezing_point: @curve.freezing_point(lane.salt, lane.water),
     snow: lane.snow,
     ridge: lane.ridge,
+    packed: lane.packed,
     glaze: lane.glaze,
     water: lane.water,
     salt: lane.salt,
@@ -278,7 +291,9 @@ export fn Storm.road(self, id: Int) -> RoadReport fails Problem {
   road = @roads.get(id) else fail :unknown_road
   RoadReport {
     fallen: road.fallen,
-    on_lanes: road.lanes.sum(lane => lane.snow + lane.ridge + lane.glaze + lane.water),
+    on_lanes: road.lanes.sum(
+      lane => lane.snow + lane.ridge + lane.packed + lane.glaze + lane.water
+    ),
     across_junctions: road.left.ridges() + road.right.ridges(),
     left_bank: road.left.bank,
     right_bank: road.right.bank,

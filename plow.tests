@@ -219,3 +219,28 @@ test "a thaw drains away, and what's left turns to black ice overnight" {
   storm.advance(60)
   expect storm.lane(left_lane) is LaneReport { surface: :glazed, water: 0, .. }
 }
+
+test "traffic throws a ridge back onto the lane that it came from" {
+  var storm = snowy_lanes()
+  _ = storm.plow(left_lane, :right)
+  storm.set_traffic(right_lane, 600)
+  storm.advance(1)
+  expect storm.lane(right_lane) is LaneReport { ridge: 980_000, packed: 5000, .. }
+  expect storm.lane(left_lane).snow == 5000 and storm.road(0).right_bank == 5000
+}
+
+test "traffic ices an unsalted lane, and helps to clear a salted one" {
+  var plain = snowy_lanes(), salted = snowy_lanes()
+  salted.salt(left_lane, 40)
+  plain.set_traffic(left_lane, 600)
+  salted.set_traffic(left_lane, 600)
+  plain.advance(120)
+  salted.advance(120)
+  expect plain.lane(left_lane).surface == :packed and plain.road(0).left_bank == 0
+  expect salted.lane(left_lane).surface == :wet and salted.road(0).left_bank > 0
+}
+
+test "traffic that makes no sense is refused" {
+  var storm = two_lanes()
+  expect storm.set_traffic(left_lane, each(-1, 6001)) fails :bad_traffic
+}

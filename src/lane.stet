@@ -2,7 +2,8 @@
 
 import ./brine { Curve }
 import ./units {
-  Grams, Snowfall, SquareMeters, Temperature, max_area, max_grams, max_snowfall, share,
+  Grams, Snowfall, SquareMeters, Temperature, Traffic, max_area, max_grams, max_snowfall, share,
+  worn,
 }
 
 // The most snow that can land on one lane in a minute.
@@ -20,13 +21,24 @@ const soak_rate = 10
 const film = 150
 const drain_percent = 2
 
+// The millionths that each vehicle packs of the dry snow, splashes aside of the slush, knocks down
+// of a ridge, and sprays away of the brine.
+const packing = 500
+const splashing = 2000
+const scattering = 2000
+const spraying = 300
+
+// Snow is slush, which tires can't pack, if there's no more than this many times as much of it as
+// there is water.
+const slush_ratio = 4
+
 // The grams on each square meter that it takes to make a lane icy, snowy or wet.
 export const icy_from = 100
 export const snowy_from = 250
 export const wet_from = 50
 
 // What a driver would find. If several fit, it's the first.
-pub type Surface = glazed | snowy | wet | dry
+pub type Surface = glazed | packed | snowy | wet | dry
 
 // Brine that has left the road.
 pub data Runoff { water: Grams, salt: Grams }
@@ -35,18 +47,20 @@ pub data Lane {
   area: SquareMeters,
   snowfall: Snowfall = 0,
   pavement: Temperature = 0,
+  traffic: Traffic = 0,
 
   // Sixtieths of a gram that have fallen, and don't yet make a whole one.
   flakes: Int where 0 <= it < 60 = 0,
   snow: Grams = 0,
   ridge: Grams = 0,
+  packed: Grams = 0,
   glaze: Grams = 0,
   water: Grams = 0,
   salt: Grams = 0,
 }
 
 // All the water on the lane, in whatever form.
-pub spec fn Lane.held(self) -> Int { @snow + @ridge + @glaze + @water }
+pub spec fn Lane.held(self) -> Int { @snow + @ridge + @packed + @glaze + @water }
 
 // Whether the pavement is colder than the freezing point of the lane's brine.
 pub spec fn Lane.is_freezing(self, curve: Curve) -> Bool {
@@ -55,9 +69,12 @@ pub spec fn Lane.is_freezing(self, curve: Curve) -> Bool {
 
 pub fn Lane.surface(self) -> Surface {
   if @glaze >= icy_from * @area { return :glazed }
+  if @packed + @glaze >= icy_from * @area { return :packed }
   if @snow + @ridge >= snowy_from * @area { return :snowy }
-  if @water >= wet_from * @area { :wet } else { :dry }
+  if @has_brine() { :wet } else { :dry }
 }
+
+fn Lane.has_brine(self) -> Bool { @water >= wet_from * @area }
 
 // Lets a minute's snow fall, and returns its weight. On a wet lane it dissolves and dilutes the
 // brine, even past the point where that starts to freeze.
@@ -75,12 +92,15 @@ pub fn Lane.catch_snow(edit self) -> Grams {
   fallen
 }
 
-// Runs a blade down the lane, and returns the weight that it took off.
+// Runs a blade down the lane, and returns the weight that it took off. Packed ice holds fast
+// unless there's brine under it, and then half of it comes away.
 pub fn Lane.scrape(edit self) -> Grams {
   proved require @held() <= max_grams
   claim @held() == old @held() - result and @snow == 0 and @ridge == 0
 
-  scraped = @snow + @ridge
+  loosened = if @has_brine() { @packed / 2 } else { 0 }
+  scraped = @snow + @ridge + loosened
+  @packed -= loosened
   (@snow, @ridge) = (0, 0)
   scraped
 }
@@ -104,24 +124,13 @@ pub fn Lane.melt_or_freeze(edit self, curve: Curve) {
   }
 }
 
-// Lets brine run off for a minute.
-pub fn Lane.drain(edit self) -> Runoff {
-  claim @held() + result.water == old @held() and @salt + result.salt == old @salt
-
-  if @water <= film * @area { return Runoff { water: 0, salt: 0 } }
-  water = share(@water - film * @area, drain_percent, 100)
-  salt = share(@salt, water, @water)
-  @water -= water
-  @salt -= salt
-  Runoff { water, salt }
-}
-
 // Melts up to `most`, from the pavement upward.
 fn Lane.melt(edit self, most: Grams) {
   proved require @held() <= max_grams
   claim @held() == old @held() and @glaze <= old @glaze
 
   var melted = take_up_to(edit @glaze, most)
+  melted += take_up_to(edit @packed, most - melted)
   melted += take_up_to(edit @snow, most - melted)
   melted += take_up_to(edit @ridge, most - melted)
   @water += melted
@@ -131,4 +140,45 @@ fn take_up_to(edit store: Grams, most: Grams) -> Grams {
   taken = min(store, most)
   store -= taken
   taken
+}
+
+// Lets brine run off for a minute. Tires spray away some of what's left, and dry salt too.
+pub fn Lane.drain(edit self) -> Runoff {
+  proved require @held() <= max_grams
+  claim @held() + result.water == old @held() and @salt + result.salt == old @salt
+
+  var water = 0, salt = 0
+  if @water > film * @area {
+    water = share(@water - film * @area, drain_percent, 100)
+    salt = share(@salt, water, @water)
+  }
+
+  water += worn(@water - water, @traffic, spraying)
+  salt += worn(@salt - salt, @traffic, spraying)
+  @water -= water
+  @salt -= salt
+  Runoff { water, salt }
+}
+
+// Drives a minute's traffic over the snow, and returns the weight that's thrown to each side.
+pub fn Lane.carry_traffic(edit self) -> Grams {
+  proved require @held() <= max_grams
+  claim @held() + 2 * result == old @held()
+
+  var thrown = 0
+  if @snow <= slush_ratio * @water {
+    thrown = worn(@snow, @traffic, splashing) / 2
+    @snow -= 2 * thrown
+  } else {
+    pressed = worn(@snow, @traffic, packing)
+    @snow -= pressed
+    @packed += pressed
+  }
+
+  // Half of what's knocked off a ridge stays on this lane.
+  knocked = worn(@ridge, @traffic, scattering)
+  strewn = knocked / 4
+  @ridge -= knocked
+  @snow += knocked - 2 * strewn
+  thrown + strewn
 }

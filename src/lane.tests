@@ -57,6 +57,7 @@ test "plain water freezes solid" {
 test "the surface is named for the worst thing on it" {
   lane = Lane { area: 10, glaze: 1000, snow: 2000, ridge: 500, water: 500 }
   expect lane.surface() == :glazed
+  expect Lane { ..lane, glaze: 999, packed: 1 }.surface() == :packed
   expect Lane { ..lane, glaze: 999 }.surface() == :snowy
   expect Lane { ..lane, glaze: 999, ridge: 499 }.surface() == :wet
   expect Lane { area: 10, water: 499 }.surface() == :dry
@@ -74,4 +75,28 @@ test "brine drains at its own strength, and a film stays" {
 
   lane.water = 15_000
   expect lane.drain() == Runoff { water: 0, salt: 0 }
+}
+
+test "traffic packs dry snow, and splashes slush aside" {
+  var dry = Lane { area: 100, traffic: 600, snow: 40_000, water: 9999 }
+  expect dry.carry_traffic() == 0 and dry.packed == 200
+
+  var slushy = Lane { area: 100, traffic: 600, snow: 40_000, water: 10_000 }
+  expect slushy.carry_traffic() == 400 and slushy.packed == 0 and slushy.snow == 39_200
+}
+
+test "traffic carries off salt, wet or dry" {
+  var wet = Lane { area: 100, traffic: 600, water: 10_000, salt: 1000 }
+  expect wet.drain() == Runoff { water: 30, salt: 3 }
+
+  var dry = Lane { area: 100, traffic: 600, salt: 1000 }
+  expect dry.drain() == Runoff { water: 0, salt: 3 }
+}
+
+test "a blade lifts packed ice only once brine has loosened it, and never glaze" {
+  var lane = Lane { area: 100, snow: 7, packed: 1000, glaze: 1000, water: 4999 }
+  expect lane.scrape() == 7
+
+  lane.water = 5000
+  expect lane.scrape() == 500 and lane.packed == 500 and lane.glaze == 1000
 }

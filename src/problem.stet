@@ -11,6 +11,7 @@ pub table Problem    | message: Str {
   bad_junction       | "a junction must be at least 1 m wide, and fit beside the road's others"
   bad_snowfall       | "snowfall must be 0 to 60,000 g per square meter per hour"
   bad_temperature    | "a temperature must be -1,000 to 1,000 tenths of a degree Celsius"
+  bad_traffic        | "traffic must be 0 to 6,000 vehicles per hour"
   bad_weight         | "a weight must be 0 to 10^17 g"
   bad_salt_rate      | "a salt rate must be 0 to 1,000 g per square meter"
   overloaded         | "the truck has no room for that much salt"

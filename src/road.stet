@@ -3,7 +3,9 @@
 import ./brine { Curve }
 import ./lane { Lane, max_fall }
 import ./shoulder { Shoulder, Side }
-import ./units { Grams, Meters, Minutes, Snowfall, Temperature, WidthCm, max_grams, max_lanes }
+import ./units {
+  Grams, Meters, Minutes, Snowfall, Temperature, Traffic, WidthCm, max_grams, max_lanes,
+}
 
 // The most snow that can land on one road in a minute.
 pub const max_road_fall = max_lanes * max_fall
@@ -83,6 +85,12 @@ pub fn Road.set_weather(edit self, at: Size, snowfall: Snowfall, pavement: Tempe
   @lanes[at].pavement = pavement
 }
 
+pub fn Road.set_traffic(edit self, at: Size, traffic: Traffic) {
+  proved require at < @lanes.size
+
+  @lanes[at].traffic = traffic
+}
+
 // Pushes a lane's snow to one side, and returns its weight. On a lane, it lands as a ridge.
 pub fn Road.plow(edit self, at: Size, side: Side) -> Grams {
   proved require at < @lanes.size
@@ -147,5 +155,20 @@ fn Road.run_minute(edit self, curve: Curve) {
     drained = @lanes[at].drain()
     @runoff += drained.water
     @salt_lost += drained.salt
+  }
+
+  @carry_traffic()
+}
+
+fn Road.carry_traffic(edit self) {
+  claim every at, lane in @lanes { lane.glaze == (old @lanes)[at].glaze }
+
+  for at in 0..@lanes.size {
+    invariant @fallen == @lanes.sum(lane => lane.held()) + @left.held() + @right.held() + @runoff
+    invariant @salt_spread == @lanes.sum(lane => lane.salt) + @salt_lost
+
+    thrown = @lanes[at].carry_traffic()
+    if at == 0 { @left.catch_splash(thrown) } else { @lanes[at - 1].snow += thrown }
+    if at == @lanes.size - 1 { @right.catch_splash(thrown) } else { @lanes[at + 1].snow += thrown }
   }
 }

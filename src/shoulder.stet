@@ -63,6 +63,14 @@ pub fn Shoulder.receive(edit self, snow: Grams) {
   @bank += rest
 }
 
+// Takes snow that tires splash off the road, which leaves no ridges.
+pub fn Shoulder.catch_splash(edit self, snow: Grams) {
+  proved require @held() + snow <= max_grams
+  claim @held() == old @held() + snow
+
+  @bank += snow
+}
+
 // Pushes a junction's ridge aside onto the bank, and returns its weight.
 pub fn Shoulder.clear_junction(edit self, at: Size) -> Grams {
   proved require at < @junctions.size and @held() <= max_grams

@@ -7,6 +7,7 @@ export const max_width_cm = 2_000
 export const max_lanes = 32
 export const max_snowfall = 60_000
 export const max_salt_rate = 1_000
+export const max_traffic = 6_000
 export const min_temperature = -1_000
 export const max_temperature = 1_000
 export const max_minutes = 527_040  // This is a leap year.
@@ -27,6 +28,12 @@ pub type Snowfall = Int where 0 <= it <= max_snowfall
 // Grams on each square meter in one pass.
 pub type SaltRate = Int where 0 <= it <= max_salt_rate
 
+// Vehicles in an hour.
+pub type Traffic = Int where 0 <= it <= max_traffic
+
+// The millionths of something that one vehicle moves.
+pub type Wear = Int where 0 <= it <= 10_000
+
 // Tenths of a degree Celsius.
 pub type Temperature = Int where min_temperature <= it <= max_temperature
 
@@ -36,4 +43,11 @@ pub fn share(amount: Grams, part: Int, whole: Int) -> Grams {
   claim result == amount * part / whole and result <= amount
 
   Int(i128(amount) * i128(part) / i128(whole))
+}
+
+// Returns the part of an amount that a minute's traffic moves.
+pub fn worn(amount: Grams, traffic: Traffic, wear: Wear) -> Grams {
+  claim result <= amount
+
+  share(amount, traffic * wear, 60 * 1_000_000)
 }
