@@ -179,6 +179,16 @@ export fn Storm.set_traffic(edit self, id: LaneId, vehicles_per_hour: Int) fails
   @roads[id.road].set_traffic(id.lane, traffic)
 }
 
+// Sets how many vehicles drive through a junction's mouth from now on. It starts with none.
+export fn Storm.set_junction_traffic(edit self, id: JunctionId, vehicles_per_hour: Int)
+    fails Problem {
+  claim if fails { identical(self, old self) }
+
+  @check_junction(id)
+  traffic = Traffic.of(vehicles_per_hour) else fail :bad_traffic
+  @roads[id.road].set_junction_traffic(id.side, id.junction, traffic)
+}
+
 // Makes a pass, which takes no time on the clock. A truck that's short of salt still plows, and
 // spreads what it has.
 export fn Storm.make_pass(edit self, pass: Pass) -> PassReport fails Problem {

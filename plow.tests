@@ -240,7 +240,20 @@ test "traffic ices an unsalted lane, and helps to clear a salted one" {
   expect salted.lane(left_lane).surface == :wet and salted.road(0).left_bank > 0
 }
 
+test "cars from a side street drag its ridge into the nearest lane" {
+  var storm = snowy_lanes()
+  (side, near, blade) =
+    each((Side.left, left_lane, Blade.left), (Side.right, right_lane, Blade.right))
+  street = storm.add_junction(0, side, 10)
+  _ = storm.plow(near, blade)
+  storm.set_junction_traffic(street, 120)
+  storm.advance(1)
+  expect storm.junction(street).ridge == 39_920 and storm.lane(near).snow == 80
+}
+
 test "traffic that makes no sense is refused" {
   var storm = two_lanes()
+  street = storm.add_junction(0, :left, 10)
+  expect storm.set_junction_traffic(street, each(-1, 6001)) fails :bad_traffic
   expect storm.set_traffic(left_lane, each(-1, 6001)) fails :bad_traffic
 }

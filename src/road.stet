@@ -91,6 +91,12 @@ pub fn Road.set_traffic(edit self, at: Size, traffic: Traffic) {
   @lanes[at].traffic = traffic
 }
 
+pub fn Road.set_junction_traffic(edit self, side: Side, at: Size, traffic: Traffic) {
+  proved require at < @shoulder(side).junctions.size
+
+  if side == :left { @left.set_traffic(at, traffic) } else { @right.set_traffic(at, traffic) }
+}
+
 // Pushes a lane's snow to one side, and returns its weight. On a lane, it lands as a ridge.
 pub fn Road.plow(edit self, at: Size, side: Side) -> Grams {
   proved require at < @lanes.size
@@ -171,4 +177,7 @@ fn Road.carry_traffic(edit self) {
     if at == 0 { @left.catch_splash(thrown) } else { @lanes[at - 1].snow += thrown }
     if at == @lanes.size - 1 { @right.catch_splash(thrown) } else { @lanes[at + 1].snow += thrown }
   }
+
+  @lanes[0].snow += @left.carry_traffic()
+  @lanes[@lanes.size - 1].snow += @right.carry_traffic()
 }

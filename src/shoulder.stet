@@ -1,12 +1,15 @@
 // The ground beside a road, where plowed snow ends up, and the junctions that open through it.
 
-import ./units { Grams, Meters, max_grams, share }
+import ./units { Grams, Meters, Traffic, max_grams, share, worn }
+
+// The millionths of a junction's ridge that each vehicle drags into the road.
+const dragging = 1000
 
 // A side of a road, as the console's map has it, whichever way a truck is driving.
 pub type Side = left | right
 
 // The mouth of a side road or a driveway.
-pub data Junction { width: Meters, ridge: Grams = 0 }
+pub data Junction { width: Meters, traffic: Traffic = 0, ridge: Grams = 0 }
 
 pub type Shoulder {
   length: Meters,
@@ -42,6 +45,13 @@ pub fn Shoulder.add_junction(edit self, width: Meters) -> Bool {
   if @junctions.sum(junction => junction.width) + width > @length { return false }
   @junctions.push(Junction { width })
   true
+}
+
+pub fn Shoulder.set_traffic(edit self, at: Size, traffic: Traffic) {
+  proved require at < @junctions.size
+  claim @held() == old @held()
+
+  @junctions[at].traffic = traffic
 }
 
 // Takes snow that's thrown off the road along its whole length. Each junction gets the part that
@@ -80,4 +90,23 @@ pub fn Shoulder.clear_junction(edit self, at: Size) -> Grams {
   ridge = replace(edit @junctions[at].ridge, 0)
   @bank += ridge
   ridge
+}
+
+// Drives a minute's traffic through the junctions, and returns the snow that it drags into the
+// road.
+pub fn Shoulder.carry_traffic(edit self) -> Grams {
+  proved require @held() <= max_grams
+  claim @held() + result == old @held()
+
+  var dragged = 0
+  for at in 0..@junctions.size {
+    invariant dragged >= 0 and @held() + dragged == old @held()
+    invariant @junctions.sum(junction => junction.width) <= @length
+
+    snow = worn(@junctions[at].ridge, @junctions[at].traffic, dragging)
+    @junctions[at].ridge -= snow
+    dragged += snow
+  }
+
+  dragged
 }
