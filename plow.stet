@@ -14,6 +14,7 @@ import ./src/truck { Truck }
 import ./src/units {
   Grams, Meters, Minutes, SaltRate, Snowfall, Temperature, Traffic, WidthCm, max_lanes, max_minutes,
 }
+import ./src/warning { Reason, is_blocked, reason_for_pass }
 
 // A road's lanes are numbered from 0, from its left to its right as the console's map has them.
 pub data LaneId { road: Int, lane: Int }
@@ -88,6 +89,15 @@ pub data RoadReport {
 
   // The part of that salt that's no longer on a lane.
   salt_lost: Grams,
+}
+
+// A lane that's due a pass.
+pub data Warning {
+  lane: LaneId,
+  reason: Reason,
+
+  // The minute when it was last plowed or salted, or none if it's still waiting for its first pass.
+  last_pass: Int?,
 }
 
 // One exercise, with its roads, its trucks and its clock.
@@ -234,6 +244,7 @@ export fn Storm.make_pass(edit self, pass: Pass) -> PassReport fails Problem {
   wanted = rate * road.lanes[pass.lane.lane].area
   salt_spread = truck.dispense(wanted)
   road.spread(pass.lane.lane, salt_spread)
+  if pass.blade != :raised or salt_spread > 0 { road.record_pass(pass.lane.lane, @minute) }
   PassReport { snow_moved, salt_spread, salt_short: wanted - salt_spread }
 }
 
@@ -317,17 +328,89 @@ export fn Storm.truck(self, id: Int) -> Truck fails Problem {
   @trucks.get(id) else fail :unknown_truck
 }
 
+// Returns the lanes that are due a pass, by road and then from left to right.
+export fn Storm.warnings(self) -> List<Warning> {
+  claim every id: LaneId { result.any(warning => warning.lane == id) == @is_due(id) }
+
+  var warnings = List<Warning>()
+  for road in 0..@roads.size {
+    invariant every id: LaneId {
+      warnings.any(warning => warning.lane == id) == (id.road < road and @is_due(id))
+    }
+
+    for at, lane in @roads[road].lanes {
+      invariant every id: LaneId {
+        warnings.any(warning => warning.lane == id)
+          == ((id.road, id.lane) < (road, at) and @is_due(id))
+      }
+
+      reason = reason_for_pass(lane, @curve) else continue
+      warnings.push(Warning { lane: LaneId { road, lane: at }, reason, last_pass: lane.last_pass })
+    }
+  }
+
+  warnings
+}
+
+spec fn Storm.is_due(self, id: LaneId) -> Bool {
+  @has_lane(id) and reason_for_pass(@roads[id.road].lanes[id.lane], @curve) is not none
+}
+
+// Returns the junctions that a ridge is blocking, by road, with the left side's first.
+export fn Storm.blocked_junctions(self) -> List<JunctionId> {
+  claim every id: JunctionId { result.has(id) == @has_blocked(id) }
+
+  var blocked = List<JunctionId>()
+  for road in 0..@roads.size {
+    invariant every id: JunctionId { blocked.has(id) == (id.road < road and @has_blocked(id)) }
+
+    blocked.append(@blocked_beside(road, :left))
+    blocked.append(@blocked_beside(road, :right))
+  }
+
+  blocked
+}
+
+fn Storm.blocked_beside(self, road: Size, side: Side) -> List<JunctionId> {
+  proved require road < @roads.size
+  claim every id: JunctionId {
+    result.has(id) == (id.road == road and id.side == side and @has_blocked(id))
+  }
+
+  var blocked = List<JunctionId>()
+  for at, junction in @roads[road].shoulder(side).junctions {
+    invariant every id: JunctionId {
+      blocked.has(id)
+        == (id.road == road and id.side == side and id.junction < at and @has_blocked(id))
+    }
+
+    if is_blocked(junction) { blocked.push(JunctionId { road, side, junction: at }) }
+  }
+
+  blocked
+}
+
+spec fn Storm.has_blocked(self, id: JunctionId) -> Bool {
+  @has_junction(id) and is_blocked(@roads[id.road].shoulder(id.side).junctions[id.junction])
+}
+
+spec fn Storm.has_lane(self, id: LaneId) -> Bool {
+  0 <= id.road < @roads.size and 0 <= id.lane < @roads[id.road].lanes.size
+}
+
+spec fn Storm.has_junction(self, id: JunctionId) -> Bool {
+  0 <= id.road < @roads.size and 0 <= id.junction < @roads[id.road].shoulder(id.side).junctions.size
+}
+
 fn Storm.check_lane(self, id: LaneId) fails Problem {
-  claim succeeds == (0 <= id.road < @roads.size and 0 <= id.lane < @roads[id.road].lanes.size)
+  claim succeeds == @has_lane(id)
 
   road = @roads.get(id.road) else fail :unknown_road
   if not 0 <= id.lane < road.lanes.size { fail :unknown_lane }
 }
 
 fn Storm.check_junction(self, id: JunctionId) fails Problem {
-  claim succeeds
-    == (0 <= id.road < @roads.size
-      and 0 <= id.junction < @roads[id.road].shoulder(id.side).junctions.size)
+  claim succeeds == @has_junction(id)
 
   road = @roads.get(id.road) else fail :unknown_road
   if not 0 <= id.junction < road.shoulder(id.side).junctions.size { fail :unknown_junction }

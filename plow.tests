@@ -257,3 +257,31 @@ test "traffic that makes no sense is refused" {
   expect storm.set_junction_traffic(street, each(-1, 6001)) fails :bad_traffic
   expect storm.set_traffic(left_lane, each(-1, 6001)) fails :bad_traffic
 }
+
+test "warnings follow a ridge across the road and into a junction" {
+  var storm = snowy_lanes()
+  street = storm.add_junction(0, :right, 10)
+  expect storm.warnings().is_empty()
+
+  _ = storm.plow(left_lane, :right)
+  expect storm.warnings() == [Warning { lane: right_lane, reason: :ridge, last_pass: none }]
+  expect storm.blocked_junctions().is_empty()
+
+  _ = storm.plow(right_lane, :right)
+  expect storm.warnings().is_empty() and storm.blocked_junctions() == [street]
+
+  _ = storm.clear_junction(street)
+  expect storm.blocked_junctions().is_empty()
+}
+
+test "a warning says when the lane was last worked, and driving through doesn't count" {
+  var storm = snowy_lanes()
+  _ = storm.plow(left_lane, :left)
+  _ = storm.make_pass(Pass { truck: 0, lane: right_lane, blade: :raised, salt_rate: 20 })
+  for lane in [left_lane, right_lane] { storm.set_weather(lane, 2500, -50) }
+  storm.advance(60)
+  expect storm.warnings() == [
+    Warning { lane: left_lane, reason: :deep_snow, last_pass: 60 },
+    Warning { lane: right_lane, reason: :deep_snow, last_pass: none },
+  ]
+}

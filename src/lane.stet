@@ -2,8 +2,8 @@
 
 import ./brine { Curve }
 import ./units {
-  Grams, Snowfall, SquareMeters, Temperature, Traffic, max_area, max_grams, max_snowfall, share,
-  worn,
+  Grams, Minutes, Snowfall, SquareMeters, Temperature, Traffic, max_area, max_grams, max_snowfall,
+  share, worn,
 }
 
 // The most snow that can land on one lane in a minute.
@@ -48,6 +48,7 @@ pub data Lane {
   snowfall: Snowfall = 0,
   pavement: Temperature = 0,
   traffic: Traffic = 0,
+  last_pass: Minutes? = none,
 
   // Sixtieths of a gram that have fallen, and don't yet make a whole one.
   flakes: Int where 0 <= it < 60 = 0,

@@ -121,6 +121,12 @@ pub fn Road.spread(edit self, at: Size, salt: Grams) {
   @salt_spread += salt
 }
 
+pub fn Road.record_pass(edit self, at: Size, minute: Minutes) {
+  proved require at < @lanes.size
+
+  @lanes[at].last_pass = minute
+}
+
 pub fn Road.clear_junction(edit self, side: Side, at: Size) -> Grams {
   proved require at < @shoulder(side).junctions.size
 

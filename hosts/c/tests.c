@@ -68,6 +68,24 @@ static void a_pass_leaves_a_ridge_and_empties_the_truck(plow_Storm *storm) {
   EXPECT(OK(PassReport, plow_Storm_make_pass(storm, &pass)).salt_spread == 0);
 }
 
+static void warnings_come_back_as_lists(plow_Storm *storm) {
+  plow_JunctionId street = OK(JunctionId, plow_Storm_add_junction(storm, 0, plow_Side_left, 10));
+  plow_Pass pass = {.truck = OK(Int, plow_Storm_add_truck(storm, 0)), .lane = left_lane, .blade = plow_Blade_left};
+  snow_piles_up(storm);
+  OK(PassReport, plow_Storm_make_pass(storm, &pass));
+  DO(plow_Storm_advance(storm, 150));
+
+  plow_WarningList warnings = plow_Storm_warnings(storm);
+  EXPECT(warnings.size == 1 && warnings.data[0].lane.lane == 0);
+  EXPECT(warnings.data[0].reason == plow_Reason_deep_snow);
+  EXPECT(warnings.data[0].last_pass.is_some && warnings.data[0].last_pass.value == 90);
+  plow_drop_WarningList(&warnings);
+
+  plow_JunctionIdList blocked = plow_Storm_blocked_junctions(storm);
+  EXPECT(blocked.size == 1 && blocked.data[0].side == street.side && blocked.data[0].junction == street.junction);
+  plow_drop_JunctionIdList(&blocked);
+}
+
 static void mistakes_are_refused_and_the_exercise_goes_on(plow_Storm *storm) {
   REFUSED(Storm, plow_Storm_new((plow_FreezingPointSlice){NULL, 0}), bad_freezing_table);
   REFUSED(Int, plow_Storm_add_road(storm, 100, (plow_IntSlice){NULL, 0}), bad_lane_count);
@@ -86,6 +104,7 @@ int main(void) {
   void (*const tests[])(plow_Storm *) = {
       snow_piles_up,
       a_pass_leaves_a_ridge_and_empties_the_truck,
+      warnings_come_back_as_lists,
       mistakes_are_refused_and_the_exercise_goes_on,
   };
 

@@ -1,0 +1,50 @@
+// When a lane or a junction is due another pass.
+
+import ./brine { Curve }
+import ./lane { Lane, icy_from, snowy_from }
+import ./shoulder { Junction }
+
+// The grams of loose snow on each square meter that call for a plow, which is about 2.5 cm.
+export const deep_from = 2_500
+
+// The grams across each meter of a junction's mouth that block it.
+export const blocked_from = 5_000
+
+// How far above its brine's freezing point a wet lane has to be, in tenths of a degree.
+export const safe_margin = 10
+
+// Why a lane is due a pass. If several fit, it's the first.
+pub table Reason | advice: Str {
+  refrozen       | "meltwater has refrozen, so salt it"
+  packed_ice     | "snow is packed to ice, so salt it and then plow"
+  ridge          | "a ridge lies in the lane, so plow it"
+  deep_snow      | "the snow is deep, so plow it"
+  weak_brine     | "it's wet and close to freezing, so salt it"
+}
+
+// Returns a sentence to show the dispatcher.
+export fn Reason.describe(self) -> Str { @advice }
+
+pub fn reason_for_pass(lane: Lane, curve: Curve) -> Reason? {
+  // Ice, a ridge or deep snow is never passed over, and a lane with nothing on it is left in peace.
+  claim if lane.glaze + lane.packed >= icy_from * lane.area { result is not none }
+  claim if lane.ridge >= snowy_from * lane.area or lane.snow >= deep_from * lane.area {
+    result is not none
+  }
+
+  claim if lane.held() == 0 { result is none }
+
+  // No wet lane starts to refreeze without a warning.
+  claim if lane.surface() == :wet and lane.is_freezing(curve) { result is not none }
+
+  surface = lane.surface()
+  if surface == :glazed { return :refrozen }
+  if surface == :packed { return :packed_ice }
+  if lane.ridge >= snowy_from * lane.area { return :ridge }
+  if lane.snow >= deep_from * lane.area { return :deep_snow }
+
+  margin = lane.pavement - curve.freezing_point(lane.salt, lane.water)
+  if surface == :wet and margin < safe_margin { :weak_brine } else { none }
+}
+
+pub fn is_blocked(junction: Junction) -> Bool { junction.ridge >= blocked_from * junction.width }
