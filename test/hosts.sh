@@ -10,3 +10,10 @@ compile() {
 
 compile tests
 dist/tests
+
+# The demo's night has a ridge, a truck that runs out, and a lane that refreezes for want of salt.
+compile console
+dist/console > dist/night.txt
+grep -q 'Mill Street is blocked by a ridge' dist/night.txt
+grep -q '116 kg of salt spread, 244 kg SHORT' dist/night.txt
+grep -q 'Farm Road lane 0 is due another pass: meltwater has refrozen' dist/night.txt
