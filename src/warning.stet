@@ -13,12 +13,13 @@ export const blocked_from = 5_000
 // How far above its brine's freezing point a wet lane has to be, in tenths of a degree.
 export const safe_margin = 10
 
-// Why a lane is due a pass. If several fit, it's the first.
+// Why a lane is due a pass. If several fit, it's the first. Plowing comes before salting, since
+// salt is wasted on deep snow.
 pub table Reason | advice: Str {
-  refrozen       | "meltwater has refrozen, so salt it"
-  packed_ice     | "snow is packed to ice, so salt it and then plow"
   ridge          | "a ridge lies in the lane, so plow it"
   deep_snow      | "the snow is deep, so plow it"
+  refrozen       | "meltwater has refrozen, so salt it"
+  packed_ice     | "snow is packed to ice, so salt it and then plow"
   weak_brine     | "it's wet and close to freezing, so salt it"
 }
 
@@ -34,14 +35,15 @@ pub fn reason_for_pass(lane: Lane, curve: Curve) -> Reason? {
 
   claim if lane.held() == 0 { result is none }
 
-  // No wet lane starts to refreeze without a warning.
+  // A lane that looks merely wet is never refreezing without a warning.
   claim if lane.surface() == :wet and lane.is_freezing(curve) { result is not none }
+
+  if lane.ridge >= snowy_from * lane.area { return :ridge }
+  if lane.snow >= deep_from * lane.area { return :deep_snow }
 
   surface = lane.surface()
   if surface == :glazed { return :refrozen }
   if surface == :packed { return :packed_ice }
-  if lane.ridge >= snowy_from * lane.area { return :ridge }
-  if lane.snow >= deep_from * lane.area { return :deep_snow }
 
   margin = lane.pavement - curve.freezing_point(lane.salt, lane.water)
   if surface == :wet and margin < safe_margin { :weak_brine } else { none }
