@@ -285,3 +285,138 @@ test "a warning says when the lane was last worked, and driving through doesn't 
     Warning { lane: right_lane, reason: :deep_snow, last_pass: none },
   ]
 }
+
+type Which = Int where 0 <= it <= 2
+
+// These are narrow so that a short run crosses the freezing table and empties the truck.
+type Wintry = Int where -250 <= it <= 50
+type Dose = Int where 0 <= it <= 60
+type Load = Int where 0 <= it <= 5000
+type Pause = Int where 0 <= it <= 40
+
+// Something that a dispatcher can do to one of three lanes.
+type Order =
+  | weather(Which, Snowfall, Wintry)
+  | traffic(Which, Traffic)
+  | pass(Which, Blade, Dose)
+  | load(Load)
+  | clear(Side)
+  | wait(Pause)
+
+const hopper = 10_000
+
+// Returns a storm in full swing on one road of three lanes, with a junction on each side.
+fn busy_road() -> Storm {
+  var storm = Storm.new(rock_salt)
+  _ = storm.add_road(37, [310, 365, 290])
+  _ = storm.add_truck(hopper)
+  for side in Side.all {
+    storm.set_junction_traffic(storm.add_junction(0, side, 7), 90)
+  }
+
+  for lane in 0..3 {
+    storm.set_weather(LaneId { road: 0, lane }, 500, -30)
+    storm.salt(LaneId { road: 0, lane }, 5 * lane)
+  }
+
+  storm
+}
+
+fn Storm.obey(edit self, order: Order) {
+  match order {
+    :weather(lane, snowfall, pavement) => @set_weather(LaneId { road: 0, lane }, snowfall, pavement)
+    :traffic(lane, vehicles) => @set_traffic(LaneId { road: 0, lane }, vehicles)
+    :pass(lane, blade, salt_rate) =>
+      _ = @make_pass(Pass { truck: 0, lane: LaneId { road: 0, lane }, blade, salt_rate })
+    :load(grams) if @truck(0).salt + grams > hopper => {
+      expect @load_salt(0, grams) fails :overloaded
+    }
+    :load(grams) => @load_salt(0, grams)
+    :clear(side) => _ = @clear_junction(JunctionId { road: 0, side, junction: 0 })
+    :wait(minutes) => @advance(minutes)
+  }
+}
+
+fn Storm.all_lanes(self) -> List<LaneReport> {
+  [0, 1, 2].map(lane => @lane(LaneId { road: 0, lane }))
+}
+
+test "the reports account for all the snow that was forecast and salt that was loaded" (
+  orders: List<Order>,
+) {
+  var storm = busy_road()
+  var rates = [500, 500, 500]
+  var sixtieths = [0, 0, 0]
+  var loaded = storm.truck(0).spread
+  for order in orders {
+    room = hopper - storm.truck(0).salt
+    storm.obey(order)
+    lanes = storm.all_lanes()
+    match order {
+      :weather(lane, snowfall, _) => rates[lane] = snowfall
+      :load(grams) => if grams <= room { loaded += grams }
+      :wait(minutes) => for at, lane in lanes {
+        sixtieths[at] += minutes * rates[at] * lane.area_m2
+      }
+      :traffic(..) | :pass(..) | :clear(_) => {}
+    }
+
+    road = storm.road(0)
+    on_lanes = lanes.sum(lane => lane.snow + lane.ridge + lane.packed + lane.glaze + lane.water)
+    ridges = Side.all.sum(side => storm.junction(JunctionId { road: 0, side, junction: 0 }).ridge)
+    expect on_lanes + ridges + road.left_bank + road.right_bank + road.runoff
+      == sixtieths.sum(n => n / 60)
+    expect lanes.sum(lane => lane.salt) + road.salt_lost + storm.truck(0).salt == loaded
+  }
+}
+
+// Reads the table as a person would, in floating point and with none of the library's code.
+fn plain_freezing_point(lane: LaneReport) -> F64 {
+  strength = if lane.salt == 0 {
+    0.0
+  } else {
+    1000.0 * F64(lane.salt) / F64(lane.salt + lane.water)
+  }
+
+  for at in 1..rock_salt.size {
+    (weak, strong) = (rock_salt[at - 1], rock_salt[at])
+    along = (strength - F64(weak.strength)) / F64(strong.strength - weak.strength)
+    if along <= 1.0 {
+      return F64(weak.temperature) + along * F64(strong.temperature - weak.temperature)
+    }
+  }
+
+  -211.0
+}
+
+test "a wet lane refreezes when it's colder than the table says, and only then" (
+  orders: List<Order>,
+) {
+  var storm = busy_road()
+  for order in orders {
+    storm.obey(order)
+    before = storm.all_lanes()
+    storm.advance(1)
+    for at, after in storm.all_lanes() {
+      degrees_under = plain_freezing_point(before[at]) - F64(before[at].pavement)
+
+      // Floating point can't settle a tie. The tests of a lane have one.
+      if degrees_under.abs() < 1e-9 { continue }
+      expect (after.glaze > before[at].glaze) == (before[at].water > 0 and degrees_under > 0.0)
+    }
+  }
+}
+
+test "one long step is the same as many short ones" (orders: List<Order>) {
+  var long = busy_road(), short = busy_road()
+  for order in orders {
+    long.obey(order)
+    if order is :wait(minutes) {
+      for _ in 0..minutes { short.advance(1) }
+    } else {
+      short.obey(order)
+    }
+  }
+
+  expect long == short
+}
