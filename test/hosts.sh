@@ -11,6 +11,9 @@ compile() {
 compile tests
 dist/tests
 
+compile scale
+dist/scale
+
 # The demo's night has a ridge, a truck that runs out, and a lane that refreezes for want of salt.
 compile console
 dist/console > dist/night.txt

@@ -1,33 +1,7 @@
 // Calls the library as a console would, to check what crosses between C and Stet.
-#include <stdio.h>
-#include <stdlib.h>
 #include <string.h>
 
-#include "plow.h"
-
-#define EXPECT(condition) \
-  do { \
-    if (!(condition)) { \
-      fprintf(stderr, "tests.c:%d: failed: %s\n", __LINE__, #condition); \
-      exit(1); \
-    } \
-  } while (0)
-
-// Gives what a call returned, and fails the test if the call was refused.
-#define OK(type, call) \
-  ({ \
-    plow_##type##OrProblem answer = (call); \
-    EXPECT(answer.kind == plow_##type##OrProblem_ok); \
-    answer.ok; \
-  })
-
-#define DO(call) EXPECT((call).kind == plow_NothingOrProblem_ok)
-
-#define REFUSED(type, call, problem) \
-  do { \
-    plow_##type##OrProblem answer = (call); \
-    EXPECT(answer.kind == plow_##type##OrProblem_failed && answer.failed == plow_Problem_##problem); \
-  } while (0)
+#include "expect.h"
 
 static const plow_LaneId left_lane = {.road = 0, .lane = 0};
 static const plow_LaneId right_lane = {.road = 0, .lane = 1};
