@@ -8,7 +8,9 @@ must not panic
 import ./src/brine { Curve, FreezingPoint }
 import ./src/lane { Surface }
 import ./src/problem { Problem }
-import ./src/road { Road, is_plowed, max_road_fall, refroze_only_where_cold }
+import ./src/road {
+  Road, has_same_glaze, is_plowed, max_road_fall, mild_lanes_never_froze, refroze_only_where_cold,
+}
 import ./src/shoulder { Side }
 import ./src/truck { Truck }
 import ./src/units {
@@ -112,6 +114,13 @@ pub type Storm {
   claim @roads.sum(road => road.salt_spread) == @trucks.sum(truck => truck.spread)
   claim @salt_loaded == @trucks.sum(truck => truck.salt + truck.spread)
 
+  // The table stays as it was supplied, and only time can refreeze a lane.
+  claim every method { identical(@curve, old @curve) }
+  claim every method except [advance] {
+    @roads.size >= old @roads.size
+      and every at, road in old @roads { has_same_glaze(road.lanes, @roads[at].lanes) }
+  }
+
   // This is why no road's totals can overflow.
   claim every road in @roads { road.fallen <= @minute * max_road_fall }
 
@@ -203,6 +212,8 @@ export fn Storm.set_junction_traffic(edit self, id: JunctionId, vehicles_per_hou
 // spreads what it has.
 export fn Storm.make_pass(edit self, pass: Pass) -> PassReport fails Problem {
   spec id = pass.lane
+  claim succeeds
+    == old (@has_lane(id) and 0 <= pass.truck < @trucks.size and 0 <= pass.salt_rate <= 1000)
   claim if fails { identical(self, old self) }
 
   // A blade moves snow next door, and other roads are left alone.
@@ -258,6 +269,7 @@ export fn Storm.clear_junction(edit self, id: JunctionId) -> Grams fails Problem
 
 // Moves the clock on. One long step gives the same result as many short ones.
 export fn Storm.advance(edit self, minutes: Int) fails Problem {
+  claim succeeds == (0 <= minutes <= max_minutes - old @minute)
   claim if fails { identical(self, old self) }
 
   // A wet lane refreezes only in a minute that it begins colder than its brine's freezing point.
@@ -266,6 +278,11 @@ export fn Storm.advance(edit self, minutes: Int) fails Problem {
     every at, road in @roads {
       refroze_only_where_cold((old @roads)[at].lanes, road.lanes, @curve)
     }
+  }
+
+  // However long the step, a lane that's too warm for plain water to freeze gains no ice.
+  claim every at, road in @roads {
+    mild_lanes_never_froze((old @roads)[at].lanes, road.lanes, @curve)
   }
 
   if not 0 <= minutes <= max_minutes - @minute { fail :bad_minutes }

@@ -67,6 +67,9 @@ pub fn Curve.freezing_point(self, salt: Grams, water: Grams) -> Temperature {
     (temperature < result) == @is_colder(temperature, salt, water)
   }
 
+  // Salt never makes water freeze sooner.
+  claim result <= @rows[0].temperature
+
   if salt == 0 { return @rows[0].temperature }
 
   // Strengths are multiplied by the brine's weight, which saves dividing by it.

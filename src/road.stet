@@ -59,6 +59,19 @@ pub spec fn refroze_only_where_cold(before: [Lane], after: [Lane], curve: Curve)
     and every at, lane in before { after[at].glaze <= lane.glaze or lane.is_freezing(curve) }
 }
 
+pub spec fn has_same_glaze(before: [Lane], after: [Lane]) -> Bool {
+  after.size == before.size and every at, lane in before { after[at].glaze == lane.glaze }
+}
+
+// Whether each lane kept its temperature, and gained no glaze unless plain water would freeze on
+// it.
+pub spec fn mild_lanes_never_froze(before: [Lane], after: [Lane], curve: Curve) -> Bool {
+  after.size == before.size and every at, lane in before {
+    after[at].pavement == lane.pavement
+      and (after[at].glaze <= lane.glaze or curve.is_colder(lane.pavement, 0, 1))
+  }
+}
+
 pub fn Road.new(length: Meters, widths: [WidthCm]) -> Road {
   proved require 1 <= widths.size <= max_lanes
   claim result.fallen == 0 and result.salt_spread == 0
@@ -136,10 +149,12 @@ pub fn Road.clear_junction(edit self, side: Side, at: Size) -> Grams {
 pub fn Road.advance(edit self, minutes: Minutes, curve: Curve) {
   proved require @fallen + minutes * max_road_fall <= max_grams
   claim @fallen <= old @fallen + minutes * max_road_fall
+  claim mild_lanes_never_froze(old @lanes, @lanes, curve)
   claim if minutes == 1 { refroze_only_where_cold(old @lanes, @lanes, curve) }
 
   for done in 0..minutes {
     invariant @fallen <= old @fallen + done * max_road_fall
+    invariant mild_lanes_never_froze(old @lanes, @lanes, curve)
     invariant if done == 0 { identical(self, old self) }
     invariant if done == 1 { refroze_only_where_cold(old @lanes, @lanes, curve) }
 
@@ -151,6 +166,7 @@ fn Road.run_minute(edit self, curve: Curve) {
   proved require @fallen + max_road_fall <= max_grams
   claim @fallen <= old @fallen + max_road_fall
   claim refroze_only_where_cold(old @lanes, @lanes, curve)
+  claim mild_lanes_never_froze(old @lanes, @lanes, curve)
 
   for at in 0..@lanes.size {
     invariant @fallen <= old @fallen + at * max_fall
@@ -159,6 +175,7 @@ fn Road.run_minute(edit self, curve: Curve) {
     invariant @salt_spread == @lanes.sum(lane => lane.salt) + @salt_lost
 
     invariant refroze_only_where_cold(old @lanes, @lanes, curve)
+    invariant mild_lanes_never_froze(old @lanes, @lanes, curve)
     invariant every later in at..@lanes.size { identical(@lanes[later], (old @lanes)[later]) }
 
     // This comes first, so that it goes by the brine that the console last saw.
@@ -173,7 +190,8 @@ fn Road.run_minute(edit self, curve: Curve) {
 }
 
 fn Road.carry_traffic(edit self) {
-  claim every at, lane in @lanes { lane.glaze == (old @lanes)[at].glaze }
+  claim has_same_glaze(old @lanes, @lanes)
+  claim every at, lane in @lanes { lane.pavement == (old @lanes)[at].pavement }
 
   for at in 0..@lanes.size {
     invariant @fallen == @lanes.sum(lane => lane.held()) + @left.held() + @right.held() + @runoff
