@@ -12,3 +12,36 @@
 4. **A wet lane refreezes only when it's colder than the supplied freezing point for its brine.**
 5. **No place that needs another pass goes without a warning,** and no clear place gets one.
 6. **A mistyped order doesn't spoil the exercise.** It's refused with a reason, and changes nothing.
+
+## Other rules
+Weights here are per square meter of lane unless they say otherwise.
+
+**Roads and trucks**
+- A lane is the same from end to end, so a bridge or a partly plowed stretch should be a road of its own. Its area is rounded down to whole square meters.
+- A road is 1 to 50,000 m long, with 1 to 32 lanes of 1 to 20 m, and an exercise lasts up to 366 days. These and the other limits in src/units.stet keep the totals within 64 bits.
+- A pass takes no time, and a truck can be anywhere. Travel and reloading times are the console's job.
+- A truck that's short of salt still plows, and spreads what it has over the whole lane. A load that doesn't fit is refused whole.
+
+**Blades**
+- A blade takes all the loose snow and any ridge. It takes half the packed ice if the lane has 50 g of water, and otherwise none. It leaves glaze, water and salt.
+- A junction gets the share of a shoulder's snow that its width is of the road's length. Clearing it moves its ridge to that shoulder's bank.
+- Banks and junction ridges get no snowfall, and don't melt.
+
+**Salt and water**
+- The freezing table must start at plain water and never turn warmer. Brine that's stronger than its last row, and dry salt, freeze as that row does.
+- Each minute, a lane melts or freezes, then catches snow, then drains, and then carries traffic.
+- 3 g melts or freezes in a minute for each degree between the pavement and the freezing point, until the two meet. Glaze melts first, then packed ice, loose snow and ridges. Salt stays in the water that's left.
+- A `wet` lane dissolves up to 10 g of falling snow a minute, even when that makes its brine weak enough to freeze.
+- Water beyond a film of 150 g drains at 2% a minute, and takes its salt along. Nothing evaporates, so only traffic dries a lane.
+
+**Each vehicle**
+- Packs 0.05% of the loose snow. If the lane has a quarter as much water as snow, it instead splashes 0.2% off the lane, half to each side.
+- Knocks down 0.2% of a ridge. Half stays as loose snow, and a quarter goes to each side.
+- Sprays away 0.03% of the water and salt.
+- Drags 0.1% of the ridge at a junction that it uses into the nearest lane.
+
+**Surfaces and warnings**
+- A surface is the first that fits of `glazed` (100 g of glaze), `packed` (100 g of both kinds of ice), `snowy` (250 g of snow and ridge), `wet` (50 g of water) and `dry`.
+- A lane gets one warning, the first that fits of a ridge of 250 g, loose snow of 2,500 g, a `glazed` surface, a `packed` one, and a `wet` one that's less than 1 °C above its freezing point.
+- A warning's last pass is the last one that lowered a blade or spread some salt.
+- A junction is blocked by 5 kg of ridge for each meter of its width.
