@@ -77,5 +77,5 @@ It prints `Lane 1: a ridge lies in the lane, so plow it`.
 - That a long step equals many one-minute steps, which carries the exact refreezing rule over to long ones, and that a lane which is cold enough does refreeze.
 - That the snow counted as fallen matches the forecast, and how fast it melts, packs, drains and scatters.
 - How a shoulder's snow is shared with its junctions, when one counts as blocked, and that a raised blade leaves a lane alone.
-- Which reason a warning gives, the early warning for weak brine, and the copying of figures into reports.
+- Which name a surface gets, which reason a warning gives, the early warning for weak brine, and the copying of figures into reports.
 - The C interface, by the programs in hosts/c, which test/hosts.sh runs.

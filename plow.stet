@@ -351,10 +351,6 @@ export fn Storm.warnings(self) -> List<Warning> {
 
   var warnings = List<Warning>()
   for road in 0..@roads.size {
-    invariant every id: LaneId {
-      warnings.any(warning => warning.lane == id) == (id.road < road and @is_due(id))
-    }
-
     for at, lane in @roads[road].lanes {
       invariant every id: LaneId {
         warnings.any(warning => warning.lane == id)

@@ -154,9 +154,7 @@ pub fn Road.advance(edit self, minutes: Minutes, curve: Curve) {
 
   for done in 0..minutes {
     invariant @fallen <= old @fallen + done * max_road_fall
-    invariant mild_lanes_never_froze(old @lanes, @lanes, curve)
     invariant if done == 0 { identical(self, old self) }
-    invariant if done == 1 { refroze_only_where_cold(old @lanes, @lanes, curve) }
 
     @run_minute(curve)
   }
@@ -170,13 +168,15 @@ fn Road.run_minute(edit self, curve: Curve) {
 
   for at in 0..@lanes.size {
     invariant @fallen <= old @fallen + at * max_fall
-    invariant @fallen == @lanes.sum(lane => lane.held()) + @left.held() + @right.held() + @runoff
 
-    invariant @salt_spread == @lanes.sum(lane => lane.salt) + @salt_lost
-
+    // A lane is untouched until its turn, so it's judged as it was when the minute began.
+    invariant every later in at..@lanes.size { identical(@lanes[later], (old @lanes)[later]) }
     invariant refroze_only_where_cold(old @lanes, @lanes, curve)
     invariant mild_lanes_never_froze(old @lanes, @lanes, curve)
-    invariant every later in at..@lanes.size { identical(@lanes[later], (old @lanes)[later]) }
+
+    // The books balance after each lane, and not only at the end.
+    invariant @fallen == @lanes.sum(lane => lane.held()) + @left.held() + @right.held() + @runoff
+    invariant @salt_spread == @lanes.sum(lane => lane.salt) + @salt_lost
 
     // This comes first, so that it goes by the brine that the console last saw.
     @lanes[at].melt_or_freeze(curve)

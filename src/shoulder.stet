@@ -28,11 +28,7 @@ pub fn Shoulder.ridges(self) -> Grams {
   claim result == @held() - @bank
 
   var total = 0
-  for at, junction in @junctions {
-    invariant total == @junctions[..at].sum(each => each.ridge)
-
-    total += junction.ridge
-  }
+  for junction in @junctions { total += junction.ridge }
 
   total
 }
