@@ -286,6 +286,95 @@ test "a warning says when the lane was last worked, and driving through doesn't 
   ]
 }
 
+const only_lane = LaneId { road: 0, lane: 0 }
+
+// Returns a storm with an empty truck, and one road with a single lane of 1,000 m².
+fn one_lane() -> Storm {
+  var storm = Storm.new(rock_salt)
+  _ = storm.add_road(250, [400])
+  _ = storm.add_truck(100_000)
+  storm
+}
+
+// Returns one lane at minute 65, on which `grams` of snow have melted on each square meter.
+fn damp_lane(grams: Int) -> Storm {
+  var storm = one_lane()
+  storm.set_weather(only_lane, grams, 20)
+  storm.advance(60)
+  storm.set_weather(only_lane, 0, 20)
+  storm.advance(5)
+  storm
+}
+
+// Returns that lane after a further hour at -5 °C.
+fn frozen_lane(grams: Int) -> Storm {
+  var storm = damp_lane(grams)
+  storm.set_weather(only_lane, 0, -50)
+  storm.advance(60)
+  storm
+}
+
+fn warning_of(reason: Reason, last_pass: Int? = none) -> Warning {
+  Warning { lane: only_lane, reason, last_pass }
+}
+
+test "a thin film of water is warned of all the way from wet to glazed" {
+  var storm = damp_lane(90)
+  expect storm.lane(only_lane) is LaneReport { surface: :wet, water: 90_000, .. }
+  expect storm.warnings().is_empty()
+
+  storm.set_weather(only_lane, 0, -50)
+  storm.advance(1)
+  expect storm.lane(only_lane) is LaneReport { surface: :wet, glaze: 15_000, water: 75_000, .. }
+  expect storm.warnings() == [warning_of(:weak_brine)]
+
+  storm.advance(2)
+  expect storm.lane(only_lane) is LaneReport { surface: :glazed, glaze: 45_000, water: 45_000, .. }
+  expect storm.warnings() == [warning_of(:refrozen)]
+
+  storm.advance(57)
+  expect storm.lane(only_lane) is LaneReport { surface: :glazed, glaze: 90_000, water: 0, .. }
+  expect storm.warnings() == [warning_of(:refrozen)]
+}
+
+test "the least water that makes a lane wet is enough to glaze it" {
+  enough = frozen_lane(50)
+  expect enough.lane(only_lane) is LaneReport { surface: :glazed, glaze: 50_000, .. }
+  expect enough.warnings() == [warning_of(:refrozen)]
+
+  too_little = frozen_lane(49)
+  expect too_little.lane(only_lane) is LaneReport { surface: :dry, glaze: 49_000, .. }
+  expect too_little.warnings().is_empty()
+}
+
+test "fresh snow doesn't hide thin glaze" {
+  var storm = frozen_lane(90)
+  storm.set_weather(only_lane, 300, -50)
+  storm.advance(60)
+  expect storm.lane(only_lane) is LaneReport { surface: :glazed, snow: 300_000, glaze: 90_000, .. }
+  expect storm.warnings() == [warning_of(:refrozen)]
+}
+
+test "a blade leaves thin glaze and its warning, and enough salt clears both" {
+  var storm = frozen_lane(90)
+  expect storm.plow(only_lane, :right) == 0
+  expect storm.warnings() == [warning_of(:refrozen, 125)]
+
+  storm.salt(only_lane, 20)
+  storm.advance(30)
+  expect storm.lane(only_lane) is LaneReport { surface: :wet, glaze: 0, water: 90_000, .. }
+  expect storm.warnings().is_empty()
+}
+
+test "too little salt leaves a lane glazed, though its brine has stopped freezing" {
+  var storm = damp_lane(90)
+  storm.salt(only_lane, 3)
+  storm.set_weather(only_lane, 0, -50)
+  storm.advance(120)
+  expect storm.lane(only_lane) is LaneReport { surface: :glazed, glaze: 54_429, water: 35_571, .. }
+  expect storm.warnings() == [warning_of(:refrozen, 65)]
+}
+
 type Which = Int where 0 <= it <= 2
 
 // These are narrow so that a short run crosses the freezing table and empties the truck.
