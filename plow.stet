@@ -294,6 +294,11 @@ export fn Storm.advance(edit self, minutes: Int) fails Problem {
 export fn Storm.clock(self) -> Int { @minute }
 
 export fn Storm.lane(self, id: LaneId) -> LaneReport fails Problem {
+  // Water that would make a lane wet never passes for dry, however much of it has frozen.
+  claim if succeeds and result.water + result.glaze >= 50 * result.area_m2 {
+    result.surface != :dry
+  }
+
   @check_lane(id)
   lane = @roads[id.road].lanes[id.lane]
   LaneReport {

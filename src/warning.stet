@@ -35,6 +35,9 @@ pub fn reason_for_pass(lane: Lane, curve: Curve) -> Reason? {
 
   claim if lane.held() == 0 { result is none }
 
+  // A lane that has frozen until it's no longer wet isn't taken to be safe.
+  claim if lane.water < 50 * lane.area <= lane.water + lane.glaze { result is not none }
+
   // A lane that looks merely wet is never refreezing without a warning.
   claim if lane.surface() == :wet and lane.is_freezing(curve) { result is not none }
 
