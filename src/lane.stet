@@ -32,7 +32,8 @@ const spraying = 300
 // there is water.
 const slush_ratio = 4
 
-// The grams on each square meter that it takes to make a lane icy, snowy or wet.
+// The grams on each square meter that it takes to make a lane icy, snowy or wet. A lane that isn't
+// wet is also glazed if its water and glaze together come to `wet_from`.
 export const icy_from = 100
 export const snowy_from = 250
 export const wet_from = 50
@@ -69,13 +70,16 @@ pub spec fn Lane.is_freezing(self, curve: Curve) -> Bool {
 }
 
 pub fn Lane.surface(self) -> Surface {
-  if @glaze >= icy_from * @area { return :glazed }
+  if @glaze >= icy_from * @area or @has_frozen_film() { return :glazed }
   if @packed + @glaze >= icy_from * @area { return :packed }
   if @snow + @ridge >= snowy_from * @area { return :snowy }
   if @has_brine() { :wet } else { :dry }
 }
 
 fn Lane.has_brine(self) -> Bool { @water >= wet_from * @area }
+
+// Whether the lane isn't wet, but would be if its glaze melted.
+fn Lane.has_frozen_film(self) -> Bool { not @has_brine() and @water + @glaze >= wet_from * @area }
 
 // Lets a minute's snow fall, and returns its weight. On a wet lane it dissolves and dilutes the
 // brine, even past the point where that starts to freeze.

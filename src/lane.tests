@@ -63,6 +63,16 @@ test "the surface is named for the worst thing on it" {
   expect Lane { area: 10, water: 499 }.surface() == :dry
 }
 
+test "thin glaze names the surface once the lane is no longer wet" {
+  expect Lane { area: 10, glaze: 999, water: 500 }.surface() == :wet
+  expect Lane { area: 10, glaze: each(1, 999), water: 499 }.surface() == :glazed
+  expect Lane { area: 10, glaze: 250, water: 249 }.surface() == :dry
+
+  covered = Lane { area: 10, packed: 1000, snow: 2500 }
+  expect Lane { ..covered, glaze: 500 }.surface() == :glazed
+  expect Lane { ..covered, glaze: 499 }.surface() == :packed
+}
+
 test "a wet lane dissolves light snow, and heavy snow settles on it" {
   var lane = Lane { area: 10, snowfall: 900, water: 500 }
   expect lane.catch_snow() == 150

@@ -35,6 +35,10 @@ pub fn reason_for_pass(lane: Lane, curve: Curve) -> Reason? {
 
   claim if lane.held() == 0 { result is none }
 
+  // A glazed lane is warned of as refrozen unless it's due a plow, and one with no glaze never is.
+  claim if lane.surface() == :glazed { result is some(:ridge | :deep_snow | :refrozen) }
+  claim if result is some(:refrozen) { lane.glaze > 0 }
+
   // A lane that has frozen until it's no longer wet isn't taken to be safe.
   claim if lane.water < 50 * lane.area <= lane.water + lane.glaze { result is not none }
 
