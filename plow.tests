@@ -375,6 +375,31 @@ test "too little salt leaves a lane glazed, though its brine has stopped freezin
   expect storm.warnings() == [warning_of(:refrozen, 65)]
 }
 
+test "a little snow doesn't hide brine that's close to freezing" {
+  var storm = one_lane()
+  storm.salt(only_lane, 20)
+  storm.set_weather(only_lane, 2000, -20)
+  storm.advance(30)
+  expect storm.lane(only_lane)
+    is LaneReport { surface: :snowy, snow: 577_067, water: 340_835, freezing_point: -26, .. }
+  expect storm.warnings() == [warning_of(:weak_brine, 0)]
+
+  storm.set_weather(only_lane, 2000, -16)
+  expect storm.lane(only_lane).surface == :snowy and storm.warnings().is_empty()
+
+  storm.set_weather(only_lane, 2000, each(-17, -100))
+  expect storm.lane(only_lane).surface == :snowy
+  expect storm.warnings() == [warning_of(:weak_brine, 0)]
+}
+
+test "a little cold snow with no water under it gets no warning" {
+  var storm = one_lane()
+  storm.set_weather(only_lane, 1000, -50)
+  storm.advance(60)
+  expect storm.lane(only_lane) is LaneReport { surface: :snowy, water: 0, .. }
+  expect storm.warnings().is_empty()
+}
+
 type Which = Int where 0 <= it <= 2
 
 // These are narrow so that a short run crosses the freezing table and empties the truck.
