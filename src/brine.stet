@@ -63,7 +63,7 @@ pub spec fn Curve.is_colder(self, temperature: Int, salt: Int, water: Int) -> Bo
 
 // Returns the coldest temperature at which this brine stays liquid.
 pub fn Curve.freezing_point(self, salt: Grams, water: Grams) -> Temperature {
-  claim every temperature: Temperature {
+  claim every temperature: Int {
     (temperature < result) == @is_colder(temperature, salt, water)
   }
 

@@ -42,8 +42,16 @@ pub fn reason_for_pass(lane: Lane, curve: Curve) -> Reason? {
   // A lane that has frozen until it's no longer wet isn't taken to be safe.
   claim if lane.water < 50 * lane.area <= lane.water + lane.glaze { result is not none }
 
-  // A lane that looks merely wet is never refreezing without a warning.
-  claim if lane.surface() == :wet and lane.is_freezing(curve) { result is not none }
+  // Whatever lies on top of it, water is never refreezing without a warning.
+  claim if lane.water + lane.glaze >= 50 * lane.area and lane.is_freezing(curve) {
+    result is not none
+  }
+
+  // The warning comes a degree early, and no other brine is called weak.
+  spec is_near_freezing =
+    lane.water >= 50 * lane.area and curve.is_colder(lane.pavement - 10, lane.salt, lane.water)
+  claim if is_near_freezing { result is not none }
+  claim if result is some(:weak_brine) { is_near_freezing }
 
   if lane.ridge >= snowy_from * lane.area { return :ridge }
   if lane.snow >= deep_from * lane.area { return :deep_snow }
