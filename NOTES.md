@@ -13,6 +13,7 @@
 5. **No place that needs another pass goes without a warning,** and no clear place gets one.
 6. **A mistyped order doesn't spoil the exercise.** It's refused with a reason, and changes nothing.
 7. **Black ice is never called dry.** A lane with 50 g of water and glaze together on each square meter is never `dry`.
+8. **Snow never hides freezing water.** If such a lane is colder than its brine's freezing point, it has a warning, however much or little snow lies on it.
 
 ## Other rules
 Weights here are per square meter of lane unless they say otherwise.
@@ -43,6 +44,6 @@ Weights here are per square meter of lane unless they say otherwise.
 
 **Surfaces and warnings**
 - A surface is the first that fits of `glazed` (100 g of glaze, or less than 50 g of water but 50 g of water and glaze together), `packed` (100 g of both kinds of ice), `snowy` (250 g of snow and ridge), `wet` (50 g of water) and `dry`.
-- A lane gets one warning, the first that fits of a ridge of 250 g, loose snow of 2,500 g, a `glazed` surface, a `packed` one, and a `wet` one that's less than 1 °C above its freezing point.
+- A lane gets one warning, the first that fits of a ridge of 250 g, loose snow of 2,500 g, a `glazed` surface, a `packed` one, and weak brine. That's 50 g of water that's less than 1 °C above its freezing point, whatever the surface is called.
 - A warning's last pass is the last one that lowered a blade or spread some salt.
 - A junction is blocked by 5 kg of ridge for each meter of its width.

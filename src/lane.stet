@@ -76,7 +76,8 @@ pub fn Lane.surface(self) -> Surface {
   if @has_brine() { :wet } else { :dry }
 }
 
-fn Lane.has_brine(self) -> Bool { @water >= wet_from * @area }
+// Whether the lane has enough water to be wet, whatever its surface is called.
+pub fn Lane.has_brine(self) -> Bool { @water >= wet_from * @area }
 
 // Whether the lane isn't wet, but would be if its glaze melted.
 fn Lane.has_frozen_film(self) -> Bool { not @has_brine() and @water + @glaze >= wet_from * @area }

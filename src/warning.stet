@@ -10,7 +10,8 @@ export const deep_from = 2_500
 // The grams across each meter of a junction's mouth that block it.
 export const blocked_from = 5_000
 
-// How far above its brine's freezing point a wet lane has to be, in tenths of a degree.
+// How far above its brine's freezing point a lane has to be, in tenths of a degree, if it has
+// `wet_from` of water.
 export const safe_margin = 10
 
 // Why a lane is due a pass. If several fit, it's the first. Plowing comes before salting, since
@@ -61,7 +62,7 @@ pub fn reason_for_pass(lane: Lane, curve: Curve) -> Reason? {
   if surface == :packed { return :packed_ice }
 
   margin = lane.pavement - curve.freezing_point(lane.salt, lane.water)
-  if surface == :wet and margin < safe_margin { :weak_brine } else { none }
+  if lane.has_brine() and margin < safe_margin { :weak_brine } else { none }
 }
 
 pub fn is_blocked(junction: Junction) -> Bool { junction.ridge >= blocked_from * junction.width }
