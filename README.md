@@ -63,19 +63,28 @@ It prints `Lane 1: a ridge lies in the lane, so plow it`.
 - **A bad number is refused** with a `plow_Problem`, which `plow_Problem_describe` puts in words. A `blade`, `side` or other code that isn't one of its type's constants aborts the process, as does running out of memory.
 - **Free** the storm and the two kinds of list with their `plow_drop_…` functions. Don't use a storm from another thread while a call changes it.
 
-[NOTES.md](NOTES.md) has the rates and thresholds. Three days on 5,000 lanes take about 1.5 seconds.
+Three days on 5,000 lanes take about 1.5 seconds.
+
+## When a lane refreezes
+Weights here are per square meter.
+- A lane is `glazed` if it has 100 g of glaze, or if it has less than 50 g of water but 50 g of water and glaze together. That comes before every other surface, and the lane is warned of as `refrozen` unless a ridge or deep snow comes first.
+- A lane with 50 g of water that's less than 1 °C above its freezing point is warned of `weak_brine`, whatever its surface is called. That's the last of the reasons, and a lane gets one warning at most.
+
+[NOTES.md](NOTES.md) has all the rates and thresholds.
 
 ## What's proved
 - No snow is lost. What fell on a road equals what's on its lanes, across its junctions, in its banks and run off.
 - A lowered blade leaves no loose snow or ridge on its lane. The neighboring lane or shoulder on the ordered side gains exactly what the lane lost, and every other lane and shoulder holds what it did.
 - A truck spreads what was ordered or else all that it has, so an empty one spreads nothing. The lane gains what the truck loses, and all the salt that was loaded is on a truck, on a lane or counted as lost to the roadside.
 - In a step of one minute, a lane gains refrozen ice only if it began colder than the supplied table's freezing point for its brine. In a step of any length, it gains none unless plain water would freeze there. No other call refreezes anything.
-- A lane is warned of if its ice, ridge or loose snow has reached the threshold, or if its surface is `wet` and colder than its freezing point. A lane with no snow, ice or water never is. The junctions that are listed are exactly those that count as blocked.
+- A lane with 50 g of water and glaze together on each square meter is never called `dry`. It has a warning if less than 50 g of that is water, or if it's colder than its brine's freezing point, however much or little snow lies on it.
+- A lane is also warned of if it's `glazed`, if its ice, ridge or loose snow has reached the threshold, or if it has 50 g of water and is less than 1 °C above its freezing point. A lane with no snow, ice or water never is.
+- The junctions that are listed are exactly those that count as blocked.
 - A refused call changes nothing, and nothing overflows or indexes out of range.
 
 ## What's only tested
 - That a long step equals many one-minute steps, which carries the exact refreezing rule over to long ones, and that a lane which is cold enough does refreeze.
 - That the snow counted as fallen matches the forecast, and how fast it melts, packs, drains and scatters.
 - How a shoulder's snow is shared with its junctions, when one counts as blocked, and that a raised blade leaves a lane alone.
-- Which name a surface gets, which reason a warning gives, the early warning for weak brine, and the copying of figures into reports.
+- Which name a surface gets, beyond not being `dry`, which reason a warning gives, and the copying of figures into reports.
 - The C interface, by the programs in hosts/c, which test/hosts.sh runs.
