@@ -1,9 +1,7 @@
 # Notes
 
 ## Open questions
-- **Is a lane that no truck has reached due a "second pass"?** SPEC.md only speaks of second passes. A forgotten lane is the worst one to keep quiet about, so it gets a warning too, which says that it has had no pass yet.
-- **What are a truck's supplies?** SPEC.md names only salt, so fuel and drivers' hours are left to the console.
-- **How fast do snow, salt and traffic act?** SPEC.md gives no rates. Ours are plausible round numbers for practice, and haven't been fitted to a real storm.
+None.
 
 ## What must always hold
 1. **No snow is lost.** Every gram that fell on a road is on a lane, on a shoulder, across a junction or counted as runoff.
@@ -22,6 +20,7 @@ Weights here are per square meter of lane unless they say otherwise.
 - A lane is the same from end to end, so a bridge or a partly plowed stretch should be a road of its own. Its area is rounded down to whole square meters.
 - A road is 1 to 50,000 m long, with 1 to 32 lanes of 1 to 20 m, and an exercise lasts up to 366 days. These and the other limits in src/units.stet keep the totals within 64 bits.
 - A pass takes no time, and a truck can be anywhere. Travel and reloading times are the console's job.
+- Salt is a truck's only supply. Fuel and drivers' hours are left to the console.
 - A truck that's short of salt still plows, and spreads what it has over the whole lane. A load that doesn't fit is refused whole.
 
 **Blades**
@@ -45,5 +44,6 @@ Weights here are per square meter of lane unless they say otherwise.
 **Surfaces and warnings**
 - A surface is the first that fits of `glazed` (100 g of glaze, or less than 50 g of water but 50 g of water and glaze together), `packed` (100 g of both kinds of ice), `snowy` (250 g of snow and ridge), `wet` (50 g of water) and `dry`.
 - A lane gets one warning, the first that fits of a ridge of 250 g, loose snow of 2,500 g, a `glazed` surface, a `packed` one, and weak brine. That's 50 g of water that's less than 1 °C above its freezing point, whatever the surface is called.
+- A lane that has had no pass is warned of too, and its warning says that it has had none.
 - A warning's last pass is the last one that lowered a blade or spread some salt.
 - A junction is blocked by 5 kg of ridge for each meter of its width.

@@ -2,6 +2,8 @@
 
 A library for a dispatcher's console in C, for practicing a long storm. The console keeps the map and the route orders. The library piles up snow on each lane, packs it under traffic, pushes it sideways with each blade, and dilutes salt until the meltwater freezes again. It reports lane conditions, truck supplies and ridges across junctions, and warns where another pass is due.
 
+Its rates are round numbers for practice, and haven't been fitted to a real storm.
+
 ## Build it, and play a night's storm
 
     stet release plow.stet --lib c -o out
