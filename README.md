@@ -84,6 +84,8 @@ Weights here are per square meter.
 - The junctions that are listed are exactly those that count as blocked.
 - A refused call changes nothing, and nothing overflows or indexes out of range.
 
+out/plow.h lists the two `every method` claims of `Storm` under "not proved". They say that the freezing table never changes, and that only `advance` changes a lane's glaze. The header is mistaken: both are proved for each call that they cover, as `stet prove --list-claims` shows, and a release fails if a call breaks either.
+
 ## What's only tested
 - That a long step equals many one-minute steps, which carries the exact refreezing rule over to long ones, and that a lane which is cold enough does refreeze.
 - That the snow counted as fallen matches the forecast, and how fast it melts, packs, drains and scatters.
