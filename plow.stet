@@ -5,13 +5,14 @@
 
 must not panic
 
-import ./src/brine { Curve, FreezingPoint }
-import ./src/lane { Surface }
+import ./src/brine { Curve, FreezingPoint, is_usable_table }
+import ./src/lane { Lane, Surface }
 import ./src/problem { Problem }
 import ./src/road {
-  Road, has_same_glaze, is_plowed, max_road_fall, mild_lanes_never_froze, refroze_only_where_cold,
+  Road, has_same_glaze, is_plowed, only_shoulder_changed, max_road_fall, mild_lanes_never_froze,
+  refroze_only_where_cold,
 }
-import ./src/shoulder { Side }
+import ./src/shoulder { Junction, Side }
 import ./src/truck { Truck }
 import ./src/units {
   Grams, Meters, Minutes, SaltRate, Snowfall, Temperature, Traffic, WidthCm, max_lanes, max_minutes,
@@ -127,7 +128,11 @@ pub type Storm {
 // Begins an exercise. The table of freezing points starts with pure water, and ends at the strength
 // that freezes lowest, which is at most 1,000. Straight lines join its rows.
 export fn Storm.new(freezing_points: [FreezingPoint]) -> Storm fails Problem {
+  claim succeeds == is_usable_table(freezing_points)
   claim if succeeds { result.curve.is_from(freezing_points) }
+  claim if succeeds {
+    result.roads.is_empty() and result.trucks.is_empty() and result.minute == 0
+  }
 
   Storm { curve: Curve(freezing_points) }
 }
@@ -135,7 +140,18 @@ export fn Storm.new(freezing_points: [FreezingPoint]) -> Storm fails Problem {
 // Adds a stretch of road with a shoulder on each side, and returns its number. Roads are numbered
 // from 0. Its lanes start bare, at 0 °C, with no snow falling and no traffic.
 export fn Storm.add_road(edit self, length_m: Int, lane_widths_cm: [Int]) -> Int fails Problem {
+  claim succeeds
+    == (1 <= length_m <= 50_000
+      and 1 <= lane_widths_cm.size <= 32
+      and every width in lane_widths_cm { 100 <= width <= 2000 })
   claim if fails { identical(self, old self) }
+  claim if succeeds {
+    result == old @roads.size
+      and @roads.size == result + 1
+      and @roads[result].is_new(length_m, lane_widths_cm)
+      and identical(@roads[..result], old @roads)
+      and identical(self, Storm { ..old self, roads: @roads })
+  }
 
   length = Meters.of(length_m) else fail :bad_length
   if not 1 <= lane_widths_cm.size <= max_lanes { fail :bad_lane_count }
@@ -149,7 +165,17 @@ export fn Storm.add_road(edit self, length_m: Int, lane_widths_cm: [Int]) -> Int
 // Adds the mouth of a side road or a driveway. A crossroads is a junction on each side.
 export fn Storm.add_junction(edit self, road: Int, side: Side, width_m: Int) -> JunctionId
     fails Problem {
+  claim succeeds
+    == old (0 <= road < @roads.size and 1 <= width_m <= @roads[road].shoulder(side).room())
   claim if fails { identical(self, old self) }
+  claim if succeeds {
+    before = (old self).roads[road]
+    shoulder = before.shoulder(side)
+    junctions = shoulder.junctions + [Junction { width: width_m, traffic: 0, ridge: 0 }]
+    result == JunctionId { road, side, junction: shoulder.junctions.size }
+      and only_road_changed(old self, self, road)
+      and only_shoulder_changed(before, @roads[road], side, shoulder.bank, junctions)
+  }
 
   if not 0 <= road < @roads.size { fail :unknown_road }
   width = Meters.of(width_m) else fail :bad_junction
@@ -161,7 +187,13 @@ export fn Storm.add_junction(edit self, road: Int, side: Side, width_m: Int) -> 
 // Adds an empty truck that can carry `capacity` grams of salt, and returns its number. Trucks are
 // numbered from 0.
 export fn Storm.add_truck(edit self, capacity: Int) -> Int fails Problem {
+  claim succeeds == (0 <= capacity <= 10.power(17))
   claim if fails { identical(self, old self) }
+  claim if succeeds {
+    result == old @trucks.size
+      and @trucks == old @trucks + [Truck { capacity, salt: 0, spread: 0 }]
+      and identical(self, Storm { ..old self, trucks: @trucks })
+  }
 
   @trucks.push(Truck { capacity: Grams.of(capacity) else fail :bad_weight })
   @trucks.size - 1
@@ -410,6 +442,16 @@ fn Storm.blocked_beside(self, road: Size, side: Side) -> List<JunctionId> {
 
 spec fn Storm.has_blocked(self, id: JunctionId) -> Bool {
   @has_junction(id) and is_blocked(@roads[id.road].shoulder(id.side).junctions[id.junction])
+}
+
+// Whether the trucks, the clock and every road but this one are as they were.
+spec fn only_road_changed(before: Storm, after: Storm, road: Int) -> Bool {
+  after.trucks == before.trucks
+    and after.minute == before.minute
+    and after.roads.size == before.roads.size
+    and every other in 0..after.roads.size {
+      other == road or identical(after.roads[other], before.roads[other])
+    }
 }
 
 spec fn Storm.has_lane(self, id: LaneId) -> Bool {

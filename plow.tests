@@ -45,6 +45,13 @@ test "a road that makes no sense is refused" {
   expect storm.add_road(50_000, List.filled(32, 2000)) == 1
 }
 
+test "trucks are numbered from 0, and one that makes no sense takes no number" {
+  var storm = Storm.new(rock_salt)
+  expect storm.add_truck(each(-1, 100_000_000_000_000_001)) fails :bad_weight
+  expect storm.add_truck(0) == 0 and storm.add_truck(500) == 1
+  expect storm.truck(1) == Truck { capacity: 500, salt: 0, spread: 0 }
+}
+
 test "weather that makes no sense is refused" {
   var storm = two_lanes()
   expect storm.set_weather(LaneId { road: each(-1, 1), lane: 0 }, 0, 0) fails :unknown_road

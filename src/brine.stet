@@ -23,6 +23,7 @@ pub type Curve { rows: List<Row> }
 // A table that turns back up is refused. Past its lowest point it's the salt that comes out of the
 // brine and not ice, so following it would refreeze a lane for having too much salt.
 pub fn Curve.new(points: [FreezingPoint]) -> Curve fails Problem {
+  claim succeeds == is_usable_table(points)
   claim if succeeds { result.is_from(points) }
 
   var rows = List<Row>()
@@ -38,6 +39,17 @@ pub fn Curve.new(points: [FreezingPoint]) -> Curve fails Problem {
 
   if rows.is_empty() or rows[0].strength != 0 { fail :bad_freezing_table }
   Curve { rows }
+}
+
+// Whether a table starts at plain water, stays in range, and gets stronger and no warmer.
+pub spec fn is_usable_table(points: [FreezingPoint]) -> Bool {
+  points.size > 0 and points[0].strength == 0 and every at, point in points {
+    0 <= point.strength <= 1000
+      and -1000 <= point.temperature <= 1000
+      and if at > 0 {
+        point.strength > points[at - 1].strength and point.temperature <= points[at - 1].temperature
+      }
+  }
 }
 
 pub spec fn Curve.is_from(self, points: [FreezingPoint]) -> Bool {

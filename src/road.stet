@@ -2,7 +2,7 @@
 
 import ./brine { Curve }
 import ./lane { Lane, max_fall }
-import ./shoulder { Shoulder, Side }
+import ./shoulder { Junction, Shoulder, Side }
 import ./units {
   Grams, Meters, Minutes, Snowfall, Temperature, Traffic, WidthCm, max_grams, max_lanes,
 }
@@ -72,6 +72,45 @@ pub spec fn mild_lanes_never_froze(before: [Lane], after: [Lane], curve: Curve) 
   }
 }
 
+// Whether the road has these measurements, and nothing has happened to it yet.
+pub spec fn Road.is_new(self, length_m: Int, widths_cm: [Int]) -> Bool {
+  @fallen == 0
+    and @salt_spread == 0
+    and @left.length == length_m
+    and @left.junctions.is_empty()
+    and @right.length == length_m
+    and @right.junctions.is_empty()
+    and @lanes.size == widths_cm.size
+    and every at, lane in @lanes {
+      lane.area == length_m * widths_cm[at] / 100
+        and lane is Lane { snowfall: 0, pavement: 0, traffic: 0, last_pass: none, flakes: 0, .. }
+    }
+}
+
+// Whether the shoulder on `side` now has this bank and these junctions, and nothing else changed.
+pub spec fn only_shoulder_changed(
+  before: Road,
+  after: Road,
+  side: Side,
+  bank: Int,
+  junctions: [Junction],
+) -> Bool {
+  changed = after.shoulder(side)
+  changed.bank == bank
+    and changed.junctions == junctions
+    and changed.length == before.shoulder(side).length
+    and (if side == :left { after.right == before.right } else { after.left == before.left })
+    and after.lanes == before.lanes
+    and has_same_totals(before, after)
+}
+
+spec fn has_same_totals(before: Road, after: Road) -> Bool {
+  after.fallen == before.fallen
+    and after.runoff == before.runoff
+    and after.salt_spread == before.salt_spread
+    and after.salt_lost == before.salt_lost
+}
+
 pub fn Road.new(length: Meters, widths: [WidthCm]) -> Road {
   proved require 1 <= widths.size <= max_lanes
   claim result.fallen == 0 and result.salt_spread == 0
@@ -81,6 +120,11 @@ pub fn Road.new(length: Meters, widths: [WidthCm]) -> Road {
 }
 
 pub fn Road.shoulder(self, side: Side) -> read Shoulder {
+  claim identical(result, match side {
+    :left => @left
+    :right => @right
+  })
+
   if side == :left { @left } else { @right }
 }
 

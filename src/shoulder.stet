@@ -12,7 +12,7 @@ pub type Side = left | right
 pub data Junction { width: Meters, traffic: Traffic = 0, ridge: Grams = 0 }
 
 pub type Shoulder {
-  length: Meters,
+  pub readonly length: Meters,
   pub readonly bank: Grams = 0,
   pub readonly junctions: List<Junction> = [],
 }
@@ -21,6 +21,9 @@ pub type Shoulder {
 pub fn Shoulder.new(length: Meters) -> Shoulder { Shoulder { length } }
 
 pub spec fn Shoulder.held(self) -> Int { @bank + @junctions.sum(junction => junction.ridge) }
+
+// The meters of its length that no junction has taken.
+pub spec fn Shoulder.room(self) -> Int { @length - @junctions.sum(junction => junction.width) }
 
 // Returns the weight of all the snow across its junctions.
 pub fn Shoulder.ridges(self) -> Grams {
