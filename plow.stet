@@ -9,8 +9,8 @@ import ./src/brine { Curve, FreezingPoint, is_usable_table }
 import ./src/lane { Lane, Surface }
 import ./src/problem { Problem }
 import ./src/road {
-  Road, has_same_glaze, is_plowed, only_shoulder_changed, max_road_fall, mild_lanes_never_froze,
-  refroze_only_where_cold,
+  Road, has_same_glaze, is_plowed, only_lane_changed, only_shoulder_changed, max_road_fall,
+  mild_lanes_never_froze, refroze_only_where_cold,
 }
 import ./src/shoulder { Junction, Side }
 import ./src/truck { Truck }
@@ -201,7 +201,20 @@ export fn Storm.add_truck(edit self, capacity: Int) -> Int fails Problem {
 
 // Adds to the salt that a truck has on board.
 export fn Storm.load_salt(edit self, truck: Int, grams: Int) fails Problem {
+  claim succeeds
+    == old (0 <= truck < @trucks.size
+      and 0 <= grams <= @trucks[truck].capacity - @trucks[truck].salt
+      and @salt_loaded + grams <= 10.power(17))
   claim if fails { identical(self, old self) }
+  claim if succeeds {
+    before = (old self).trucks[truck]
+    @trucks == (old @trucks).with_item_at(truck, Truck { ..before, salt: before.salt + grams })
+      and identical(self, Storm {
+        ..old self,
+        trucks: @trucks,
+        salt_loaded: old @salt_loaded + grams,
+      })
+  }
 
   edit loading = @trucks.get(truck) else fail :unknown_truck
   salt = Grams.of(grams) else fail :bad_weight
@@ -213,7 +226,11 @@ export fn Storm.load_salt(edit self, truck: Int, grams: Int) fails Problem {
 // Sets a lane's weather from now on. `snowfall` is in grams per square meter per hour, where 1,000
 // is about a centimeter of fresh snow. `pavement` is in tenths of a degree Celsius.
 export fn Storm.set_weather(edit self, id: LaneId, snowfall: Int, pavement: Int) fails Problem {
+  claim succeeds == (old @has_lane(id) and 0 <= snowfall <= 60_000 and -1000 <= pavement <= 1000)
   claim if fails { identical(self, old self) }
+  claim if succeeds {
+    is_lane_set(old self, self, id, Lane { ..old @lane_at(id), snowfall, pavement })
+  }
 
   @check_lane(id)
   rate = Snowfall.of(snowfall) else fail :bad_snowfall
@@ -223,7 +240,11 @@ export fn Storm.set_weather(edit self, id: LaneId, snowfall: Int, pavement: Int)
 
 // Sets a lane's traffic from now on.
 export fn Storm.set_traffic(edit self, id: LaneId, vehicles_per_hour: Int) fails Problem {
+  claim succeeds == (old @has_lane(id) and 0 <= vehicles_per_hour <= 6000)
   claim if fails { identical(self, old self) }
+  claim if succeeds {
+    is_lane_set(old self, self, id, Lane { ..old @lane_at(id), traffic: vehicles_per_hour })
+  }
 
   @check_lane(id)
   traffic = Traffic.of(vehicles_per_hour) else fail :bad_traffic
@@ -233,7 +254,12 @@ export fn Storm.set_traffic(edit self, id: LaneId, vehicles_per_hour: Int) fails
 // Sets how many vehicles drive through a junction's mouth from now on. It starts with none.
 export fn Storm.set_junction_traffic(edit self, id: JunctionId, vehicles_per_hour: Int)
     fails Problem {
+  claim succeeds == (old @has_junction(id) and 0 <= vehicles_per_hour <= 6000)
   claim if fails { identical(self, old self) }
+  claim if succeeds {
+    junction = Junction { ..old @junction_at(id), traffic: vehicles_per_hour }
+    is_junction_set(old self, self, id, junction, banked: 0)
+  }
 
   @check_junction(id)
   traffic = Traffic.of(vehicles_per_hour) else fail :bad_traffic
@@ -293,7 +319,13 @@ export fn Storm.make_pass(edit self, pass: Pass) -> PassReport fails Problem {
 
 // Pushes a junction's ridge aside onto the shoulder's bank, and returns its weight.
 export fn Storm.clear_junction(edit self, id: JunctionId) -> Grams fails Problem {
+  claim succeeds == old @has_junction(id)
   claim if fails { identical(self, old self) }
+  claim if succeeds {
+    before = old @junction_at(id)
+    result == before.ridge
+      and is_junction_set(old self, self, id, Junction { ..before, ridge: 0 }, banked: result)
+  }
 
   @check_junction(id)
   @roads[id.road].clear_junction(id.side, id.junction)
@@ -452,6 +484,48 @@ spec fn only_road_changed(before: Storm, after: Storm, road: Int) -> Bool {
     and every other in 0..after.roads.size {
       other == road or identical(after.roads[other], before.roads[other])
     }
+}
+
+// Whether `lane` has taken the place of the one at `id`, and nothing else changed.
+spec fn is_lane_set(before: Storm, after: Storm, id: LaneId, lane: Lane) -> Bool {
+  before.has_lane(id)
+    and only_road_changed(before, after, id.road)
+    and only_lane_changed(before.roads[id.road], after.roads[id.road], id.lane, lane)
+}
+
+// Whether `junction` has taken the place of the one at `id`, the bank beside it has gained
+// `banked`, and nothing else changed.
+spec fn is_junction_set(
+  before: Storm,
+  after: Storm,
+  id: JunctionId,
+  junction: Junction,
+  banked: Int,
+) -> Bool {
+  if not before.has_junction(id) { return false }
+
+  shoulder = before.roads[id.road].shoulder(id.side)
+  junctions = shoulder.junctions.with_item_at(id.junction, junction)
+  only_road_changed(before, after, id.road)
+    and only_shoulder_changed(
+      before.roads[id.road],
+      after.roads[id.road],
+      id.side,
+      shoulder.bank + banked,
+      junctions,
+    )
+}
+
+spec fn Storm.lane_at(self, id: LaneId) -> Lane {
+  require @has_lane(id)
+
+  @roads[id.road].lanes[id.lane]
+}
+
+spec fn Storm.junction_at(self, id: JunctionId) -> Junction {
+  require @has_junction(id)
+
+  @roads[id.road].shoulder(id.side).junctions[id.junction]
 }
 
 spec fn Storm.has_lane(self, id: LaneId) -> Bool {

@@ -87,6 +87,15 @@ pub spec fn Road.is_new(self, length_m: Int, widths_cm: [Int]) -> Bool {
     }
 }
 
+// Whether the lane `at` is now `lane`, and nothing else changed.
+pub spec fn only_lane_changed(before: Road, after: Road, at: Int, lane: Lane) -> Bool {
+  0 <= at < before.lanes.size
+    and after.lanes == before.lanes.with_item_at(at, lane)
+    and after.left == before.left
+    and after.right == before.right
+    and has_same_totals(before, after)
+}
+
 // Whether the shoulder on `side` now has this bank and these junctions, and nothing else changed.
 pub spec fn only_shoulder_changed(
   before: Road,
