@@ -9,8 +9,8 @@ import ./src/brine { Curve, FreezingPoint, is_usable_table }
 import ./src/lane { Lane, Surface }
 import ./src/problem { Problem }
 import ./src/road {
-  Road, has_same_glaze, is_plowed, only_lane_changed, only_shoulder_changed, max_road_fall,
-  mild_lanes_never_froze, refroze_only_where_cold,
+  Road, has_same_glaze, is_plowed, only_lane_changed, has_thrown_aside, only_shoulder_changed,
+  max_road_fall, mild_lanes_never_froze, refroze_only_where_cold,
 }
 import ./src/shoulder { Junction, Side }
 import ./src/truck { Truck }
@@ -297,6 +297,40 @@ export fn Storm.make_pass(edit self, pass: Pass) -> PassReport fails Problem {
     result.salt_spread == min(pass.salt_rate * before.area, carried)
       and @trucks[pass.truck].salt == carried - result.salt_spread
       and @roads[id.road].lanes[id.lane].salt == before.salt + result.salt_spread
+  }
+
+  // The other trucks and the clock are left alone, and the report owns up to any shortfall.
+  claim if succeeds {
+    before = (old self).trucks[pass.truck]
+    given = result.salt_spread
+    after = Truck { ..before, salt: before.salt - given, spread: before.spread + given }
+    @trucks == (old @trucks).with_item_at(pass.truck, after)
+      and @minute == old @minute
+      and given + result.salt_short == pass.salt_rate * (old @lane_at(id)).area
+  }
+
+  // The worked lane keeps its glaze and water, and under a raised blade its snow and ice too.
+  claim if succeeds {
+    before = old @lane_at(id)
+    worked = if pass.blade == :raised { before } else { before.scraped() }
+    counts = pass.blade != :raised or result.salt_spread > 0
+    @lane_at(id) == Lane {
+      ..worked,
+      salt: before.salt + result.salt_spread,
+      last_pass: if counts { @minute } else { before.last_pass },
+    }
+  }
+
+  // The next lane gains a ridge, or the shoulder gains snow. No other lane's salt or anything else
+  // changes.
+  claim if succeeds {
+    next = match pass.blade {
+      :raised => id.lane
+      :left => id.lane - 1
+      :right => id.lane + 1
+    }
+
+    has_thrown_aside((old self).roads[id.road], @roads[id.road], id.lane, next, result.snow_moved)
   }
 
   @check_lane(pass.lane)

@@ -98,11 +98,18 @@ pub fn Lane.catch_snow(edit self) -> Grams {
   fallen
 }
 
+// The lane as a blade leaves it.
+pub spec fn Lane.scraped(self) -> Lane {
+  packed = if @water >= 50 * @area { @packed.ceil_div(2) } else { @packed }
+  Lane { ..self, snow: 0, ridge: 0, packed }
+}
+
 // Runs a blade down the lane, and returns the weight that it took off. Packed ice holds fast
 // unless there's brine under it, and then half of it comes away.
 pub fn Lane.scrape(edit self) -> Grams {
   proved require @held() <= max_grams
   claim @held() == old @held() - result and @snow == 0 and @ridge == 0
+  claim self == (old self).scraped()
 
   loosened = if @has_brine() { @packed / 2 } else { 0 }
   scraped = @snow + @ridge + loosened

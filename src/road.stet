@@ -53,6 +53,23 @@ pub spec fn is_plowed(before: Road, after: Road, at: Int, side: Side, moved: Int
     }
 }
 
+// Whether the place `next` has received `moved` grams from the blade on lane `at`, and all else
+// beyond that lane is as it was.
+pub spec fn has_thrown_aside(before: Road, after: Road, at: Int, next: Int, moved: Int) -> Bool {
+  after.left.has_received(before.left, if next < 0 { moved } else { 0 })
+    and after.right.has_received(before.right, if next >= before.lanes.size { moved } else { 0 })
+    and after.fallen == before.fallen
+    and after.runoff == before.runoff
+    and after.salt_lost == before.salt_lost
+    and after.lanes.size == before.lanes.size
+    and every other, lane in before.lanes {
+      now = after.lanes[other]
+      other == at
+        or (now.ridge == lane.ridge + (if other == next { moved } else { 0 })
+          and now == Lane { ..lane, ridge: now.ridge })
+    }
+}
+
 // Whether each lane that gained glaze began colder than the freezing point of its brine.
 pub spec fn refroze_only_where_cold(before: [Lane], after: [Lane], curve: Curve) -> Bool {
   after.size == before.size

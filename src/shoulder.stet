@@ -53,11 +53,23 @@ pub fn Shoulder.set_traffic(edit self, at: Size, traffic: Traffic) {
   @junctions[at].traffic = traffic
 }
 
+// Whether this is `before` with `snow` more on it, of which each junction got its share by width.
+pub spec fn Shoulder.has_received(self, before: Shoulder, snow: Int) -> Bool {
+  @held() == before.held() + snow
+    and @length == before.length
+    and @junctions.size == before.junctions.size
+    and every at, junction in before.junctions {
+      now = @junctions[at]
+      now.ridge == junction.ridge + snow * junction.width / @length
+        and now == Junction { ..junction, ridge: now.ridge }
+    }
+}
+
 // Takes snow that's thrown off the road along its whole length. Each junction gets the part that
 // lands across its mouth, rounded down, and the bank gets the rest.
 pub fn Shoulder.receive(edit self, snow: Grams) {
   proved require @held() + snow <= max_grams
-  claim @held() == old @held() + snow
+  claim @has_received(old self, snow)
 
   var rest = snow
   for at in 0..@junctions.size {
