@@ -389,9 +389,38 @@ export fn Storm.advance(edit self, minutes: Int) fails Problem {
 }
 
 // Returns the minutes since the exercise began.
-export fn Storm.clock(self) -> Int { @minute }
+export fn Storm.clock(self) -> Int {
+  claim result == @minute
+
+  @minute
+}
 
 export fn Storm.lane(self, id: LaneId) -> LaneReport fails Problem {
+  claim succeeds == @has_lane(id)
+  claim if succeeds {
+    lane = @lane_at(id)
+    result == LaneReport {
+      surface: lane.named_surface(),
+      area_m2: lane.area,
+      pavement: lane.pavement,
+      freezing_point: result.freezing_point,
+      snow: lane.snow,
+      ridge: lane.ridge,
+      packed: lane.packed,
+      glaze: lane.glaze,
+      water: lane.water,
+      salt: lane.salt,
+    }
+  }
+
+  // The freezing point is the supplied table's, for the brine in the same report.
+  claim if succeeds {
+    every temperature: Int {
+      (temperature < result.freezing_point)
+        == @curve.is_colder(temperature, result.salt, result.water)
+    }
+  }
+
   // Water that would make a lane wet never passes for dry, however much of it has frozen.
   claim if succeeds and result.water + result.glaze >= 50 * result.area_m2 {
     result.surface != :dry
@@ -414,12 +443,30 @@ export fn Storm.lane(self, id: LaneId) -> LaneReport fails Problem {
 }
 
 export fn Storm.junction(self, id: JunctionId) -> JunctionReport fails Problem {
+  claim succeeds == @has_junction(id)
+  claim if succeeds {
+    result.width_m == @junction_at(id).width and result.ridge == @junction_at(id).ridge
+  }
+
   @check_junction(id)
   junction = @roads[id.road].shoulder(id.side).junctions[id.junction]
   JunctionReport { width_m: junction.width, ridge: junction.ridge }
 }
 
 export fn Storm.road(self, id: Int) -> RoadReport fails Problem {
+  claim succeeds == (0 <= id < @roads.size)
+  claim if succeeds {
+    road = @roads[id]
+    result.fallen == road.fallen
+      and result.on_lanes == road.lanes.sum(lane => lane.held())
+      and result.left_bank == road.left.bank
+      and result.right_bank == road.right.bank
+      and result.runoff == road.runoff
+      and result.salt_spread == road.salt_spread
+      and result.salt_lost == road.salt_spread - road.lanes.sum(lane => lane.salt)
+  }
+
+  // No snow is lost, so this leaves just what's across the junctions.
   claim if succeeds {
     result.fallen
       == result.on_lanes
@@ -445,6 +492,9 @@ export fn Storm.road(self, id: Int) -> RoadReport fails Problem {
 }
 
 export fn Storm.truck(self, id: Int) -> Truck fails Problem {
+  claim succeeds == (0 <= id < @trucks.size)
+  claim if succeeds { result == @trucks[id] }
+
   @trucks.get(id) else fail :unknown_truck
 }
 

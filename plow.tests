@@ -60,6 +60,17 @@ test "weather that makes no sense is refused" {
   expect storm.set_weather(left_lane, 0, each(-1001, 1001)) fails :bad_temperature
 }
 
+test "there's no report on a place or a truck that doesn't exist" {
+  var storm = two_lanes()
+  street = storm.add_junction(0, :left, 10)
+  wrong = each(-1, 1)
+  expect storm.road(wrong) fails :unknown_road
+  expect storm.truck(wrong) fails :unknown_truck
+  expect storm.lane(LaneId { road: 0, lane: 2 * wrong }) fails :unknown_lane
+  expect storm.junction(JunctionId { ..street, road: wrong }) fails :unknown_road
+  expect storm.junction(JunctionId { ..street, junction: wrong }) fails :unknown_junction
+}
+
 test "the clock only goes forward, for up to 366 days" {
   var storm = Storm.new(rock_salt)
   expect storm.advance(-1) fails :bad_minutes

@@ -69,7 +69,18 @@ pub spec fn Lane.is_freezing(self, curve: Curve) -> Bool {
   curve.is_colder(@pavement, @salt, @water)
 }
 
+// The surface by the rule in NOTES.md. Its numbers are written out, and it shares nothing with the
+// code, so that one slip can't change both.
+pub spec fn Lane.named_surface(self) -> Surface {
+  if @glaze >= 100 * @area or @water < 50 * @area <= @water + @glaze { return :glazed }
+  if @glaze + @packed >= 100 * @area { return :packed }
+  if @snow + @ridge >= 250 * @area { return :snowy }
+  if @water >= 50 * @area { :wet } else { :dry }
+}
+
 pub fn Lane.surface(self) -> Surface {
+  claim result == @named_surface()
+
   if @glaze >= icy_from * @area or @has_frozen_film() { return :glazed }
   if @packed + @glaze >= icy_from * @area { return :packed }
   if @snow + @ridge >= snowy_from * @area { return :snowy }
