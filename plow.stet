@@ -17,7 +17,7 @@ import ./src/truck { Truck }
 import ./src/units {
   Grams, Meters, Minutes, SaltRate, Snowfall, Temperature, Traffic, WidthCm, max_lanes, max_minutes,
 }
-import ./src/warning { Reason, is_blocked, reason_for_pass }
+import ./src/warning { Reason, due_reason, is_blocked, reason_for_pass }
 
 // A road's lanes are numbered from 0, from its left to its right as the console's map has them.
 pub data LaneId { road: Int, lane: Int }
@@ -501,6 +501,10 @@ export fn Storm.truck(self, id: Int) -> Truck fails Problem {
 // Returns the lanes that are due a pass, by road and then from left to right.
 export fn Storm.warnings(self) -> List<Warning> {
   claim every id: LaneId { result.any(warning => warning.lane == id) == @is_due(id) }
+  claim every warning in result { @is_true(warning) }
+
+  // They're in order, so no lane has two.
+  claim every at in 1..result.size { is_before(result[at - 1].lane, result[at].lane) }
 
   var warnings = List<Warning>()
   for road in 0..@roads.size {
@@ -519,8 +523,17 @@ export fn Storm.warnings(self) -> List<Warning> {
 }
 
 spec fn Storm.is_due(self, id: LaneId) -> Bool {
-  @has_lane(id) and reason_for_pass(@roads[id.road].lanes[id.lane], @curve) is not none
+  @has_lane(id) and due_reason(@lane_at(id), @curve) is not none
 }
+
+// Whether a warning gives its own lane's reason and last pass.
+spec fn Storm.is_true(self, warning: Warning) -> Bool {
+  @has_lane(warning.lane)
+    and due_reason(@lane_at(warning.lane), @curve) == warning.reason
+    and @lane_at(warning.lane).last_pass == warning.last_pass
+}
+
+spec fn is_before(a: LaneId, b: LaneId) -> Bool { (a.road, a.lane) < (b.road, b.lane) }
 
 // Returns the junctions that a ridge is blocking, by road, with the left side's first.
 export fn Storm.blocked_junctions(self) -> List<JunctionId> {

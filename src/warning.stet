@@ -27,7 +27,22 @@ pub table Reason | advice: Str {
 // Returns a sentence to show the dispatcher.
 export fn Reason.describe(self) -> Str { @advice }
 
+// The reason by the rule in NOTES.md, with its numbers written out and none of the code's helpers.
+pub spec fn due_reason(lane: Lane, curve: Curve) -> Reason? {
+  if lane.ridge >= 250 * lane.area { return :ridge }
+  if lane.snow >= 2500 * lane.area { return :deep_snow }
+  if lane.named_surface() == :glazed { return :refrozen }
+  if lane.named_surface() == :packed { return :packed_ice }
+  if has_weak_brine(lane, curve) { :weak_brine } else { none }
+}
+
+spec fn has_weak_brine(lane: Lane, curve: Curve) -> Bool {
+  lane.water >= 50 * lane.area and curve.is_colder(lane.pavement - 10, lane.salt, lane.water)
+}
+
 pub fn reason_for_pass(lane: Lane, curve: Curve) -> Reason? {
+  claim result == due_reason(lane, curve)
+
   // Ice, a ridge or deep snow is never passed over, and a lane with nothing on it is left in peace.
   claim if lane.glaze + lane.packed >= icy_from * lane.area { result is not none }
   claim if lane.ridge >= snowy_from * lane.area or lane.snow >= deep_from * lane.area {
@@ -49,10 +64,8 @@ pub fn reason_for_pass(lane: Lane, curve: Curve) -> Reason? {
   }
 
   // The warning comes a degree early, and no other brine is called weak.
-  spec is_near_freezing =
-    lane.water >= 50 * lane.area and curve.is_colder(lane.pavement - 10, lane.salt, lane.water)
-  claim if is_near_freezing { result is not none }
-  claim if result is some(:weak_brine) { is_near_freezing }
+  claim if has_weak_brine(lane, curve) { result is not none }
+  claim if result is some(:weak_brine) { has_weak_brine(lane, curve) }
 
   if lane.ridge >= snowy_from * lane.area { return :ridge }
   if lane.snow >= deep_from * lane.area { return :deep_snow }
