@@ -538,6 +538,7 @@ spec fn is_before(a: LaneId, b: LaneId) -> Bool { (a.road, a.lane) < (b.road, b.
 // Returns the junctions that a ridge is blocking, by road, with the left side's first.
 export fn Storm.blocked_junctions(self) -> List<JunctionId> {
   claim every id: JunctionId { result.has(id) == @has_blocked(id) }
+  claim are_in_order(result)
 
   var blocked = List<JunctionId>()
   for road in 0..@roads.size {
@@ -556,6 +557,8 @@ fn Storm.blocked_beside(self, road: Size, side: Side) -> List<JunctionId> {
     result.has(id) == (id.road == road and id.side == side and @has_blocked(id))
   }
 
+  claim are_in_order(result)
+
   var blocked = List<JunctionId>()
   for at, junction in @roads[road].shoulder(side).junctions {
     invariant every id: JunctionId {
@@ -569,8 +572,17 @@ fn Storm.blocked_beside(self, road: Size, side: Side) -> List<JunctionId> {
   blocked
 }
 
+// This doesn't call `is_blocked` or name its constant, so a slip in either breaks the claims.
 spec fn Storm.has_blocked(self, id: JunctionId) -> Bool {
-  @has_junction(id) and is_blocked(@roads[id.road].shoulder(id.side).junctions[id.junction])
+  @has_junction(id) and @junction_at(id).ridge >= 5000 * @junction_at(id).width
+}
+
+// Whether they go by road, then left before right, then by number, with none twice.
+spec fn are_in_order(ids: [JunctionId]) -> Bool {
+  every at in 1..ids.size {
+    (a, b) = (ids[at - 1], ids[at])
+    (a.road, a.side == :right, a.junction) < (b.road, b.side == :right, b.junction)
+  }
 }
 
 // Whether the trucks, the clock and every road but this one are as they were.

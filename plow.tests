@@ -292,6 +292,30 @@ test "warnings follow a ridge across the road and into a junction" {
   expect storm.blocked_junctions().is_empty()
 }
 
+test "blocked junctions are listed by road, with the left side's first" {
+  var storm = two_lanes()
+  _ = storm.add_road(250, [400, 400])
+  var expected = List<JunctionId>()
+  for road in 0..2 {
+    right = storm.add_junction(road, :right, 10)
+    expected.extend([
+      storm.add_junction(road, :left, 3),
+      storm.add_junction(road, :left, 10),
+      right,
+    ])
+    for lane in 0..2 { storm.set_weather(LaneId { road, lane }, 1250, -50) }
+  }
+
+  // That's just 5 kg for each meter of the shoulder.
+  storm.advance(60)
+  for road in reverse 0..2 {
+    _ = storm.plow(LaneId { road, lane: 1 }, :right)
+    _ = storm.plow(LaneId { road, lane: 0 }, :left)
+  }
+
+  expect storm.blocked_junctions() == expected
+}
+
 test "a warning says when the lane was last worked, and driving through doesn't count" {
   var storm = snowy_lanes()
   _ = storm.plow(left_lane, :left)
