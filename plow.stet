@@ -10,7 +10,8 @@ import ./src/lane { Lane, Surface }
 import ./src/problem { Problem }
 import ./src/road {
   Road, has_same_glaze, is_plowed, only_lane_changed, has_thrown_aside, only_shoulder_changed,
-  max_road_fall, mild_lanes_never_froze, refroze_only_where_cold,
+  max_road_fall, mild_lanes_never_froze, refroze_only_where_cold, refroze_only_once_cold,
+  minutes_add_up,
 }
 import ./src/shoulder { Junction, Side }
 import ./src/truck { Truck }
@@ -370,8 +371,19 @@ export fn Storm.advance(edit self, minutes: Int) fails Problem {
   claim succeeds == (0 <= minutes <= max_minutes - old @minute)
   claim if fails { identical(self, old self) }
 
-  // A wet lane refreezes only in a minute that it begins colder than its brine's freezing point.
+  // Each road goes through the minutes one at a time, and no truck changes.
   claim @roads.size == old @roads.size
+  claim if succeeds {
+    @minute == old @minute + minutes
+      and @trucks == old @trucks
+      and every at, road in @roads { identical(road, (old @roads)[at].after(minutes, @curve)) }
+  }
+
+  // A wet lane refreezes only in a minute that it begins colder than its brine's freezing point.
+  claim every at, road in @roads {
+    refroze_only_once_cold((old @roads)[at], road, minutes, @curve)
+  }
+
   claim if minutes == 1 {
     every at, road in @roads {
       refroze_only_where_cold((old @roads)[at].lanes, road.lanes, @curve)
@@ -386,6 +398,28 @@ export fn Storm.advance(edit self, minutes: Int) fails Problem {
   if not 0 <= minutes <= max_minutes - @minute { fail :bad_minutes }
   for edit road in @roads { road.advance(minutes, @curve) }
   @minute += minutes
+}
+
+// However a stretch of time is cut into steps, the exercise ends up just the same.
+pub proof fn two_steps_equal_one(storm: Storm, first: Minutes, second: Minutes) {
+  require storm.minute + first + second <= max_minutes
+  claim identical(storm.advanced(first).advanced(second), storm.advanced(first + second))
+
+  prove every road in storm.roads {
+    identical(
+      road.after(first, storm.curve).after(second, storm.curve),
+      road.after(first + second, storm.curve),
+    )
+  } by {
+    minutes_add_up(road, first, second, storm.curve)
+  }
+}
+
+// Claims can't call a method that edits, so they call `advance` through this.
+fn Storm.advanced(self, minutes: Int) -> Storm fails Problem {
+  var later = copy self
+  later.advance(minutes)
+  later
 }
 
 // Returns the minutes since the exercise began.

@@ -216,15 +216,52 @@ pub fn Road.clear_junction(edit self, side: Side, at: Size) -> Grams {
   if side == :left { @left.clear_junction(at) } else { @right.clear_junction(at) }
 }
 
+// The road after this many steps of one minute.
+pub spec fn Road.after(self, minutes: Int, curve: Curve) -> Road {
+  if minutes <= 0 { return self }
+  @after(minutes - 1, curve).next_minute(curve)
+}
+
+pub proof fn minutes_add_up(road: Road, first: Int, second: Int, curve: Curve) {
+  require first >= 0 and second >= 0
+  claim identical(road.after(first, curve).after(second, curve), road.after(first + second, curve))
+}
+
+// Whether the lane `at` is colder than its brine's freezing point as any of the next `minutes`
+// minutes begins.
+pub spec fn Road.turns_cold(self, at: Int, minutes: Int, curve: Curve) -> Bool {
+  any done in 0..minutes {
+    @after(done, curve).lanes.get(at) is some(lane) and lane.is_freezing(curve)
+  }
+}
+
+// Whether each lane that gained glaze in a step began one of its minutes colder than its brine's
+// freezing point.
+pub spec fn refroze_only_once_cold(before: Road, after: Road, minutes: Int, curve: Curve) -> Bool {
+  after.lanes.size == before.lanes.size and every at, lane in before.lanes {
+    after.lanes[at].glaze <= lane.glaze or before.turns_cold(at, minutes, curve)
+  }
+}
+
+// Claims can't call a method that edits, so they run a minute through this.
+fn Road.next_minute(self, curve: Curve) -> Road {
+  var next = copy self
+  if @fallen + max_road_fall <= max_grams { next.run_minute(curve) }
+  next
+}
+
 pub fn Road.advance(edit self, minutes: Minutes, curve: Curve) {
   proved require @fallen + minutes * max_road_fall <= max_grams
+  claim identical(self, (old self).after(minutes, curve))
+  claim refroze_only_once_cold(old self, self, minutes, curve)
   claim @fallen <= old @fallen + minutes * max_road_fall
   claim mild_lanes_never_froze(old @lanes, @lanes, curve)
   claim if minutes == 1 { refroze_only_where_cold(old @lanes, @lanes, curve) }
 
   for done in 0..minutes {
     invariant @fallen <= old @fallen + done * max_road_fall
-    invariant if done == 0 { identical(self, old self) }
+    invariant identical(self, (old self).after(done, curve))
+    invariant refroze_only_once_cold(old self, self, done, curve)
 
     @run_minute(curve)
   }
