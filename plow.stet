@@ -10,8 +10,8 @@ import ./src/lane { Lane, Surface }
 import ./src/problem { Problem }
 import ./src/road {
   Road, has_same_glaze, is_plowed, only_lane_changed, has_thrown_aside, only_shoulder_changed,
-  max_road_fall, mild_lanes_never_froze, refroze_only_where_cold, refroze_only_once_cold,
-  minutes_add_up,
+  max_road_fall, mild_lanes_never_froze, refroze_only_where_cold, has_same_settings,
+  refroze_only_once_cold, minutes_add_up,
 }
 import ./src/shoulder { Junction, Side }
 import ./src/truck { Truck }
@@ -377,6 +377,14 @@ export fn Storm.advance(edit self, minutes: Int) fails Problem {
     @minute == old @minute + minutes
       and @trucks == old @trucks
       and every at, road in @roads { identical(road, (old @roads)[at].after(minutes, @curve)) }
+  }
+
+  // All the snow that was forecast falls, and no more, and the console's settings stay.
+  claim if succeeds {
+    every at, before in old @roads {
+      @roads[at].fallen_sixtieths() == before.fallen_sixtieths() + minutes * before.forecast()
+        and has_same_settings(before, @roads[at])
+    }
   }
 
   // A wet lane refreezes only in a minute that it begins colder than its brine's freezing point.

@@ -64,6 +64,15 @@ pub data Lane {
 // All the water on the lane, in whatever form.
 pub spec fn Lane.held(self) -> Int { @snow + @ridge + @packed + @glaze + @water }
 
+// Whether the lane's size, weather, traffic and last pass are as they were.
+pub spec fn Lane.has_same_settings(self, before: Lane) -> Bool {
+  @area == before.area
+    and @snowfall == before.snowfall
+    and @pavement == before.pavement
+    and @traffic == before.traffic
+    and @last_pass == before.last_pass
+}
+
 // Whether the pavement is colder than the freezing point of the lane's brine.
 pub spec fn Lane.is_freezing(self, curve: Curve) -> Bool {
   curve.is_colder(@pavement, @salt, @water)

@@ -89,6 +89,21 @@ pub spec fn mild_lanes_never_froze(before: [Lane], after: [Lane], curve: Curve) 
   }
 }
 
+// Whether all that the console has set or ordered is as it was, down to each lane's last pass.
+pub spec fn has_same_settings(before: Road, after: Road) -> Bool {
+  after.left.has_same_junctions(before.left)
+    and after.right.has_same_junctions(before.right)
+    and after.salt_spread == before.salt_spread
+    and after.lanes.size == before.lanes.size
+    and every at, lane in before.lanes { after.lanes[at].has_same_settings(lane) }
+}
+
+// The sixtieths of a gram that have fallen, with those that don't yet make a whole gram on a lane.
+pub spec fn Road.fallen_sixtieths(self) -> Int { 60 * @fallen + @lanes.sum(lane => lane.flakes) }
+
+// The grams that are forecast to fall in an hour, and so the sixtieths of a gram in a minute.
+pub spec fn Road.forecast(self) -> Int { @lanes.sum(lane => lane.snowfall * lane.area) }
+
 // Whether the road has these measurements, and nothing has happened to it yet.
 pub spec fn Road.is_new(self, length_m: Int, widths_cm: [Int]) -> Bool {
   @fallen == 0
@@ -253,6 +268,8 @@ fn Road.next_minute(self, curve: Curve) -> Road {
 pub fn Road.advance(edit self, minutes: Minutes, curve: Curve) {
   proved require @fallen + minutes * max_road_fall <= max_grams
   claim identical(self, (old self).after(minutes, curve))
+  claim has_same_settings(old self, self)
+  claim @fallen_sixtieths() == old (@fallen_sixtieths() + minutes * @forecast())
   claim refroze_only_once_cold(old self, self, minutes, curve)
   claim @fallen <= old @fallen + minutes * max_road_fall
   claim mild_lanes_never_froze(old @lanes, @lanes, curve)
@@ -261,6 +278,9 @@ pub fn Road.advance(edit self, minutes: Minutes, curve: Curve) {
   for done in 0..minutes {
     invariant @fallen <= old @fallen + done * max_road_fall
     invariant identical(self, (old self).after(done, curve))
+    invariant has_same_settings(old self, self)
+    invariant @forecast() == old @forecast()
+    invariant @fallen_sixtieths() == old @fallen_sixtieths() + done * old @forecast()
     invariant refroze_only_once_cold(old self, self, done, curve)
 
     @run_minute(curve)
@@ -270,11 +290,16 @@ pub fn Road.advance(edit self, minutes: Minutes, curve: Curve) {
 fn Road.run_minute(edit self, curve: Curve) {
   proved require @fallen + max_road_fall <= max_grams
   claim @fallen <= old @fallen + max_road_fall
+  claim has_same_settings(old self, self) and @forecast() == old @forecast()
+  claim @fallen_sixtieths() == old (@fallen_sixtieths() + @forecast())
   claim refroze_only_where_cold(old @lanes, @lanes, curve)
   claim mild_lanes_never_froze(old @lanes, @lanes, curve)
 
   for at in 0..@lanes.size {
     invariant @fallen <= old @fallen + at * max_fall
+    invariant has_same_settings(old self, self) and @forecast() == old @forecast()
+    invariant @fallen_sixtieths()
+      == old @fallen_sixtieths() + (old @lanes)[..at].sum(lane => lane.snowfall * lane.area)
 
     // A lane is untouched until its turn, so it's judged as it was when the minute began.
     invariant every later in at..@lanes.size { identical(@lanes[later], (old @lanes)[later]) }
@@ -298,7 +323,8 @@ fn Road.run_minute(edit self, curve: Curve) {
 
 fn Road.carry_traffic(edit self) {
   claim has_same_glaze(old @lanes, @lanes)
-  claim every at, lane in @lanes { lane.pavement == (old @lanes)[at].pavement }
+  claim has_same_settings(old self, self) and @forecast() == old @forecast()
+  claim @fallen_sixtieths() == old @fallen_sixtieths()
 
   for at in 0..@lanes.size {
     invariant @fallen == @lanes.sum(lane => lane.held()) + @left.held() + @right.held() + @runoff

@@ -25,6 +25,15 @@ pub spec fn Shoulder.held(self) -> Int { @bank + @junctions.sum(junction => junc
 // The meters of its length that no junction has taken.
 pub spec fn Shoulder.room(self) -> Int { @length - @junctions.sum(junction => junction.width) }
 
+// Whether it's the same shoulder as `before`, apart from the snow on it.
+pub spec fn Shoulder.has_same_junctions(self, before: Shoulder) -> Bool {
+  @length == before.length
+    and @junctions.size == before.junctions.size
+    and every at, junction in before.junctions {
+      @junctions[at] == Junction { ..junction, ridge: @junctions[at].ridge }
+    }
+}
+
 // Returns the weight of all the snow across its junctions.
 pub fn Shoulder.ridges(self) -> Grams {
   proved require @held() <= max_grams
@@ -56,12 +65,9 @@ pub fn Shoulder.set_traffic(edit self, at: Size, traffic: Traffic) {
 // Whether this is `before` with `snow` more on it, of which each junction got its share by width.
 pub spec fn Shoulder.has_received(self, before: Shoulder, snow: Int) -> Bool {
   @held() == before.held() + snow
-    and @length == before.length
-    and @junctions.size == before.junctions.size
+    and @has_same_junctions(before)
     and every at, junction in before.junctions {
-      now = @junctions[at]
-      now.ridge == junction.ridge + snow * junction.width / @length
-        and now == Junction { ..junction, ridge: now.ridge }
+      @junctions[at].ridge == junction.ridge + snow * junction.width / @length
     }
 }
 
@@ -107,7 +113,7 @@ pub fn Shoulder.clear_junction(edit self, at: Size) -> Grams {
 // road.
 pub fn Shoulder.carry_traffic(edit self) -> Grams {
   proved require @held() <= max_grams
-  claim @held() + result == old @held()
+  claim @held() + result == old @held() and @has_same_junctions(old self)
 
   var dragged = 0
   for at in 0..@junctions.size {
