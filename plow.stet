@@ -10,8 +10,8 @@ import ./src/lane { Lane, Surface }
 import ./src/problem { Problem }
 import ./src/road {
   Road, has_same_glaze, is_plowed, only_lane_changed, has_thrown_aside, only_shoulder_changed,
-  max_road_fall, mild_lanes_never_froze, refroze_only_where_cold, has_same_settings,
-  refroze_only_once_cold, minutes_add_up,
+  max_road_fall, mild_lanes_never_froze, refroze_only_where_cold, refroze_wherever_cold,
+  has_same_settings, refroze_only_once_cold, minutes_add_up,
 }
 import ./src/shoulder { Junction, Side }
 import ./src/truck { Truck }
@@ -395,6 +395,13 @@ export fn Storm.advance(edit self, minutes: Int) fails Problem {
   claim if minutes == 1 {
     every at, road in @roads {
       refroze_only_where_cold((old @roads)[at].lanes, road.lanes, @curve)
+    }
+  }
+
+  // And in such a minute it does refreeze, so a dispatcher can't get away with too little salt.
+  claim if succeeds and minutes == 1 {
+    every at, road in @roads {
+      refroze_wherever_cold((old @roads)[at].lanes, road.lanes, @curve)
     }
   }
 

@@ -98,6 +98,16 @@ pub fn Curve.freezing_point(self, salt: Grams, water: Grams) -> Temperature {
 
 // Returns the most water that this much salt can keep liquid, or max_grams if there's no limit.
 pub fn Curve.liquid_limit(self, salt: Grams, temperature: Temperature) -> Grams {
+  claim every water: Grams {
+    water == 0 or (water > result) == @is_colder(temperature, salt, water)
+  }
+
+  prove every water: Grams {
+    @is_colder(temperature, salt, water) == @is_too_weak(temperature, salt, water) or water == 0
+  } by {
+    colder_means_too_weak(self, temperature, salt, water)
+  }
+
   at = @rows.find_where(row => row.temperature <= temperature) else return 0
   if at == 0 { return max_grams }
 
@@ -107,5 +117,74 @@ pub fn Curve.liquid_limit(self, salt: Grams, temperature: Temperature) -> Grams 
   weakest =
     weak.strength * drop + (strong.strength - weak.strength) * (weak.temperature - temperature)
   water = i128(salt) * i128(1000 * drop - weakest) / i128(weakest)
+  prove weakest > 0
+  prove every liquid: Grams {
+    (liquid > water) == is_below_line(weak, strong, temperature, salt, salt + liquid)
+  } by {
+    prove (liquid > water) == (liquid * weakest > salt * (1000 * drop - weakest))
+  }
+
+  prove every liquid: Grams { (liquid > water) == @is_too_weak(temperature, salt, liquid) }
   Int(min(water, i128(max_grams)))
+}
+
+// Whether the brine is weaker than the curve at `temperature`. This reads the table by temperature,
+// where `is_colder` reads it by strength.
+spec fn Curve.is_too_weak(self, temperature: Int, salt: Int, water: Int) -> Bool {
+  at = @rows.find_where(row => row.temperature <= temperature) else return true
+  if at == 0 { return false }
+
+  (weak, strong) = (@rows[at - 1], @rows[at])
+  is_below_line(weak, strong, temperature, salt, salt + water)
+}
+
+spec fn is_below_line(weak: Row, strong: Row, temperature: Int, salt: Int, brine: Int) -> Bool {
+  (weak.temperature - temperature) * (strong.strength - weak.strength) * brine
+    > (weak.temperature - strong.temperature) * (1000 * salt - weak.strength * brine)
+}
+
+// The two readings agree, because the curve never turns warmer.
+proof fn colder_means_too_weak(curve: Curve, temperature: Int, salt: Grams, water: Grams) {
+  claim water == 0
+    or curve.is_colder(temperature, salt, water) == curve.is_too_weak(temperature, salt, water)
+
+  if water == 0 { return }
+  rows = curve.rows
+  brine = salt + water
+  by_temperature = rows.find_where(row => row.temperature <= temperature)
+  by_strength = rows.find_where(row => 1000 * salt < row.strength * brine)
+  if by_strength is some(at) {
+    prove at > 0
+    prove every other in 1..rows.size {
+      other == at
+        or not rows[other - 1].strength * brine <= 1000 * salt < rows[other].strength * brine
+    }
+
+    prove 1000 * salt < rows[rows.size - 1].strength * brine
+    line_is_between_rows(rows[at - 1], rows[at], temperature, salt, brine)
+    prove salt == 0
+      or curve.is_colder(temperature, salt, water)
+        == is_below_line(rows[at - 1], rows[at], temperature, salt, brine)
+  }
+
+  if by_temperature is some(at) and at > 0 {
+    line_is_between_rows(rows[at - 1], rows[at], temperature, salt, brine)
+    if by_strength is some(other) {
+      prove if other < at { 1000 * salt < rows[at - 1].strength * brine }
+      prove if other > at { 1000 * salt >= rows[at].strength * brine }
+    }
+  }
+}
+
+// Beside or above a stretch of the curve, which side a point is on doesn't depend on the slope.
+proof fn line_is_between_rows(weak: Row, strong: Row, temperature: Int, salt: Int, brine: Int) {
+  require brine > 0 and weak.strength < strong.strength and weak.temperature >= strong.temperature
+
+  spec is_below = is_below_line(weak, strong, temperature, salt, brine)
+  claim if temperature < strong.temperature and 1000 * salt <= strong.strength * brine { is_below }
+  claim if temperature < weak.temperature and 1000 * salt <= weak.strength * brine { is_below }
+  claim if temperature >= weak.temperature and 1000 * salt >= weak.strength * brine { not is_below }
+  claim if temperature >= strong.temperature and 1000 * salt >= strong.strength * brine {
+    not is_below
+  }
 }

@@ -143,7 +143,7 @@ pub fn Lane.scrape(edit self) -> Grams {
 pub fn Lane.melt_or_freeze(edit self, curve: Curve) {
   proved require @held() <= max_grams
   claim @held() == old @held() and @salt == old @salt
-  claim if @glaze > old @glaze { (old self).is_freezing(curve) }
+  claim (@glaze > old @glaze) == old (@water > 0 and @is_freezing(curve))
   claim if @glaze > old @glaze { curve.is_colder(@pavement, 0, 1) }
 
   margin = @pavement - curve.freezing_point(@salt, @water)

@@ -76,6 +76,13 @@ pub spec fn refroze_only_where_cold(before: [Lane], after: [Lane], curve: Curve)
     and every at, lane in before { after[at].glaze <= lane.glaze or lane.is_freezing(curve) }
 }
 
+// Whether each lane that began with water, and colder than its freezing point, gained glaze.
+pub spec fn refroze_wherever_cold(before: [Lane], after: [Lane], curve: Curve) -> Bool {
+  after.size == before.size and every at, lane in before {
+    if lane.water > 0 and lane.is_freezing(curve) { after[at].glaze > lane.glaze }
+  }
+}
+
 pub spec fn has_same_glaze(before: [Lane], after: [Lane]) -> Bool {
   after.size == before.size and every at, lane in before { after[at].glaze == lane.glaze }
 }
@@ -274,6 +281,7 @@ pub fn Road.advance(edit self, minutes: Minutes, curve: Curve) {
   claim @fallen <= old @fallen + minutes * max_road_fall
   claim mild_lanes_never_froze(old @lanes, @lanes, curve)
   claim if minutes == 1 { refroze_only_where_cold(old @lanes, @lanes, curve) }
+  claim if minutes == 1 { refroze_wherever_cold(old @lanes, @lanes, curve) }
 
   for done in 0..minutes {
     invariant @fallen <= old @fallen + done * max_road_fall
@@ -293,6 +301,7 @@ fn Road.run_minute(edit self, curve: Curve) {
   claim has_same_settings(old self, self) and @forecast() == old @forecast()
   claim @fallen_sixtieths() == old (@fallen_sixtieths() + @forecast())
   claim refroze_only_where_cold(old @lanes, @lanes, curve)
+  claim refroze_wherever_cold(old @lanes, @lanes, curve)
   claim mild_lanes_never_froze(old @lanes, @lanes, curve)
 
   for at in 0..@lanes.size {
@@ -304,6 +313,7 @@ fn Road.run_minute(edit self, curve: Curve) {
     // A lane is untouched until its turn, so it's judged as it was when the minute began.
     invariant every later in at..@lanes.size { identical(@lanes[later], (old @lanes)[later]) }
     invariant refroze_only_where_cold(old @lanes, @lanes, curve)
+    invariant refroze_wherever_cold((old @lanes)[..at], @lanes[..at], curve)
     invariant mild_lanes_never_froze(old @lanes, @lanes, curve)
 
     // The books balance after each lane, and not only at the end.
