@@ -1,10 +1,15 @@
 // Calls the library as a console would, to check what crosses between C and Stet.
+#include <stdbool.h>
 #include <string.h>
 
 #include "expect.h"
 
 static const plow_LaneId left_lane = {.road = 0, .lane = 0};
 static const plow_LaneId right_lane = {.road = 0, .lane = 1};
+
+static bool says(plow_Str text, const char *expected) {
+  return text.size == strlen(expected) && memcmp(text.data, expected, text.size) == 0;
+}
 
 // Starts a storm with one road of two lanes, of 1,000 square meters each.
 static void start(plow_Storm *storm) {
@@ -52,6 +57,7 @@ static void warnings_come_back_as_lists(plow_Storm *storm) {
   plow_WarningList warnings = plow_Storm_warnings(storm);
   EXPECT(warnings.size == 1 && warnings.data[0].lane.lane == 0);
   EXPECT(warnings.data[0].reason == plow_Reason_deep_snow);
+  EXPECT(says(plow_Reason_describe(warnings.data[0].reason), "the snow is deep, so plow it"));
   EXPECT(warnings.data[0].last_pass.is_some && warnings.data[0].last_pass.value == 90);
   plow_drop_WarningList(&warnings);
 
@@ -67,9 +73,8 @@ static void mistakes_are_refused_and_the_exercise_goes_on(plow_Storm *storm) {
   REFUSED(Nothing, plow_Storm_advance(storm, INT64_MIN), bad_minutes);
   REFUSED(RoadReport, plow_Storm_road(storm, -1), unknown_road);
 
-  const char *expected = "there's no such road";
-  plow_Str message = plow_Problem_describe(plow_Problem_unknown_road);
-  EXPECT(message.size == strlen(expected) && memcmp(message.data, expected, message.size) == 0);
+  EXPECT(says(plow_Problem_describe(plow_Problem_unknown_road), "there's no such road"));
+  EXPECT(says(plow_Problem_describe(plow_Problem_overloaded), "the truck has no room for that much salt"));
 
   snow_piles_up(storm);
 }
