@@ -9,9 +9,9 @@ import ./src/brine { Curve, FreezingPoint, is_usable_table }
 import ./src/lane { Lane, Surface }
 import ./src/problem { Problem }
 import ./src/road {
-  Road, has_same_glaze, is_plowed, only_lane_changed, has_thrown_aside, only_shoulder_changed,
-  max_road_fall, mild_lanes_never_froze, refroze_only_where_cold, refroze_wherever_cold,
-  has_same_settings, refroze_only_once_cold, minutes_add_up,
+  Road, has_same_glaze, has_same_settings, has_thrown_aside, is_plowed, max_road_fall,
+  mild_lanes_never_froze, minutes_add_up, only_lane_changed, only_shoulder_changed,
+  refroze_only_once_cold, refroze_only_where_cold, refroze_wherever_cold,
 }
 import ./src/shoulder { Junction, Side }
 import ./src/truck { Truck }

@@ -117,14 +117,12 @@ pub fn Curve.liquid_limit(self, salt: Grams, temperature: Temperature) -> Grams 
   weakest =
     weak.strength * drop + (strong.strength - weak.strength) * (weak.temperature - temperature)
   water = i128(salt) * i128(1000 * drop - weakest) / i128(weakest)
-  prove weakest > 0
+
+  // Brine with any more water than that is too weak for this temperature.
   prove every liquid: Grams {
     (liquid > water) == is_below_line(weak, strong, temperature, salt, salt + liquid)
-  } by {
-    prove (liquid > water) == (liquid * weakest > salt * (1000 * drop - weakest))
   }
 
-  prove every liquid: Grams { (liquid > water) == @is_too_weak(temperature, salt, liquid) }
   Int(min(water, i128(max_grams)))
 }
 
@@ -154,7 +152,7 @@ proof fn colder_means_too_weak(curve: Curve, temperature: Int, salt: Grams, wate
   by_temperature = rows.find_where(row => row.temperature <= temperature)
   by_strength = rows.find_where(row => 1000 * salt < row.strength * brine)
   if by_strength is some(at) {
-    prove at > 0
+    // The brine's strength lies between these two rows, and no others.
     prove every other in 1..rows.size {
       other == at
         or not rows[other - 1].strength * brine <= 1000 * salt < rows[other].strength * brine
@@ -162,21 +160,15 @@ proof fn colder_means_too_weak(curve: Curve, temperature: Int, salt: Grams, wate
 
     prove 1000 * salt < rows[rows.size - 1].strength * brine
     line_is_between_rows(rows[at - 1], rows[at], temperature, salt, brine)
-    prove salt == 0
-      or curve.is_colder(temperature, salt, water)
-        == is_below_line(rows[at - 1], rows[at], temperature, salt, brine)
   }
 
   if by_temperature is some(at) and at > 0 {
     line_is_between_rows(rows[at - 1], rows[at], temperature, salt, brine)
-    if by_strength is some(other) {
-      prove if other < at { 1000 * salt < rows[at - 1].strength * brine }
-      prove if other > at { 1000 * salt >= rows[at].strength * brine }
-    }
   }
 }
 
-// Beside or above a stretch of the curve, which side a point is on doesn't depend on the slope.
+// A point is below the line through two rows if it's colder and no stronger than either one of
+// them, and isn't if it's as warm and as strong as either.
 proof fn line_is_between_rows(weak: Row, strong: Row, temperature: Int, salt: Int, brine: Int) {
   require brine > 0 and weak.strength < strong.strength and weak.temperature >= strong.temperature
 

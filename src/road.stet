@@ -265,7 +265,8 @@ pub spec fn refroze_only_once_cold(before: Road, after: Road, minutes: Int, curv
   }
 }
 
-// Claims can't call a method that edits, so they run a minute through this.
+// Claims can't call a method that edits, so they run a minute through this. Its `if` is always true
+// within an exercise's 366 days.
 fn Road.next_minute(self, curve: Curve) -> Road {
   var next = copy self
   if @fallen + max_road_fall <= max_grams { next.run_minute(curve) }
@@ -285,11 +286,9 @@ pub fn Road.advance(edit self, minutes: Minutes, curve: Curve) {
 
   for done in 0..minutes {
     invariant @fallen <= old @fallen + done * max_road_fall
+
+    // Each minute starts from where that many one-minute steps would have left the road.
     invariant identical(self, (old self).after(done, curve))
-    invariant has_same_settings(old self, self)
-    invariant @forecast() == old @forecast()
-    invariant @fallen_sixtieths() == old @fallen_sixtieths() + done * old @forecast()
-    invariant refroze_only_once_cold(old self, self, done, curve)
 
     @run_minute(curve)
   }
@@ -306,18 +305,22 @@ fn Road.run_minute(edit self, curve: Curve) {
 
   for at in 0..@lanes.size {
     invariant @fallen <= old @fallen + at * max_fall
-    invariant has_same_settings(old self, self) and @forecast() == old @forecast()
     invariant @fallen_sixtieths()
       == old @fallen_sixtieths() + (old @lanes)[..at].sum(lane => lane.snowfall * lane.area)
 
     // A lane is untouched until its turn, so it's judged as it was when the minute began.
     invariant every later in at..@lanes.size { identical(@lanes[later], (old @lanes)[later]) }
+
+    // Those that have had their turn froze only if they began the minute cold.
     invariant refroze_only_where_cold(old @lanes, @lanes, curve)
+
+    // And each of them that began it wet and cold has frozen.
     invariant refroze_wherever_cold((old @lanes)[..at], @lanes[..at], curve)
-    invariant mild_lanes_never_froze(old @lanes, @lanes, curve)
 
     // The books balance after each lane, and not only at the end.
     invariant @fallen == @lanes.sum(lane => lane.held()) + @left.held() + @right.held() + @runoff
+
+    // So do the salt's.
     invariant @salt_spread == @lanes.sum(lane => lane.salt) + @salt_lost
 
     // This comes first, so that it goes by the brine that the console last saw.
