@@ -75,20 +75,33 @@ Weights here are per square meter.
 [NOTES.md](NOTES.md) has all the rates and thresholds.
 
 ## What's proved
-- No snow is lost. What fell on a road equals what's on its lanes, across its junctions, in its banks and run off.
-- A lowered blade leaves no loose snow or ridge on its lane. The neighboring lane or shoulder on the ordered side gains exactly what the lane lost, and every other lane and shoulder holds what it did.
+**Snow and salt**
+- No snow is lost. What fell on a road is just what was forecast for its lanes, in whole grams, and it equals what's on its lanes, across its junctions, in its banks and run off.
+- A lowered blade takes all the loose snow and ridge, and half the packed ice if the lane has 50 g of water. That lands on the ordered side, as a ridge on the next lane or else on the shoulder, where each junction gets its share by width. A raised blade moves nothing.
 - A truck spreads what was ordered or else all that it has, so an empty one spreads nothing. The lane gains what the truck loses, and all the salt that was loaded is on a truck, on a lane or counted as lost to the roadside.
-- In a step of one minute, a lane gains refrozen ice only if it began colder than the supplied table's freezing point for its brine. In a step of any length, it gains none unless plain water would freeze there. No other call refreezes anything.
-- A lane with 50 g of water and glaze together on each square meter is never called `dry`. It has a warning if less than 50 g of that is water, or if it's colder than its brine's freezing point, however much or little snow lies on it.
-- A lane is also warned of if it's `glazed`, if its ice, ridge or loose snow has reached the threshold, or if it has 50 g of water and is less than 1 °C above its freezing point. A lane with no snow, ice or water never is.
-- The junctions that are listed are exactly those that count as blocked.
-- A refused call changes nothing, and nothing overflows or indexes out of range.
+- A pass becomes its lane's last pass if it lowered a blade or spread some salt. It changes nothing else, such as another truck or another lane's salt, and its report says what it moved, spread and fell short by.
+
+**Time and refreezing**
+- One long step gives exactly the same exercise as shorter ones that add up to it. Time changes no truck, weather, traffic or last pass.
+- In a step of any length, a lane gains glaze only if it began one of the step's minutes colder than the supplied table's freezing point for its brine. So it gains none unless plain water would freeze there.
+- A lane that begins a minute with water on it, and colder than that point, does gain glaze in that minute.
+- No call but `advance` refreezes anything, and none changes the table.
+
+**Orders**
+- A call succeeds just when what it names exists, its numbers are within the limits, and any load, junction or table fits the rules in NOTES.md. A refused call changes nothing, and nothing overflows or indexes out of range.
+- Adding a road, a junction or a truck adds a bare one of the given size, and returns its number. `load_salt`, the three setters and `clear_junction` change just what they name. All of them leave the rest alone.
+
+**Reports and warnings**
+- Each figure in a lane, junction, truck or road report is the exercise's own. A lane's freezing point is the table's, and its surface is named by the rule in NOTES.md.
+- The lanes that are warned of are exactly those that are due a pass by the rule in NOTES.md. Each is listed once, in order, with its own reason and last pass.
+- A lane with 50 g of water and glaze together on each square meter is never called `dry`. It has a warning if less than 50 g of that is water, or if it's colder than its brine's freezing point, however much or little snow lies on it. A lane with no snow, ice or water never has one.
+- The junctions that are listed as blocked are exactly those with at least 5 kg of ridge for each meter of width. Each is listed once, in order.
+
+The proofs are about the Stet source. They stop at the C interface, and don't cover running out of memory. The only checks that can stop a call at run time are there, on codes such as `blade` and `side`.
 
 out/plow.h lists the two `every method` claims of `Storm` under "not proved". They say that the freezing table never changes, and that only `advance` changes a lane's glaze. The header is mistaken: both are proved for each call that they cover, as `stet prove --list-claims` shows, and a release fails if a call breaks either.
 
 ## What's only tested
-- That a long step equals many one-minute steps, which carries the exact refreezing rule over to long ones, and that a lane which is cold enough does refreeze.
-- That the snow counted as fallen matches the forecast, and how fast it melts, packs, drains and scatters.
-- How a shoulder's snow is shared with its junctions, when one counts as blocked, and that a raised blade leaves a lane alone.
-- Which name a surface gets, beyond not being `dry`, which reason a warning gives, and the copying of figures into reports.
-- The C interface, by the programs in hosts/c, which test/hosts.sh runs.
+- How much melts, freezes, dissolves, drains, packs and scatters in a minute, and which lane or bank traffic throws it to. The proofs only say that none of it is lost, and when glaze grows. src/road.tests compares random roads with a slow, plain reading of the rates in NOTES.md.
+- Which `plow_Problem` a refused call gives. Only a few of the sentences that describe problems and reasons are checked.
+- The C interface, by the programs in hosts/c, which test/hosts.sh runs. They include a whole county, and the largest road for 366 days.
