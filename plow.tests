@@ -442,6 +442,47 @@ test "a little cold snow with no water under it gets no warning" {
   expect storm.warnings().is_empty()
 }
 
+// Returns a storm with an empty truck, and one road with a single lane that's 3.5 m wide.
+fn lane_of_length(length_m: Int) -> Storm {
+  var storm = Storm.new(rock_salt)
+  _ = storm.add_road(length_m, [350])
+  _ = storm.add_truck(1_000_000)
+  storm
+}
+
+// A bridge, a block and a stretch of highway.
+const lengths = [20, 200, 2000]
+
+test "a flurry washes the salt off a bridge until it glazes, as on a long road" {
+  var storm = lane_of_length(each(lengths))
+  storm.salt(only_lane, 20)
+  storm.set_weather(only_lane, 60, -5)
+  storm.advance(24 * 60)
+  expect storm.lane(only_lane).surface == :glazed
+}
+
+test "a day's traffic takes half the salt off a bridge, as off a long road" {
+  var storm = lane_of_length(each(lengths))
+  storm.salt(only_lane, 20)
+  storm.set_traffic(only_lane, 100)
+  storm.advance(24 * 60)
+
+  // 2,400 vehicles that each take 0.03% leave 9.73 g of the 20.
+  lane = storm.lane(only_lane)
+  expect 10 * lane.salt / lane.area_m2 == 97
+}
+
+test "a few cars an hour wear down a driveway's ridge" {
+  var storm = snowy_lanes()
+  driveway = storm.add_junction(0, :left, 3)
+  _ = storm.plow(left_lane, :left)
+  storm.set_junction_traffic(driveway, 3)
+  storm.advance(72 * 60)
+
+  // 216 cars that each drag 0.1% leave 9,669 g of the 12,000.
+  expect storm.junction(driveway).ridge is 9669..=9670
+}
+
 type Which = Int where 0 <= it <= 2
 
 // These are narrow so that a short run crosses the freezing table and empties the truck.
