@@ -110,3 +110,70 @@ test "a blade lifts packed ice only once brine has loosened it, and never glaze"
   lane.water = 5000
   expect lane.scrape() == 500 and lane.packed == 500 and lane.glaze == 1000
 }
+
+// The tests below add up what each minute should move with nothing rounded, on lanes so small that
+// it's often less than a gram. However long they run, the lane may lag by only a few grams.
+type SmallArea = Int where 1 <= it <= 100
+type Layer = Int where 0 <= it <= 500  // Grams on each square meter.
+
+const minutes_watched = 600
+
+// Returns the fraction that a minute's vehicles move, if each moves `percent`.
+fn Lane.fraction_worn(self, percent: F64) -> F64 { F64(@traffic) / 60.0 * percent / 100.0 }
+
+fn is_within(grams: F64, moved: Int, due: F64) -> Bool { (F64(moved) - due).abs() <= grams }
+
+test "brine drains and sprays away at its rates, however small the lane" (
+  area: SmallArea,
+  water: Layer,
+  salt: Layer,
+  traffic: Traffic,
+) {
+  var lane = Lane { area, traffic, water: water * area, salt: salt * area }
+  var water_due = 0.0, salt_due = 0.0
+  for _ in 0..minutes_watched {
+    drained = 0.02 * F64(max(lane.water - 150 * area, 0)) / F64(max(lane.water, 1))
+    lost = drained + (1.0 - drained) * lane.fraction_worn(0.03)
+    water_due += lost * F64(lane.water)
+    salt_due += lost * F64(lane.salt)
+    _ = lane.drain()
+  }
+
+  expect is_within(2.0, water * area - lane.water, water_due)
+  expect is_within(2.0, salt * area - lane.salt, salt_due)
+}
+
+test "traffic packs, splashes and scatters at its rates, however small the lane" (
+  area: SmallArea,
+  snow: Layer,
+  ridge: Layer,
+  water: Layer,
+  traffic: Traffic,
+) {
+  // The snow and the ridge are put back each minute, in weights that split evenly between the
+  // sides.
+  start = Lane {
+    area,
+    traffic,
+    snow: 2 * snow * area,
+    ridge: 4 * ridge * area,
+    water: water * area,
+  }
+
+  var lane = copy start
+  var knocked = 0, thrown = 0
+  for _ in 0..minutes_watched {
+    thrown += lane.carry_traffic()
+    knocked += start.ridge - lane.ridge
+    (lane.snow, lane.ridge) = (start.snow, start.ridge)
+  }
+
+  is_slush = 4 * start.water >= start.snow
+  (snow_met, ridge_met) = (F64(minutes_watched * start.snow), F64(minutes_watched * start.ridge))
+  pressed_due = if is_slush { 0.0 } else { snow_met * start.fraction_worn(0.05) }
+  splashed_due = if is_slush { snow_met * start.fraction_worn(0.2) } else { 0.0 }
+  knocked_due = ridge_met * start.fraction_worn(0.2)
+  expect is_within(1.0, lane.packed, pressed_due)
+  expect is_within(4.0, knocked, knocked_due)
+  expect is_within(2.0, thrown, splashed_due / 2.0 + knocked_due / 4.0)
+}
