@@ -34,6 +34,7 @@ Weights here are per square meter of lane unless they say otherwise.
 - 3 g melts or freezes in a minute for each degree between the pavement and the freezing point, until the two meet. Glaze melts first, then packed ice, loose snow and ridges. Salt stays in the water that's left.
 - A `wet` lane dissolves up to 10 g of falling snow a minute, even when that makes its brine weak enough to freeze.
 - Water beyond a film of 150 g drains at 2% a minute, and takes its salt along. Nothing evaporates, so only traffic dries a lane.
+- For the whole lane, a minute's melting or freezing is rounded up to a gram, and its draining down. Snowfall, lost salt and all that traffic moves keep any part of a gram for the next minute, so they go at the same rates on a bridge as on a long road.
 
 **Each vehicle**
 - Packs 0.05% of the loose snow. If the lane has a quarter as much water as snow, it instead splashes 0.2% off the lane, half to each side.

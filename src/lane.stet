@@ -2,8 +2,8 @@
 
 import ./brine { Curve }
 import ./units {
-  Grams, Minutes, Snowfall, SquareMeters, Temperature, Traffic, max_area, max_grams, max_snowfall,
-  share, worn,
+  Grams, Minutes, Remainder, Snowfall, SquareMeters, Temperature, Traffic, flow, full_rate,
+  max_area, max_grams, max_snowfall, share,
 }
 
 // The most snow that can land on one lane in a minute.
@@ -44,6 +44,15 @@ pub type Surface = glazed | packed | snowy | wet | dry
 // Brine that has left the road.
 pub data Runoff { water: Grams, salt: Grams }
 
+// What each of a lane's rates has left over for the next minute.
+pub data Remainders {
+  water: Remainder = 0,
+  salt: Remainder = 0,
+  pressed: Remainder = 0,
+  splashed: Remainder = 0,
+  strewn: Remainder = 0,
+}
+
 pub data Lane {
   area: SquareMeters,
   snowfall: Snowfall = 0,
@@ -53,6 +62,7 @@ pub data Lane {
 
   // Sixtieths of a gram that have fallen, and don't yet make a whole one.
   flakes: Int where 0 <= it < 60 = 0,
+  remainders: Remainders = Remainders {},
   snow: Grams = 0,
   ridge: Grams = 0,
   packed: Grams = 0,
@@ -181,14 +191,14 @@ pub fn Lane.drain(edit self) -> Runoff {
   proved require @held() <= max_grams
   claim @held() + result.water == old @held() and @salt + result.salt == old @salt
 
-  var water = 0, salt = 0
-  if @water > film * @area {
-    water = share(@water - film * @area, drain_percent, 100)
-    salt = share(@salt, water, @water)
-  }
+  // This needs no remainder, since what's rounded off stays above the film and drains later.
+  drained = share(max(@water - film * @area, 0), drain_percent, 100)
+  draining = if drained > 0 { share(full_rate, drained, @water) } else { 0 }
 
-  water += worn(@water - water, @traffic, spraying)
-  salt += worn(@salt - salt, @traffic, spraying)
+  spray = @traffic * spraying
+  water = drained + flow(@water - drained, spray, edit @remainders.water)
+  salt =
+    flow(@salt, draining + share(full_rate - draining, spray, full_rate), edit @remainders.salt)
   @water -= water
   @salt -= salt
   Runoff { water, salt }
@@ -201,18 +211,17 @@ pub fn Lane.carry_traffic(edit self) -> Grams {
 
   var thrown = 0
   if @snow <= slush_ratio * @water {
-    thrown = worn(@snow, @traffic, splashing) / 2
+    thrown = flow(@snow / 2, @traffic * splashing, edit @remainders.splashed)
     @snow -= 2 * thrown
   } else {
-    pressed = worn(@snow, @traffic, packing)
+    pressed = flow(@snow, @traffic * packing, edit @remainders.pressed)
     @snow -= pressed
     @packed += pressed
   }
 
-  // Half of what's knocked off a ridge stays on this lane.
-  knocked = worn(@ridge, @traffic, scattering)
-  strewn = knocked / 4
-  @ridge -= knocked
-  @snow += knocked - 2 * strewn
+  // A quarter of what's knocked off a ridge goes to each side, and half stays on this lane.
+  strewn = flow(@ridge / 4, @traffic * scattering, edit @remainders.strewn)
+  @ridge -= 4 * strewn
+  @snow += 2 * strewn
   thrown + strewn
 }

@@ -132,7 +132,8 @@ test "brine drains and sprays away at its rates, however small the lane" (
   var lane = Lane { area, traffic, water: water * area, salt: salt * area }
   var water_due = 0.0, salt_due = 0.0
   for _ in 0..minutes_watched {
-    drained = 0.02 * F64(max(lane.water - 150 * area, 0)) / F64(max(lane.water, 1))
+    // Water drains in whole grams, and it's the salt in those that has to add up.
+    drained = F64(max(lane.water - 150 * area, 0) / 50) / F64(max(lane.water, 1))
     lost = drained + (1.0 - drained) * lane.fraction_worn(0.03)
     water_due += lost * F64(lane.water)
     salt_due += lost * F64(lane.salt)

@@ -1,7 +1,7 @@
 // A stretch of road. Nothing moves from one road to another, so each keeps its own books.
 
 import ./brine { Curve }
-import ./lane { Lane, max_fall }
+import ./lane { Lane, Remainders, max_fall }
 import ./shoulder { Junction, Shoulder, Side }
 import ./units {
   Grams, Meters, Minutes, Snowfall, Temperature, Traffic, WidthCm, max_grams, max_lanes,
@@ -123,6 +123,7 @@ pub spec fn Road.is_new(self, length_m: Int, widths_cm: [Int]) -> Bool {
     and every at, lane in @lanes {
       lane.area == length_m * widths_cm[at] / 100
         and lane is Lane { snowfall: 0, pavement: 0, traffic: 0, last_pass: none, flakes: 0, .. }
+        and lane.remainders == Remainders {}
     }
 }
 

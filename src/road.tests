@@ -6,6 +6,7 @@
 
 import random
 import ./brine { FreezingPoint }
+import ./units { Remainder }
 
 data PlainShoulder { bank: Int, junctions: List<Junction> }
 
@@ -73,35 +74,47 @@ fn let_snow_fall(edit lane: Lane) {
   lane.snow += sixtieths / 60 - dissolved
 }
 
-// Returns what a minute's vehicles move, if each moves this many hundredths of a percent.
-fn moved(grams: Int, vehicles_per_hour: Int, hundredths: Int) -> Int {
-  grams * vehicles_per_hour * hundredths / (60 * 10_000)
+// Rates are in parts of 60,000,000, and so is what's kept of a gram for the next minute.
+const parts = 60_000_000
+
+// Returns the rate of a minute's vehicles, if each moves this many hundredths of a percent.
+fn rate_of(vehicles_per_hour: Int, hundredths: Int) -> Int {
+  parts * vehicles_per_hour * hundredths / (60 * 10_000)
+}
+
+fn moved(grams: Int, rate: Int, edit kept: Remainder) -> Int {
+  due = kept + grams * rate
+  kept = due % parts
+  due / parts
 }
 
 fn PlainRoad.drain(edit self, at: Int) {
-  lane = copy @lanes[at]
+  edit lane = @lanes[at]
   drained = max(lane.water - 150 * lane.area, 0) / 50
-  var water = lane.water - drained, salt = lane.salt
-  if drained > 0 { salt -= lane.salt * drained / lane.water }
-  water -= moved(water, lane.traffic, 3)
-  salt -= moved(salt, lane.traffic, 3)
+  water =
+    drained + moved(lane.water - drained, rate_of(lane.traffic, 3), edit lane.remainders.water)
+  draining = drained * parts / max(lane.water, 1)
+  losing = draining + (parts - draining) * rate_of(lane.traffic, 3) / parts
+  salt = moved(lane.salt, losing, edit lane.remainders.salt)
 
-  @lanes[at] = Lane { ..lane, water, salt }
-  @runoff += lane.water - water
-  @salt_lost += lane.salt - salt
+  lane.water -= water
+  lane.salt -= salt
+  @runoff += water
+  @salt_lost += salt
 }
 
 fn PlainRoad.drive(edit self, at: Int) {
-  lane = copy @lanes[at]
+  edit lane = @lanes[at]
   is_slush = 4 * lane.water >= lane.snow
-  pressed = if is_slush { 0 } else { moved(lane.snow, lane.traffic, 5) }
-  splashed = if is_slush { moved(lane.snow, lane.traffic, 20) } else { 0 }
-  knocked = moved(lane.ridge, lane.traffic, 20)
-  each_side = splashed / 2 + knocked / 4
+  (dry, slush) = if is_slush { (0, lane.snow) } else { (lane.snow, 0) }
+  pressed = moved(dry, rate_of(lane.traffic, 5), edit lane.remainders.pressed)
+  half_splashed = moved(slush / 2, rate_of(lane.traffic, 20), edit lane.remainders.splashed)
+  quarter_knocked = moved(lane.ridge / 4, rate_of(lane.traffic, 20), edit lane.remainders.strewn)
+  each_side = half_splashed + quarter_knocked
 
-  @lanes[at].packed += pressed
-  @lanes[at].ridge -= knocked
-  @lanes[at].snow += knocked - pressed - 2 * each_side
+  lane.packed += pressed
+  lane.ridge -= 4 * quarter_knocked
+  lane.snow += 4 * quarter_knocked - pressed - 2 * each_side
   for next in [at - 1, at + 1] {
     if next < 0 {
       @left.bank += each_side
@@ -116,7 +129,7 @@ fn PlainRoad.drive(edit self, at: Int) {
 fn PlainShoulder.drag(edit self) -> Int {
   var total = 0
   for edit junction in @junctions {
-    dragged = moved(junction.ridge, junction.traffic, 10)
+    dragged = moved(junction.ridge, rate_of(junction.traffic, 10), edit junction.remainder)
     junction.ridge -= dragged
     total += dragged
   }

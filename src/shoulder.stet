@@ -1,6 +1,6 @@
 // The ground beside a road, where plowed snow ends up, and the junctions that open through it.
 
-import ./units { Grams, Meters, Traffic, max_grams, share, worn }
+import ./units { Grams, Meters, Remainder, Traffic, flow, max_grams, share }
 
 // The millionths of a junction's ridge that each vehicle drags into the road.
 const dragging = 1000
@@ -9,7 +9,14 @@ const dragging = 1000
 pub type Side = left | right
 
 // The mouth of a side road or a driveway.
-pub data Junction { width: Meters, traffic: Traffic = 0, ridge: Grams = 0 }
+pub data Junction {
+  width: Meters,
+  traffic: Traffic = 0,
+  ridge: Grams = 0,
+
+  // What its traffic has left over for the next minute.
+  remainder: Remainder = 0,
+}
 
 pub type Shoulder {
   pub readonly length: Meters,
@@ -30,7 +37,7 @@ pub spec fn Shoulder.has_same_junctions(self, before: Shoulder) -> Bool {
   @length == before.length
     and @junctions.size == before.junctions.size
     and every at, junction in before.junctions {
-      @junctions[at] == Junction { ..junction, ridge: @junctions[at].ridge }
+      @junctions[at].width == junction.width and @junctions[at].traffic == junction.traffic
     }
 }
 
@@ -67,7 +74,8 @@ pub spec fn Shoulder.has_received(self, before: Shoulder, snow: Int) -> Bool {
   @held() == before.held() + snow
     and @has_same_junctions(before)
     and every at, junction in before.junctions {
-      @junctions[at].ridge == junction.ridge + snow * junction.width / @length
+      @junctions[at]
+        == Junction { ..junction, ridge: junction.ridge + snow * junction.width / @length }
     }
 }
 
@@ -120,8 +128,9 @@ pub fn Shoulder.carry_traffic(edit self) -> Grams {
     invariant dragged >= 0 and @held() + dragged == old @held()
     invariant @junctions.sum(junction => junction.width) <= @length
 
-    snow = worn(@junctions[at].ridge, @junctions[at].traffic, dragging)
-    @junctions[at].ridge -= snow
+    edit junction = @junctions[at]
+    snow = flow(junction.ridge, junction.traffic * dragging, edit junction.remainder)
+    junction.ridge -= snow
     dragged += snow
   }
 

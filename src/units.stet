@@ -31,8 +31,13 @@ pub type SaltRate = Int where 0 <= it <= max_salt_rate
 // Vehicles in an hour.
 pub type Traffic = Int where 0 <= it <= max_traffic
 
-// The millionths of something that one vehicle moves.
-pub type Wear = Int where 0 <= it <= 10_000
+// How much of something moves in a minute, out of `full_rate`. A lane's traffic times the
+// millionths that each vehicle moves is a Rate.
+pub const full_rate = 60 * 1_000_000
+pub type Rate = Int where 0 <= it <= full_rate
+
+// What a rate has moved that doesn't yet make a whole gram, also out of `full_rate`.
+pub type Remainder = Int where 0 <= it < full_rate
 
 // Tenths of a degree Celsius.
 pub type Temperature = Int where min_temperature <= it <= max_temperature
@@ -45,9 +50,13 @@ pub fn share(amount: Grams, part: Int, whole: Int) -> Grams {
   Int(i128(amount) * i128(part) / i128(whole))
 }
 
-// Returns the part of an amount that a minute's traffic moves.
-pub fn worn(amount: Grams, traffic: Traffic, wear: Wear) -> Grams {
+// Returns the whole grams of an amount that move in a minute. The rest of a gram waits for the next
+// minute, or else a small lane or light traffic would move nothing, however long it went on.
+pub fn flow(amount: Grams, rate: Rate, edit remainder: Remainder) -> Grams {
+  claim result * full_rate + remainder == amount * rate + old remainder
   claim result <= amount
 
-  share(amount, traffic * wear, 60 * 1_000_000)
+  due = i128(amount) * i128(rate) + i128(remainder)
+  remainder = Int(due % full_rate)
+  Int(due / full_rate)
 }
