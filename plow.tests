@@ -247,6 +247,18 @@ test "traffic throws a ridge back onto the lane that it came from" {
   expect storm.lane(left_lane).snow == 5000 and storm.road(0).right_bank == 5000
 }
 
+test "two lanes with the same slush and traffic stay the same, and so do their banks" {
+  var storm = snowy_lanes()
+  for lane in [left_lane, right_lane] {
+    storm.salt(lane, 40)
+    storm.set_traffic(lane, 1800)
+  }
+
+  storm.advance(60)
+  expect storm.road(0).left_bank > 0 and storm.road(0).left_bank == storm.road(0).right_bank
+  expect storm.lane(left_lane) == storm.lane(right_lane)
+}
+
 test "traffic ices an unsalted lane, and helps to clear a salted one" {
   var plain = snowy_lanes(), salted = snowy_lanes()
   salted.salt(left_lane, 40)
