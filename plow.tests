@@ -629,3 +629,50 @@ test "one long step is the same as many short ones" (orders: List<Order>) {
 
   expect long == short
 }
+
+// Returns a storm on three lanes, with a busy junction on one side.
+fn lopsided_road(widths: [Int], side: Side) -> Storm {
+  var storm = Storm.new(rock_salt)
+  _ = storm.add_road(37, widths)
+  storm.load_salt(storm.add_truck(hopper), hopper)
+  for other in Side.all {
+    _ = storm.add_junction(0, other, if other == side { 7 } else { 2 })
+  }
+
+  storm.set_junction_traffic(JunctionId { road: 0, side, junction: 0 }, 90)
+  for lane in 0..3 {
+    storm.set_weather(LaneId { road: 0, lane }, 2000, -10)
+    storm.set_traffic(LaneId { road: 0, lane }, 600)
+  }
+
+  storm
+}
+
+// Returns the same order, for a map that's drawn the other way round.
+fn Order.mirrored(self) -> Order {
+  match self {
+    :weather(lane, snowfall, pavement) => :weather(2 - lane, snowfall, pavement)
+    :traffic(lane, vehicles) => :traffic(2 - lane, vehicles)
+    :pass(lane, :raised, dose) => :pass(2 - lane, :raised, dose)
+    :pass(lane, :left, dose) => :pass(2 - lane, :right, dose)
+    :pass(lane, :right, dose) => :pass(2 - lane, :left, dose)
+    :clear(:left) => :clear(:right)
+    :clear(:right) => :clear(:left)
+    :load(_) | :wait(_) => self
+  }
+}
+
+test "a map that's drawn the other way round gives the mirror image" (orders: List<Order>) {
+  var storm = lopsided_road([310, 365, 290], :left), mirror = lopsided_road([290, 365, 310], :right)
+  for order in orders {
+    storm.obey(order)
+    mirror.obey(order.mirrored())
+    storm.advance(5)
+    mirror.advance(5)
+
+    road = storm.road(0)
+    expect mirror.all_lanes() == storm.all_lanes().reversed()
+    expect mirror.road(0)
+      == RoadReport { ..road, left_bank: road.right_bank, right_bank: road.left_bank }
+  }
+}
