@@ -340,15 +340,21 @@ fn Road.carry_traffic(edit self) {
   claim has_same_settings(old self, self) and @forecast() == old @forecast()
   claim @fallen_sixtieths() == old @fallen_sixtieths()
 
+  // What's thrown to the right lands after that lane's turn, as what's thrown to the left does.
+  // Otherwise it would be driven over twice in a minute, and snow would creep to the right.
+  var airborne: Grams = 0
   for at in 0..@lanes.size {
-    invariant @fallen == @lanes.sum(lane => lane.held()) + @left.held() + @right.held() + @runoff
+    invariant @fallen
+      == @lanes.sum(lane => lane.held()) + @left.held() + @right.held() + @runoff + airborne
     invariant @salt_spread == @lanes.sum(lane => lane.salt) + @salt_lost
 
     thrown = @lanes[at].carry_traffic()
     if at == 0 { @left.catch_splash(thrown) } else { @lanes[at - 1].snow += thrown }
-    if at == @lanes.size - 1 { @right.catch_splash(thrown) } else { @lanes[at + 1].snow += thrown }
+    @lanes[at].snow += airborne
+    airborne = thrown
   }
 
+  @right.catch_splash(airborne)
   @lanes[0].snow += @left.carry_traffic()
   @lanes[@lanes.size - 1].snow += @right.carry_traffic()
 }

@@ -35,7 +35,9 @@ fn PlainRoad.run_minute(edit self, curve: Curve) {
     @drain(at)
   }
 
-  for at in 0..@lanes.size { @drive(at) }
+  var thrown = List<Int>()
+  for edit lane in @lanes { thrown.push(drive(edit lane)) }
+  for at, each_side in thrown { @land_beside(at, each_side) }
   @lanes[0].snow += @left.drag()
   @lanes[@lanes.size - 1].snow += @right.drag()
 }
@@ -103,8 +105,8 @@ fn PlainRoad.drain(edit self, at: Int) {
   @salt_lost += salt
 }
 
-fn PlainRoad.drive(edit self, at: Int) {
-  edit lane = @lanes[at]
+// Returns what's thrown to each side.
+fn drive(edit lane: Lane) -> Int {
   is_slush = 4 * lane.water >= lane.snow
   (dry, slush) = if is_slush { (0, lane.snow) } else { (lane.snow, 0) }
   pressed = moved(dry, rate_of(lane.traffic, 5), edit lane.remainders.pressed)
@@ -115,6 +117,10 @@ fn PlainRoad.drive(edit self, at: Int) {
   lane.packed += pressed
   lane.ridge -= 4 * quarter_knocked
   lane.snow += 4 * quarter_knocked - pressed - 2 * each_side
+  each_side
+}
+
+fn PlainRoad.land_beside(edit self, at: Int, each_side: Int) {
   for next in [at - 1, at + 1] {
     if next < 0 {
       @left.bank += each_side
