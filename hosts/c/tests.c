@@ -79,12 +79,35 @@ static void mistakes_are_refused_and_the_exercise_goes_on(plow_Storm *storm) {
   snow_piles_up(storm);
 }
 
+static void a_mistyped_blade_or_side_is_refused(plow_Storm *storm) {
+  int64_t truck = OK(Int, plow_Storm_add_truck(storm, 0));
+  OK(JunctionId, plow_Storm_add_junction(storm, 0, plow_Side_left, 10));
+  OK(JunctionId, plow_Storm_add_junction(storm, 0, plow_Side_right, 10));
+  snow_piles_up(storm);
+
+  // The last two would pass for good codes if they were cut down to a byte.
+  const int64_t codes[] = {3, -1, 'L', 256, 257};
+  for (size_t i = 0; i < sizeof codes / sizeof *codes; i++) {
+    plow_Pass pass = {.truck = truck, .lane = left_lane, .blade = codes[i]};
+    EXPECT(plow_Storm_make_pass(storm, &pass).kind == plow_PassReportOrProblem_failed);
+
+    plow_JunctionId street = {.road = 0, .side = codes[i], .junction = 0};
+    EXPECT(plow_Storm_add_junction(storm, 0, codes[i], 10).kind == plow_JunctionIdOrProblem_failed);
+    EXPECT(plow_Storm_set_junction_traffic(storm, &street, 20).kind == plow_NothingOrProblem_failed);
+    EXPECT(plow_Storm_junction(storm, &street).kind == plow_JunctionReportOrProblem_failed);
+    EXPECT(plow_Storm_clear_junction(storm, &street).kind == plow_IntOrProblem__failed);
+  }
+
+  EXPECT(OK(LaneReport, plow_Storm_lane(storm, &left_lane)).snow == 1500000);
+}
+
 int main(void) {
   void (*const tests[])(plow_Storm *) = {
       snow_piles_up,
       a_pass_leaves_a_ridge_and_empties_the_truck,
       warnings_come_back_as_lists,
       mistakes_are_refused_and_the_exercise_goes_on,
+      a_mistyped_blade_or_side_is_refused,
   };
 
   for (size_t i = 0; i < sizeof tests / sizeof *tests; i++) {
