@@ -4,6 +4,14 @@ set -eu
 
 stet build --lib c plow.stet -o dist/c
 
+# An argument that's tested in the entry point aborts the console if it's wrong. Only the calls that
+# describe the library's own codes may have one, so that no order can.
+may_abort=$(sed -n 's|^// \([A-Za-z_.]*\) may stop:.* entry point.*|\1|p' dist/c/plow.h | tr '\n' ' ')
+if [ "$may_abort" != 'Problem.describe Reason.describe ' ]; then
+  echo "These calls abort on a bad argument: $may_abort" >&2
+  exit 1
+fi
+
 compile() {
   cc -O2 -Wall -Wextra -Werror -iquote dist/c "hosts/c/$1.c" dist/c/plow_rt.c dist/c/libplow.a -pthread -o "dist/$1"
 }
