@@ -62,7 +62,7 @@ It prints `Lane 1: a ridge lies in the lane, so plow it`.
 
 - **Units** are whole numbers: grams, minutes and tenths of a degree Celsius. Snowfall is in grams per square meter per hour, where 1,000 is about a centimeter.
 - **Left and right** are the map's, whichever way a truck drives. Lanes are numbered from the left, and each road has a shoulder on both sides.
-- **A bad number is refused** with a `plow_Problem`, which `plow_Problem_describe` puts in words. A `blade`, `side` or other code that isn't one of its type's constants aborts the process, as does running out of memory.
+- **A bad number, `blade` or `side` is refused** with a `plow_Problem`, which `plow_Problem_describe` puts in words. Give the two `describe` calls only codes that the library returned, since any other aborts the process. So does running out of memory.
 - **Free** the storm and the two kinds of list with their `plow_drop_…` functions. Don't use a storm from another thread while a call changes it.
 
 Three days on 5,000 lanes take about 1.5 seconds.
@@ -97,7 +97,7 @@ Weights here are per square meter.
 - A lane with 50 g of water and glaze together on each square meter is never called `dry`. It has a warning if less than 50 g of that is water, or if it's colder than its brine's freezing point, however much or little snow lies on it. A lane with no snow, ice or water never has one.
 - The junctions that are listed as blocked are exactly those with at least 5 kg of ridge for each meter of width. Each is listed once, in order.
 
-The proofs are about the Stet source. They stop at the C interface, and don't cover running out of memory. The only checks that can stop a call at run time are there, on codes such as `blade` and `side`.
+The proofs are about the Stet source. They stop at the C interface, and don't cover running out of memory. The only checks that can stop a call at run time are there, in the two `describe` calls.
 
 out/plow.h lists the two `every method` claims of `Storm` under "not proved". They say that the freezing table never changes, and that only `advance` changes a lane's glaze. The header is mistaken: both are proved for each call that they cover, as `stet prove --list-claims` shows, and a release fails if a call breaks either.
 

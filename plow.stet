@@ -1,7 +1,7 @@
 // Follows snow, packed ice and salt on each lane through a storm, for a dispatcher's console.
 //
-// Every number comes in as a plain Int and is checked here. A narrower type would make a mistyped
-// order stop the C call, and the exercise would be lost with it.
+// Every number and code comes in as a plain Int and is checked here. A narrower type, even a
+// variant, would make a mistyped order stop the C call, and the exercise would be lost with it.
 
 must not panic
 
@@ -13,7 +13,7 @@ import ./src/road {
   mild_lanes_never_froze, minutes_add_up, only_lane_changed, only_shoulder_changed,
   refroze_only_once_cold, refroze_only_where_cold, refroze_wherever_cold,
 }
-import ./src/shoulder { Junction, Side }
+import ./src/shoulder { Junction, Shoulder, Side }
 import ./src/truck { Truck }
 import ./src/units {
   Grams, Meters, Minutes, SaltRate, Snowfall, Temperature, Traffic, WidthCm, max_lanes, max_minutes,
@@ -24,7 +24,8 @@ import ./src/warning { Reason, due_reason, is_blocked, reason_for_pass }
 pub data LaneId { road: Int, lane: Int }
 
 // The junctions on each side of a road are numbered from 0, in the order that they were added.
-pub data JunctionId { road: Int, side: Side, junction: Int }
+// `side` is one of Side's constants.
+pub data JunctionId { road: Int, side: Int, junction: Int }
 
 // What's on a lane. The weights are for the whole lane.
 pub data LaneReport {
@@ -57,11 +58,20 @@ pub data LaneReport {
 // Which side of the road a blade pushes snow toward, as the console's map has it.
 pub type Blade = raised | left | right
 
+// Returns the blade that has this code, if there is one. Exporting it also gives C the constants.
+export fn Blade.from_code(code: Int) -> Blade? {
+  claim every blade: Blade { (result == blade) == (code == Int(blade)) }
+
+  Blade.all.get(code)
+}
+
 // One trip down the whole length of a lane. The salt goes down behind the blade.
 pub data Pass {
   truck: Int,
   lane: LaneId,
-  blade: Blade,
+
+  // One of Blade's constants.
+  blade: Int,
 
   // Grams per square meter, or 0 to leave the spreader off.
   salt_rate: Int,
@@ -163,25 +173,27 @@ export fn Storm.add_road(edit self, length_m: Int, lane_widths_cm: [Int]) -> Int
   @roads.size - 1
 }
 
-// Adds the mouth of a side road or a driveway. A crossroads is a junction on each side.
-export fn Storm.add_junction(edit self, road: Int, side: Side, width_m: Int) -> JunctionId
+// Adds the mouth of a side road or a driveway. A crossroads is a junction on each side. `side`
+// is one of Side's constants.
+export fn Storm.add_junction(edit self, road: Int, side: Int, width_m: Int) -> JunctionId
     fails Problem {
   claim succeeds
-    == old (0 <= road < @roads.size and 1 <= width_m <= @roads[road].shoulder(side).room())
+    == old (@has_shoulder(road, side) and 1 <= width_m <= @shoulder_at(road, side).room())
   claim if fails { identical(self, old self) }
   claim if succeeds {
     before = (old self).roads[road]
-    shoulder = before.shoulder(side)
+    shoulder = old @shoulder_at(road, side)
     junctions = shoulder.junctions + [Junction { width: width_m, traffic: 0, ridge: 0 }]
     result == JunctionId { road, side, junction: shoulder.junctions.size }
       and only_road_changed(old self, self, road)
-      and only_shoulder_changed(before, @roads[road], side, shoulder.bank, junctions)
+      and only_shoulder_changed(before, @roads[road], coded_side(side), shoulder.bank, junctions)
   }
 
   if not 0 <= road < @roads.size { fail :unknown_road }
+  beside = Side.from_code(side) else fail :bad_side
   width = Meters.of(width_m) else fail :bad_junction
-  junction = @roads[road].shoulder(side).junctions.size
-  if not @roads[road].add_junction(side, width) { fail :bad_junction }
+  junction = @roads[road].shoulder(beside).junctions.size
+  if not @roads[road].add_junction(beside, width) { fail :bad_junction }
   JunctionId { road, side, junction }
 }
 
@@ -262,9 +274,9 @@ export fn Storm.set_junction_traffic(edit self, id: JunctionId, vehicles_per_hou
     is_junction_set(old self, self, id, junction, banked: 0)
   }
 
-  @check_junction(id)
+  side = @check_junction(id)
   traffic = Traffic.of(vehicles_per_hour) else fail :bad_traffic
-  @roads[id.road].set_junction_traffic(id.side, id.junction, traffic)
+  @roads[id.road].set_junction_traffic(side, id.junction, traffic)
 }
 
 // Makes a pass, which takes no time on the clock. A truck that's short of salt still plows, and
@@ -272,14 +284,17 @@ export fn Storm.set_junction_traffic(edit self, id: JunctionId, vehicles_per_hou
 export fn Storm.make_pass(edit self, pass: Pass) -> PassReport fails Problem {
   spec id = pass.lane
   claim succeeds
-    == old (@has_lane(id) and 0 <= pass.truck < @trucks.size and 0 <= pass.salt_rate <= 1000)
+    == old (@has_lane(id)
+      and 0 <= pass.truck < @trucks.size
+      and 0 <= pass.salt_rate <= 1000
+      and 0 <= pass.blade <= 2)
   claim if fails { identical(self, old self) }
 
   // A blade moves snow next door, and other roads are left alone.
   claim if succeeds {
     before = (old self).roads[id.road]
     after = @roads[id.road]
-    match pass.blade {
+    match coded_blade(pass.blade) {
       :raised => result.snow_moved == 0
       :left => is_plowed(before, after, id.lane, :left, result.snow_moved)
       :right => is_plowed(before, after, id.lane, :right, result.snow_moved)
@@ -313,8 +328,9 @@ export fn Storm.make_pass(edit self, pass: Pass) -> PassReport fails Problem {
   // The worked lane keeps its glaze and water, and under a raised blade its snow and ice too.
   claim if succeeds {
     before = old @lane_at(id)
-    worked = if pass.blade == :raised { before } else { before.scraped() }
-    counts = pass.blade != :raised or result.salt_spread > 0
+    is_raised = coded_blade(pass.blade) == :raised
+    worked = if is_raised { before } else { before.scraped() }
+    counts = not is_raised or result.salt_spread > 0
     @lane_at(id) == Lane {
       ..worked,
       salt: before.salt + result.salt_spread,
@@ -325,7 +341,7 @@ export fn Storm.make_pass(edit self, pass: Pass) -> PassReport fails Problem {
   // The next lane gains a ridge, or the shoulder gains snow. No other lane's salt or anything else
   // changes.
   claim if succeeds {
-    next = match pass.blade {
+    next = match coded_blade(pass.blade) {
       :raised => id.lane
       :left => id.lane - 1
       :right => id.lane + 1
@@ -337,9 +353,10 @@ export fn Storm.make_pass(edit self, pass: Pass) -> PassReport fails Problem {
   @check_lane(pass.lane)
   edit truck = @trucks.get(pass.truck) else fail :unknown_truck
   rate = SaltRate.of(pass.salt_rate) else fail :bad_salt_rate
+  blade = Blade.from_code(pass.blade) else fail :bad_blade
 
   edit road = @roads[pass.lane.road]
-  snow_moved = match pass.blade {
+  snow_moved = match blade {
     :raised => 0
     :left => road.plow(pass.lane.lane, :left)
     :right => road.plow(pass.lane.lane, :right)
@@ -348,7 +365,7 @@ export fn Storm.make_pass(edit self, pass: Pass) -> PassReport fails Problem {
   wanted = rate * road.lanes[pass.lane.lane].area
   salt_spread = truck.dispense(wanted)
   road.spread(pass.lane.lane, salt_spread)
-  if pass.blade != :raised or salt_spread > 0 { road.record_pass(pass.lane.lane, @minute) }
+  if blade != :raised or salt_spread > 0 { road.record_pass(pass.lane.lane, @minute) }
   PassReport { snow_moved, salt_spread, salt_short: wanted - salt_spread }
 }
 
@@ -362,8 +379,8 @@ export fn Storm.clear_junction(edit self, id: JunctionId) -> Grams fails Problem
       and is_junction_set(old self, self, id, Junction { ..before, ridge: 0 }, banked: result)
   }
 
-  @check_junction(id)
-  @roads[id.road].clear_junction(id.side, id.junction)
+  side = @check_junction(id)
+  @roads[id.road].clear_junction(side, id.junction)
 }
 
 // Moves the clock on. One long step gives the same result as many short ones.
@@ -497,8 +514,8 @@ export fn Storm.junction(self, id: JunctionId) -> JunctionReport fails Problem {
     result.width_m == @junction_at(id).width and result.ridge == @junction_at(id).ridge
   }
 
-  @check_junction(id)
-  junction = @roads[id.road].shoulder(id.side).junctions[id.junction]
+  side = @check_junction(id)
+  junction = @roads[id.road].shoulder(side).junctions[id.junction]
   JunctionReport { width_m: junction.width, ridge: junction.ridge }
 }
 
@@ -603,7 +620,7 @@ export fn Storm.blocked_junctions(self) -> List<JunctionId> {
 fn Storm.blocked_beside(self, road: Size, side: Side) -> List<JunctionId> {
   proved require road < @roads.size
   claim every id: JunctionId {
-    result.has(id) == (id.road == road and id.side == side and @has_blocked(id))
+    result.has(id) == (id.road == road and id.side == Int(side) and @has_blocked(id))
   }
 
   claim are_in_order(result)
@@ -612,10 +629,12 @@ fn Storm.blocked_beside(self, road: Size, side: Side) -> List<JunctionId> {
   for at, junction in @roads[road].shoulder(side).junctions {
     invariant every id: JunctionId {
       blocked.has(id)
-        == (id.road == road and id.side == side and id.junction < at and @has_blocked(id))
+        == (id.road == road and id.side == Int(side) and id.junction < at and @has_blocked(id))
     }
 
-    if is_blocked(junction) { blocked.push(JunctionId { road, side, junction: at }) }
+    if is_blocked(junction) {
+      blocked.push(JunctionId { road, side: Int(side), junction: at })
+    }
   }
 
   blocked
@@ -630,7 +649,7 @@ spec fn Storm.has_blocked(self, id: JunctionId) -> Bool {
 spec fn are_in_order(ids: [JunctionId]) -> Bool {
   every at in 1..ids.size {
     (a, b) = (ids[at - 1], ids[at])
-    (a.road, a.side == :right, a.junction) < (b.road, b.side == :right, b.junction)
+    (a.road, a.side, a.junction) < (b.road, b.side, b.junction)
   }
 }
 
@@ -662,13 +681,13 @@ spec fn is_junction_set(
 ) -> Bool {
   if not before.has_junction(id) { return false }
 
-  shoulder = before.roads[id.road].shoulder(id.side)
+  shoulder = before.shoulder_at(id.road, id.side)
   junctions = shoulder.junctions.with_item_at(id.junction, junction)
   only_road_changed(before, after, id.road)
     and only_shoulder_changed(
       before.roads[id.road],
       after.roads[id.road],
-      id.side,
+      coded_side(id.side),
       shoulder.bank + banked,
       junctions,
     )
@@ -683,15 +702,35 @@ spec fn Storm.lane_at(self, id: LaneId) -> Lane {
 spec fn Storm.junction_at(self, id: JunctionId) -> Junction {
   require @has_junction(id)
 
-  @roads[id.road].shoulder(id.side).junctions[id.junction]
+  @shoulder_at(id.road, id.side).junctions[id.junction]
+}
+
+spec fn Storm.shoulder_at(self, road: Int, side: Int) -> Shoulder {
+  require @has_shoulder(road, side)
+
+  @roads[road].shoulder(coded_side(side))
+}
+
+// What a good code stands for. These write out the header's constants, and don't call `from_code`.
+spec fn coded_side(code: Int) -> Side {
+  if code == 0 { :left } else { :right }
+}
+
+spec fn coded_blade(code: Int) -> Blade {
+  if code == 0 { :raised } else if code == 1 { :left } else { :right }
 }
 
 spec fn Storm.has_lane(self, id: LaneId) -> Bool {
   0 <= id.road < @roads.size and 0 <= id.lane < @roads[id.road].lanes.size
 }
 
+spec fn Storm.has_shoulder(self, road: Int, side: Int) -> Bool {
+  0 <= road < @roads.size and 0 <= side <= 1
+}
+
 spec fn Storm.has_junction(self, id: JunctionId) -> Bool {
-  0 <= id.road < @roads.size and 0 <= id.junction < @roads[id.road].shoulder(id.side).junctions.size
+  @has_shoulder(id.road, id.side)
+    and 0 <= id.junction < @shoulder_at(id.road, id.side).junctions.size
 }
 
 fn Storm.check_lane(self, id: LaneId) fails Problem {
@@ -701,9 +740,13 @@ fn Storm.check_lane(self, id: LaneId) fails Problem {
   if not 0 <= id.lane < road.lanes.size { fail :unknown_lane }
 }
 
-fn Storm.check_junction(self, id: JunctionId) fails Problem {
+// Returns the side that the junction is on.
+fn Storm.check_junction(self, id: JunctionId) -> Side fails Problem {
   claim succeeds == @has_junction(id)
+  claim if succeeds { result == coded_side(id.side) }
 
   road = @roads.get(id.road) else fail :unknown_road
-  if not 0 <= id.junction < road.shoulder(id.side).junctions.size { fail :unknown_junction }
+  side = Side.from_code(id.side) else fail :bad_side
+  if not 0 <= id.junction < road.shoulder(side).junctions.size { fail :unknown_junction }
+  side
 }

@@ -8,6 +8,8 @@ const rock_salt: [FreezingPoint; 5] = [
 
 const left_lane = LaneId { road: 0, lane: 0 }
 const right_lane = LaneId { road: 0, lane: 1 }
+const left_side = Int(Side.left)
+const right_side = Int(Side.right)
 
 // Returns a storm with an empty truck, and one road of two lanes. Each lane has 1,000 m², so a
 // kilogram is 1 g/m².
@@ -62,12 +64,13 @@ test "weather that makes no sense is refused" {
 
 test "there's no report on a place or a truck that doesn't exist" {
   var storm = two_lanes()
-  street = storm.add_junction(0, :left, 10)
+  street = storm.add_junction(0, left_side, 10)
   wrong = each(-1, 1)
   expect storm.road(wrong) fails :unknown_road
   expect storm.truck(wrong) fails :unknown_truck
   expect storm.lane(LaneId { road: 0, lane: 2 * wrong }) fails :unknown_lane
   expect storm.junction(JunctionId { ..street, road: wrong }) fails :unknown_road
+  expect storm.junction(JunctionId { ..street, side: 2 * wrong }) fails :bad_side
   expect storm.junction(JunctionId { ..street, junction: wrong }) fails :unknown_junction
 }
 
@@ -89,7 +92,7 @@ fn snowy_lanes() -> Storm {
 
 // Makes a pass with no salt, and returns the weight of snow that it moved.
 fn Storm.plow(edit self, lane: LaneId, blade: Blade) -> Int {
-  @make_pass(Pass { truck: 0, lane, blade, salt_rate: 0 }).snow_moved
+  @make_pass(Pass { truck: 0, lane, blade: Int(blade), salt_rate: 0 }).snow_moved
 }
 
 test "a second pass carries the first one's ridge on to the shoulder" {
@@ -118,9 +121,9 @@ test "a raised blade moves nothing" {
 
 test "a junction gets the snow that's thrown across its mouth, until it's cleared" {
   var storm = snowy_lanes()
-  street = storm.add_junction(0, :right, 10)
-  driveway = storm.add_junction(0, :right, 3)
-  opposite = storm.add_junction(0, :left, 10)
+  street = storm.add_junction(0, right_side, 10)
+  driveway = storm.add_junction(0, right_side, 3)
+  opposite = storm.add_junction(0, left_side, 10)
   _ = storm.plow(left_lane, :right)
   expect storm.junction(street).ridge == 0
 
@@ -138,7 +141,7 @@ test "snow that won't divide among junctions goes to the bank" {
   var storm = Storm.new(rock_salt)
   _ = storm.add_road(3, [100])
   _ = storm.add_truck(0)
-  for _ in 0..3 { _ = storm.add_junction(0, :left, 1) }
+  for _ in 0..3 { _ = storm.add_junction(0, left_side, 1) }
   storm.set_weather(left_lane, 100, -50)
   storm.advance(1)
   expect storm.plow(left_lane, :left) == 5
@@ -147,13 +150,14 @@ test "snow that won't divide among junctions goes to the bank" {
 
 test "the junctions on one side must fit along the road" {
   var storm = two_lanes()
-  _ = storm.add_junction(0, :left, 200)
-  expect storm.add_junction(0, :left, each(0, 51)) fails :bad_junction
-  expect storm.add_junction(1, :left, 5) fails :unknown_road
-  expect storm.add_junction(0, :left, 50) == JunctionId { road: 0, side: :left, junction: 1 }
+  _ = storm.add_junction(0, left_side, 200)
+  expect storm.add_junction(0, left_side, each(0, 51)) fails :bad_junction
+  expect storm.add_junction(1, left_side, 5) fails :unknown_road
+  expect storm.add_junction(0, left_side, 50)
+    == JunctionId { road: 0, side: left_side, junction: 1 }
   expect storm.clear_junction(JunctionId {
     road: 0,
-    side: :right,
+    side: right_side,
     junction: 0,
   }) fails :unknown_junction
 }
@@ -161,7 +165,7 @@ test "the junctions on one side must fit along the road" {
 test "a truck spreads what's ordered, then what's left, and then nothing" {
   var storm = two_lanes()
   storm.load_salt(0, 50_000)
-  pass = Pass { truck: 0, lane: left_lane, blade: :raised, salt_rate: 30 }
+  pass = Pass { truck: 0, lane: left_lane, blade: Int(Blade.raised), salt_rate: 30 }
   expect storm.make_pass(pass) is PassReport { salt_spread: 30_000, salt_short: 0, .. }
   expect storm.make_pass(pass) is PassReport { salt_spread: 20_000, salt_short: 10_000, .. }
   expect storm.make_pass(pass) is PassReport { salt_spread: 0, salt_short: 30_000, .. }
@@ -171,7 +175,8 @@ test "a truck spreads what's ordered, then what's left, and then nothing" {
 
 test "an empty truck still plows" {
   var storm = snowy_lanes()
-  report = storm.make_pass(Pass { truck: 0, lane: left_lane, blade: :left, salt_rate: 30 })
+  report =
+    storm.make_pass(Pass { truck: 0, lane: left_lane, blade: Int(Blade.left), salt_rate: 30 })
   expect report == PassReport { snow_moved: 1_000_000, salt_spread: 0, salt_short: 30_000 }
 }
 
@@ -194,16 +199,17 @@ test "salt that would overflow the totals is refused" {
 
 test "a pass with a mistake in it doesn't plow" {
   var storm = snowy_lanes()
-  pass = Pass { truck: 0, lane: left_lane, blade: :left, salt_rate: 0 }
+  pass = Pass { truck: 0, lane: left_lane, blade: Int(Blade.left), salt_rate: 0 }
   expect storm.make_pass(Pass { ..pass, truck: 1 }) fails :unknown_truck
   expect storm.make_pass(Pass { ..pass, salt_rate: each(-1, 1001) }) fails :bad_salt_rate
+  expect storm.make_pass(Pass { ..pass, blade: each(-1, 3) }) fails :bad_blade
   expect storm.lane(left_lane).snow == 1_000_000
 }
 
 // Spreads salt with the blade up.
 fn Storm.salt(edit self, lane: LaneId, salt_rate: Int) {
   @load_salt(0, salt_rate * @lane(lane).area_m2)
-  _ = @make_pass(Pass { truck: 0, lane, blade: :raised, salt_rate })
+  _ = @make_pass(Pass { truck: 0, lane, blade: Int(Blade.raised), salt_rate })
 }
 
 test "steady snow dilutes a salted lane until it refreezes, with no change of temperature" {
@@ -274,7 +280,7 @@ test "cars from a side street drag its ridge into the nearest lane" {
   var storm = snowy_lanes()
   (side, near, blade) =
     each((Side.left, left_lane, Blade.left), (Side.right, right_lane, Blade.right))
-  street = storm.add_junction(0, side, 10)
+  street = storm.add_junction(0, Int(side), 10)
   _ = storm.plow(near, blade)
   storm.set_junction_traffic(street, 120)
   storm.advance(1)
@@ -283,14 +289,14 @@ test "cars from a side street drag its ridge into the nearest lane" {
 
 test "traffic that makes no sense is refused" {
   var storm = two_lanes()
-  street = storm.add_junction(0, :left, 10)
+  street = storm.add_junction(0, left_side, 10)
   expect storm.set_junction_traffic(street, each(-1, 6001)) fails :bad_traffic
   expect storm.set_traffic(left_lane, each(-1, 6001)) fails :bad_traffic
 }
 
 test "warnings follow a ridge across the road and into a junction" {
   var storm = snowy_lanes()
-  street = storm.add_junction(0, :right, 10)
+  street = storm.add_junction(0, right_side, 10)
   expect storm.warnings().is_empty()
 
   _ = storm.plow(left_lane, :right)
@@ -309,10 +315,10 @@ test "blocked junctions are listed by road, with the left side's first" {
   _ = storm.add_road(250, [400, 400])
   var expected = List<JunctionId>()
   for road in 0..2 {
-    right = storm.add_junction(road, :right, 10)
+    right = storm.add_junction(road, right_side, 10)
     expected.extend([
-      storm.add_junction(road, :left, 3),
-      storm.add_junction(road, :left, 10),
+      storm.add_junction(road, left_side, 3),
+      storm.add_junction(road, left_side, 10),
       right,
     ])
     for lane in 0..2 { storm.set_weather(LaneId { road, lane }, 1250, -50) }
@@ -331,7 +337,7 @@ test "blocked junctions are listed by road, with the left side's first" {
 test "a warning says when the lane was last worked, and driving through doesn't count" {
   var storm = snowy_lanes()
   _ = storm.plow(left_lane, :left)
-  _ = storm.make_pass(Pass { truck: 0, lane: right_lane, blade: :raised, salt_rate: 20 })
+  _ = storm.make_pass(Pass { truck: 0, lane: right_lane, blade: Int(Blade.raised), salt_rate: 20 })
   for lane in [left_lane, right_lane] { storm.set_weather(lane, 2500, -50) }
   storm.advance(60)
   expect storm.warnings() == [
@@ -486,7 +492,7 @@ test "a day's traffic takes half the salt off a bridge, as off a long road" {
 
 test "a few cars an hour wear down a driveway's ridge" {
   var storm = snowy_lanes()
-  driveway = storm.add_junction(0, :left, 3)
+  driveway = storm.add_junction(0, left_side, 3)
   _ = storm.plow(left_lane, :left)
   storm.set_junction_traffic(driveway, 3)
   storm.advance(72 * 60)
@@ -520,7 +526,7 @@ fn busy_road() -> Storm {
   _ = storm.add_road(37, [310, 365, 290])
   _ = storm.add_truck(hopper)
   for side in Side.all {
-    storm.set_junction_traffic(storm.add_junction(0, side, 7), 90)
+    storm.set_junction_traffic(storm.add_junction(0, Int(side), 7), 90)
   }
 
   for lane in 0..3 {
@@ -535,13 +541,13 @@ fn Storm.obey(edit self, order: Order) {
   match order {
     :weather(lane, snowfall, pavement) => @set_weather(LaneId { road: 0, lane }, snowfall, pavement)
     :traffic(lane, vehicles) => @set_traffic(LaneId { road: 0, lane }, vehicles)
-    :pass(lane, blade, salt_rate) =>
-      _ = @make_pass(Pass { truck: 0, lane: LaneId { road: 0, lane }, blade, salt_rate })
+    :pass(lane, blade, salt_rate) => _ =
+      @make_pass(Pass { truck: 0, lane: LaneId { road: 0, lane }, blade: Int(blade), salt_rate })
     :load(grams) if @truck(0).salt + grams > hopper => {
       expect @load_salt(0, grams) fails :overloaded
     }
     :load(grams) => @load_salt(0, grams)
-    :clear(side) => _ = @clear_junction(JunctionId { road: 0, side, junction: 0 })
+    :clear(side) => _ = @clear_junction(JunctionId { road: 0, side: Int(side), junction: 0 })
     :wait(minutes) => @advance(minutes)
   }
 }
@@ -572,7 +578,9 @@ test "the reports account for all the snow that was forecast and salt that was l
 
     road = storm.road(0)
     on_lanes = lanes.sum(lane => lane.snow + lane.ridge + lane.packed + lane.glaze + lane.water)
-    ridges = Side.all.sum(side => storm.junction(JunctionId { road: 0, side, junction: 0 }).ridge)
+    ridges = Side.all.sum(
+      side => storm.junction(JunctionId { road: 0, side: Int(side), junction: 0 }).ridge
+    )
     expect on_lanes + ridges + road.left_bank + road.right_bank + road.runoff
       == sixtieths.sum(n => n / 60)
     expect lanes.sum(lane => lane.salt) + road.salt_lost + storm.truck(0).salt == loaded
@@ -636,10 +644,10 @@ fn lopsided_road(widths: [Int], side: Side) -> Storm {
   _ = storm.add_road(37, widths)
   storm.load_salt(storm.add_truck(hopper), hopper)
   for other in Side.all {
-    _ = storm.add_junction(0, other, if other == side { 7 } else { 2 })
+    _ = storm.add_junction(0, Int(other), if other == side { 7 } else { 2 })
   }
 
-  storm.set_junction_traffic(JunctionId { road: 0, side, junction: 0 }, 90)
+  storm.set_junction_traffic(JunctionId { road: 0, side: Int(side), junction: 0 }, 90)
   for lane in 0..3 {
     storm.set_weather(LaneId { road: 0, lane }, 2000, -10)
     storm.set_traffic(LaneId { road: 0, lane }, 600)

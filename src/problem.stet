@@ -17,6 +17,8 @@ pub table Problem    | message: Str {
   overloaded         | "the truck has no room for that much salt"
   too_much_salt      | "one exercise can't use more than 10^17 g of salt"
   bad_minutes        | "the clock can't go backward, or past 366 days"
+  bad_blade          | "a blade must be raised, left or right"
+  bad_side           | "a side must be left or right"
 }
 
 // Returns a sentence to show the dispatcher.

@@ -8,6 +8,13 @@ const dragging = 1000
 // A side of a road, as the console's map has it, whichever way a truck is driving.
 pub type Side = left | right
 
+// Returns the side that has this code, if there is one. Exporting it also gives C the constants.
+export fn Side.from_code(code: Int) -> Side? {
+  claim every side: Side { (result == side) == (code == Int(side)) }
+
+  Side.all.get(code)
+}
+
 // The mouth of a side road or a driveway.
 pub data Junction {
   width: Meters,

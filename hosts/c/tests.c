@@ -89,13 +89,14 @@ static void a_mistyped_blade_or_side_is_refused(plow_Storm *storm) {
   const int64_t codes[] = {3, -1, 'L', 256, 257};
   for (size_t i = 0; i < sizeof codes / sizeof *codes; i++) {
     plow_Pass pass = {.truck = truck, .lane = left_lane, .blade = codes[i]};
-    EXPECT(plow_Storm_make_pass(storm, &pass).kind == plow_PassReportOrProblem_failed);
+    REFUSED(PassReport, plow_Storm_make_pass(storm, &pass), bad_blade);
 
     plow_JunctionId street = {.road = 0, .side = codes[i], .junction = 0};
-    EXPECT(plow_Storm_add_junction(storm, 0, codes[i], 10).kind == plow_JunctionIdOrProblem_failed);
-    EXPECT(plow_Storm_set_junction_traffic(storm, &street, 20).kind == plow_NothingOrProblem_failed);
-    EXPECT(plow_Storm_junction(storm, &street).kind == plow_JunctionReportOrProblem_failed);
-    EXPECT(plow_Storm_clear_junction(storm, &street).kind == plow_IntOrProblem__failed);
+    REFUSED(JunctionId, plow_Storm_add_junction(storm, 0, codes[i], 10), bad_side);
+    REFUSED(Nothing, plow_Storm_set_junction_traffic(storm, &street, 20), bad_side);
+    REFUSED(JunctionReport, plow_Storm_junction(storm, &street), bad_side);
+    plow_IntOrProblem_ cleared = plow_Storm_clear_junction(storm, &street);
+    EXPECT(cleared.kind == plow_IntOrProblem__failed && cleared.failed == plow_Problem_bad_side);
   }
 
   EXPECT(OK(LaneReport, plow_Storm_lane(storm, &left_lane)).snow == 1500000);
