@@ -46,3 +46,12 @@ test "the liquid limit is the last gram before the brine freezes" (salt: u32, de
     expect temperature < curve.freezing_point(salt, limit + 1)
   }
 }
+
+test "a table whose strengths are in the wrong unit is told the limit" {
+  _ = curve_of([(0, 0), (2330, -211)]) catch problem {
+    expect problem.describe().contains("1,000")
+    return
+  }
+
+  panic("the table was accepted")
+}
