@@ -7,7 +7,9 @@ import ./units { Grams, Temperature, max_grams }
 // is where that brine freezes, in tenths of a degree Celsius.
 pub data FreezingPoint { strength: Int, temperature: Int }
 
-type Strength = Int where 0 <= it <= 1000
+pub const max_strength = 1000
+
+type Strength = Int where 0 <= it <= max_strength
 data Row { strength: Strength, temperature: Temperature }
 
 // Straight lines join the rows, and brine that's stronger than the last row freezes as that does.
