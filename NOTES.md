@@ -1,7 +1,11 @@
 # Notes
 
 ## Open questions
-None.
+The library follows the rules below in each of these cases, but its answer could mislead a dispatcher. Weights are per square meter.
+1. **Should thin packed ice be called `dry`?** Traffic can turn a `snowy` lane `dry`, with no warning, by packing 340 g of snow into 242 g of snow and 98 g of ice. Packed ice could count toward `snowy`, or name the surface from 50 g as glaze does.
+2. **Should a warning say "salt it" when salt can't work?** On pavement that's colder than the table's last row, a glazed lane is told that however much salt lies on it. It could have a reason of its own.
+3. **Should loose snow and a ridge count together as deep snow?** A lane with 2,450 g of snow and a ridge of 240 g has no warning, though one with 2,500 g of snow has.
+4. **Should a thaw clear a junction, and dry a lane?** After a week at +15 °C with no traffic, a junction is still blocked, and a wet lane still glazes in the next frost. Changing that needs a temperature for the shoulder, and a rate of evaporation.
 
 ## What must always hold
 1. **No snow is lost.** Every gram that fell on a road is on a lane, on a shoulder, across a junction or counted as runoff.

@@ -65,7 +65,7 @@ It prints `Lane 1: a ridge lies in the lane, so plow it`.
 - **A bad number, `blade` or `side` is refused** with a `plow_Problem`, which `plow_Problem_describe` puts in words. Give the two `describe` calls only codes that the library returned, since any other aborts the process. So does running out of memory.
 - **Free** the storm and the two kinds of list with their `plow_drop_…` functions. Don't use a storm from another thread while a call changes it.
 
-Three days on 5,000 lanes take about 1.5 seconds.
+Three days on 5,000 lanes take about a second.
 
 ## When a lane refreezes
 Weights here are per square meter.
@@ -88,7 +88,7 @@ Weights here are per square meter.
 - No call but `advance` refreezes anything, and none changes the table.
 
 **Orders**
-- A call succeeds just when what it names exists, its numbers are within the limits, and any load, junction or table fits the rules in NOTES.md. A refused call changes nothing, and nothing overflows or indexes out of range.
+- A call succeeds just when what it names exists, its numbers and codes are within the limits, and any load, junction or table fits the rules in NOTES.md. A refused call changes nothing, and nothing overflows or indexes out of range.
 - Adding a road, a junction or a truck adds a bare one of the given size, and returns its number. `load_salt`, the three setters and `clear_junction` change just what they name. All of them leave the rest alone.
 
 **Reports and warnings**
@@ -103,5 +103,6 @@ out/plow.h lists the two `every method` claims of `Storm` under "not proved". Th
 
 ## What's only tested
 - How much melts, freezes, dissolves, drains, packs and scatters in a minute, and which lane or bank traffic throws it to. The proofs only say that none of it is lost, and when glaze grows. src/road.tests compares random roads with a slow, plain reading of the rates in NOTES.md.
-- Which `plow_Problem` a refused call gives. Only a few of the sentences that describe problems and reasons are checked.
+- That drainage and traffic work at the same rates on a short bridge as on a long road, and that a map which is drawn the other way round gives the mirror image.
+- Which `plow_Problem` a refused call gives. The limits that the problems' sentences give are checked, but the wording of only a few problems and reasons is.
 - The C interface, by the programs in hosts/c, which test/hosts.sh runs. They include a whole county, and the largest road for 366 days.
