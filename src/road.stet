@@ -306,6 +306,8 @@ fn Road.run_minute(edit self, curve: Curve) {
 
   for at in 0..@lanes.size {
     invariant @fallen <= old @fallen + at * max_fall
+
+    // Each lane that has had its turn has caught just its own forecast.
     invariant @fallen_sixtieths()
       == old @fallen_sixtieths() + (old @lanes)[..at].sum(lane => lane.snowfall * lane.area)
 
