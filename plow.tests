@@ -460,6 +460,58 @@ test "a little cold snow with no water under it gets no warning" {
   expect storm.warnings().is_empty()
 }
 
+// Lets `grams` of snow fall on each square meter of a lane in an hour, and then stops the snow.
+fn Storm.let_fall(edit self, lane: LaneId, grams: Int, pavement: Int) {
+  @set_weather(lane, grams, pavement)
+  @advance(60)
+  @set_weather(lane, 0, pavement)
+}
+
+// Returns one lane at -5 °C, on which `grams` of snow fell and traffic then drove for `minutes`.
+fn driven_lane(grams: Int, minutes: Int) -> Storm {
+  var storm = one_lane()
+  storm.let_fall(only_lane, grams, -50)
+  storm.set_traffic(only_lane, 300)
+  storm.advance(minutes)
+  storm
+}
+
+test "traffic turns a light fall from snowy to packed, and it stays packed" {
+  var storm = driven_lane(340, 63)
+  expect storm.lane(only_lane) is LaneReport { surface: :snowy, packed: 49_603, .. }
+  expect storm.warnings().is_empty()
+
+  storm.advance(1)
+  expect storm.lane(only_lane) is LaneReport { surface: :packed, packed: 50_329, .. }
+  expect storm.warnings() == [warning_of(:packed_ice)]
+
+  storm.advance(66)
+  expect storm.lane(only_lane) is LaneReport { surface: :packed, packed: 94_440, snow: 245_560, .. }
+  expect storm.warnings() == [warning_of(:packed_ice)]
+}
+
+test "a blade leaves thin packed ice and its warning, and enough salt clears both" {
+  var storm = driven_lane(340, 130)
+  storm.set_traffic(only_lane, 0)
+  _ = storm.plow(only_lane, :right)
+  expect storm.lane(only_lane) is LaneReport { surface: :packed, packed: 94_440, .. }
+  expect storm.warnings() == [warning_of(:packed_ice, 190)]
+
+  storm.salt(only_lane, 20)
+  storm.advance(30)
+  expect storm.lane(only_lane) is LaneReport { surface: :wet, water: 94_440, .. }
+  expect storm.warnings().is_empty()
+}
+
+test "snow that traffic has packed still counts toward a snowy lane" {
+  enough = driven_lane(260, 30)
+  expect enough.lane(only_lane) is LaneReport { surface: :snowy, snow: 241_191, packed: 18_809, .. }
+  expect enough.warnings().is_empty()
+
+  too_little = driven_lane(249, 30)
+  expect too_little.lane(only_lane).surface == :dry and too_little.warnings().is_empty()
+}
+
 // Returns a storm with an empty truck, and one road with a single lane that's 3.5 m wide.
 fn lane_of_length(length_m: Int) -> Storm {
   var storm = Storm.new(rock_salt)
