@@ -492,6 +492,14 @@ export fn Storm.lane(self, id: LaneId) -> LaneReport fails Problem {
     result.surface != :dry
   }
 
+  // Nor does ice of either kind, or a fall of snow however much of it has been packed or plowed.
+  claim if succeeds {
+    ice = result.packed + result.glaze
+    if ice >= 50 * result.area_m2 or result.snow + result.ridge + ice >= 250 * result.area_m2 {
+      result.surface != :dry
+    }
+  }
+
   @check_lane(id)
   lane = @roads[id.road].lanes[id.lane]
   LaneReport {

@@ -209,6 +209,9 @@ pub fn Lane.carry_traffic(edit self) -> Grams {
   proved require @held() <= max_grams
   claim @held() + 2 * result == old @held()
 
+  // Tires can't make a lane dry without throwing something off it.
+  claim if result == 0 and @surface() == :dry { (old self).surface() == :dry }
+
   var thrown = 0
   if @snow <= slush_ratio * @water {
     thrown = flow(@snow / 2, @traffic * splashing, edit @remainders.splashed)
