@@ -2,10 +2,9 @@
 
 ## Open questions
 The library follows the rules below in each of these cases, but its answer could mislead a dispatcher. Weights are per square meter.
-1. **Should thin packed ice be called `dry`?** Traffic can turn a `snowy` lane `dry`, with no warning, by packing 340 g of snow into 242 g of snow and 98 g of ice. Packed ice could count toward `snowy`, or name the surface from 50 g as glaze does.
-2. **Should a warning say "salt it" when salt can't work?** On pavement that's colder than the table's last row, a glazed lane is told that however much salt lies on it. It could have a reason of its own.
-3. **Should loose snow and a ridge count together as deep snow?** A lane with 2,450 g of snow and a ridge of 240 g has no warning, though one with 2,500 g of snow has.
-4. **Should a thaw clear a junction, and dry a lane?** After a week at +15 °C with no traffic, a junction is still blocked, and a wet lane still glazes in the next frost. Changing that needs a temperature for the shoulder, and a rate of evaporation.
+1. **Should a warning say "salt it" when salt can't work?** On pavement that's colder than the table's last row, a glazed lane is told that however much salt lies on it. It could have a reason of its own.
+2. **Should loose snow and a ridge count together as deep snow?** A lane with 2,450 g of snow and a ridge of 240 g has no warning, though one with 2,500 g of snow has.
+3. **Should a thaw clear a junction, and dry a lane?** After a week at +15 °C with no traffic, a junction is still blocked, and a wet lane still glazes in the next frost. Changing that needs a temperature for the shoulder, and a rate of evaporation.
 
 ## What must always hold
 1. **No snow is lost.** Every gram that fell on a road is on a lane, on a shoulder, across a junction or counted as runoff.
@@ -16,9 +15,10 @@ The library follows the rules below in each of these cases, but its answer could
 6. **A mistyped order doesn't spoil the exercise.** It's refused with a reason, and changes nothing.
 7. **Black ice is never called dry.** A lane with 50 g of water and glaze together on each square meter is never `dry`.
 8. **Snow never hides freezing water.** If such a lane is colder than its brine's freezing point, it has a warning, however much or little snow lies on it.
+9. **Packed snow is never called dry.** A lane with 50 g of ice on each square meter, or 250 g of snow, ridge and ice together, is never `dry`. With 50 g of ice and less than 50 g of water, it has a warning.
 
 ## Other rules
-Weights here are per square meter of lane unless they say otherwise.
+Weights here are per square meter of lane unless they say otherwise. "Ice" is packed ice and glaze together.
 
 **Roads and trucks**
 - A lane is the same from end to end, so a bridge or a partly plowed stretch should be a road of its own. Its area is rounded down to whole square meters.
@@ -47,7 +47,8 @@ Weights here are per square meter of lane unless they say otherwise.
 - Drags 0.1% of the ridge at a junction that it uses into the nearest lane.
 
 **Surfaces and warnings**
-- A surface is the first that fits of `glazed` (100 g of glaze, or less than 50 g of water but 50 g of water and glaze together), `packed` (100 g of both kinds of ice), `snowy` (250 g of snow and ridge), `wet` (50 g of water) and `dry`.
+- A surface is the first that fits of `glazed` (100 g of glaze), `packed` (100 g of ice), `snowy` (250 g of snow and ridge), `wet` (50 g of water) and `dry`.
+- A lane with less than 50 g of water is also `glazed` from 50 g of water and glaze together, `packed` from 50 g of ice, and `snowy` from 250 g of snow, ridge and ice together.
 - A lane gets one warning, the first that fits of a ridge of 250 g, loose snow of 2,500 g, a `glazed` surface, a `packed` one, and weak brine. That's 50 g of water that's less than 1 °C above its freezing point, whatever the surface is called.
 - A lane that has had no pass is warned of too, and its warning says that it has had none.
 - A warning's last pass is the last one that lowered a blade or spread some salt.

@@ -32,8 +32,9 @@ const spraying = 300
 // there is water.
 const slush_ratio = 4
 
-// The grams on each square meter that it takes to make a lane icy, snowy or wet. A lane that isn't
-// wet is also glazed if its water and glaze together come to `wet_from`.
+// The grams on each square meter that it takes to make a lane icy, snowy or wet. A lane with less
+// than `wet_from` of water is also glazed if its water and glaze together come to `wet_from`, and
+// packed if its ice does. Its ice also counts toward `snowy_from`.
 export const icy_from = 100
 export const snowy_from = 250
 export const wet_from = 50
@@ -93,7 +94,9 @@ pub spec fn Lane.is_freezing(self, curve: Curve) -> Bool {
 pub spec fn Lane.named_surface(self) -> Surface {
   if @glaze >= 100 * @area or @water < 50 * @area <= @water + @glaze { return :glazed }
   if @glaze + @packed >= 100 * @area { return :packed }
+  if @water < 50 * @area <= @glaze + @packed { return :packed }
   if @snow + @ridge >= 250 * @area { return :snowy }
+  if @water < 50 * @area and @snow + @ridge + @glaze + @packed >= 250 * @area { return :snowy }
   if @water >= 50 * @area { :wet } else { :dry }
 }
 
@@ -101,9 +104,16 @@ pub fn Lane.surface(self) -> Surface {
   claim result == @named_surface()
 
   if @glaze >= icy_from * @area or @has_frozen_film() { return :glazed }
-  if @packed + @glaze >= icy_from * @area { return :packed }
-  if @snow + @ridge >= snowy_from * @area { return :snowy }
-  if @has_brine() { :wet } else { :dry }
+
+  ice = @packed + @glaze
+  if ice >= icy_from * @area { return :packed }
+  if @has_brine() {
+    return if @snow + @ridge >= snowy_from * @area { :snowy } else { :wet }
+  }
+
+  // With no brine on it, thinner ice counts too, so that packing snow doesn't make a lane dry.
+  if ice >= wet_from * @area { return :packed }
+  if @snow + @ridge + ice >= snowy_from * @area { :snowy } else { :dry }
 }
 
 // Whether the lane has enough water to be wet, whatever its surface is called.

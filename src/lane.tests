@@ -73,6 +73,19 @@ test "thin glaze names the surface once the lane is no longer wet" {
   expect Lane { ..covered, glaze: 499 }.surface() == :packed
 }
 
+test "thin ice counts toward packed and snowy, unless the lane has enough water to be wet" {
+  icy = Lane { area: 10, packed: 499, glaze: 1 }
+  expect icy.surface() == :packed
+  expect Lane { ..icy, glaze: 0 }.surface() == :dry
+  expect Lane { area: 10, packed: each(500, 999), water: 499 }.surface() == :packed
+  expect Lane { area: 10, packed: each(500, 999), water: 500 }.surface() == :wet
+
+  mixed = Lane { area: 10, snow: 2000, ridge: 100, packed: 300, glaze: 100 }
+  expect mixed.surface() == :snowy
+  expect Lane { ..mixed, snow: 1999 }.surface() == :dry
+  expect Lane { ..mixed, water: 500 }.surface() == :wet
+}
+
 test "a wet lane dissolves light snow, and heavy snow settles on it" {
   var lane = Lane { area: 10, snowfall: 900, water: 500 }
   expect lane.catch_snow() == 150

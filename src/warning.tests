@@ -14,7 +14,11 @@ test reason {
   Lane { area: 10, glaze: 999, packed: 1, ridge: 2499, snow: 24_999 } => some(:refrozen)
   Lane { area: 10, glaze: 999, ridge: 2499, snow: 24_999 }  => some(:refrozen)
   Lane { area: 10, glaze: 499, packed: 501, ridge: 2499, snow: 24_999 } => some(:packed_ice)
-  Lane { area: 10, glaze: 499, packed: 500, ridge: 2499, snow: 24_999 } => none
+  Lane { area: 10, glaze: 499, packed: 500, ridge: 2499, snow: 24_999 } => some(:packed_ice)
+  Lane { area: 10, glaze: 499, packed: 1 }                  => some(:packed_ice)
+  Lane { area: 10, packed: 499, ridge: 2499, snow: 24_999 } => none
+  Lane { area: 10, glaze: 499, packed: 501, water: 500, pavement: 10 } => some(:packed_ice)
+  Lane { area: 10, glaze: 499, packed: 500, water: 500, pavement: 10 } => none
   Lane { area: 10, glaze: 999, water: 500, pavement: 10 }   => none
   Lane { area: 10, water: 500, pavement: 9 }                => some(:weak_brine)
   Lane { area: 10, water: 500, pavement: 10 }               => none
