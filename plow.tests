@@ -512,6 +512,31 @@ test "snow that traffic has packed still counts toward a snowy lane" {
   expect too_little.lane(only_lane).surface == :dry and too_little.warnings().is_empty()
 }
 
+// Returns the sentence of the storm's one warning.
+fn Storm.advice(self) -> Text {
+  [warning] = @warnings() else panic("there should be just one warning")
+  warning.reason.describe()
+}
+
+// Returns one lane at -23 °C, on which deep snow has fallen under traffic.
+fn bitter_lane() -> Storm {
+  var storm = one_lane()
+  storm.set_traffic(only_lane, 300)
+  storm.let_fall(only_lane, 3000, -230)
+  storm
+}
+
+test "a dispatcher isn't told to go on salting a lane where it melts nothing" {
+  var storm = bitter_lane()
+  _ = storm.plow(only_lane, :right)
+  for _ in 0..4 {
+    storm.salt(only_lane, 40)
+    storm.advance(60)
+    expect storm.lane(only_lane) is LaneReport { packed: 217_899, water: 0, .. }
+    expect storm.advice() == "it's too cold for salt, so warn drivers of ice"
+  }
+}
+
 // Returns a storm with an empty truck, and one road with a single lane that's 3.5 m wide.
 fn lane_of_length(length_m: Int) -> Storm {
   var storm = Storm.new(rock_salt)
