@@ -70,6 +70,11 @@ pub fn reason_for_pass(lane: Lane, curve: Curve) -> Reason? {
   claim if has_weak_brine(lane, curve) { result is not none }
   claim if result is some(:weak_brine) { has_weak_brine(lane, curve) }
 
+  // Salt is only advised where enough of it would leave the lane a degree clear of freezing.
+  claim if result is some(reason) and reason.advice.contains("salt it") {
+    not curve.is_colder(lane.pavement - 10, salt: 1, water: 0)
+  }
+
   if lane.ridge >= snowy_from * lane.area { return :ridge }
   if lane.snow >= deep_from * lane.area { return :deep_snow }
 
