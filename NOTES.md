@@ -2,9 +2,8 @@
 
 ## Open questions
 The library follows the rules below in each of these cases, but its answer could mislead a dispatcher. Weights are per square meter.
-1. **Should a warning say "salt it" when salt can't work?** On pavement that's colder than the table's last row, a glazed lane is told that however much salt lies on it. It could have a reason of its own.
-2. **Should loose snow and a ridge count together as deep snow?** A lane with 2,450 g of snow and a ridge of 240 g has no warning, though one with 2,500 g of snow has.
-3. **Should a thaw clear a junction, and dry a lane?** After a week at +15 °C with no traffic, a junction is still blocked, and a wet lane still glazes in the next frost. Changing that needs a temperature for the shoulder, and a rate of evaporation.
+1. **Should loose snow and a ridge count together as deep snow?** A lane with 2,450 g of snow and a ridge of 240 g has no warning, though one with 2,500 g of snow has.
+2. **Should a thaw clear a junction, and dry a lane?** After a week at +15 °C with no traffic, a junction is still blocked, and a wet lane still glazes in the next frost. Changing that needs a temperature for the shoulder, and a rate of evaporation.
 
 ## What must always hold
 1. **No snow is lost.** Every gram that fell on a road is on a lane, on a shoulder, across a junction or counted as runoff.
@@ -16,6 +15,7 @@ The library follows the rules below in each of these cases, but its answer could
 7. **Black ice is never called dry.** A lane with 50 g of water and glaze together on each square meter is never `dry`.
 8. **Snow never hides freezing water.** If such a lane is colder than its brine's freezing point, it has a warning, however much or little snow lies on it.
 9. **Packed snow is never called dry.** A lane with 50 g of ice on each square meter, or 250 g of snow, ridge and ice together, is never `dry`. With 50 g of ice and less than 50 g of water, it has a warning.
+10. **Salt isn't advised where it can't work.** No warning advises it on pavement that's less than 1 °C above the freezing table's last row, or colder. Cold takes no warning away, and gives a bare lane none.
 
 ## Other rules
 Weights here are per square meter of lane unless they say otherwise. "Ice" is packed ice and glaze together.
@@ -50,6 +50,7 @@ Weights here are per square meter of lane unless they say otherwise. "Ice" is pa
 - A surface is the first that fits of `glazed` (100 g of glaze), `packed` (100 g of ice), `snowy` (250 g of snow and ridge), `wet` (50 g of water) and `dry`.
 - A lane with less than 50 g of water is also `glazed` from 50 g of water and glaze together, `packed` from 50 g of ice, and `snowy` from 250 g of snow, ridge and ice together.
 - A lane gets one warning, the first that fits of a ridge of 250 g, loose snow of 2,500 g, a `glazed` surface, a `packed` one, and weak brine. That's 50 g of water that's less than 1 °C above its freezing point, whatever the surface is called.
+- On pavement that's less than 1 °C above the table's last row, or colder, `too_cold` takes the place of the last three. Salting such a lane is still allowed.
 - A lane that has had no pass is warned of too, and its warning says that it has had none.
 - A warning's last pass is the last one that lowered a blade or spread some salt.
 - A junction is blocked by 5 kg of ridge for each meter of its width.

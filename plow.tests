@@ -349,16 +349,16 @@ test "a warning says when the lane was last worked, and driving through doesn't 
 const only_lane = LaneId { road: 0, lane: 0 }
 
 // Returns a storm with an empty truck, and one road with a single lane of 1,000 m².
-fn one_lane() -> Storm {
-  var storm = Storm.new(rock_salt)
+fn one_lane(table: [FreezingPoint] = rock_salt) -> Storm {
+  var storm = Storm.new(table)
   _ = storm.add_road(250, [400])
   _ = storm.add_truck(100_000)
   storm
 }
 
 // Returns one lane at minute 65, on which `grams` of snow have melted on each square meter.
-fn damp_lane(grams: Int) -> Storm {
-  var storm = one_lane()
+fn damp_lane(grams: Int, table: [FreezingPoint] = rock_salt) -> Storm {
+  var storm = one_lane(table)
   storm.set_weather(only_lane, grams, 20)
   storm.advance(60)
   storm.set_weather(only_lane, 0, 20)
@@ -535,6 +535,57 @@ test "a dispatcher isn't told to go on salting a lane where it melts nothing" {
     expect storm.lane(only_lane) is LaneReport { packed: 217_899, water: 0, .. }
     expect storm.advice() == "it's too cold for salt, so warn drivers of ice"
   }
+}
+
+test "a lane that freezes in bitter cold is too cold for salt, until it's mild enough" {
+  var storm = damp_lane(90)
+  storm.set_weather(only_lane, 0, -230)
+  expect storm.lane(only_lane).surface == :wet and storm.warnings() == [warning_of(:too_cold)]
+
+  storm.advance(60)
+  expect storm.lane(only_lane) is LaneReport { surface: :glazed, glaze: 90_000, .. }
+  expect storm.warnings() == [warning_of(:too_cold)]
+
+  storm.salt(only_lane, 40)
+  storm.advance(60)
+  expect storm.lane(only_lane) is LaneReport { surface: :glazed, glaze: 90_000, salt: 40_000, .. }
+  expect storm.warnings() == [warning_of(:too_cold, 125)]
+
+  storm.set_weather(only_lane, 0, -202)
+  expect storm.warnings() == [warning_of(:too_cold, 125)]
+
+  storm.set_weather(only_lane, 0, -201)
+  expect storm.warnings() == [warning_of(:refrozen, 125)]
+}
+
+// Returns one lane that has frozen at -23 °C, with a table that goes down to -50 °C.
+fn frozen_lane_with_strong_salt() -> Storm {
+  var storm = damp_lane(90, [
+    FreezingPoint { strength: 0, temperature: 0 },
+    FreezingPoint { strength: 300, temperature: -500 },
+  ])
+
+  storm.set_weather(only_lane, 0, -230)
+  storm.advance(60)
+  storm
+}
+
+test "it's the supplied table that says how cold is too cold" {
+  storm = frozen_lane_with_strong_salt()
+  expect storm.lane(only_lane).surface == :glazed and storm.warnings() == [warning_of(:refrozen)]
+}
+
+test "in bitter cold, deep snow is still plowed first, and a bare lane has no warning" {
+  var storm = bitter_lane()
+  expect storm.lane(only_lane).surface == :packed and storm.warnings() == [warning_of(:deep_snow)]
+
+  _ = storm.plow(only_lane, :right)
+  expect storm.lane(only_lane) is LaneReport { surface: :packed, packed: 217_899, .. }
+  expect storm.warnings() == [warning_of(:too_cold, 60)]
+
+  var bare = one_lane()
+  bare.let_fall(only_lane, 0, -230)
+  expect bare.lane(only_lane).surface == :dry and bare.warnings().is_empty()
 }
 
 // Returns a storm with an empty truck, and one road with a single lane that's 3.5 m wide.

@@ -98,6 +98,9 @@ pub fn Curve.freezing_point(self, salt: Grams, water: Grams) -> Temperature {
   weak.temperature - Int(i128(weak.temperature - strong.temperature) * along / span)
 }
 
+// Returns the coldest temperature at which any brine stays liquid, which is the last row's.
+pub fn Curve.lowest_point(self) -> Temperature { @rows[@rows.size - 1].temperature }
+
 // Returns the most water that this much salt can keep liquid, or max_grams if there's no limit.
 pub fn Curve.liquid_limit(self, salt: Grams, temperature: Temperature) -> Grams {
   claim every water: Grams {

@@ -11,17 +11,20 @@ export const deep_from = 2_500
 export const blocked_from = 5_000
 
 // How far above its brine's freezing point a lane has to be, in tenths of a degree, if it has
-// `wet_from` of water.
+// `wet_from` of water. Salt isn't advised on pavement that's less than this above the table's last
+// row.
 export const safe_margin = 10
 
 // Why a lane is due a pass. If several fit, it's the first. Plowing comes before salting, since
-// salt is wasted on deep snow.
+// salt is wasted on deep snow. Where salt can't work, `too_cold` takes the place of the three
+// reasons that call for it. Consoles rely on the codes, so a new reason goes at the end.
 pub table Reason | advice: Str {
   ridge          | "a ridge lies in the lane, so plow it"
   deep_snow      | "the snow is deep, so plow it"
   refrozen       | "meltwater has refrozen, so salt it"
   packed_ice     | "snow is packed to ice, so salt it and then plow"
   weak_brine     | "it's wet and close to freezing, so salt it"
+  too_cold       | "it's too cold for salt, so warn drivers of ice"
 }
 
 // Returns a sentence to show the dispatcher.
@@ -31,9 +34,18 @@ export fn Reason.describe(self) -> Str { @advice }
 pub spec fn due_reason(lane: Lane, curve: Curve) -> Reason? {
   if lane.ridge >= 250 * lane.area { return :ridge }
   if lane.snow >= 2500 * lane.area { return :deep_snow }
+  if lane.named_surface() is not (:glazed | :packed) and not has_weak_brine(lane, curve) {
+    return none
+  }
+
+  if is_too_cold_for_salt(lane, curve) { return :too_cold }
   if lane.named_surface() == :glazed { return :refrozen }
-  if lane.named_surface() == :packed { return :packed_ice }
-  if has_weak_brine(lane, curve) { :weak_brine } else { none }
+  if lane.named_surface() == :packed { :packed_ice } else { :weak_brine }
+}
+
+// Dry salt freezes as the table's last row does.
+spec fn is_too_cold_for_salt(lane: Lane, curve: Curve) -> Bool {
+  curve.is_colder(lane.pavement - 10, salt: 1, water: 0)
 }
 
 spec fn has_weak_brine(lane: Lane, curve: Curve) -> Bool {
@@ -51,8 +63,13 @@ pub fn reason_for_pass(lane: Lane, curve: Curve) -> Reason? {
 
   claim if lane.held() == 0 { result is none }
 
-  // A glazed lane is warned of as refrozen unless it's due a plow, and one with no glaze never is.
-  claim if lane.surface() == :glazed { result is some(:ridge | :deep_snow | :refrozen) }
+  // A glazed lane is warned of as refrozen unless it's due a plow or too cold for salt, and one
+  // with no glaze never is.
+  claim if lane.surface() == :glazed {
+    result is some(:ridge | :deep_snow | :refrozen)
+      or (result is some(:too_cold) and is_too_cold_for_salt(lane, curve))
+  }
+
   claim if result is some(:refrozen) { lane.glaze > 0 }
 
   // A lane that has frozen until it's no longer wet isn't taken to be safe.
@@ -72,12 +89,18 @@ pub fn reason_for_pass(lane: Lane, curve: Curve) -> Reason? {
 
   // Salt is only advised where enough of it would leave the lane a degree clear of freezing.
   claim if result is some(reason) and reason.advice.contains("salt it") {
-    not curve.is_colder(lane.pavement - 10, salt: 1, water: 0)
+    not is_too_cold_for_salt(lane, curve)
   }
 
   if lane.ridge >= snowy_from * lane.area { return :ridge }
   if lane.snow >= deep_from * lane.area { return :deep_snow }
 
+  reason = try reason_for_salt(lane, curve)
+  if lane.pavement - curve.lowest_point() < safe_margin { :too_cold } else { reason }
+}
+
+// Returns why a lane needs salt, whether or not salt would work there.
+fn reason_for_salt(lane: Lane, curve: Curve) -> Reason? {
   surface = lane.surface()
   if surface == :glazed { return :refrozen }
   if surface == :packed { return :packed_ice }

@@ -1,8 +1,14 @@
 import ./brine { FreezingPoint }
 
-fn reason(lane: Lane) -> Reason? {
-  reason_for_pass(lane, Curve([FreezingPoint { strength: 0, temperature: 0 }]))
+// Salt works on this table down to -19.0 °C.
+fn curve() -> Curve {
+  Curve([
+    FreezingPoint { strength: 0, temperature: 0 },
+    FreezingPoint { strength: 200, temperature: -200 },
+  ])
 }
+
+fn reason(lane: Lane) -> Reason? { reason_for_pass(lane, curve()) }
 
 test reason {
   Lane { area: 10 }                                         => none
@@ -29,6 +35,31 @@ test reason {
   Lane { area: 10, water: 500, snow: 25_000, pavement: -50 } => some(:deep_snow)
   Lane { area: 10, water: 500, glaze: 1000, pavement: -50 } => some(:refrozen)
   Lane { area: 10, water: 500, packed: 1000, pavement: -50 } => some(:packed_ice)
+}
+
+test "too_cold takes the place of each reason to salt, from a degree above the table's end" {
+  (lane, milder) = each(
+    (Lane { area: 10, glaze: 500 }, Reason.refrozen),
+    (Lane { area: 10, packed: 500 }, Reason.packed_ice),
+    (Lane { area: 10, water: 500 }, Reason.weak_brine),
+  )
+
+  expect reason(Lane { ..lane, pavement: -190 }) == milder
+  expect reason(Lane { ..lane, pavement: each(-191, -200, -1000) }) == :too_cold
+}
+
+test "cold neither hides a reason to plow nor makes a warning of its own" {
+  bare = Lane { area: 10, pavement: each(-191, -1000) }
+  expect reason(Lane { ..bare, glaze: 1000, ridge: 2500 }) == :ridge
+  expect reason(Lane { ..bare, glaze: 1000, snow: 25_000 }) == :deep_snow
+  expect reason(Lane { ..bare, salt: each(0, 400) }) is none
+  expect reason(Lane { ..bare, packed: 499, water: 499, snow: 24_999 }) is none
+}
+
+test "with a table of plain water alone, salt isn't advised below 1 °C" {
+  water_only = Curve([FreezingPoint { strength: 0, temperature: 0 }])
+  expect reason_for_pass(Lane { area: 10, glaze: 500, pavement: 9 }, water_only) == :too_cold
+  expect reason_for_pass(Lane { area: 10, glaze: 500, pavement: 10 }, water_only) == :refrozen
 }
 
 expect is_blocked(Junction { width: 10, ridge: 50_000 })

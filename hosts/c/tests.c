@@ -66,6 +66,20 @@ static void warnings_come_back_as_lists(plow_Storm *storm) {
   plow_drop_JunctionIdList(&blocked);
 }
 
+static void the_reasons_keep_their_codes(plow_Storm *storm) {
+  EXPECT(plow_Reason_ridge == 0 && plow_Reason_deep_snow == 1 && plow_Reason_refrozen == 2);
+  EXPECT(plow_Reason_packed_ice == 3 && plow_Reason_weak_brine == 4 && plow_Reason_too_cold == 5);
+
+  DO(plow_Storm_set_weather(storm, &left_lane, 1000, -230));
+  DO(plow_Storm_set_traffic(storm, &left_lane, 300));
+  DO(plow_Storm_advance(storm, 60));
+
+  plow_WarningList warnings = plow_Storm_warnings(storm);
+  EXPECT(warnings.size == 1 && warnings.data[0].reason == plow_Reason_too_cold);
+  EXPECT(says(plow_Reason_describe(warnings.data[0].reason), "it's too cold for salt, so warn drivers of ice"));
+  plow_drop_WarningList(&warnings);
+}
+
 static void mistakes_are_refused_and_the_exercise_goes_on(plow_Storm *storm) {
   REFUSED(Storm, plow_Storm_new((plow_FreezingPointSlice){NULL, 0}), bad_freezing_table);
   REFUSED(Int, plow_Storm_add_road(storm, 100, (plow_IntSlice){NULL, 0}), bad_lane_count);
@@ -107,6 +121,7 @@ int main(void) {
       snow_piles_up,
       a_pass_leaves_a_ridge_and_empties_the_truck,
       warnings_come_back_as_lists,
+      the_reasons_keep_their_codes,
       mistakes_are_refused_and_the_exercise_goes_on,
       a_mistyped_blade_or_side_is_refused,
   };
