@@ -588,6 +588,23 @@ test "in bitter cold, deep snow is still plowed first, and a bare lane has no wa
   expect bare.lane(only_lane).surface == :dry and bare.warnings().is_empty()
 }
 
+// Returns two lanes on which these weights fell, after the left one's was plowed onto the right.
+fn ridge_on_snow(ridge: Int, snow: Int) -> Storm {
+  var storm = two_lanes()
+  storm.set_weather(left_lane, ridge, -50)
+  storm.let_fall(right_lane, snow, -50)
+  storm.set_weather(left_lane, 0, -50)
+  _ = storm.plow(left_lane, :right)
+  storm
+}
+
+test "a small ridge counts toward deep snow" {
+  storm = ridge_on_snow(240, 2260)
+  expect storm.lane(right_lane) is LaneReport { snow: 2_260_000, ridge: 240_000, .. }
+  expect storm.warnings() == [Warning { lane: right_lane, reason: :deep_snow, last_pass: none }]
+  expect ridge_on_snow(240, 2259).warnings().is_empty()
+}
+
 // Returns a storm with an empty truck, and one road with a single lane that's 3.5 m wide.
 fn lane_of_length(length_m: Int) -> Storm {
   var storm = Storm.new(rock_salt)
