@@ -63,6 +63,9 @@ pub fn reason_for_pass(lane: Lane, curve: Curve) -> Reason? {
 
   claim if lane.held() == 0 { result is none }
 
+  // Deep snow calls for a plow, however it's split between loose snow and a ridge.
+  claim if lane.snow + lane.ridge >= 2500 * lane.area { result is some(:ridge | :deep_snow) }
+
   // A glazed lane is warned of as refrozen unless it's due a plow or too cold for salt, and one
   // with no glaze never is.
   claim if lane.surface() == :glazed {
