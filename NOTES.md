@@ -2,8 +2,7 @@
 
 ## Open questions
 The library follows the rules below in each of these cases, but its answer could mislead a dispatcher. Weights are per square meter.
-1. **Should loose snow and a ridge count together as deep snow?** A lane with 2,450 g of snow and a ridge of 240 g has no warning, though one with 2,500 g of snow has.
-2. **Should a thaw clear a junction, and dry a lane?** After a week at +15 °C with no traffic, a junction is still blocked, and a wet lane still glazes in the next frost. Changing that needs a temperature for the shoulder, and a rate of evaporation.
+1. **Should a thaw clear a junction, and dry a lane?** After a week at +15 °C with no traffic, a junction is still blocked, and a wet lane still glazes in the next frost. Changing that needs a temperature for the shoulder, and a rate of evaporation.
 
 ## What must always hold
 1. **No snow is lost.** Every gram that fell on a road is on a lane, on a shoulder, across a junction or counted as runoff.
@@ -49,7 +48,7 @@ Weights here are per square meter of lane unless they say otherwise. "Ice" is pa
 **Surfaces and warnings**
 - A surface is the first that fits of `glazed` (100 g of glaze), `packed` (100 g of ice), `snowy` (250 g of snow and ridge), `wet` (50 g of water) and `dry`.
 - A lane with less than 50 g of water is also `glazed` from 50 g of water and glaze together, `packed` from 50 g of ice, and `snowy` from 250 g of snow, ridge and ice together.
-- A lane gets one warning, the first that fits of a ridge of 250 g, loose snow of 2,500 g, a `glazed` surface, a `packed` one, and weak brine. That's 50 g of water that's less than 1 °C above its freezing point, whatever the surface is called.
+- A lane gets one warning, the first that fits of a ridge of 250 g, 2,500 g of loose snow and ridge together, a `glazed` surface, a `packed` one, and weak brine. That's 50 g of water that's less than 1 °C above its freezing point, whatever the surface is called.
 - On pavement that's less than 1 °C above the table's last row, or colder, `too_cold` takes the place of the last three. Salting such a lane is still allowed.
 - A lane that has had no pass is warned of too, and its warning says that it has had none.
 - A warning's last pass is the last one that lowered a blade or spread some salt.

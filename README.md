@@ -98,6 +98,7 @@ Weights here are per square meter, and "ice" is packed ice and glaze together.
 - The lanes that are warned of are exactly those that are due a pass by the rule in NOTES.md. Each is listed once, in order, with its own reason and last pass.
 - A lane with 50 g of water and glaze together on each square meter is never called `dry`. It has a warning if less than 50 g of that is water, or if it's colder than its brine's freezing point, however much or little snow lies on it. A lane with no snow, ice or water never has one.
 - A lane with 50 g of ice on each square meter, or 250 g of snow, ridge and ice together, is never called `dry`. With 50 g of ice and less than 50 g of water, it has a warning.
+- A lane with 2,500 g of loose snow and ridge together on each square meter is warned of a ridge or of deep snow.
 - No warning says "salt it" on pavement that's less than 1 °C above the table's last row, or colder.
 - The junctions that are listed as blocked are exactly those with at least 5 kg of ridge for each meter of width. Each is listed once, in order.
 

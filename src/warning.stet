@@ -4,7 +4,8 @@ import ./brine { Curve }
 import ./lane { Lane, icy_from, snowy_from }
 import ./shoulder { Junction }
 
-// The grams of loose snow on each square meter that call for a plow, which is about 2.5 cm.
+// The grams of loose snow and ridge together on each square meter that call for a plow, which is
+// about 2.5 cm.
 export const deep_from = 2_500
 
 // The grams across each meter of a junction's mouth that block it.
@@ -33,7 +34,7 @@ export fn Reason.describe(self) -> Str { @advice }
 // The reason by the rule in NOTES.md, with its numbers written out and none of the code's helpers.
 pub spec fn due_reason(lane: Lane, curve: Curve) -> Reason? {
   if lane.ridge >= 250 * lane.area { return :ridge }
-  if lane.snow >= 2500 * lane.area { return :deep_snow }
+  if lane.snow + lane.ridge >= 2500 * lane.area { return :deep_snow }
   if lane.named_surface() is not (:glazed | :packed) and not has_weak_brine(lane, curve) {
     return none
   }
@@ -96,7 +97,7 @@ pub fn reason_for_pass(lane: Lane, curve: Curve) -> Reason? {
   }
 
   if lane.ridge >= snowy_from * lane.area { return :ridge }
-  if lane.snow >= deep_from * lane.area { return :deep_snow }
+  if lane.snow + lane.ridge >= deep_from * lane.area { return :deep_snow }
 
   reason = try reason_for_salt(lane, curve)
   if lane.pavement - curve.lowest_point() < safe_margin { :too_cold } else { reason }

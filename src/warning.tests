@@ -14,15 +14,18 @@ test reason {
   Lane { area: 10 }                                         => none
   Lane { area: 10, glaze: 1000, packed: 1000, ridge: 2500, snow: 25_000 } => some(:ridge)
   Lane { area: 10, glaze: 1000, packed: 1000, ridge: 2499, snow: 25_000 } => some(:deep_snow)
-  Lane { area: 10, glaze: 1000, packed: 1000, ridge: 2499, snow: 24_999 } => some(:refrozen)
+  Lane { area: 10, glaze: 1000, packed: 1000, ridge: 2499, snow: 22_500 } => some(:refrozen)
+  Lane { area: 10, glaze: 1000, packed: 1000, ridge: 2499, snow: 22_501 } => some(:deep_snow)
+  Lane { area: 10, ridge: 2499, snow: 24_999 }              => some(:deep_snow)
+  Lane { area: 10, ridge: 1, snow: 24_999 }                 => some(:deep_snow)
   Lane { area: 10, glaze: 500, ridge: 2500 }                => some(:ridge)
   Lane { area: 10, glaze: 500, snow: 25_000 }               => some(:deep_snow)
-  Lane { area: 10, glaze: 999, packed: 1, ridge: 2499, snow: 24_999 } => some(:refrozen)
-  Lane { area: 10, glaze: 999, ridge: 2499, snow: 24_999 }  => some(:refrozen)
-  Lane { area: 10, glaze: 499, packed: 501, ridge: 2499, snow: 24_999 } => some(:packed_ice)
-  Lane { area: 10, glaze: 499, packed: 500, ridge: 2499, snow: 24_999 } => some(:packed_ice)
+  Lane { area: 10, glaze: 999, packed: 1, ridge: 2499, snow: 22_500 } => some(:refrozen)
+  Lane { area: 10, glaze: 999, ridge: 2499, snow: 22_500 }  => some(:refrozen)
+  Lane { area: 10, glaze: 499, packed: 501, ridge: 2499, snow: 22_500 } => some(:packed_ice)
+  Lane { area: 10, glaze: 499, packed: 500, ridge: 2499, snow: 22_500 } => some(:packed_ice)
   Lane { area: 10, glaze: 499, packed: 1 }                  => some(:packed_ice)
-  Lane { area: 10, packed: 499, ridge: 2499, snow: 24_999 } => none
+  Lane { area: 10, packed: 499, ridge: 2499, snow: 22_500 } => none
   Lane { area: 10, glaze: 499, packed: 501, water: 500, pavement: 10 } => some(:packed_ice)
   Lane { area: 10, glaze: 499, packed: 500, water: 500, pavement: 10 } => none
   Lane { area: 10, glaze: 999, water: 500, pavement: 10 }   => none
