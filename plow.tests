@@ -605,6 +605,15 @@ test "a small ridge counts toward deep snow" {
   expect ridge_on_snow(240, 2259).warnings().is_empty()
 }
 
+test "the advice on weak brine is true of a snowy lane" {
+  var storm = one_lane()
+  storm.salt(only_lane, 20)
+  storm.set_weather(only_lane, 2000, -20)
+  storm.advance(30)
+  expect storm.lane(only_lane).surface == :snowy
+  expect storm.advice() == "the water on it is close to freezing, so salt it"
+}
+
 // Returns a storm with an empty truck, and one road with a single lane that's 3.5 m wide.
 fn lane_of_length(length_m: Int) -> Storm {
   var storm = Storm.new(rock_salt)
