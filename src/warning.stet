@@ -1,7 +1,7 @@
 // When a lane or a junction is due another pass.
 
 import ./brine { Curve }
-import ./lane { Lane, icy_from, snowy_from }
+import ./lane { Lane, Surface, icy_from, snowy_from }
 import ./shoulder { Junction }
 
 // The grams of loose snow and ridge together on each square meter that call for a plow, which is
@@ -94,6 +94,13 @@ pub fn reason_for_pass(lane: Lane, curve: Curve) -> Reason? {
   // Salt is only advised where enough of it would leave the lane a degree clear of freezing.
   claim if result is some(reason) and reason.advice.contains("salt it") {
     not is_too_cold_for_salt(lane, curve)
+  }
+
+  // Advice that names a surface names the lane's own.
+  claim if result is some(reason) {
+    every named: Surface {
+      named == lane.surface() or not reason.advice.contains(named.name)
+    }
   }
 
   if lane.ridge >= snowy_from * lane.area { return :ridge }
