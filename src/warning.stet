@@ -24,7 +24,7 @@ pub table Reason | advice: Str {
   deep_snow      | "the snow is deep, so plow it"
   refrozen       | "meltwater has refrozen, so salt it"
   packed_ice     | "snow is packed to ice, so salt it and then plow"
-  weak_brine     | "it's wet and close to freezing, so salt it"
+  weak_brine     | "the water on it is close to freezing, so salt it"
   too_cold       | "it's too cold for salt, so warn drivers of ice"
 }
 
