@@ -66,6 +66,16 @@ static void warnings_come_back_as_lists(plow_Storm *storm) {
   plow_drop_JunctionIdList(&blocked);
 }
 
+static void clearing_a_junction_returns_a_plain_number(plow_Storm *storm) {
+  plow_JunctionId street = OK(JunctionId, plow_Storm_add_junction(storm, 0, plow_Side_left, 10));
+  plow_Pass pass = {.truck = OK(Int, plow_Storm_add_truck(storm, 0)), .lane = left_lane, .blade = plow_Blade_left};
+  snow_piles_up(storm);
+  OK(PassReport, plow_Storm_make_pass(storm, &pass));
+
+  EXPECT(OK(Int, plow_Storm_clear_junction(storm, &street)) == 60000);
+  EXPECT(OK(Int, plow_Storm_clear_junction(storm, &street)) == 0);
+}
+
 static void the_reasons_keep_their_codes(plow_Storm *storm) {
   EXPECT(plow_Reason_ridge == 0 && plow_Reason_deep_snow == 1 && plow_Reason_refrozen == 2);
   EXPECT(plow_Reason_packed_ice == 3 && plow_Reason_weak_brine == 4 && plow_Reason_too_cold == 5);
@@ -109,8 +119,7 @@ static void a_mistyped_blade_or_side_is_refused(plow_Storm *storm) {
     REFUSED(JunctionId, plow_Storm_add_junction(storm, 0, codes[i], 10), bad_side);
     REFUSED(Nothing, plow_Storm_set_junction_traffic(storm, &street, 20), bad_side);
     REFUSED(JunctionReport, plow_Storm_junction(storm, &street), bad_side);
-    plow_IntOrProblem_ cleared = plow_Storm_clear_junction(storm, &street);
-    EXPECT(cleared.kind == plow_IntOrProblem__failed && cleared.failed == plow_Problem_bad_side);
+    REFUSED(Int, plow_Storm_clear_junction(storm, &street), bad_side);
   }
 
   EXPECT(OK(LaneReport, plow_Storm_lane(storm, &left_lane)).snow == 1500000);
@@ -121,6 +130,7 @@ int main(void) {
       snow_piles_up,
       a_pass_leaves_a_ridge_and_empties_the_truck,
       warnings_come_back_as_lists,
+      clearing_a_junction_returns_a_plain_number,
       the_reasons_keep_their_codes,
       mistakes_are_refused_and_the_exercise_goes_on,
       a_mistyped_blade_or_side_is_refused,
