@@ -12,6 +12,12 @@ if [ "$may_abort" != 'Problem.describe Reason.describe ' ]; then
   exit 1
 fi
 
+# A console's OK macro needs each call that can be refused to return a plow_<Type>OrProblem.
+if grep '^static inline plow_[A-Za-z]*OrProblem[^ ]' dist/c/plow.h >&2; then
+  echo "Those calls return a type that the OK macro can't take" >&2
+  exit 1
+fi
+
 compile() {
   cc -O2 -Wall -Wextra -Werror -iquote dist/c "hosts/c/$1.c" dist/c/plow_rt.c dist/c/libplow.a -pthread -o "dist/$1"
 }
