@@ -369,8 +369,8 @@ export fn Storm.make_pass(edit self, pass: Pass) -> PassReport fails Problem {
   PassReport { snow_moved, salt_spread, salt_short: wanted - salt_spread }
 }
 
-// Pushes a junction's ridge aside onto the shoulder's bank, and returns its weight.
-export fn Storm.clear_junction(edit self, id: JunctionId) -> Grams fails Problem {
+// Pushes a junction's ridge aside onto the shoulder's bank, and returns its weight in grams.
+export fn Storm.clear_junction(edit self, id: JunctionId) -> Int fails Problem {
   claim succeeds == old @has_junction(id)
   claim if fails { identical(self, old self) }
   claim if succeeds {
