@@ -614,6 +614,28 @@ test "the advice on weak brine is true of a snowy lane" {
   expect storm.advice() == "the water on it is close to freezing, so salt it"
 }
 
+test "each reason gives its own advice" {
+  reason = each(Reason.all)
+  (storm, advice) = match reason {
+    :ridge => (ridge_on_snow(250, 2260), "a ridge lies in the lane, so plow it")
+    :deep_snow => (ridge_on_snow(240, 2260), "the snow is deep, so plow it")
+    :refrozen => (frozen_lane_with_strong_salt(), "meltwater has refrozen, so salt it")
+    :packed_ice => (driven_lane(340, 130), "snow is packed to ice, so salt it and then plow")
+    :weak_brine => {
+      var chilled = damp_lane(90)
+      chilled.set_weather(only_lane, 0, -50)
+      (chilled, "the water on it is close to freezing, so salt it")
+    }
+    :too_cold => {
+      var plowed = bitter_lane()
+      _ = plowed.plow(only_lane, :right)
+      (plowed, "it's too cold for salt, so warn drivers of ice")
+    }
+  }
+
+  expect storm.warnings()[0].reason == reason and storm.advice() == advice
+}
+
 // Returns a storm with an empty truck, and one road with a single lane that's 3.5 m wide.
 fn lane_of_length(length_m: Int) -> Storm {
   var storm = Storm.new(rock_salt)
