@@ -65,5 +65,32 @@ test "with a table of plain water alone, salt isn't advised below 1 °C" {
   expect reason_for_pass(Lane { area: 10, glaze: 500, pavement: 10 }, water_only) == :refrozen
 }
 
+// Does what a sentence says, as a dispatcher would, with plenty of salt and time for it to work.
+fn Lane.follow(edit self, advice: Str) {
+  if advice.contains("salt it") {
+    @salt += 1000 * @area
+    for _ in 0..180 { @melt_or_freeze(curve()) }
+  }
+
+  if advice.contains("plow") { _ = @scrape() }
+}
+
+test "doing what a warning advises takes its reason away, unless it's too cold for salt" {
+  var lane = Lane {
+    area: 1,
+    pavement: each(-300, -191, -190, -50, 5),
+    ridge: each(0, 250),
+    snow: each(0, 1000, 2500),
+    packed: each(0, 60, 200),
+    glaze: each(0, 60, 200),
+    water: each(0, 60),
+  }
+
+  warned = reason(lane) else return
+  before = copy lane
+  lane.follow(warned.advice)
+  if warned == :too_cold { expect lane == before } else { expect reason(lane) != warned }
+}
+
 expect is_blocked(Junction { width: 10, ridge: 50_000 })
 expect not is_blocked(Junction { width: 10, ridge: 49_999 })
