@@ -1,8 +1,7 @@
 # Notes
 
 ## Open questions
-The library follows the rules below in each of these cases, but its answer could mislead a dispatcher. Weights are per square meter.
-1. **Should a thaw clear a junction, and dry a lane?** After a week at +15 °C with no traffic, a junction is still blocked, and a wet lane still glazes in the next frost. Changing that needs a temperature for the shoulder, and a rate of evaporation.
+None.
 
 ## What must always hold
 1. **No snow is lost.** Every gram that fell on a road is on a lane, on a shoulder, across a junction or counted as runoff.
@@ -29,14 +28,14 @@ Weights here are per square meter of lane unless they say otherwise. "Ice" is pa
 **Blades**
 - A blade takes all the loose snow and any ridge. It takes half the packed ice if the lane has 50 g of water, and otherwise none. It leaves glaze, water and salt.
 - A junction gets the share of a shoulder's snow that its width is of the road's length. Clearing it moves its ridge to that shoulder's bank.
-- Banks and junction ridges get no snowfall, and don't melt.
+- Banks and junction ridges get no snowfall.
 
 **Salt and water**
 - The freezing table must start at plain water and never turn warmer. Brine that's stronger than its last row, and dry salt, freeze as that row does.
 - Each minute, a lane melts or freezes, then catches snow, then drains, and then carries traffic. Snow that traffic throws lands once every lane has had its turn, so neither side is favored.
 - 3 g melts or freezes in a minute for each degree between the pavement and the freezing point, until the two meet. Glaze melts first, then packed ice, loose snow and ridges. Salt stays in the water that's left.
 - A `wet` lane dissolves up to 10 g of falling snow a minute, even when that makes its brine weak enough to freeze.
-- Water beyond a film of 150 g drains at 2% a minute, and takes its salt along. Nothing evaporates, so only traffic dries a lane.
+- Water beyond a film of 150 g drains at 2% a minute, and takes its salt along.
 - For the whole lane, a minute's melting or freezing is rounded up to a gram, and its draining down. Snowfall, lost salt and all that traffic moves keep any part of a gram for the next minute, so they go at the same rates on a bridge as on a long road.
 
 **Each vehicle**

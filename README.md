@@ -4,6 +4,8 @@ A library for a dispatcher's console in C, for practicing a long storm. The cons
 
 Its rates are round numbers for practice, and haven't been fitted to a real storm.
 
+It's for the storm itself, and not the thaw that follows. Banks and junction ridges don't melt, and only traffic dries a lane.
+
 ## Build it, and play a night's storm
 
     stet release plow.stet --lib c -o out

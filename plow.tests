@@ -244,6 +244,16 @@ test "a thaw drains away, and what's left turns to black ice overnight" {
   expect storm.lane(left_lane) is LaneReport { surface: :glazed, water: 0, .. }
 }
 
+test "a week's thaw melts no bank or junction ridge, and dries no lane" {
+  var storm = snowy_lanes()
+  street = storm.add_junction(0, left_side, 5)
+  _ = storm.plow(left_lane, :left)
+  for lane in [left_lane, right_lane] { storm.set_weather(lane, 0, 150) }
+  storm.advance(7 * 24 * 60)
+  expect storm.junction(street).ridge == 20_000 and storm.road(0).left_bank == 980_000
+  expect storm.lane(right_lane) is LaneReport { surface: :wet, snow: 0, .. }
+}
+
 test "traffic throws a ridge back onto the lane that it came from" {
   var storm = snowy_lanes()
   _ = storm.plow(left_lane, :right)
