@@ -1,7 +1,7 @@
 # Notes
 
 ## Open questions
-None.
+1. **Should half-melted packed ice be called `dry`?** Weights are per square meter. At -5 °C, 4 g of salt turns 94 g of packed ice into 47 g of ice and 47 g of water. Each is under 50 g, so the lane is `dry` with no warning, and stays so, though with 3 g or 5 g of salt it's warned of. The library follows the rules below. A lane with less than 50 g of water could be `packed` from 50 g of water and ice together, as it's `glazed` from 50 g of water and glaze.
 
 ## What must always hold
 1. **No snow is lost.** Every gram that fell on a road is on a lane, on a shoulder, across a junction or counted as runoff.

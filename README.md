@@ -101,7 +101,7 @@ Weights here are per square meter, and "ice" is packed ice and glaze together.
 - A lane with 50 g of water and glaze together on each square meter is never called `dry`. It has a warning if less than 50 g of that is water, or if it's colder than its brine's freezing point, however much or little snow lies on it. A lane with no snow, ice or water never has one.
 - A lane with 50 g of ice on each square meter, or 250 g of snow, ridge and ice together, is never called `dry`. With 50 g of ice and less than 50 g of water, it has a warning.
 - A lane with 2,500 g of loose snow and ridge together on each square meter is warned of a ridge or of deep snow.
-- No warning says "salt it" on pavement that's less than 1 °C above the table's last row, or colder.
+- No warning says "salt it" on pavement that's less than 1 °C above the table's last row, or colder. None has the name of a surface in its advice, unless that's its lane's own.
 - The junctions that are listed as blocked are exactly those with at least 5 kg of ridge for each meter of width. Each is listed once, in order.
 
 The proofs are about the Stet source. They stop at the C interface, and don't cover running out of memory. The only checks that can stop a call at run time are there, in the two `describe` calls.
@@ -111,5 +111,6 @@ out/plow.h lists the two `every method` claims of `Storm` under "not proved". Th
 ## What's only tested
 - How much melts, freezes, dissolves, drains, packs and scatters in a minute, and which lane or bank traffic throws it to. The proofs only say that none of it is lost, and when glaze grows. src/road.tests compares random roads with a slow, plain reading of the rates in NOTES.md.
 - That drainage and traffic work at the same rates on a short bridge as on a long road, and that a map which is drawn the other way round gives the mirror image.
-- Which `plow_Problem` a refused call gives. The limits that the problems' sentences give are checked, but the wording of only a few problems and reasons is.
+- Which `plow_Problem` a refused call gives. The limits that the problems' sentences give are checked, but the wording of only a few problems is.
+- The sentence that `plow_Reason_describe` gives for each reason, and that doing what it says takes the reason away, unless that's `too_cold`.
 - The C interface, by the programs in hosts/c, which test/hosts.sh runs. They include a whole county, and the largest road for 366 days.
