@@ -1,7 +1,7 @@
 # Notes
 
 ## Open questions
-1. **Should half-melted packed ice be called `dry`?** Weights are per square meter. At -5 °C, 4 g of salt turns 94 g of packed ice into 47 g of ice and 47 g of water. Each is under 50 g, so the lane is `dry` with no warning, and stays so, though with 3 g or 5 g of salt it's warned of. The library follows the rules below. A lane with less than 50 g of water could be `packed` from 50 g of water and ice together, as it's `glazed` from 50 g of water and glaze.
+None.
 
 ## What must always hold
 1. **No snow is lost.** Every gram that fell on a road is on a lane, on a shoulder, across a junction or counted as runoff.
@@ -14,6 +14,9 @@
 8. **Snow never hides freezing water.** If such a lane is colder than its brine's freezing point, it has a warning, however much or little snow lies on it.
 9. **Packed snow is never called dry.** A lane with 50 g of ice on each square meter, or 250 g of snow, ridge and ice together, is never `dry`. With 50 g of ice and less than 50 g of water, it has a warning.
 10. **Salt isn't advised where it can't work.** No warning advises it on pavement that's less than 1 °C above the freezing table's last row, or colder. Cold takes no warning away, and gives a bare lane none.
+11. **Half-melted ice is never called dry.** A lane with 50 g of water and ice together on each square meter is never `dry`.
+12. **An outlook comes true.** If the console carries out just the plan's steps at their minutes, the warnings, blocked junctions, shortfalls and salt left are exactly as the outlook said.
+13. **Asking for an outlook changes nothing** in the exercise, even if it's refused.
 
 ## Other rules
 Weights here are per square meter of lane unless they say otherwise. "Ice" is packed ice and glaze together.
@@ -46,9 +49,16 @@ Weights here are per square meter of lane unless they say otherwise. "Ice" is pa
 
 **Surfaces and warnings**
 - A surface is the first that fits of `glazed` (100 g of glaze), `packed` (100 g of ice), `snowy` (250 g of snow and ridge), `wet` (50 g of water) and `dry`.
-- A lane with less than 50 g of water is also `glazed` from 50 g of water and glaze together, `packed` from 50 g of ice, and `snowy` from 250 g of snow, ridge and ice together.
+- A lane with less than 50 g of water is also `glazed` from 50 g of water and glaze together, `packed` from 50 g of water and ice together, and `snowy` from 250 g of snow, ridge and ice together.
 - A lane gets one warning, the first that fits of a ridge of 250 g, 2,500 g of loose snow and ridge together, a `glazed` surface, a `packed` one, and weak brine. That's 50 g of water that's less than 1 °C above its freezing point, whatever the surface is called.
 - On pavement that's less than 1 °C above the table's last row, or colder, `too_cold` takes the place of the last three. Salting such a lane is still allowed.
 - A lane that has had no pass is warned of too, and its warning says that it has had none.
 - A warning's last pass is the last one that lowered a blade or spread some salt.
 - A junction is blocked by 5 kg of ridge for each meter of its width.
+
+**Outlooks**
+- An outlook spans 0 to 4,320 minutes from now, within the exercise's 366 days. Each step of its plan has a minute from now to the end inclusive, and works as the call of the same name does.
+- Steps are carried out by minute, and within a minute in the order listed. They're numbered from 0 as listed. A step's kind says which of its fields are read, and the others may hold anything.
+- Each minute is looked at once all its steps are done, so a warning that comes and goes among one minute's steps makes no spell.
+- A spell is an unbroken run of minutes with the same reason on a lane, or with a junction blocked. One that's already on begins now. Spells are listed by first minute, and then as warnings or blocked junctions are.
+- A refusal is the first that applies of a bad span, the first listed step with a bad minute or kind, and the first step that's refused when its turn comes. A step with both a bad minute and a bad kind is refused for its minute.
