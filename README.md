@@ -72,7 +72,7 @@ Three days on 5,000 lanes take about a second.
 ## When a lane ices over
 Weights here are per square meter, and "ice" is packed ice and glaze together.
 - A lane is `glazed` if it has 100 g of glaze, or if it has less than 50 g of water but 50 g of water and glaze together. That comes before every other surface, and the lane is warned of as `refrozen` unless a ridge or deep snow comes first.
-- Otherwise it's `packed` if it has 100 g of ice, or 50 g of ice and less than 50 g of water, and is warned of as `packed_ice` in the same way.
+- Otherwise it's `packed` if it has 100 g of ice, or less than 50 g of water but 50 g of water and ice together, and is warned of as `packed_ice` in the same way.
 - A lane with 50 g of water that's less than 1 °C above its freezing point is warned of `weak_brine`, whatever its surface is called. That comes after the other reasons, and a lane gets one warning at most.
 - On pavement that's less than 1 °C above the freezing table's last row, or colder, `too_cold` takes the place of those three reasons. Its advice is to warn drivers, since a pass with salt wouldn't make the lane safe.
 
@@ -99,7 +99,7 @@ Weights here are per square meter, and "ice" is packed ice and glaze together.
 - Each figure in a lane, junction, truck or road report is the exercise's own. A lane's freezing point is the table's, and its surface is named by the rule in NOTES.md.
 - The lanes that are warned of are exactly those that are due a pass by the rule in NOTES.md. Each is listed once, in order, with its own reason and last pass.
 - A lane with 50 g of water and glaze together on each square meter is never called `dry`. It has a warning if less than 50 g of that is water, or if it's colder than its brine's freezing point, however much or little snow lies on it. A lane with no snow, ice or water never has one.
-- A lane with 50 g of ice on each square meter, or 250 g of snow, ridge and ice together, is never called `dry`. With 50 g of ice and less than 50 g of water, it has a warning.
+- A lane with 50 g of water and ice together on each square meter, or 250 g of snow, ridge and ice together, is never called `dry`. With 50 g of water and ice, of which less than 50 g is water, it has a warning.
 - A lane with 2,500 g of loose snow and ridge together on each square meter is warned of a ridge or of deep snow.
 - No warning says "salt it" on pavement that's less than 1 °C above the table's last row, or colder. None has the name of a surface in its advice, unless that's its lane's own.
 - The junctions that are listed as blocked are exactly those with at least 5 kg of ridge for each meter of width. Each is listed once, in order.

@@ -487,8 +487,8 @@ export fn Storm.lane(self, id: LaneId) -> LaneReport fails Problem {
     }
   }
 
-  // Water that would make a lane wet never passes for dry, however much of it has frozen.
-  claim if succeeds and result.water + result.glaze >= 50 * result.area_m2 {
+  // Water that would make a lane wet never passes for dry, however much of it is ice.
+  claim if succeeds and result.water + result.glaze + result.packed >= 50 * result.area_m2 {
     result.surface != :dry
   }
 

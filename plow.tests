@@ -513,6 +513,16 @@ test "a blade leaves thin packed ice and its warning, and enough salt clears bot
   expect storm.warnings().is_empty()
 }
 
+test "packed ice that a little salt has half melted is still packed" {
+  var storm = driven_lane(340, 130)
+  storm.set_traffic(only_lane, 0)
+  storm.load_salt(0, 4000)
+  _ = storm.make_pass(Pass { truck: 0, lane: only_lane, blade: Int(Blade.right), salt_rate: 4 })
+  storm.advance(30)
+  expect storm.lane(only_lane) is LaneReport { surface: :packed, packed: 47_012, water: 47_428, .. }
+  expect storm.warnings() == [warning_of(:packed_ice, 190)]
+}
+
 test "snow that traffic has packed still counts toward a snowy lane" {
   enough = driven_lane(260, 30)
   expect enough.lane(only_lane) is LaneReport { surface: :snowy, snow: 241_191, packed: 18_809, .. }

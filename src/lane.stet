@@ -34,7 +34,7 @@ const slush_ratio = 4
 
 // The grams on each square meter that it takes to make a lane icy, snowy or wet. A lane with less
 // than `wet_from` of water is also glazed if its water and glaze together come to `wet_from`, and
-// packed if its ice does. Its ice also counts toward `snowy_from`.
+// packed if its water and ice do. Its ice also counts toward `snowy_from`.
 export const icy_from = 100
 export const snowy_from = 250
 export const wet_from = 50
@@ -94,7 +94,7 @@ pub spec fn Lane.is_freezing(self, curve: Curve) -> Bool {
 pub spec fn Lane.named_surface(self) -> Surface {
   if @glaze >= 100 * @area or @water < 50 * @area <= @water + @glaze { return :glazed }
   if @glaze + @packed >= 100 * @area { return :packed }
-  if @water < 50 * @area <= @glaze + @packed { return :packed }
+  if @water < 50 * @area <= @water + @glaze + @packed { return :packed }
   if @snow + @ridge >= 250 * @area { return :snowy }
   if @water < 50 * @area and @snow + @ridge + @glaze + @packed >= 250 * @area { return :snowy }
   if @water >= 50 * @area { :wet } else { :dry }
@@ -111,8 +111,9 @@ pub fn Lane.surface(self) -> Surface {
     return if @snow + @ridge >= snowy_from * @area { :snowy } else { :wet }
   }
 
-  // With no brine on it, thinner ice counts too, so that packing snow doesn't make a lane dry.
-  if ice >= wet_from * @area { return :packed }
+  // With no brine on it, thinner ice counts too, so that neither packing snow nor half melting
+  // the ice makes a lane dry.
+  if @water + ice >= wet_from * @area { return :packed }
   if @snow + @ridge + ice >= snowy_from * @area { :snowy } else { :dry }
 }
 

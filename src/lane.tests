@@ -86,6 +86,13 @@ test "thin ice counts toward packed and snowy, unless the lane has enough water 
   expect Lane { ..mixed, water: 500 }.surface() == :wet
 }
 
+test "water counts toward thin packed ice, though glaze comes first" {
+  expect Lane { area: 10, packed: each(1, 499), water: 499 }.surface() == :packed
+  expect Lane { area: 10, packed: 200, glaze: 100, water: 200, snow: 2500 }.surface() == :packed
+  expect Lane { area: 10, packed: 200, glaze: 100, water: 199 }.surface() == :dry
+  expect Lane { area: 10, packed: 200, glaze: 300, water: 200 }.surface() == :glazed
+}
+
 test "a wet lane dissolves light snow, and heavy snow settles on it" {
   var lane = Lane { area: 10, snowfall: 900, water: 500 }
   expect lane.catch_snow() == 150

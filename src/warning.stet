@@ -79,8 +79,10 @@ pub fn reason_for_pass(lane: Lane, curve: Curve) -> Reason? {
   // A lane that has frozen until it's no longer wet isn't taken to be safe.
   claim if lane.water < 50 * lane.area <= lane.water + lane.glaze { result is not none }
 
-  // Nor is ice of either kind on a lane that isn't wet.
-  claim if lane.water < 50 * lane.area <= lane.packed + lane.glaze { result is not none }
+  // Nor is ice of either kind on a lane that isn't wet, even if some of it has melted.
+  claim if lane.water < 50 * lane.area <= lane.water + lane.packed + lane.glaze {
+    result is not none
+  }
 
   // Whatever lies on top of it, water is never refreezing without a warning.
   claim if lane.water + lane.glaze >= 50 * lane.area and lane.is_freezing(curve) {

@@ -56,7 +56,10 @@ test "cold neither hides a reason to plow nor makes a warning of its own" {
   expect reason(Lane { ..bare, glaze: 1000, ridge: 2500 }) == :ridge
   expect reason(Lane { ..bare, glaze: 1000, snow: 25_000 }) == :deep_snow
   expect reason(Lane { ..bare, salt: each(0, 400) }) is none
-  expect reason(Lane { ..bare, packed: 499, water: 499, snow: 24_999 }) is none
+
+  water = each(0, 250, 499)
+  expect reason(Lane { ..bare, packed: 499 - water, water, snow: 24_999 }) is none
+  expect reason(Lane { ..bare, packed: 499, water: 499, snow: 24_999 }) == :too_cold
 }
 
 test "with a table of plain water alone, salt isn't advised below 1 °C" {
