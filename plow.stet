@@ -5,6 +5,8 @@
 
 must not panic
 
+part outlook
+
 import ./src/brine { Curve, FreezingPoint, is_usable_table }
 import ./src/lane { Lane, Surface }
 import ./src/problem { Problem }
@@ -14,9 +16,11 @@ import ./src/road {
   refroze_only_once_cold, refroze_only_where_cold, refroze_wherever_cold,
 }
 import ./src/shoulder { Junction, Shoulder, Side }
+import ./src/spells { SpellLog }
 import ./src/truck { Truck }
 import ./src/units {
   Grams, Meters, Minutes, SaltRate, Snowfall, Temperature, Traffic, WidthCm, max_lanes, max_minutes,
+  max_span,
 }
 import ./src/warning { Reason, due_reason, is_blocked, reason_for_pass }
 

@@ -19,6 +19,7 @@ pub table Problem    | message: Str {
   bad_minutes        | "the clock can't go backward, or past 366 days"
   bad_blade          | "a blade must be raised, left or right"
   bad_side           | "a side must be left or right"
+  bad_span           | "an outlook must span 0 to 4,320 minutes, and end within the 366 days"
 }
 
 // Returns a sentence to show the dispatcher.

@@ -13,6 +13,7 @@ fn Problem.limits(self) -> List<Int> {
     :bad_traffic => [units.max_traffic]
     :bad_salt_rate => [units.max_salt_rate]
     :bad_minutes => [units.max_minutes / (24 * 60)]
+    :bad_span => [units.max_span, units.max_minutes / (24 * 60)]
 
     // Their limit is written as a power of ten.
     :bad_weight | :too_much_salt => [units.max_grams.with_commas().count("0")]

@@ -11,6 +11,7 @@ export const max_traffic = 6_000
 export const min_temperature = -1_000
 export const max_temperature = 1_000
 export const max_minutes = 527_040  // This is a leap year.
+export const max_span = 4_320       // An outlook sees up to three days ahead.
 
 pub const max_area = max_length_m * max_width_cm / 100
 pub const max_grams = 100_000_000_000_000_000
