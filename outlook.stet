@@ -2,6 +2,46 @@
 
 part of plow
 
+// Which call a step of a plan stands for.
+pub type StepKind =
+  | set_weather
+  | set_traffic
+  | set_junction_traffic
+  | load_salt
+  | make_pass
+  | clear_junction
+
+// Returns the kind that has this code, if there is one. Exporting it also gives C the constants.
+export fn StepKind.from_code(code: Int) -> StepKind? {
+  claim every kind: StepKind { (result == kind) == (code == Int(kind)) }
+
+  StepKind.all.get(code)
+}
+
+// One step of a plan. It works as the call of its kind does, and reads just these fields:
+// - set_weather: lane, snowfall and pavement
+// - set_traffic: lane and vehicles_per_hour
+// - set_junction_traffic: junction and vehicles_per_hour
+// - load_salt: truck and grams
+// - make_pass: truck, lane, blade and salt_rate
+// - clear_junction: junction
+pub data Step {
+  // When it's carried out, on the exercise's clock.
+  minute: Int,
+
+  // One of StepKind's constants.
+  kind: Int,
+  lane: LaneId = LaneId { road: 0, lane: 0 },
+  junction: JunctionId = JunctionId { road: 0, side: 0, junction: 0 },
+  truck: Int = 0,
+  snowfall: Int = 0,
+  pavement: Int = 0,
+  vehicles_per_hour: Int = 0,
+  grams: Int = 0,
+  blade: Int = 0,
+  salt_rate: Int = 0,
+}
+
 // An unbroken run of minutes in which a lane is warned of for the same reason.
 pub data LaneSpell {
   lane: LaneId,
@@ -24,15 +64,35 @@ pub data Outlook {
   junction_spells: List<JunctionSpell>,
 }
 
-// Returns what would happen in each minute from now to `span` minutes from now, inclusive. It
-// changes nothing in the exercise.
-export fn Storm.outlook(self, span: Int) -> Outlook fails Problem {
-  if not 0 <= span <= min(max_span, max_minutes - @minute) { fail :bad_span }
+// Why an outlook was refused.
+pub data Refusal {
+  problem: Problem,
 
+  // The number of the step at fault, or none if it's the span.
+  step: Int?,
+}
+
+// Returns what would happen in each minute from now to `span` minutes from now, inclusive, if the
+// plan were carried out. It changes nothing in the exercise. Steps are numbered from 0, and may be
+// listed in any order. They're carried out by minute, and within a minute in the order listed, and
+// each minute is looked at once its steps are done.
+export fn Storm.outlook(self, span: Int, plan: [Step]) -> Outlook fails Refusal {
+  if not 0 <= span <= min(max_span, max_minutes - @minute) {
+    fail Refusal { problem: :bad_span, step: none }
+  }
+
+  timetable = steps_by_minute(plan, @minute, span)
   var future = copy self
   var warned = SpellLog<(LaneId, Reason)>.new(), blocked = SpellLog<JunctionId>.new()
-  for ahead in 0..=span {
-    if ahead > 0 { future.advance(1) }
+  for ahead, numbers in timetable {
+    if ahead > 0 {
+      future.advance(1) catch _ { never }
+    }
+
+    for number in numbers {
+      future.carry_out(plan[number]) catch problem { fail Refusal { problem, step: number } }
+    }
+
     for warning in future.warnings() { warned.note((warning.lane, warning.reason), future.minute) }
     for junction in future.blocked_junctions() { blocked.note(junction, future.minute) }
   }
@@ -50,5 +110,44 @@ export fn Storm.outlook(self, span: Int) -> Outlook fails Problem {
       first_minute: spell.first,
       over_at: spell.over(end),
     }),
+  }
+}
+
+// Returns the numbers of the steps that are due in each minute of the span, in the order listed.
+fn steps_by_minute(plan: [Step], now: Minutes, span: Minutes) -> List<List<Size>> fails Refusal {
+  var timetable = List.filled(span + 1, List<Size>())
+  for number, step in plan {
+    if not now <= step.minute <= now + span {
+      fail Refusal { problem: :bad_step_minute, step: number }
+    }
+
+    if StepKind.from_code(step.kind) is none {
+      fail Refusal { problem: :bad_step_kind, step: number }
+    }
+
+    timetable[step.minute - now].push(number)
+  }
+
+  timetable
+}
+
+fn Storm.carry_out(edit self, step: Step) fails Problem {
+  kind = StepKind.from_code(step.kind) else fail :bad_step_kind
+  match kind {
+    :set_weather => @set_weather(step.lane, step.snowfall, step.pavement)
+    :set_traffic => @set_traffic(step.lane, step.vehicles_per_hour)
+    :set_junction_traffic => @set_junction_traffic(step.junction, step.vehicles_per_hour)
+    :load_salt => @load_salt(step.truck, step.grams)
+    :make_pass => {
+      pass = Pass {
+        truck: step.truck,
+        lane: step.lane,
+        blade: step.blade,
+        salt_rate: step.salt_rate,
+      }
+
+      _ = @make_pass(pass)
+    }
+    :clear_junction => _ = @clear_junction(step.junction)
   }
 }

@@ -19,7 +19,9 @@ pub table Problem    | message: Str {
   bad_minutes        | "the clock can't go backward, or past 366 days"
   bad_blade          | "a blade must be raised, left or right"
   bad_side           | "a side must be left or right"
-  bad_span           | "an outlook must span 0 to 4,320 minutes, and end within the 366 days"
+  bad_span           | "a span must be 0 to 4,320 minutes, and end within the exercise's 366 days"
+  bad_step_minute    | "a step's minute must be from now to the end of the outlook's span"
+  bad_step_kind      | "there's no such kind of step"
 }
 
 // Returns a sentence to show the dispatcher.

@@ -19,6 +19,7 @@ fn Problem.limits(self) -> List<Int> {
     :bad_weight | :too_much_salt => [units.max_grams.with_commas().count("0")]
     :unknown_road | :unknown_lane | :unknown_junction | :unknown_truck => []
     :bad_junction | :overloaded | :bad_blade | :bad_side => []
+    :bad_step_minute | :bad_step_kind => []
   }
 }
 
