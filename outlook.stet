@@ -55,6 +55,13 @@ pub data LaneSpell {
 // An unbroken run of minutes in which a junction is blocked.
 pub data JunctionSpell { junction: JunctionId, first_minute: Int, over_at: Int? }
 
+// A pass on which the truck would run out of salt.
+pub data Shortfall {
+  // The step's place in the plan.
+  step: Int,
+  grams: Int,
+}
+
 // What would happen from now to the end of a span. A spell that's already on begins now.
 pub data Outlook {
   // By first minute, then by road, then by lane.
@@ -62,6 +69,12 @@ pub data Outlook {
 
   // By first minute, and then as `blocked_junctions` lists them.
   junction_spells: List<JunctionSpell>,
+
+  // In the order that the passes would be made.
+  shortfalls: List<Shortfall>,
+
+  // The grams on each truck at the end, by the truck's number.
+  salt_left: List<Int>,
 }
 
 // Why an outlook was refused.
@@ -84,13 +97,18 @@ export fn Storm.outlook(self, span: Int, plan: [Step]) -> Outlook fails Refusal 
   timetable = steps_by_minute(plan, @minute, span)
   var future = copy self
   var warned = SpellLog<(LaneId, Reason)>.new(), blocked = SpellLog<JunctionId>.new()
+  var shortfalls = List<Shortfall>()
   for ahead, numbers in timetable {
     if ahead > 0 {
       future.advance(1) catch _ { never }
     }
 
     for number in numbers {
-      future.carry_out(plan[number]) catch problem { fail Refusal { problem, step: number } }
+      short = future.carry_out(plan[number]) catch problem {
+        fail Refusal { problem, step: number }
+      }
+
+      if short > 0 { shortfalls.push(Shortfall { step: number, grams: short }) }
     }
 
     for warning in future.warnings() { warned.note((warning.lane, warning.reason), future.minute) }
@@ -110,6 +128,8 @@ export fn Storm.outlook(self, span: Int, plan: [Step]) -> Outlook fails Refusal 
       first_minute: spell.first,
       over_at: spell.over(end),
     }),
+    shortfalls,
+    salt_left: future.trucks.map(truck => truck.salt),
   }
 }
 
@@ -131,7 +151,8 @@ fn steps_by_minute(plan: [Step], now: Minutes, span: Minutes) -> List<List<Size>
   timetable
 }
 
-fn Storm.carry_out(edit self, step: Step) fails Problem {
+// Makes the call that a step stands for, and returns the grams of salt that it fell short by.
+fn Storm.carry_out(edit self, step: Step) -> Int fails Problem {
   kind = StepKind.from_code(step.kind) else fail :bad_step_kind
   match kind {
     :set_weather => @set_weather(step.lane, step.snowfall, step.pavement)
@@ -146,8 +167,10 @@ fn Storm.carry_out(edit self, step: Step) fails Problem {
         salt_rate: step.salt_rate,
       }
 
-      _ = @make_pass(pass)
+      return @make_pass(pass).salt_short
     }
     :clear_junction => _ = @clear_junction(step.junction)
   }
+
+  0
 }

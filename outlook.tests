@@ -6,13 +6,18 @@ fn exercise(lanes: Size = 1, salt: Int = 1_000_000) -> Storm {
   storm
 }
 
-const street = JunctionId { road: 0, side: right_side, junction: 0 }
-
-// Returns a storm with a street on the right, and a centimeter an hour falling on every lane.
+// Returns that storm with a centimeter an hour falling on every lane.
 fn steady_snow(lanes: Size) -> Storm {
   var storm = exercise(lanes)
-  _ = storm.add_junction(0, right_side, 10)
   for lane in 0..lanes { storm.set_weather(LaneId { road: 0, lane }, 1000, -50) }
+  storm
+}
+
+const street = JunctionId { road: 0, side: right_side, junction: 0 }
+
+fn snow_by_street(lanes: Size) -> Storm {
+  var storm = steady_snow(lanes)
+  _ = storm.add_junction(0, right_side, 10)
   storm
 }
 
@@ -24,24 +29,33 @@ fn street_spell(first_minute: Int, over_at: Int? = none) -> JunctionSpell {
   JunctionSpell { junction: street, first_minute, over_at }
 }
 
+// Returns an outlook with no shortfall, for an exercise with one truck.
+fn outlook_of(
+  lanes: [LaneSpell],
+  junctions: [JunctionSpell] = [],
+  salt: Int = 1_000_000,
+) -> Outlook {
+  Outlook { lane_spells: lanes, junction_spells: junctions, shortfalls: [], salt_left: [salt] }
+}
+
 test "an outlook sees deep snow coming, as late as its last minute" {
   storm = steady_snow(1)
-  expect storm.outlook(149, []).lane_spells.is_empty()
-  expect storm.outlook(each(150, 180), []).lane_spells == [lane_spell(only_lane, :deep_snow, 150)]
+  expect storm.outlook(149, []) == outlook_of([])
+  expect storm.outlook(each(150, 180), []) == outlook_of([lane_spell(only_lane, :deep_snow, 150)])
   expect storm.clock() == 0 and storm.lane(only_lane) is LaneReport { surface: :dry, snow: 0, .. }
 }
 
 test "spells go by the exercise's clock, and one that's already on begins now" {
   var storm = steady_snow(1)
   storm.advance(100)
-  expect storm.outlook(80, []).lane_spells == [lane_spell(only_lane, :deep_snow, 150)]
+  expect storm.outlook(80, []) == outlook_of([lane_spell(only_lane, :deep_snow, 150)])
 
   storm.advance(60)
-  expect storm.outlook(0, []).lane_spells == [lane_spell(only_lane, :deep_snow, 160)]
+  expect storm.outlook(0, []) == outlook_of([lane_spell(only_lane, :deep_snow, 160)])
 }
 
 test "a junction that's blocked now is open once traffic has worn its ridge down" {
-  var storm = steady_snow(1)
+  var storm = snow_by_street(1)
   storm.advance(120)
   _ = storm.plow(only_lane, :right)
   expect storm.outlook(60, []).junction_spells == [street_spell(120)]
@@ -80,7 +94,7 @@ fn salting(minute: Int, salt_rate: Int, lane: LaneId = only_lane) -> Step {
 test "a minute is looked at once its steps are done, even if it's now" {
   var storm = steady_snow(1)
   storm.advance(160)
-  expect storm.outlook(0, [plowing(160, only_lane)]).lane_spells.is_empty()
+  expect storm.outlook(0, [plowing(160, only_lane)]) == outlook_of([])
 }
 
 test "a new reason begins a new spell, and salt in good time heads off the first two" {
@@ -88,22 +102,22 @@ test "a new reason begins a new spell, and salt in good time heads off the first
   storm.let_fall(only_lane, 90, 20)
   storm.advance(5)
   forecast = [weather(100, only_lane, 0, -50), weather(200, only_lane, 0, -230)]
-  expect storm.outlook(180, forecast).lane_spells == [
+  expect storm.outlook(180, forecast) == outlook_of([
     lane_spell(only_lane, :weak_brine, 100, 103),
     lane_spell(only_lane, :refrozen, 103, 200),
     lane_spell(only_lane, :too_cold, 200),
-  ]
+  ])
 
   salted = storm.outlook(180, forecast + [salting(90, 20)])
-  expect salted.lane_spells == [lane_spell(only_lane, :too_cold, 200)]
+  expect salted == outlook_of([lane_spell(only_lane, :too_cold, 200)], salt: 980_000)
   expect storm.truck(0).salt == 1_000_000 and storm.lane(only_lane).pavement == 20
 }
 
 test "an outlook follows a ridge across the road, in whatever order the steps are listed" {
   clearing = Step { minute: 230, kind: Int(StepKind.clear_junction), junction: street }
   plan = [plowing(180, left_lane), plowing(200, right_lane), clearing]
-  outlook = steady_snow(2).outlook(360, plan)
-  expect outlook.lane_spells == [
+  outlook = snow_by_street(2).outlook(360, plan)
+  spells = [
     lane_spell(left_lane, :deep_snow, 150, 180),
     lane_spell(right_lane, :deep_snow, 150, 180),
     lane_spell(right_lane, :ridge, 180, 200),
@@ -111,20 +125,17 @@ test "an outlook follows a ridge across the road, in whatever order the steps ar
     lane_spell(right_lane, :deep_snow, 350),
   ]
 
-  expect outlook.junction_spells == [street_spell(200, 230)]
-  expect steady_snow(2).outlook(360, plan.reversed()) == outlook
+  expect outlook == outlook_of(spells, [street_spell(200, 230)])
+  expect snow_by_street(2).outlook(360, plan.reversed()) == outlook
 }
 
 test "one minute's steps are carried out in the order listed" {
-  storm = steady_snow(2)
+  storm = snow_by_street(2)
   plan = [plowing(180, left_lane), plowing(180, right_lane)]
   deep = [left_lane, right_lane].map(lane => lane_spell(lane, :deep_snow, 150, 180))
-  outlook = storm.outlook(240, plan)
-  expect outlook.lane_spells == deep and outlook.junction_spells == [street_spell(180)]
-
-  backward = storm.outlook(240, plan.reversed())
-  expect backward.lane_spells == deep + [lane_spell(right_lane, :ridge, 180)]
-  expect backward.junction_spells == [street_spell(180)]
+  expect storm.outlook(240, plan) == outlook_of(deep, [street_spell(180)])
+  expect storm.outlook(240, plan.reversed())
+    == outlook_of(deep + [lane_spell(right_lane, :ridge, 180)], [street_spell(180)])
 
   kind = Int(StepKind.set_junction_traffic)
   worn = storm.outlook(
@@ -136,7 +147,7 @@ test "one minute's steps are carried out in the order listed" {
     ],
   )
 
-  expect worn.lane_spells == deep and worn.junction_spells == [street_spell(180, 337)]
+  expect worn == outlook_of(deep, [street_spell(180, 337)])
 }
 
 test "twice the salt puts off refreezing by half an hour, as it does in the exercise" {
@@ -144,10 +155,13 @@ test "twice the salt puts off refreezing by half an hour, as it does in the exer
   var storm = exercise()
   storm.set_weather(only_lane, 500, -40)
   traffic = Step { minute: 0, kind: Int(StepKind.set_traffic), vehicles_per_hour: 300 }
-  expect storm.outlook(240, [traffic, salting(0, salt_rate)]).lane_spells == [
+  spells = [
     lane_spell(only_lane, :weak_brine, weak_at, frozen_at),
     lane_spell(only_lane, :refrozen, frozen_at),
   ]
+
+  expect storm.outlook(240, [traffic, salting(0, salt_rate)])
+    == outlook_of(spells, salt: 1_000_000 - 1000 * salt_rate)
 
   storm.set_traffic(only_lane, 300)
   _ = storm.make_pass(Pass { truck: 0, lane: only_lane, blade: Int(Blade.raised), salt_rate })
@@ -178,6 +192,21 @@ fn small_truck() -> Storm {
 // Returns three passes and two loads, which are out of order.
 fn salt_run(reload_at: Int) -> List<Step> {
   [salting(40, 60), salting(10, 20), salting(20, 20), loading(reload_at, 50_000), loading(50, 7000)]
+}
+
+test "shortfalls are listed in the order that the passes are made" {
+  expect small_truck().outlook(60, salt_run(reload_at: 30)) == Outlook {
+    ..outlook_of([], salt: 7000),
+    shortfalls: [Shortfall { step: 2, grams: 10_000 }, Shortfall { step: 0, grams: 10_000 }],
+  }
+}
+
+test "each truck has its own salt left, and one that has just enough isn't short" {
+  var storm = small_truck()
+  storm.load_salt(storm.add_truck(9000), 9000)
+  _ = storm.add_truck(0)
+  outlook = storm.outlook(0, [salting(0, 30), Step { ..salting(0, 4), truck: 1 }])
+  expect outlook.shortfalls.is_empty() and outlook.salt_left == [0, 5000, 0]
 }
 
 test "a plan is refused at its first step that's out of place, or else its first that would fail" {
