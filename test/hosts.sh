@@ -12,7 +12,8 @@ if [ "$may_abort" != 'Problem.describe Reason.describe ' ]; then
   exit 1
 fi
 
-# A console's OK macro needs each call that can be refused to return a plow_<Type>OrProblem.
+# A console's OK macro needs each call that can be refused to return a plow_<Type>OrProblem. Only
+# an outlook doesn't, since its refusal also names a step.
 if grep '^static inline plow_[A-Za-z]*OrProblem[^ ]' dist/c/plow.h >&2; then
   echo "Those calls return a type that the OK macro can't take" >&2
   exit 1

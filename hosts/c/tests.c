@@ -125,6 +125,72 @@ static void a_mistyped_blade_or_side_is_refused(plow_Storm *storm) {
   EXPECT(OK(LaneReport, plow_Storm_lane(storm, &left_lane)).snow == 1500000);
 }
 
+static void an_outlook_comes_back_as_lists(plow_Storm *storm) {
+  plow_JunctionId street = OK(JunctionId, plow_Storm_add_junction(storm, 0, plow_Side_right, 10));
+  OK(Int, plow_Storm_add_truck(storm, 0));
+  int64_t truck = OK(Int, plow_Storm_add_truck(storm, 50000));
+  const plow_Step plan[] = {
+      {.minute = 0, .kind = plow_StepKind_set_weather, .lane = right_lane, .snowfall = 1000, .pavement = -50},
+      {.minute = 0, .kind = plow_StepKind_set_traffic, .lane = left_lane, .vehicles_per_hour = 100},
+      {.minute = 0, .kind = plow_StepKind_set_junction_traffic, .junction = street, .vehicles_per_hour = 5},
+      {.minute = 180, .kind = plow_StepKind_make_pass, .truck = truck, .lane = right_lane, .blade = plow_Blade_right,
+       .salt_rate = 3},
+      {.minute = 200, .kind = plow_StepKind_load_salt, .truck = truck, .grams = 7000},
+      {.minute = 230, .kind = plow_StepKind_clear_junction, .junction = street},
+  };
+
+  plow_OutlookOrRefusal answer = plow_Storm_outlook(storm, 360, (plow_StepSlice){plan, 6});
+  EXPECT(answer.kind == plow_OutlookOrRefusal_ok);
+  plow_Outlook *outlook = &answer.ok;
+
+  const plow_LaneSpell *deep = outlook->lane_spells.data;
+  EXPECT(outlook->lane_spells.size == 2 && deep[0].lane.lane == 1 && deep[0].reason == plow_Reason_deep_snow);
+  EXPECT(deep[0].first_minute == 150 && deep[0].over_at.is_some && deep[0].over_at.value == 180);
+  EXPECT(deep[1].first_minute == 330 && !deep[1].over_at.is_some);
+
+  const plow_JunctionSpell *blocked = outlook->junction_spells.data;
+  EXPECT(outlook->junction_spells.size == 1 && blocked->junction.side == plow_Side_right);
+  EXPECT(blocked->first_minute == 180 && blocked->over_at.is_some && blocked->over_at.value == 230);
+
+  const plow_Shortfall *shortfall = outlook->shortfalls.data;
+  EXPECT(outlook->shortfalls.size == 1 && shortfall->step == 3 && shortfall->grams == 3000);
+  EXPECT(outlook->salt_left.size == 2 && outlook->salt_left.data[truck] == 7000);
+  plow_drop_Outlook(outlook);
+
+  EXPECT(plow_Storm_clock(storm) == 0 && OK(Truck, plow_Storm_truck(storm, truck)).salt == 0);
+  snow_piles_up(storm);
+}
+
+static void a_refused_outlook_names_the_step_at_fault(plow_Storm *storm) {
+  plow_OutlookOrRefusal answer = plow_Storm_outlook(storm, plow_max_span + 1, (plow_StepSlice){NULL, 0});
+  EXPECT(answer.kind == plow_OutlookOrRefusal_failed);
+  EXPECT(answer.failed.problem == plow_Problem_bad_span && !answer.failed.step.is_some);
+
+  const struct {
+    plow_Step step;
+    plow_Problem problem;
+  } mistakes[] = {
+      {{.minute = INT64_MIN}, plow_Problem_bad_step_minute},
+      {{.kind = 256}, plow_Problem_bad_step_kind},
+      {{.minute = 30, .kind = plow_StepKind_clear_junction, .junction = {.side = 257}}, plow_Problem_bad_side},
+  };
+
+  for (size_t i = 0; i < sizeof mistakes / sizeof *mistakes; i++) {
+    const plow_Step plan[] = {
+        {.kind = plow_StepKind_set_weather, .lane = right_lane, .snowfall = 1000, .pavement = -50},
+        mistakes[i].step,
+    };
+
+    answer = plow_Storm_outlook(storm, 60, (plow_StepSlice){plan, 2});
+    EXPECT(answer.kind == plow_OutlookOrRefusal_failed && answer.failed.problem == mistakes[i].problem);
+    EXPECT(answer.failed.step.is_some && answer.failed.step.value == 1);
+  }
+
+  // New problems go after the old ones, which keep their codes.
+  EXPECT(plow_Problem_bad_side == 18);
+  snow_piles_up(storm);
+}
+
 int main(void) {
   void (*const tests[])(plow_Storm *) = {
       snow_piles_up,
@@ -134,6 +200,8 @@ int main(void) {
       the_reasons_keep_their_codes,
       mistakes_are_refused_and_the_exercise_goes_on,
       a_mistyped_blade_or_side_is_refused,
+      an_outlook_comes_back_as_lists,
+      a_refused_outlook_names_the_step_at_fault,
   };
 
   for (size_t i = 0; i < sizeof tests / sizeof *tests; i++) {
