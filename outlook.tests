@@ -1,3 +1,5 @@
+import random
+
 // Returns a storm with a full truck, and one road whose lanes have 1,000 m² each.
 fn exercise(lanes: Size = 1, salt: Int = 1_000_000) -> Storm {
   var storm = Storm.new(rock_salt)
@@ -249,4 +251,137 @@ test "an outlook's own problems say what the mistake was" {
   expect Problem.bad_step_minute.describe()
     == "a step's minute must be from now to the end of the outlook's span"
   expect Problem.bad_step_kind.describe() == "there's no such kind of step"
+}
+
+// The rest of this file compares outlooks with a console that lives through the same minutes.
+
+// Returns two roads and two trucks, some way into a storm.
+fn random_county(edit rng: random.Rng) -> Storm {
+  var storm = Storm.new(rock_salt)
+  for road in 0..2 {
+    _ = storm.add_road(37, [310, 365])
+    storm.load_salt(storm.add_truck(20_000), 5000)
+    for side in [0, 1, 0, 1] { _ = storm.add_junction(road, side, 3) }
+    for lane in 0..2 {
+      storm.set_weather(LaneId { road, lane }, rng.below(9000), 20 - rng.below(60))
+    }
+  }
+
+  storm.advance(rng.below(30))
+  storm
+}
+
+// Returns a number from `low` to `high`, or very rarely one that's just outside them.
+fn mostly_within(edit rng: random.Rng, low: Int, high: Int) -> Int {
+  match rng.below(400) {
+    0 => low - 1
+    1 => high + 1
+    else => low + rng.below(high - low + 1)
+  }
+}
+
+// Every field is filled in, whether or not the step's kind reads it.
+fn random_step(edit rng: random.Rng, now: Int, span: Int) -> Step {
+  Step {
+    minute: mostly_within(edit rng, now, now + span),
+    kind: if rng.below(3) == 0 { 4 } else { mostly_within(edit rng, 0, 5) },
+    lane: LaneId { road: mostly_within(edit rng, 0, 1), lane: mostly_within(edit rng, 0, 1) },
+    junction: JunctionId {
+      road: mostly_within(edit rng, 0, 1),
+      side: mostly_within(edit rng, 0, 1),
+      junction: mostly_within(edit rng, 0, 1),
+    },
+    truck: mostly_within(edit rng, 0, 1),
+    snowfall: mostly_within(edit rng, 0, 9000),
+    pavement: 30 - rng.below(280),
+    vehicles_per_hour: mostly_within(edit rng, 0, 6000),
+    grams: mostly_within(edit rng, 0, 8000),
+    blade: mostly_within(edit rng, 0, 2),
+    salt_rate: mostly_within(edit rng, 0, 60),
+  }
+}
+
+// Makes a step's call as a console would, and returns the grams short.
+fn Storm.give_order(edit self, step: Step) -> Int fails Problem {
+  if step.kind == 0 { @set_weather(step.lane, step.snowfall, step.pavement) }
+  if step.kind == 1 { @set_traffic(step.lane, step.vehicles_per_hour) }
+  if step.kind == 2 { @set_junction_traffic(step.junction, step.vehicles_per_hour) }
+  if step.kind == 3 { @load_salt(step.truck, step.grams) }
+  if step.kind == 5 { _ = @clear_junction(step.junction) }
+  if step.kind != 4 { return 0 }
+
+  pass = Pass { truck: step.truck, lane: step.lane, blade: step.blade, salt_rate: step.salt_rate }
+  @make_pass(pass).salt_short
+}
+
+// Returns what was seen, its first minute and when it was over, for each run of minutes.
+fn runs<T: Equal + Copy + Owned>(seen: [List<T>], now: Int) -> List<(T, Int, Int?)> {
+  var found = List<(T, Int, Int?)>()
+  for at, things in seen {
+    for thing in things {
+      if at > 0 and seen[at - 1].has(thing) { continue }
+      length = seen[at..].find_where(later => not later.has(thing))
+      found.push((thing, now + at, length.map(minutes => now + at + minutes)))
+    }
+  }
+
+  found
+}
+
+// Carries a plan out in the exercise itself, and returns what happened.
+fn Storm.live_through(edit self, span: Int, plan: [Step]) -> Outlook fails Refusal {
+  now = @clock()
+  for at, step in plan {
+    if step.minute < now or step.minute > now + span {
+      fail Refusal { problem: :bad_step_minute, step: at }
+    }
+
+    if step.kind < 0 or step.kind > 5 { fail Refusal { problem: :bad_step_kind, step: at } }
+  }
+
+  var warned = List<List<(LaneId, Reason)>>(), blocked = List<List<JunctionId>>()
+  var shortfalls = List<Shortfall>()
+  for minute in now..=now + span {
+    @advance(minute - @clock()) catch _ { panic("the span is within the exercise") }
+    for at, step in plan {
+      if step.minute != minute { continue }
+      grams = @give_order(step) catch problem { fail Refusal { problem, step: at } }
+      if grams != 0 { shortfalls.push(Shortfall { step: at, grams }) }
+    }
+
+    warned.push(@warnings().map(warning => (warning.lane, warning.reason)))
+    blocked.push(@blocked_junctions())
+  }
+
+  Outlook {
+    lane_spells: runs(warned, now).map(run => lane_spell(run.0.0, run.0.1, run.1, run.2)),
+    junction_spells: runs(blocked, now).map(((junction, first_minute, over_at)) => JunctionSpell {
+      junction,
+      first_minute,
+      over_at,
+    }),
+    shortfalls,
+    salt_left: @trucks.map(truck => truck.salt),
+  }
+}
+
+test "an outlook comes true, or is refused as its plan would be, and changes nothing" (seed: u64) {
+  var rng = random.new(seed)
+  for _ in 0..10 {
+    storm = random_county(edit rng)
+    span = rng.below(90)
+    var plan = List<Step>()
+    for _ in 0..rng.below(40) { plan.push(random_step(edit rng, storm.clock(), span)) }
+
+    before = copy storm
+    var lived = copy storm
+    happened = lived.live_through(span, plan) catch refusal {
+      expect storm.outlook(span, plan) fails refusal
+      expect storm == before
+      continue
+    }
+
+    expect storm.outlook(span, plan) == happened
+    expect storm == before
+  }
 }
