@@ -1,6 +1,6 @@
 # Snow Behind the Plow
 
-A library for a dispatcher's console in C, for practicing a long storm. The console keeps the map and the route orders. The library piles up snow on each lane, packs it under traffic, pushes it sideways with each blade, and dilutes salt until the meltwater freezes again. It reports lane conditions, truck supplies and ridges across junctions, and warns where another pass is due.
+A library for a dispatcher's console in C, for practicing a long storm. The console keeps the map and the route orders. The library piles up snow on each lane, packs it under traffic, pushes it sideways with each blade, and dilutes salt until the meltwater freezes again. It reports lane conditions, truck supplies and ridges across junctions, and warns where another pass is due. It can also try a plan against the forecast, before the trucks go out.
 
 Its rates are round numbers for practice, and haven't been fitted to a real storm.
 
@@ -12,7 +12,7 @@ It's for the storm itself, and not the thaw that follows. Banks and junction rid
     cc -O2 -iquote out hosts/c/console.c out/plow_rt.c out/libplow.a -pthread -o out/console
     out/console
 
-[hosts/c/console.c](hosts/c/console.c) is a small console to start from, and out/plow.h describes every call.
+[hosts/c/console.c](hosts/c/console.c) is a small console to start from, which prints the outlook for its night and then plays it. out/plow.h describes every call.
 
 ## Call it
 
@@ -61,13 +61,68 @@ It prints `Lane 1: a ridge lies in the lane, so plow it`.
 | Carry out orders | `load_salt`, `make_pass`, `clear_junction` |
 | Let time pass | `advance`, `clock` |
 | See the result | `lane`, `junction`, `truck`, `road`, `warnings`, `blocked_junctions` |
+| Try a plan first | `outlook` |
 
 - **Units** are whole numbers: grams, minutes and tenths of a degree Celsius. Snowfall is in grams per square meter per hour, where 1,000 is about a centimeter.
 - **Left and right** are the map's, whichever way a truck drives. Lanes are numbered from the left, and each road has a shoulder on both sides.
 - **A bad number, `blade` or `side` is refused** with a `plow_Problem`, which `plow_Problem_describe` puts in words. Give the two `describe` calls only codes that the library returned, since any other aborts the process. So does running out of memory.
-- **Free** the storm and the two kinds of list with their `plow_drop_…` functions. Don't use a storm from another thread while a call changes it.
+- **Free** the storm, the two kinds of list and each outlook with their `plow_drop_…` functions. Don't use a storm from another thread while a call changes it.
 
 Three days on 5,000 lanes take about a second.
+
+## Try a plan first
+`plow_Storm_outlook` takes a span of up to 4,320 minutes and a plan, and says what would happen. It changes nothing in the exercise. In the program above, put this before the storm is freed:
+
+```c
+  // The clock is at 60, and it's still snowing on lane 0. Would one more pass on each lane do?
+  const plow_Step plan[] = {
+      {.minute = 90, .kind = plow_StepKind_make_pass, .truck = 0, .lane = {.road = 0, .lane = 1},
+       .blade = plow_Blade_right},
+      {.minute = 75, .kind = plow_StepKind_make_pass, .truck = 0, .lane = lane,
+       .blade = plow_Blade_right, .salt_rate = 20},
+      {.minute = 120, .kind = plow_StepKind_set_weather, .lane = lane, .snowfall = 2000, .pavement = -50},
+  };
+  plow_OutlookOrRefusal answer = plow_Storm_outlook(storm, 240, (plow_StepSlice){plan, 3});
+  if (answer.kind != plow_OutlookOrRefusal_ok) return 1;
+  plow_Outlook *outlook = &answer.ok;
+
+  for (size_t i = 0; i < outlook->lane_spells.size; i++) {
+    plow_LaneSpell spell = outlook->lane_spells.data[i];
+    plow_Str advice = plow_Reason_describe(spell.reason);
+    printf("Lane %d from minute %d", (int)spell.lane.lane, (int)spell.first_minute);
+    if (spell.over_at.is_some) printf(" to %d", (int)spell.over_at.value);
+    printf(": %.*s\n", (int)advice.size, advice.data);
+  }
+
+  for (size_t i = 0; i < outlook->shortfalls.size; i++) {
+    plow_Shortfall shortfall = outlook->shortfalls.data[i];
+    printf("Step %d would be %d g short\n", (int)shortfall.step, (int)shortfall.grams);
+  }
+
+  plow_drop_Outlook(outlook);
+```
+It adds:
+
+    Lane 1 from minute 60 to 90: a ridge lies in the lane, so plow it
+    Lane 0 from minute 173: the snow is deep, so plow it
+    Step 1 would be 20000 g short
+
+Each step has a `minute` on the exercise's clock, from now to the end of the span, and works as the call of its `kind` does:
+
+| `plow_StepKind_…` | The fields that it reads |
+|-|-|
+| `set_weather` | `lane`, `snowfall`, `pavement` |
+| `set_traffic` | `lane`, `vehicles_per_hour` |
+| `set_junction_traffic` | `junction`, `vehicles_per_hour` |
+| `load_salt` | `truck`, `grams` |
+| `make_pass` | `truck`, `lane`, `blade`, `salt_rate` |
+| `clear_junction` | `junction` |
+
+- **List the steps in any order.** They're numbered from 0 as listed, and carried out by minute, and within a minute as listed. Weather and traffic stay as they are until a step changes them.
+- **An outlook** has `lane_spells`, `junction_spells`, `shortfalls` and each truck's `salt_left`. It looks at each minute once that minute's steps are done. A spell lasts from its `first_minute` until just before `over_at`, which is none if it's still on at the end.
+- **A refused outlook** gives a `plow_Refusal`, with the `problem` and the `step` at fault, if it isn't the span. So it needs its own test in place of the sample console's `OK` macro. The span is checked first, then each step's minute and kind as listed, and then each step in its turn.
+
+A day's outlook for 5,000 lanes, with hourly weather and eight passes for each, takes about half a second.
 
 ## When a lane ices over
 Weights here are per square meter, and "ice" is packed ice and glaze together.

@@ -35,3 +35,8 @@ dist/console > dist/night.txt
 grep -q 'Mill Street is blocked by a ridge' dist/night.txt
 grep -q '116 kg of salt spread, 244 kg SHORT' dist/night.txt
 grep -q 'Farm Road lane 0 is due another pass: meltwater has refrozen' dist/night.txt
+
+# Its outlook sees all three coming.
+grep -q '^04:10 on  *Mill Street would be blocked' dist/night.txt
+grep -q '^07:00 The pass on Farm Road lane 0 would be 244 kg short' dist/night.txt
+grep -q '^10:05 on  *Farm Road lane 0: meltwater has refrozen' dist/night.txt

@@ -1,5 +1,5 @@
-// A small dispatcher's console. It keeps a map, a forecast and a night's route orders, and prints
-// what the library makes of them every two hours.
+// A small dispatcher's console. It keeps a map, a forecast and a night's route orders. It prints
+// the outlook for that plan, and then plays the night and prints the conditions every two hours.
 #include <stdio.h>
 #include <stdlib.h>
 
@@ -151,9 +151,83 @@ static void print_warnings(const plow_Storm *storm) {
   plow_drop_JunctionIdList(&blocked);
 }
 
+// Writes the orders and the forecast as a plan, and returns its size.
+static size_t write_plan(plow_Step *plan) {
+  size_t size = 0;
+  for (size_t i = 0; i < COUNT(orders); i++) {
+    plan[size++] = (plow_Step){
+        .minute = orders[i].minute,
+        .kind = plow_StepKind_make_pass,
+        .truck = TRUCK,
+        .lane = {.road = orders[i].road, .lane = orders[i].lane},
+        .blade = orders[i].blade,
+        .salt_rate = orders[i].salt_rate,
+    };
+  }
+
+  for (size_t hour = 0; hour < COUNT(forecast); hour++) {
+    for (size_t road = 0; road < COUNT(roads); road++) {
+      for (plow_LaneId id = {.road = road}; id.lane < roads[road].lanes; id.lane++) {
+        plan[size++] = (plow_Step){
+            .minute = hour * HOUR,
+            .kind = plow_StepKind_set_weather,
+            .lane = id,
+            .snowfall = forecast[hour].snowfall,
+            .pavement = forecast[hour].pavement,
+        };
+      }
+    }
+  }
+
+  return size;
+}
+
+static void print_spell_times(int64_t first_minute, plow_IntOrNone over_at) {
+  print_time(first_minute);
+  printf(over_at.is_some ? " to " : " on      ");
+  if (over_at.is_some) print_time(over_at.value);
+}
+
+static void print_outlook(const plow_Storm *storm) {
+  plow_Step plan[COUNT(orders) + COUNT(forecast) * COUNT(roads) * plow_max_lanes];
+  size_t steps = write_plan(plan);
+  plow_OutlookOrRefusal answer = plow_Storm_outlook(storm, COUNT(forecast) * HOUR, (plow_StepSlice){plan, steps});
+  if (answer.kind == plow_OutlookOrRefusal_failed) {
+    if (answer.failed.step.is_some) fprintf(stderr, "Step %d: ", (int)answer.failed.step.value);
+    refuse(answer.failed.problem);
+  }
+
+  plow_Outlook *outlook = &answer.ok;
+  printf("The outlook for tonight's plan:\n");
+  for (size_t i = 0; i < outlook->lane_spells.size; i++) {
+    plow_LaneSpell spell = outlook->lane_spells.data[i];
+    plow_Str advice = plow_Reason_describe(spell.reason);
+    print_spell_times(spell.first_minute, spell.over_at);
+    printf(" %s lane %d: %.*s\n", roads[spell.lane.road].name, (int)spell.lane.lane, (int)advice.size, advice.data);
+  }
+
+  for (size_t i = 0; i < outlook->junction_spells.size; i++) {
+    plow_JunctionSpell spell = outlook->junction_spells.data[i];
+    print_spell_times(spell.first_minute, spell.over_at);
+    printf(" %s would be blocked\n", roads[spell.junction.road].side_street);
+  }
+
+  for (size_t i = 0; i < outlook->shortfalls.size; i++) {
+    plow_Shortfall shortfall = outlook->shortfalls.data[i];
+    const plow_Step *step = &plan[shortfall.step];
+    print_time(step->minute);
+    printf(" The pass on %s lane %d would be %.0f kg short\n", roads[step->lane.road].name, (int)step->lane.lane,
+           shortfall.grams / 1e3);
+  }
+
+  printf("The truck would have %.0f kg of salt left.\n\n", outlook->salt_left.data[TRUCK] / 1e3);
+  plow_drop_Outlook(outlook);
+}
+
 int main(void) {
   plow_Storm storm = OK(Storm, plow_Storm_new((plow_FreezingPointSlice){rock_salt, COUNT(rock_salt)}));
   lay_out_county(&storm);
+  print_outlook(&storm);
 
   for (int64_t minute = 0; minute < (int64_t)COUNT(forecast) * HOUR; minute++) {
     if (minute % HOUR == 0) set_weather(&storm, minute / HOUR);
