@@ -99,20 +99,16 @@ export fn Storm.outlook(self, span: Int, plan: [Step]) -> Outlook fails Refusal 
   var warned = SpellLog<(LaneId, Reason)>.new(), blocked = SpellLog<JunctionId>.new()
   var shortfalls = List<Shortfall>()
   for ahead, numbers in timetable {
+    invariant future.minute == @minute + max(ahead - 1, 0)
+    invariant warned.is_within(0, future.minute) and blocked.is_within(0, future.minute)
+
     if ahead > 0 {
       future.advance(1) catch _ { never }
     }
 
-    for number in numbers {
-      short = future.carry_out(plan[number]) catch problem {
-        fail Refusal { problem, step: number }
-      }
-
-      if short > 0 { shortfalls.push(Shortfall { step: number, grams: short }) }
-    }
-
-    for warning in future.warnings() { warned.note((warning.lane, warning.reason), future.minute) }
-    for junction in future.blocked_junctions() { blocked.note(junction, future.minute) }
+    future.carry_out_steps(plan, numbers, edit shortfalls)
+    future.note_warnings(edit warned)
+    future.note_blocked(edit blocked)
   }
 
   end = future.minute
@@ -135,8 +131,16 @@ export fn Storm.outlook(self, span: Int, plan: [Step]) -> Outlook fails Refusal 
 
 // Returns the numbers of the steps that are due in each minute of the span, in the order listed.
 fn steps_by_minute(plan: [Step], now: Minutes, span: Minutes) -> List<List<Size>> fails Refusal {
+  claim if succeeds {
+    result.size == span + 1
+      and every ahead, numbers in result { numbers == due_at(plan, now + ahead) }
+  }
+
   var timetable = List.filled(span + 1, List<Size>())
   for number, step in plan {
+    invariant timetable.size == span + 1
+    invariant every ahead, numbers in timetable { numbers == due_at(plan[..number], now + ahead) }
+
     if not now <= step.minute <= now + span {
       fail Refusal { problem: :bad_step_minute, step: number }
     }
@@ -149,6 +153,26 @@ fn steps_by_minute(plan: [Step], now: Minutes, span: Minutes) -> List<List<Size>
   }
 
   timetable
+}
+
+// The numbers of the steps that have this minute, in the order listed.
+spec fn due_at(plan: [Step], minute: Int) -> [Int] {
+  claim every number in result { 0 <= number < plan.size }
+
+  last = plan.last() else return []
+  earlier = due_at(plan[..plan.size - 1], minute)
+  if last.minute == minute { earlier + [plan.size - 1] } else { earlier }
+}
+
+fn Storm.carry_out_steps(edit self, plan: [Step], numbers: [Size], edit shortfalls: List<Shortfall>)
+    fails Refusal {
+  proved require every number in numbers { number < plan.size }
+  claim @minute == old @minute
+
+  for number in numbers {
+    short = @carry_out(plan[number]) catch problem { fail Refusal { problem, step: number } }
+    if short > 0 { shortfalls.push(Shortfall { step: number, grams: short }) }
+  }
 }
 
 // Makes the call that a step stands for, and returns the grams of salt that it fell short by.
@@ -173,4 +197,18 @@ fn Storm.carry_out(edit self, step: Step) -> Int fails Problem {
   }
 
   0
+}
+
+fn Storm.note_warnings(self, edit log: SpellLog<(LaneId, Reason)>) {
+  proved require log.is_within(0, @minute)
+  claim log.is_within(0, @minute)
+
+  for warning in @warnings() { log.note((warning.lane, warning.reason), @minute) }
+}
+
+fn Storm.note_blocked(self, edit log: SpellLog<JunctionId>) {
+  proved require log.is_within(0, @minute)
+  claim log.is_within(0, @minute)
+
+  for junction in @blocked_junctions() { log.note(junction, @minute) }
 }
