@@ -101,6 +101,37 @@ export fn Storm.outlook(self, span: Int, plan: [Step]) -> Outlook fails Refusal 
       and result.salt_left == last.storm.trucks.map(truck => truck.salt)
   }
 
+  // In each minute, the spells that are on are just the warnings and blocked junctions that the
+  // console would be given.
+  claim if succeeds {
+    every ahead in 0..=span {
+      every id: LaneId {
+        every reason: Reason {
+          foresees_warning(result.lane_spells, id, reason, @minute + ahead)
+            == @played(plan, ahead + 1).storm.is_warned(id, reason)
+        }
+      }
+    }
+  }
+
+  claim if succeeds {
+    every ahead in 0..=span {
+      every id: JunctionId {
+        foresees_block(result.junction_spells, id, @minute + ahead)
+          == @played(plan, ahead + 1).storm.has_blocked(id)
+      }
+    }
+  }
+
+  // Each spell is a whole run of minutes within the span, and they're listed in order.
+  claim if succeeds {
+    are_lane_spells_tidy(result.lane_spells, @minute, @minute + span)
+  }
+
+  claim if succeeds {
+    are_junction_spells_tidy(result.junction_spells, @minute, @minute + span)
+  }
+
   if not 0 <= span <= min(max_span, max_minutes - @minute) {
     fail Refusal { problem: :bad_span, step: none }
   }
@@ -114,7 +145,24 @@ export fn Storm.outlook(self, span: Int, plan: [Step]) -> Outlook fails Refusal 
     invariant @played(plan, ahead) succeeds
     invariant identical(future, @played(plan, ahead).storm)
     invariant shortfalls == @played(plan, ahead).shortfalls
-    invariant warned.is_within(0, future.minute) and blocked.is_within(0, future.minute)
+    invariant warned.is_within(@minute, @minute + ahead - 1)
+    invariant blocked.is_within(@minute, @minute + ahead - 1)
+    invariant are_warned_in_order(warned.spells) and are_blocked_in_order(blocked.spells)
+    invariant every done in 0..ahead { @played(plan, done + 1) succeeds }
+    invariant every done in 0..ahead {
+      every id: LaneId {
+        every reason: Reason {
+          warned.has_seen((id, reason), @minute + done)
+            == @played(plan, done + 1).storm.is_warned(id, reason)
+        }
+      }
+    }
+
+    invariant every done in 0..ahead {
+      every id: JunctionId {
+        blocked.has_seen(id, @minute + done) == @played(plan, done + 1).storm.has_blocked(id)
+      }
+    }
 
     if ahead > 0 {
       future.advance(1) catch _ { never }
@@ -126,19 +174,9 @@ export fn Storm.outlook(self, span: Int, plan: [Step]) -> Outlook fails Refusal 
     future.note_blocked(edit blocked)
   }
 
-  end = future.minute
   Outlook {
-    lane_spells: warned.spells.map(spell => LaneSpell {
-      lane: spell.what.0,
-      reason: spell.what.1,
-      first_minute: spell.first,
-      over_at: spell.over(end),
-    }),
-    junction_spells: blocked.spells.map(spell => JunctionSpell {
-      junction: spell.what,
-      first_minute: spell.first,
-      over_at: spell.over(end),
-    }),
+    lane_spells: lane_spells_in(warned, end: future.minute),
+    junction_spells: junction_spells_in(blocked, end: future.minute),
     shortfalls,
     salt_left: future.trucks.map(truck => truck.salt),
   }
@@ -169,15 +207,6 @@ fn steps_by_minute(plan: [Step], now: Minutes, span: Minutes) -> List<List<Size>
   }
 
   timetable
-}
-
-// The numbers of the steps that have this minute, in the order listed.
-spec fn due_at(plan: [Step], minute: Int) -> [Int] {
-  claim every number in result { 0 <= number < plan.size }
-
-  last = plan.last() else return []
-  earlier = due_at(plan[..plan.size - 1], minute)
-  if last.minute == minute { earlier + [plan.size - 1] } else { earlier }
 }
 
 fn Storm.carry_out_steps(edit self, plan: [Step], numbers: [Size], edit shortfalls: List<Shortfall>)
@@ -236,89 +265,120 @@ fn Storm.carry_out(edit self, step: Step) -> Int fails Problem {
 }
 
 fn Storm.note_warnings(self, edit log: SpellLog<(LaneId, Reason)>) {
-  proved require log.is_within(0, @minute)
-  claim log.is_within(0, @minute)
+  proved require log.is_within(0, @minute - 1) and are_warned_in_order(log.spells)
+  claim log.is_within(0, @minute) and are_warned_in_order(log.spells)
+  claim every first in 0..=@minute {
+    if (old log).is_within(first, @minute) { log.is_within(first, @minute) }
+  }
 
-  for warning in @warnings() { log.note((warning.lane, warning.reason), @minute) }
+  claim every id: LaneId {
+    every reason: Reason {
+      every minute: Int {
+        log.has_seen((id, reason), minute)
+          == if minute == @minute {
+            @is_warned(id, reason)
+          } else {
+            (old log).has_seen((id, reason), minute)
+          }
+      }
+    }
+  }
+
+  warnings = @warnings()
+  for done, warning in warnings {
+    invariant log.is_within(0, @minute) and are_warned_in_order(log.spells)
+    invariant every first in 0..=@minute {
+      if (old log).is_within(first, @minute) { log.is_within(first, @minute) }
+    }
+
+    invariant if log.spells.last() is some(spell) and spell.first == @minute {
+      done > 0 and not is_before(warnings[done - 1].lane, spell.what.0)
+    }
+
+    invariant every id: LaneId {
+      every reason: Reason {
+        every minute: Int {
+          log.has_seen((id, reason), minute)
+            == if minute == @minute {
+              any at in 0..done { warnings[at].lane == id and warnings[at].reason == reason }
+            } else {
+              (old log).has_seen((id, reason), minute)
+            }
+        }
+      }
+    }
+
+    log.note((warning.lane, warning.reason), @minute)
+  }
 }
 
 fn Storm.note_blocked(self, edit log: SpellLog<JunctionId>) {
-  proved require log.is_within(0, @minute)
-  claim log.is_within(0, @minute)
-
-  for junction in @blocked_junctions() { log.note(junction, @minute) }
-}
-
-// What a console has, some way through a plan.
-spec data Rehearsal { storm: Storm, shortfalls: List<Shortfall> }
-
-spec fn Storm.rehearse(self, span: Int, plan: [Step]) -> Rehearsal fails Refusal {
-  if span < 0 or span > 4320 or @minute + span > 366 * 24 * 60 {
-    fail Refusal { problem: :bad_span, step: none }
+  proved require log.is_within(0, @minute - 1) and are_blocked_in_order(log.spells)
+  claim log.is_within(0, @minute) and are_blocked_in_order(log.spells)
+  claim every first in 0..=@minute {
+    if (old log).is_within(first, @minute) { log.is_within(first, @minute) }
   }
 
-  if first_malformed(plan, @minute, span) is some(refusal) { fail refusal }
-  @played(plan, span + 1)
-}
-
-spec fn first_malformed(plan: [Step], now: Int, span: Int) -> Refusal? {
-  at = try plan.find_where(step => not (now <= step.minute <= now + span and 0 <= step.kind <= 5))
-  is_in_span = now <= plan[at].minute <= now + span
-  Refusal { problem: if is_in_span { :bad_step_kind } else { :bad_step_minute }, step: at }
-}
-
-// What a console has once it has carried out the steps of this many minutes, beginning with now.
-spec fn Storm.played(self, plan: [Step], minutes: Int) -> Rehearsal fails Refusal {
-  if minutes <= 0 { return Rehearsal { storm: self, shortfalls: [] } }
-
-  before = @played(plan, minutes - 1)
-  storm = if minutes == 1 {
-    before.storm
-  } else {
-    before.storm.advanced(1) catch problem { fail Refusal { problem, step: none } }
-  }
-
-  Rehearsal { ..before, storm }.after_steps(plan, due_at(plan, @minute + minutes - 1))
-}
-
-spec fn Rehearsal.after_steps(self, plan: [Step], numbers: [Int]) -> Rehearsal fails Refusal {
-  require every number in numbers { 0 <= number < plan.size }
-
-  step = numbers.last() else return self
-  before = @after_steps(plan, numbers[..numbers.size - 1])
-  (storm, grams) = before.storm.ordered(plan[step]) catch problem { fail Refusal { problem, step } }
-  if grams == 0 { return Rehearsal { ..before, storm } }
-  Rehearsal { storm, shortfalls: before.shortfalls + [Shortfall { step, grams }] }
-}
-
-// Returns the exercise after a console has made a step's call, and the grams short. Only claims use
-// it. It writes out the header's constants, and shares nothing with `carry_out`.
-fn Storm.ordered(self, step: Step) -> (Storm, Int) fails Problem {
-  var next = copy self, short = 0
-  match step.kind {
-    0 => next.set_weather(step.lane, step.snowfall, step.pavement)
-    1 => next.set_traffic(step.lane, step.vehicles_per_hour)
-    2 => next.set_junction_traffic(step.junction, step.vehicles_per_hour)
-    3 => next.load_salt(step.truck, step.grams)
-    4 => {
-      Step { truck, lane, blade, salt_rate, .. } = step
-      short = next.make_pass(Pass { truck, lane, blade, salt_rate }).salt_short
+  claim every id: JunctionId {
+    every minute: Int {
+      log.has_seen(id, minute)
+        == if minute == @minute { @has_blocked(id) } else { (old log).has_seen(id, minute) }
     }
-    5 => _ = next.clear_junction(step.junction)
-    else => fail :bad_step_kind
   }
 
-  (next, short)
-}
+  junctions = @blocked_junctions()
+  for done, junction in junctions {
+    invariant log.is_within(0, @minute) and are_blocked_in_order(log.spells)
+    invariant every first in 0..=@minute {
+      if (old log).is_within(first, @minute) { log.is_within(first, @minute) }
+    }
 
-proof fn refusal_stands(storm: Storm, plan: [Step], minutes: Int, more: Int) {
-  require minutes <= more
-  claim if storm.played(plan, minutes) fails refusal { storm.played(plan, more) fails refusal }
-}
+    invariant if log.spells.last() is some(spell) and spell.first == @minute {
+      done > 0 and not is_junction_before(junctions[done - 1], spell.what)
+    }
 
-proof fn step_refusal_stands(start: Rehearsal, plan: [Step], numbers: [Int], done: Int) {
-  require 0 <= done <= numbers.size, every number in numbers { 0 <= number < plan.size }
-  claim if start.after_steps(plan, numbers[..done]) fails refusal {
-    start.after_steps(plan, numbers) fails refusal
+    invariant every id: JunctionId {
+      every minute: Int {
+        log.has_seen(id, minute)
+          == if minute == @minute {
+            junctions[..done].has(id)
+          } else {
+            (old log).has_seen(id, minute)
+          }
+      }
+    }
+
+    log.note(junction, @minute)
   }
+}
+
+fn lane_spells_in(log: SpellLog<(LaneId, Reason)>, end: Minutes) -> List<LaneSpell> {
+  claim every minute in 0..=end {
+    every id: LaneId {
+      every reason: Reason {
+        foresees_warning(result, id, reason, minute) == log.has_seen((id, reason), minute)
+      }
+    }
+  }
+
+  log.spells.map(spell => LaneSpell {
+    lane: spell.what.0,
+    reason: spell.what.1,
+    first_minute: spell.first,
+    over_at: spell.over(end),
+  })
+}
+
+fn junction_spells_in(log: SpellLog<JunctionId>, end: Minutes) -> List<JunctionSpell> {
+  claim every minute in 0..=end {
+    every id: JunctionId {
+      foresees_block(result, id, minute) == log.has_seen(id, minute)
+    }
+  }
+
+  log.spells.map(spell => JunctionSpell {
+    junction: spell.what,
+    first_minute: spell.first,
+    over_at: spell.over(end),
+  })
 }

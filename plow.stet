@@ -5,7 +5,7 @@
 
 must not panic
 
-part outlook
+part outlook, rehearsal
 
 import ./src/brine { Curve, FreezingPoint, is_usable_table }
 import ./src/lane { Lane, Surface }
@@ -16,7 +16,7 @@ import ./src/road {
   refroze_only_once_cold, refroze_only_where_cold, refroze_wherever_cold,
 }
 import ./src/shoulder { Junction, Shoulder, Side }
-import ./src/spells { SpellLog }
+import ./src/spells { Spell, SpellLog }
 import ./src/truck { Truck }
 import ./src/units {
   Grams, Meters, Minutes, SaltRate, Snowfall, Temperature, Traffic, WidthCm, max_lanes, max_minutes,
