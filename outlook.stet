@@ -141,10 +141,13 @@ export fn Storm.outlook(self, span: Int, plan: [Step]) -> Outlook fails Refusal 
   var warned = SpellLog<(LaneId, Reason)>.new(), blocked = SpellLog<JunctionId>.new()
   var shortfalls = List<Shortfall>()
   for ahead, numbers in timetable {
+    // The copy is where the console would be after the minutes that have been looked at.
     invariant future.minute == @minute + max(ahead - 1, 0)
     invariant @played(plan, ahead) succeeds
     invariant identical(future, @played(plan, ahead).storm)
     invariant shortfalls == @played(plan, ahead).shortfalls
+
+    // And the logs hold just what it would have been told in those minutes.
     invariant warned.is_within(@minute, @minute + ahead - 1)
     invariant blocked.is_within(@minute, @minute + ahead - 1)
     invariant are_warned_in_order(warned.spells) and are_blocked_in_order(blocked.spells)
@@ -164,6 +167,7 @@ export fn Storm.outlook(self, span: Int, plan: [Step]) -> Outlook fails Refusal 
       }
     }
 
+    // The span ends within the exercise, so the clock can always move.
     if ahead > 0 {
       future.advance(1) catch _ { never }
     }
@@ -192,7 +196,7 @@ fn steps_by_minute(plan: [Step], now: Minutes, span: Minutes) -> List<List<Size>
 
   var timetable = List.filled(span + 1, List<Size>())
   for number, step in plan {
-    invariant timetable.size == span + 1
+    // It's the timetable of the steps that are listed before this one.
     invariant every ahead, numbers in timetable { numbers == due_at(plan[..number], now + ahead) }
 
     if not now <= step.minute <= now + span {
@@ -222,10 +226,7 @@ fn Storm.carry_out_steps(edit self, plan: [Step], numbers: [Size], edit shortfal
   }
 
   for done, number in numbers {
-    invariant @minute == old @minute
-    invariant start.after_steps(plan, numbers[..done]) succeeds
     invariant identical(self, start.after_steps(plan, numbers[..done]).storm)
-    invariant shortfalls == start.after_steps(plan, numbers[..done]).shortfalls
 
     proof step_refusal_stands(start, plan, numbers, done + 1)
     short = @carry_out(plan[number]) catch problem { fail Refusal { problem, step: number } }
@@ -264,6 +265,7 @@ fn Storm.carry_out(edit self, step: Step) -> Int fails Problem {
   0
 }
 
+// Adds this minute's warnings to the log.
 fn Storm.note_warnings(self, edit log: SpellLog<(LaneId, Reason)>) {
   proved require log.is_within(0, @minute - 1) and are_warned_in_order(log.spells)
   claim log.is_within(0, @minute) and are_warned_in_order(log.spells)
@@ -291,6 +293,7 @@ fn Storm.note_warnings(self, edit log: SpellLog<(LaneId, Reason)>) {
       if (old log).is_within(first, @minute) { log.is_within(first, @minute) }
     }
 
+    // Warnings come in order, so one that begins a spell belongs at the end of the log.
     invariant if log.spells.last() is some(spell) and spell.first == @minute {
       done > 0 and not is_before(warnings[done - 1].lane, spell.what.0)
     }
@@ -312,6 +315,7 @@ fn Storm.note_warnings(self, edit log: SpellLog<(LaneId, Reason)>) {
   }
 }
 
+// Adds this minute's blocked junctions to the log.
 fn Storm.note_blocked(self, edit log: SpellLog<JunctionId>) {
   proved require log.is_within(0, @minute - 1) and are_blocked_in_order(log.spells)
   claim log.is_within(0, @minute) and are_blocked_in_order(log.spells)

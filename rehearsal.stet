@@ -45,7 +45,7 @@ spec fn due_at(plan: [Step], minute: Int) -> [Int] {
   if last.minute == minute { earlier + [plan.size - 1] } else { earlier }
 }
 
-// What it has after these steps, one after another.
+// What a console has after these steps, one after another.
 spec fn Rehearsal.after_steps(self, plan: [Step], numbers: [Int]) -> Rehearsal fails Refusal {
   require every number in numbers { 0 <= number < plan.size }
 
