@@ -159,6 +159,12 @@ Weights here are per square meter, and "ice" is packed ice and glaze together.
 - No warning says "salt it" on pavement that's less than 1 °C above the table's last row, or colder. None has the name of a surface in its advice, unless that's its lane's own.
 - The junctions that are listed as blocked are exactly those with at least 5 kg of ridge for each meter of width. Each is listed once, in order.
 
+**Outlooks**
+- An outlook comes true. In each minute of its span, the spells that are on are exactly the warnings and blocked junctions that a console would get by making the plan's calls at their minutes. The shortfalls, their order and the salt left are that console's too.
+- Each spell is a whole run of minutes within the span. They're listed by first minute, and then as warnings or blocked junctions are.
+- An outlook is refused just when its span is bad, a step has a bad minute or kind, or that console would have a call refused. It gives the first of those, with the right step and problem.
+- Asking for one changes nothing, even if it's refused. That needs no claim, since the compiler only lets the call read the exercise.
+
 The proofs are about the Stet source. They stop at the C interface, and don't cover running out of memory. The only checks that can stop a call at run time are there, in the two `describe` calls.
 
 out/plow.h lists the two `every method` claims of `Storm` under "not proved". They say that the freezing table never changes, and that only `advance` changes a lane's glaze. The header is mistaken: both are proved for each call that they cover, as `stet prove --list-claims` shows, and a release fails if a call breaks either.
@@ -166,6 +172,6 @@ out/plow.h lists the two `every method` claims of `Storm` under "not proved". Th
 ## What's only tested
 - How much melts, freezes, dissolves, drains, packs and scatters in a minute, and which lane or bank traffic throws it to. The proofs only say that none of it is lost, and when glaze grows. src/road.tests compares random roads with a slow, plain reading of the rates in NOTES.md.
 - That drainage and traffic work at the same rates on a short bridge as on a long road, and that a map which is drawn the other way round gives the mirror image.
-- Which `plow_Problem` a refused call gives. The limits that the problems' sentences give are checked, but the wording of only a few problems is.
+- Which `plow_Problem` a refused call gives, other than `outlook`, which is proved to pass on the same one. The limits that the problems' sentences give are checked, but the wording of only a few problems is.
 - The sentence that `plow_Reason_describe` gives for each reason, and that doing what it says takes the reason away, unless that's `too_cold`.
-- The C interface, by the programs in hosts/c, which test/hosts.sh runs. They include a whole county, and the largest road for 366 days.
+- The C interface, by the programs in hosts/c, which test/hosts.sh runs. They include a whole county, the largest road for 366 days, and the longest outlook for each. A day's outlook for the county has to take two seconds at most.
