@@ -1,7 +1,11 @@
 # Notes
 
 ## Open questions
-None.
+**Should a wait also hide the warnings that rules 8 and 9 promise?** The ticket for the wait hides every reason to salt, but it doesn't name those rules, and none of its cases meets them. So they stand, and a lane in a wait still says "salt it" while:
+- it has 50 g of ice and less than 50 g of water (rule 9). That's any lane that was frozen solid or packed dry, until the salt has melted 50 g.
+- it has 50 g of water and glaze together, and is colder than its brine's freezing point (rule 8). Its salt isn't enough to stop it freezing.
+
+A dispatcher could still send a second truck to such a lane. If either rule should give way, add "unless it's in a wait" to it.
 
 ## What must always hold
 1. **No snow is lost.** Every gram that fell on a road is on a lane, on a shoulder, across a junction or counted as runoff.
@@ -17,6 +21,9 @@ None.
 11. **Half-melted ice is never called dry.** A lane with 50 g of water and ice together on each square meter is never `dry`.
 12. **An outlook comes true.** If the console carries out just the plan's steps at their minutes, the warnings, blocked junctions, shortfalls and salt left are exactly as the outlook said.
 13. **Asking for an outlook changes nothing** in the exercise, even if it's refused.
+14. **A wait changes no weight and no surface.**
+15. **A ridge, deep snow and `too_cold` are warned of, wait or no wait.**
+16. **A lane that isn't in a wait has just the warning that it would have if there were no waits.**
 
 ## Other rules
 Weights here are per square meter of lane unless they say otherwise. "Ice" is packed ice and glaze together.
@@ -55,6 +62,11 @@ Weights here are per square meter of lane unless they say otherwise. "Ice" is pa
 - A lane that has had no pass is warned of too, and its warning says that it has had none.
 - A warning's last pass is the last one that lowered a blade or spread some salt.
 - A junction is blocked by 5 kg of ridge for each meter of its width.
+
+**The wait after salting**
+- A pass that spreads at least 10 g begins a wait of 20 minutes on its own lane, at once and whatever the blade does. It goes by what left the truck, and lighter passes don't add up.
+- Another such pass begins the 20 minutes again. No other pass ends or lengthens a wait.
+- A lane in a wait doesn't need another pass for `refrozen`, `packed_ice` or `weak_brine`, so it isn't warned of them, except where rule 8 or 9 promises a warning. Then it has its usual reason, and the wait runs on.
 
 **Outlooks**
 - An outlook spans 0 to 4,320 minutes from now, within the exercise's 366 days. Each step of its plan has a minute from now to the end inclusive, and works as the call of the same name does.
