@@ -1,14 +1,6 @@
 import random
 
-// Returns a storm with a full truck, and one road whose lanes have 1,000 m² each.
-fn exercise(lanes: Size = 1, salt: Int = 1_000_000) -> Storm {
-  var storm = Storm.new(rock_salt)
-  _ = storm.add_road(250, List.filled(lanes, 400))
-  storm.load_salt(storm.add_truck(salt), salt)
-  storm
-}
-
-// Returns that storm with a centimeter an hour falling on every lane.
+// Returns an exercise with a centimeter an hour falling on every lane.
 fn steady_snow(lanes: Size) -> Storm {
   var storm = exercise(lanes)
   for lane in 0..lanes { storm.set_weather(LaneId { road: 0, lane }, 1000, -50) }

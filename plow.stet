@@ -22,7 +22,7 @@ import ./src/units {
   Grams, Meters, Minutes, SaltRate, Snowfall, Temperature, Traffic, WidthCm, max_lanes, max_minutes,
   max_span,
 }
-import ./src/warning { Reason, due_reason, is_blocked, reason_for_pass }
+import ./src/warning { Reason, due_reason, is_blocked, reason_for_pass, wait_from }
 
 // A road's lanes are numbered from 0, from its left to its right as the console's map has them.
 pub data LaneId { road: Int, lane: Int }
@@ -284,7 +284,7 @@ export fn Storm.set_junction_traffic(edit self, id: JunctionId, vehicles_per_hou
 }
 
 // Makes a pass, which takes no time on the clock. A truck that's short of salt still plows, and
-// spreads what it has.
+// spreads what it has. If that comes to `wait_from` on each square meter, the lane begins a wait.
 export fn Storm.make_pass(edit self, pass: Pass) -> PassReport fails Problem {
   spec id = pass.lane
   claim succeeds
@@ -329,7 +329,8 @@ export fn Storm.make_pass(edit self, pass: Pass) -> PassReport fails Problem {
       and given + result.salt_short == pass.salt_rate * (old @lane_at(id)).area
   }
 
-  // The worked lane keeps its glaze and water, and under a raised blade its snow and ice too.
+  // The worked lane keeps its glaze and water, and under a raised blade its snow and ice too. Its
+  // wait begins again just when 10 g for each square meter left the truck.
   claim if succeeds {
     before = old @lane_at(id)
     is_raised = coded_blade(pass.blade) == :raised
@@ -339,6 +340,7 @@ export fn Storm.make_pass(edit self, pass: Pass) -> PassReport fails Problem {
       ..worked,
       salt: before.salt + result.salt_spread,
       last_pass: if counts { @minute } else { before.last_pass },
+      wait_began: if result.salt_spread >= 10 * before.area { @minute } else { before.wait_began },
     }
   }
 
@@ -366,10 +368,12 @@ export fn Storm.make_pass(edit self, pass: Pass) -> PassReport fails Problem {
     :right => road.plow(pass.lane.lane, :right)
   }
 
-  wanted = rate * road.lanes[pass.lane.lane].area
+  area = road.lanes[pass.lane.lane].area
+  wanted = rate * area
   salt_spread = truck.dispense(wanted)
   road.spread(pass.lane.lane, salt_spread)
   if blade != :raised or salt_spread > 0 { road.record_pass(pass.lane.lane, @minute) }
+  if salt_spread >= wait_from * area { road.begin_wait(pass.lane.lane, @minute) }
   PassReport { snow_moved, salt_spread, salt_short: wanted - salt_spread }
 }
 
@@ -576,7 +580,9 @@ export fn Storm.truck(self, id: Int) -> Truck fails Problem {
   @trucks.get(id) else fail :unknown_truck
 }
 
-// Returns the lanes that are due a pass, by road and then from left to right.
+// Returns the lanes that are due a pass, by road and then from left to right. A lane that was
+// salted less than `wait_minutes` ago isn't due more salt, unless it's still freezing, or is icy
+// with too little water to be wet.
 export fn Storm.warnings(self) -> List<Warning> {
   claim every id: LaneId { result.any(warning => warning.lane == id) == @is_due(id) }
   claim every warning in result { @is_true(warning) }
@@ -592,7 +598,7 @@ export fn Storm.warnings(self) -> List<Warning> {
           == ((id.road, id.lane) < (road, at) and @is_due(id))
       }
 
-      reason = reason_for_pass(lane, @curve) else continue
+      reason = reason_for_pass(lane, @curve, @minute) else continue
       warnings.push(Warning { lane: LaneId { road, lane: at }, reason, last_pass: lane.last_pass })
     }
   }
@@ -601,13 +607,13 @@ export fn Storm.warnings(self) -> List<Warning> {
 }
 
 spec fn Storm.is_due(self, id: LaneId) -> Bool {
-  @has_lane(id) and due_reason(@lane_at(id), @curve) is not none
+  @has_lane(id) and due_reason(@lane_at(id), @curve, @minute) is not none
 }
 
 // Whether a warning gives its own lane's reason and last pass.
 spec fn Storm.is_true(self, warning: Warning) -> Bool {
   @has_lane(warning.lane)
-    and due_reason(@lane_at(warning.lane), @curve) == warning.reason
+    and due_reason(@lane_at(warning.lane), @curve, @minute) == warning.reason
     and @lane_at(warning.lane).last_pass == warning.last_pass
 }
 

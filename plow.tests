@@ -656,6 +656,158 @@ test "each reason gives its own advice" {
   expect storm.warnings()[0].reason == reason and storm.advice() == advice
 }
 
+// Returns a storm with a full truck, and one road whose lanes have 1,000 m² each.
+fn exercise(lanes: Size = 1, salt: Int = 1_000_000) -> Storm {
+  var storm = Storm.new(rock_salt)
+  _ = storm.add_road(250, List.filled(lanes, 400))
+  storm.load_salt(storm.add_truck(salt), salt)
+  storm
+}
+
+// Returns lanes at minute 110 and -2 °C whose meltwater has half frozen, and a full truck.
+fn icy_lanes(lanes: Size = 1, salt: Int = 1_000_000) -> Storm {
+  var storm = exercise(lanes, salt)
+  for (snowfall, pavement, minutes) in [(400, 20, 60), (0, 20, 30), (0, -20, 20)] {
+    for lane in 0..lanes {
+      storm.set_weather(LaneId { road: 0, lane }, snowfall, pavement)
+    }
+
+    storm.advance(minutes)
+  }
+
+  storm
+}
+
+// Makes a pass with the salt that's on the truck.
+fn Storm.spread(edit self, salt_rate: Int, blade: Blade = :raised, lane: LaneId = only_lane) {
+  _ = @make_pass(Pass { truck: 0, lane, blade: Int(blade), salt_rate })
+}
+
+// Moves the clock on to `minute`, and expects just these warnings in each minute before it.
+fn Storm.expect_until(edit self, minute: Int, warnings: [Warning]) {
+  expect @clock() < minute
+  for now in @clock()..minute {
+    expect (now, @warnings()) == (now, copy warnings)
+    @advance(1)
+  }
+}
+
+test "a salted lane leaves the warnings at once, though it's as icy as before" {
+  var storm = icy_lanes()
+  expect storm.clock() == 110 and storm.warnings() == [warning_of(:refrozen)]
+  expect storm.lane(only_lane)
+    is LaneReport { surface: :glazed, glaze: 120_000, water: 112_902, .. }
+
+  storm.spread(20)
+  expect storm.lane(only_lane)
+    is LaneReport { surface: :glazed, glaze: 120_000, water: 112_902, .. }
+  storm.expect_until(171, [])
+}
+
+test "10 g begins a wait of 20 minutes, whatever the blade does" {
+  var storm = icy_lanes()
+  storm.spread(10, each(Blade.all))
+  storm.expect_until(130, [])
+  expect storm.warnings() == [warning_of(:weak_brine, 110)]
+}
+
+test "a lighter pass neither ends nor lengthens a wait, and is still the last pass" {
+  var storm = icy_lanes()
+  storm.spread(10)
+  storm.expect_until(120, [])
+  storm.spread(each(0, 1), :right)
+  storm.expect_until(130, [])
+  expect storm.warnings() == [warning_of(:weak_brine, 120)]
+}
+
+test "less than 10 g begins no wait, even in two passes or when more was ordered" {
+  (salt, passes, salt_rate, weak_at) =
+    each((1_000_000, 1, 9, 122), (1_000_000, 2, 5, 125), (9999, 1, 20, 125))
+  var storm = icy_lanes(salt: salt)
+  for _ in 0..passes { storm.spread(salt_rate) }
+  storm.expect_until(113, [warning_of(:refrozen, 110)])
+  storm.expect_until(weak_at, [])
+  storm.expect_until(140, [warning_of(:weak_brine, 110)])
+}
+
+test "a truck that's short still begins a wait if 10 g left it" {
+  var storm = icy_lanes(salt: 10_000)
+  storm.spread(20)
+  storm.expect_until(130, [])
+  expect storm.warnings() == [warning_of(:weak_brine, 110)]
+}
+
+test "packed ice waits too, and another 10 g begins the 20 minutes again" {
+  var storm = exercise()
+  storm.set_weather(only_lane, 1000, -40)
+  storm.set_traffic(only_lane, 600)
+  storm.advance(120)
+  storm.set_weather(only_lane, 0, -40)
+  storm.set_traffic(only_lane, 0)
+  storm.spread(10, :right)
+  storm.advance(40)
+  expect storm.lane(only_lane) is LaneReport { packed: 357_421, water: 143_400, .. }
+  expect storm.warnings() == [warning_of(:packed_ice, 120)]
+
+  storm.spread(10)
+  storm.expect_until(170, [])
+  (is_salted_again, last_pass, over_at) = each((false, 160, 180), (true, 170, 190))
+  if is_salted_again { storm.spread(10) }
+  storm.expect_until(over_at, [])
+  expect storm.warnings() == [warning_of(:packed_ice, last_pass)]
+}
+
+test "a wait is the salted lane's alone" {
+  var storm = icy_lanes(2)
+  storm.spread(20, lane: left_lane)
+  storm.expect_until(141, [Warning { lane: right_lane, reason: :refrozen, last_pass: none }])
+}
+
+test "deep snow and a ridge are warned of in a wait" {
+  var storm = exercise(2)
+  for lane in [left_lane, right_lane] { storm.set_weather(lane, 3000, -50) }
+  storm.advance(60)
+  storm.spread(20, lane: right_lane)
+  storm.expect_until(61, [
+    Warning { lane: left_lane, reason: :deep_snow, last_pass: none },
+    Warning { lane: right_lane, reason: :deep_snow, last_pass: 60 },
+  ])
+
+  _ = storm.plow(left_lane, :right)
+  expect storm.warnings() == [Warning { lane: right_lane, reason: :ridge, last_pass: 60 }]
+}
+
+test "a lane that's too cold for salt is warned of in a wait" {
+  var storm = icy_lanes()
+  storm.set_weather(only_lane, 0, -230)
+  storm.spread(20)
+  storm.expect_until(141, [warning_of(:too_cold, 110)])
+}
+
+test "a lane that's still freezing is warned of in a wait, which runs on" {
+  var storm = icy_lanes()
+  storm.spread(10)
+  storm.set_weather(only_lane, 0, -100)
+  storm.expect_until(112, [warning_of(:refrozen, 110)])
+  expect storm.lane(only_lane).glaze > 120_000
+
+  storm.set_weather(only_lane, 0, -20)
+  storm.expect_until(130, [])
+  expect storm.warnings() == [warning_of(:weak_brine, 110)]
+}
+
+test "a lane that was frozen solid or packed dry is warned of until its salt has melted 50 g" {
+  (icy, reason) =
+    each((frozen_lane(140), Reason.refrozen), (driven_lane(1000, 130), Reason.packed_ice))
+  var storm = copy icy
+  began = storm.clock()
+  storm.salt(only_lane, 10)
+  storm.expect_until(began + 2, [warning_of(reason, began)])
+  expect storm.lane(only_lane).water >= 50_000
+  storm.expect_until(began + 20, [])
+  expect not storm.warnings().is_empty()
+}
+
 // Returns a storm with an empty truck, and one road with a single lane that's 3.5 m wide.
 fn lane_of_length(length_m: Int) -> Storm {
   var storm = Storm.new(rock_salt)

@@ -92,7 +92,7 @@ proof fn step_refusal_stands(start: Rehearsal, plan: [Step], numbers: [Int], don
 
 // `warnings` is claimed to list just these.
 spec fn Storm.is_warned(self, id: LaneId, reason: Reason) -> Bool {
-  @has_lane(id) and due_reason(@lane_at(id), @curve) == reason
+  @has_lane(id) and due_reason(@lane_at(id), @curve, @minute) == reason
 }
 
 spec fn foresees_warning(spells: [LaneSpell], id: LaneId, reason: Reason, minute: Int) -> Bool {

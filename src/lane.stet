@@ -61,6 +61,9 @@ pub data Lane {
   traffic: Traffic = 0,
   last_pass: Minutes? = none,
 
+  // The minute of the last pass that spread enough salt to begin a wait.
+  wait_began: Minutes? = none,
+
   // Sixtieths of a gram that have fallen, and don't yet make a whole one.
   flakes: Int where 0 <= it < 60 = 0,
   remainders: Remainders = Remainders {},
@@ -75,13 +78,14 @@ pub data Lane {
 // All the water on the lane, in whatever form.
 pub spec fn Lane.held(self) -> Int { @snow + @ridge + @packed + @glaze + @water }
 
-// Whether the lane's size, weather, traffic and last pass are as they were.
+// Whether the lane's size, weather, traffic, last pass and wait are as they were.
 pub spec fn Lane.has_same_settings(self, before: Lane) -> Bool {
   @area == before.area
     and @snowfall == before.snowfall
     and @pavement == before.pavement
     and @traffic == before.traffic
     and @last_pass == before.last_pass
+    and @wait_began == before.wait_began
 }
 
 // Whether the pavement is colder than the freezing point of the lane's brine.

@@ -96,7 +96,8 @@ pub spec fn mild_lanes_never_froze(before: [Lane], after: [Lane], curve: Curve) 
   }
 }
 
-// Whether all that the console has set or ordered is as it was, down to each lane's last pass.
+// Whether all that the console has set or ordered is as it was, down to each lane's last pass and
+// wait.
 pub spec fn has_same_settings(before: Road, after: Road) -> Bool {
   after.left.has_same_junctions(before.left)
     and after.right.has_same_junctions(before.right)
@@ -123,6 +124,7 @@ pub spec fn Road.is_new(self, length_m: Int, widths_cm: [Int]) -> Bool {
     and every at, lane in @lanes {
       lane.area == length_m * widths_cm[at] / 100
         and lane is Lane { snowfall: 0, pavement: 0, traffic: 0, last_pass: none, flakes: 0, .. }
+        and lane.wait_began is none
         and lane.remainders == Remainders {}
     }
 }
@@ -231,6 +233,12 @@ pub fn Road.record_pass(edit self, at: Size, minute: Minutes) {
   proved require at < @lanes.size
 
   @lanes[at].last_pass = minute
+}
+
+pub fn Road.begin_wait(edit self, at: Size, minute: Minutes) {
+  proved require at < @lanes.size
+
+  @lanes[at].wait_began = minute
 }
 
 pub fn Road.clear_junction(edit self, side: Side, at: Size) -> Grams {

@@ -1,8 +1,9 @@
 // When a lane or a junction is due another pass.
 
 import ./brine { Curve }
-import ./lane { Lane, Surface, icy_from, snowy_from }
+import ./lane { Lane, Surface, icy_from, snowy_from, wet_from }
 import ./shoulder { Junction }
+import ./units { Minutes }
 
 // The grams of loose snow and ridge together on each square meter that call for a plow, which is
 // about 2.5 cm.
@@ -15,6 +16,11 @@ export const blocked_from = 5_000
 // `wet_from` of water. Salt isn't advised on pavement that's less than this above the table's last
 // row.
 export const safe_margin = 10
+
+// The grams of salt on each square meter that one pass has to spread to begin a wait, and the
+// minutes that the salt is then given to work.
+export const wait_from = 10
+export const wait_minutes = 20
 
 // Why a lane is due a pass. If several fit, it's the first. Plowing comes before salting, since
 // salt is wasted on deep snow. Where salt can't work, `too_cold` takes the place of the three
@@ -32,7 +38,20 @@ pub table Reason | advice: Str {
 export fn Reason.describe(self) -> Str { @advice }
 
 // The reason by the rule in NOTES.md, with its numbers written out and none of the code's helpers.
-pub spec fn due_reason(lane: Lane, curve: Curve) -> Reason? {
+pub spec fn due_reason(lane: Lane, curve: Curve, now: Int) -> Reason? {
+  usual = usual_reason(lane, curve)
+  is_for_salt = usual is some(:refrozen | :packed_ice | :weak_brine)
+  is_promised = (lane.water + lane.glaze >= 50 * lane.area and lane.is_freezing(curve))
+    or lane.water < 50 * lane.area <= lane.packed + lane.glaze
+  if is_for_salt and is_in_wait(lane, now) and not is_promised { none } else { usual }
+}
+
+spec fn is_in_wait(lane: Lane, now: Int) -> Bool {
+  lane.wait_began is some(began) and now < began + 20
+}
+
+// The reason that a lane would have if there were no waits.
+spec fn usual_reason(lane: Lane, curve: Curve) -> Reason? {
   if lane.ridge >= 250 * lane.area { return :ridge }
   if lane.snow + lane.ridge >= 2500 * lane.area { return :deep_snow }
   if lane.named_surface() is not (:glazed | :packed) and not has_weak_brine(lane, curve) {
@@ -53,11 +72,21 @@ spec fn has_weak_brine(lane: Lane, curve: Curve) -> Bool {
   lane.water >= 50 * lane.area and curve.is_colder(lane.pavement - 10, lane.salt, lane.water)
 }
 
-pub fn reason_for_pass(lane: Lane, curve: Curve) -> Reason? {
-  claim result == due_reason(lane, curve)
+pub fn reason_for_pass(lane: Lane, curve: Curve, now: Minutes) -> Reason? {
+  claim result == due_reason(lane, curve, now)
 
-  // Ice, a ridge or deep snow is never passed over, and a lane with nothing on it is left in peace.
-  claim if lane.glaze + lane.packed >= icy_from * lane.area { result is not none }
+  // A wait can only take a warning away, and never one for a ridge, deep snow or cold.
+  spec usual = usual_reason(lane, curve)
+  spec is_left_to_wait = is_in_wait(lane, now) and result is none
+  claim result == usual or is_left_to_wait
+  claim if usual is some(:ridge | :deep_snow | :too_cold) { result == usual }
+
+  // Ice is only passed over in a wait, and a ridge or deep snow never is. A lane with nothing on it
+  // is left in peace.
+  claim if lane.glaze + lane.packed >= icy_from * lane.area {
+    result is not none or is_left_to_wait
+  }
+
   claim if lane.ridge >= snowy_from * lane.area or lane.snow >= deep_from * lane.area {
     result is not none
   }
@@ -67,30 +96,36 @@ pub fn reason_for_pass(lane: Lane, curve: Curve) -> Reason? {
   // Deep snow calls for a plow, however it's split between loose snow and a ridge.
   claim if lane.snow + lane.ridge >= 2500 * lane.area { result is some(:ridge | :deep_snow) }
 
-  // A glazed lane is warned of as refrozen unless it's due a plow or too cold for salt, and one
-  // with no glaze never is.
+  // A glazed lane is warned of as refrozen unless it's due a plow, too cold for salt or in a
+  // wait, and one with no glaze never is.
   claim if lane.surface() == :glazed {
     result is some(:ridge | :deep_snow | :refrozen)
       or (result is some(:too_cold) and is_too_cold_for_salt(lane, curve))
+      or is_left_to_wait
   }
 
   claim if result is some(:refrozen) { lane.glaze > 0 }
 
-  // A lane that has frozen until it's no longer wet isn't taken to be safe.
-  claim if lane.water < 50 * lane.area <= lane.water + lane.glaze { result is not none }
+  // Outside a wait, a lane that has frozen until it's no longer wet isn't taken to be safe.
+  claim if lane.water < 50 * lane.area <= lane.water + lane.glaze {
+    result is not none or is_left_to_wait
+  }
 
   // Nor is ice of either kind on a lane that isn't wet, even if some of it has melted.
   claim if lane.water < 50 * lane.area <= lane.water + lane.packed + lane.glaze {
-    result is not none
+    result is not none or is_left_to_wait
   }
 
-  // Whatever lies on top of it, water is never refreezing without a warning.
+  // Even in a wait, 50 g of ice on a lane that isn't wet has a warning.
+  claim if lane.water < 50 * lane.area <= lane.packed + lane.glaze { result is not none }
+
+  // Whatever lies on top of it, and wait or no wait, water is never refreezing without a warning.
   claim if lane.water + lane.glaze >= 50 * lane.area and lane.is_freezing(curve) {
     result is not none
   }
 
-  // The warning comes a degree early, and no other brine is called weak.
-  claim if has_weak_brine(lane, curve) { result is not none }
+  // Outside a wait the warning comes a degree early, and no other brine is called weak.
+  claim if has_weak_brine(lane, curve) { result is not none or is_left_to_wait }
   claim if result is some(:weak_brine) { has_weak_brine(lane, curve) }
 
   // Salt is only advised where enough of it would leave the lane a degree clear of freezing.
@@ -109,7 +144,18 @@ pub fn reason_for_pass(lane: Lane, curve: Curve) -> Reason? {
   if lane.snow + lane.ridge >= deep_from * lane.area { return :deep_snow }
 
   reason = try reason_for_salt(lane, curve)
-  if lane.pavement - curve.lowest_point() < safe_margin { :too_cold } else { reason }
+  if lane.pavement - curve.lowest_point() < safe_margin { return :too_cold }
+
+  is_salt_fresh = lane.wait_began is some(began) and now - began < wait_minutes
+  if is_salt_fresh and not cannot_wait(lane, curve) { none } else { reason }
+}
+
+// Whether the lane is still freezing, or has ice and too little water to be wet. Rules 8 and 9 in
+// NOTES.md promise such a lane a warning, and a wait doesn't override them.
+fn cannot_wait(lane: Lane, curve: Curve) -> Bool {
+  least = wet_from * lane.area
+  if not lane.has_brine() and lane.packed + lane.glaze >= least { return true }
+  lane.water + lane.glaze >= least and lane.pavement < curve.freezing_point(lane.salt, lane.water)
 }
 
 // Returns why a lane needs salt, whether or not salt would work there.

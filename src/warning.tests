@@ -8,7 +8,7 @@ fn curve() -> Curve {
   ])
 }
 
-fn reason(lane: Lane) -> Reason? { reason_for_pass(lane, curve()) }
+fn reason(lane: Lane) -> Reason? { reason_for_pass(lane, curve(), now: 0) }
 
 test reason {
   Lane { area: 10 }                                         => none
@@ -64,8 +64,37 @@ test "cold neither hides a reason to plow nor makes a warning of its own" {
 
 test "with a table of plain water alone, salt isn't advised below 1 °C" {
   water_only = Curve([FreezingPoint { strength: 0, temperature: 0 }])
-  expect reason_for_pass(Lane { area: 10, glaze: 500, pavement: 9 }, water_only) == :too_cold
-  expect reason_for_pass(Lane { area: 10, glaze: 500, pavement: 10 }, water_only) == :refrozen
+  expect reason_for_pass(Lane { area: 10, glaze: 500, pavement: 9 }, water_only, 0) == :too_cold
+  expect reason_for_pass(Lane { area: 10, glaze: 500, pavement: 10 }, water_only, 0) == :refrozen
+}
+
+fn reason_in_wait(lane: Lane) -> Reason? { reason(Lane { ..lane, wait_began: 0 }) }
+
+// Each pair of rows is the two sides of an edge. A tenth of salt in the brine freezes at -10.0 °C.
+test reason_in_wait {
+  Lane { area: 10, glaze: 1000, water: 500 }                            => none
+  Lane { area: 10, glaze: 1000, water: 499 }                            => some(:refrozen)
+  Lane { area: 10, packed: 1000, water: 500 }                           => none
+  Lane { area: 10, packed: 1000, water: 499 }                           => some(:packed_ice)
+  Lane { area: 10, glaze: 250, packed: 249, water: 100 }                => none
+  Lane { area: 10, glaze: 250, packed: 250, water: 100 }                => some(:packed_ice)
+  Lane { area: 10, water: 900, salt: 100, pavement: -100 }              => none
+  Lane { area: 10, water: 900, salt: 100, pavement: -101 }              => some(:weak_brine)
+  Lane { area: 10, packed: 100, glaze: 249, water: 250, pavement: -1 }  => none
+  Lane { area: 10, packed: 100, glaze: 250, water: 250, pavement: -1 }  => some(:refrozen)
+  Lane { area: 10, glaze: 1000, water: 500, salt: 500, pavement: -190 } => none
+  Lane { area: 10, glaze: 1000, water: 500, salt: 500, pavement: -191 } => some(:too_cold)
+  Lane { area: 10, water: 500, ridge: 2499 }                            => none
+  Lane { area: 10, water: 500, ridge: 2500 }                            => some(:ridge)
+  Lane { area: 10, water: 500, snow: 24_999 }                           => none
+  Lane { area: 10, water: 500, snow: 25_000 }                           => some(:deep_snow)
+}
+
+test "a wait is over 20 minutes after it began, even at either end of the exercise" {
+  began = each(0, 110, 366 * 24 * 60 - 20)
+  lane = Lane { area: 10, glaze: 1000, water: 500, wait_began: began }
+  expect reason_for_pass(lane, curve(), began + each(0, 19)) is none
+  expect reason_for_pass(lane, curve(), began + 20) == :refrozen
 }
 
 // Does what a sentence says, as a dispatcher would, with plenty of salt and time for it to work.
