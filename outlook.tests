@@ -171,6 +171,21 @@ test "twice the salt puts off refreezing by half an hour, as it does in the exer
   }
 }
 
+test "an outlook follows the wait that a pass in its plan begins, and begins none itself" {
+  storm = icy_lanes()
+  spells = [lane_spell(only_lane, :refrozen, 110, 115), lane_spell(only_lane, :weak_brine, 135)]
+  expect storm.outlook(60, [salting(115, 10)]) == outlook_of(spells, salt: 990_000)
+  expect storm == icy_lanes()
+}
+
+test "an outlook follows a wait that's already running" {
+  var storm = icy_lanes()
+  storm.spread(10)
+  storm.advance(10)
+  expect storm.outlook(30, [])
+    == outlook_of([lane_spell(only_lane, :weak_brine, 130)], salt: 990_000)
+}
+
 fn loading(minute: Int, grams: Int) -> Step {
   Step { minute, kind: Int(StepKind.load_salt), grams }
 }

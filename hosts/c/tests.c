@@ -90,6 +90,34 @@ static void the_reasons_keep_their_codes(plow_Storm *storm) {
   plow_drop_WarningList(&warnings);
 }
 
+static size_t count_warnings(const plow_Storm *storm) {
+  plow_WarningList warnings = plow_Storm_warnings(storm);
+  size_t count = warnings.size;
+  plow_drop_WarningList(&warnings);
+  return count;
+}
+
+static void a_salted_lane_waits(plow_Storm *storm) {
+  EXPECT(plow_wait_from == 10 && plow_wait_minutes == 20);
+  int64_t truck = OK(Int, plow_Storm_add_truck(storm, 10000));
+  DO(plow_Storm_load_salt(storm, truck, 10000));
+  DO(plow_Storm_set_weather(storm, &left_lane, 400, 20));
+  DO(plow_Storm_advance(storm, 60));
+  DO(plow_Storm_set_weather(storm, &left_lane, 0, 20));
+  DO(plow_Storm_advance(storm, 30));
+  DO(plow_Storm_set_weather(storm, &left_lane, 0, -20));
+  DO(plow_Storm_advance(storm, 20));
+  EXPECT(count_warnings(storm) == 1);
+
+  plow_Pass pass = {.truck = truck, .lane = left_lane, .blade = plow_Blade_raised, .salt_rate = 10};
+  OK(PassReport, plow_Storm_make_pass(storm, &pass));
+  EXPECT(count_warnings(storm) == 0);
+  DO(plow_Storm_advance(storm, 19));
+  EXPECT(count_warnings(storm) == 0);
+  DO(plow_Storm_advance(storm, 1));
+  EXPECT(count_warnings(storm) == 1);
+}
+
 static void mistakes_are_refused_and_the_exercise_goes_on(plow_Storm *storm) {
   REFUSED(Storm, plow_Storm_new((plow_FreezingPointSlice){NULL, 0}), bad_freezing_table);
   REFUSED(Int, plow_Storm_add_road(storm, 100, (plow_IntSlice){NULL, 0}), bad_lane_count);
@@ -198,6 +226,7 @@ int main(void) {
       warnings_come_back_as_lists,
       clearing_a_junction_returns_a_plain_number,
       the_reasons_keep_their_codes,
+      a_salted_lane_waits,
       mistakes_are_refused_and_the_exercise_goes_on,
       a_mistyped_blade_or_side_is_refused,
       an_outlook_comes_back_as_lists,
