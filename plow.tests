@@ -1032,3 +1032,54 @@ test "a map that's drawn the other way round gives the mirror image" (orders: Li
       == RoadReport { ..road, left_bank: road.right_bank, right_bank: road.left_bank }
   }
 }
+
+// Makes a pass, but spreads its salt a gram on each square meter at a time, which begins no wait.
+fn Storm.trickle(edit self, lane: LaneId, blade: Blade, salt_rate: Int) {
+  @spread(0, blade, lane)
+  for _ in 0..salt_rate { @spread(1, :raised, lane) }
+}
+
+// Whether a wait hides this warning by the rules in NOTES.md, going by the lane's report alone.
+fn can_wait(reason: Reason, lane: LaneReport) -> Bool {
+  least = 50 * lane.area_m2
+  if lane.water + lane.glaze >= least and lane.pavement < lane.freezing_point { return false }
+  if lane.packed + lane.glaze >= least and lane.water < least { return false }
+  reason is :refrozen | :packed_ice | :weak_brine
+}
+
+test "a wait hides just what it should, and changes no weight or surface" (orders: List<Order>) {
+  var storm = busy_road()
+  storm.advance(60)
+  storm.load_salt(0, hopper)
+
+  // The twin gets all the same salt, and never has a wait.
+  var twin = copy storm
+  var over_at = [0, 0, 0]
+  for order in orders {
+    if order is :pass(at, blade, salt_rate) {
+      lane = LaneId { road: 0, lane: at }
+      carried = storm.truck(0).salt
+      storm.spread(salt_rate, blade, lane)
+      twin.trickle(lane, blade, salt_rate)
+      if carried - storm.truck(0).salt >= 10 * storm.lane(lane).area_m2 {
+        over_at[at] = storm.clock() + 20
+      }
+    } else {
+      storm.obey(order)
+      twin.obey(order)
+    }
+
+    for _ in 0..7 {
+      expect storm.all_lanes() == twin.all_lanes() and storm.road(0) == twin.road(0)
+
+      lanes = twin.all_lanes()
+      expect storm.warnings() == twin.warnings().filter(warning => {
+        at = warning.lane.lane
+        storm.clock() >= over_at[at] or not can_wait(warning.reason, lanes[at])
+      })
+
+      storm.advance(1)
+      twin.advance(1)
+    }
+  }
+}
