@@ -126,10 +126,18 @@ A day's outlook for 5,000 lanes, with hourly weather and eight passes for each, 
 
 ## When a lane ices over
 Weights here are per square meter, and "ice" is packed ice and glaze together.
-- A lane is `glazed` if it has 100 g of glaze, or if it has less than 50 g of water but 50 g of water and glaze together. That comes before every other surface, and the lane is warned of as `refrozen` unless a ridge or deep snow comes first.
+- A lane is `glazed` if it has 100 g of glaze, or if it has less than 50 g of water but 50 g of water and glaze together. That comes before every other surface, and the lane is warned of as `refrozen` unless a ridge or deep snow comes first, or it's in a wait (below).
 - Otherwise it's `packed` if it has 100 g of ice, or less than 50 g of water but 50 g of water and ice together, and is warned of as `packed_ice` in the same way.
 - A lane with 50 g of water that's less than 1 °C above its freezing point is warned of `weak_brine`, whatever its surface is called. That comes after the other reasons, and a lane gets one warning at most.
 - On pavement that's less than 1 °C above the freezing table's last row, or colder, `too_cold` takes the place of those three reasons. Its advice is to warn drivers, since a pass with salt wouldn't make the lane safe.
+
+## The wait after salting
+A salted lane gets 20 minutes for the salt to work. In that wait it's left off the warnings if its reason would be `refrozen`, `packed_ice` or `weak_brine`, so that a second truck isn't sent behind the first. Its weights and surface are as they would have been, so `plow_Storm_lane` may still call it `glazed`.
+- **It begins at once,** with a pass that spreads at least 10 g on each square meter, whatever the blade does. After a pass at minute 110 it covers 110 to 129. What counts is the salt that left the truck, and lighter passes don't add up.
+- **Another such pass** begins the 20 minutes again. No other pass ends or lengthens the wait, and it's that lane's alone.
+- **A ridge, deep snow and `too_cold`** are warned of, wait or no wait.
+- **Two kinds of lane keep their warning in a wait.** One has 50 g of ice and less than 50 g of water, so a lane that was frozen solid stays on the list until its salt has melted 50 g, which is often a minute or two. The other has 50 g of water and glaze together, and is colder than its brine's freezing point. A warning's `last_pass` shows that a truck has just been there.
+- **An outlook** follows a wait that's already running, and those that its plan begins.
 
 [NOTES.md](NOTES.md) has all the rates and thresholds.
 
@@ -138,10 +146,10 @@ Weights here are per square meter, and "ice" is packed ice and glaze together.
 - No snow is lost. What fell on a road is just what was forecast for its lanes, in whole grams, and it equals what's on its lanes, across its junctions, in its banks and run off.
 - A lowered blade takes all the loose snow and ridge, and half the packed ice if the lane has 50 g of water. That lands on the ordered side, as a ridge on the next lane or else on the shoulder, where each junction gets its share by width. A raised blade moves nothing.
 - A truck spreads what was ordered or else all that it has, so an empty one spreads nothing. The lane gains what the truck loses, and all the salt that was loaded is on a truck, on a lane or counted as lost to the roadside.
-- A pass becomes its lane's last pass if it lowered a blade or spread some salt. It changes nothing else, such as another truck or another lane's salt, and its report says what it moved, spread and fell short by.
+- A pass becomes its lane's last pass if it lowered a blade or spread some salt. It begins that lane's wait, or begins it again, just when 10 g for each square meter left the truck. It changes nothing else, such as another truck or another lane's salt, and its report says what it moved, spread and fell short by.
 
 **Time and refreezing**
-- One long step gives exactly the same exercise as shorter ones that add up to it. Time changes no truck, weather, traffic or last pass.
+- One long step gives exactly the same exercise as shorter ones that add up to it. Time changes no truck, weather, traffic or last pass, nor when a wait began.
 - In a step of any length, a lane gains glaze only if it began one of the step's minutes colder than the supplied table's freezing point for its brine. So it gains none unless plain water would freeze there.
 - A lane that begins a minute with water on it, and colder than that point, does gain glaze in that minute.
 - No call but `advance` refreezes anything, and none changes the table.
@@ -153,8 +161,9 @@ Weights here are per square meter, and "ice" is packed ice and glaze together.
 **Reports and warnings**
 - Each figure in a lane, junction, truck or road report is the exercise's own. A lane's freezing point is the table's, and its surface is named by the rule in NOTES.md.
 - The lanes that are warned of are exactly those that are due a pass by the rule in NOTES.md. Each is listed once, in order, with its own reason and last pass.
-- A lane with 50 g of water and glaze together on each square meter is never called `dry`. It has a warning if less than 50 g of that is water, or if it's colder than its brine's freezing point, however much or little snow lies on it. A lane with no snow, ice or water never has one.
-- A lane with 50 g of water and ice together on each square meter, or 250 g of snow, ridge and ice together, is never called `dry`. With 50 g of water and ice, of which less than 50 g is water, it has a warning.
+- A wait lasts 20 minutes. It can only take a warning away, and never one for a ridge, deep snow or `too_cold`. A lane that isn't in one has the warning that its weights and pavement call for.
+- A lane with 50 g of water and glaze together on each square meter is never called `dry`. It has a warning if it's colder than its brine's freezing point, however much or little snow lies on it, and even in a wait. Outside a wait, it also has one if less than 50 g of that is water. A lane with no snow, ice or water never has one.
+- A lane with 50 g of water and ice together on each square meter, or 250 g of snow, ridge and ice together, is never called `dry`. With 50 g of ice and less than 50 g of water, it has a warning, even in a wait. Outside a wait, it also has one with 50 g of water and ice, of which less than 50 g is water.
 - A lane with 2,500 g of loose snow and ridge together on each square meter is warned of a ridge or of deep snow.
 - No warning says "salt it" on pavement that's less than 1 °C above the table's last row, or colder. None has the name of a surface in its advice, unless that's its lane's own.
 - The junctions that are listed as blocked are exactly those with at least 5 kg of ridge for each meter of width. Each is listed once, in order.
@@ -171,6 +180,7 @@ out/plow.h lists the two `every method` claims of `Storm` under "not proved". Th
 
 ## What's only tested
 - How much melts, freezes, dissolves, drains, packs and scatters in a minute, and which lane or bank traffic throws it to. The proofs only say that none of it is lost, and when glaze grows. src/road.tests compares random roads with a slow, plain reading of the rates in NOTES.md.
+- That a wait changes no weight as time passes. Random orders are compared with a twin exercise, which gets the same salt in passes too light to begin one.
 - That drainage and traffic work at the same rates on a short bridge as on a long road, and that a map which is drawn the other way round gives the mirror image.
 - Which `plow_Problem` a refused call gives, other than `outlook`, which is proved to pass on the same one. The limits that the problems' sentences give are checked, but the wording of only a few problems is.
 - The sentence that `plow_Reason_describe` gives for each reason, and that doing what it says takes the reason away, unless that's `too_cold`.
