@@ -2,7 +2,7 @@
 
 ## Open questions
 **Should a wait also hide the warnings that rules 8 and 9 promise?** The ticket for the wait hides every reason to salt, but it doesn't name those rules, and none of its cases meets them. So they stand, and a lane in a wait still says "salt it" while:
-- it has 50 g of ice and less than 50 g of water (rule 9). That's any lane that was frozen solid or packed dry, until the salt has melted 50 g. With the ticket's table of rock salt, that takes a minute or two from -2 to -10 °C, and eight at -19 °C. At -15 °C, 10 g of salt never melts that much.
+- it has 50 g of ice and less than 50 g of water (rule 9). That's any lane that was frozen solid or packed dry, until the salt has melted 50 g. With the tests' table of rock salt, that takes a minute or two from -2 to -10 °C, and eight at -19 °C. At -15 °C, 10 g of salt never melts that much.
 - it has 50 g of water and glaze together, and is colder than its brine's freezing point (rule 8). Its salt isn't enough to stop it freezing.
 
 A dispatcher could still send a second truck to such a lane. If either rule should give way, add "unless it's in a wait" to it.
