@@ -142,46 +142,66 @@ A salted lane gets 20 minutes for the salt to work. In that wait it's left off t
 [NOTES.md](NOTES.md) has all the rates and thresholds.
 
 ## What's proved
+Weights here are per square meter, and "ice" is packed ice and glaze together.
+
+The proofs are about the Stet source. They stop at the C interface, and don't cover running out of memory. As time passes, they say that nothing is lost from a road and when glaze grows, but not how much melts or moves, or where it goes. That's only tested (below).
+
 **Snow and salt**
-- No snow is lost. What fell on a road is just what was forecast for its lanes, in whole grams, and it equals what's on its lanes, across its junctions, in its banks and run off.
-- A lowered blade takes all the loose snow and ridge, and half the packed ice if the lane has 50 g of water. That lands on the ordered side, as a ridge on the next lane or else on the shoulder, where each junction gets its share by width. A raised blade moves nothing.
-- A truck spreads what was ordered or else all that it has, so an empty one spreads nothing. The lane gains what the truck loses, and all the salt that was loaded is on a truck, on a lane or counted as lost to the roadside.
-- A pass becomes its lane's last pass if it lowered a blade or spread some salt. It begins that lane's wait, or begins it again, just when 10 g for each square meter left the truck. It changes nothing else, such as another truck or another lane's salt, and its report says what it moved, spread and fell short by.
+- No snow is lost. A road gets just the snow that was set to fall on its lanes, in whole grams. All of it is on a lane, across a junction, in a bank or counted as runoff.
+- No salt is lost. All that was loaded is on a truck, on a lane or counted as gone to the roadside.
+- A lowered blade takes all the loose snow and ridge, and half the packed ice if the lane has 50 g of water. A raised blade moves nothing.
+- What a blade takes lands on the ordered side, as a ridge on the next lane or else on the shoulder. There each junction gets its share by width.
+- A truck spreads what was ordered or else all that it has, so an empty one spreads nothing. The lane gains what the truck loses.
+- A pass becomes its lane's last pass if it lowered a blade or spread some salt.
+- Apart from these things and its lane's wait (below), a pass changes nothing. Its report says what it moved, spread and fell short by.
 
 **Time and refreezing**
-- One long step gives exactly the same exercise as shorter ones that add up to it. Time changes no truck, weather, traffic or last pass, nor when a wait began.
-- In a step of any length, a lane gains glaze only if it began one of the step's minutes colder than the supplied table's freezing point for its brine. So it gains none unless plain water would freeze there.
-- A lane that begins a minute with water on it, and colder than that point, does gain glaze in that minute.
-- No call but `advance` refreezes anything, and none changes the table.
+- One long `advance` gives exactly the same exercise as shorter ones that add up to it.
+- Time changes no truck, weather, traffic or last pass.
+- A lane gains glaze only in a minute that it begins colder than its brine's freezing point. If it has water on it then, it does gain some. No call but `advance` changes glaze.
+- Freezing points come from the supplied table, which no call changes. Salt never makes water freeze at a warmer temperature than the table's first row. That row is taken on trust, and needn't be 0 °C.
 
 **Orders**
-- A call succeeds just when what it names exists, its numbers and codes are within the limits, and any load, junction or table fits the rules in NOTES.md. A refused call changes nothing, and nothing overflows or indexes out of range.
-- Adding a road, a junction or a truck adds a bare one of the given size, and returns its number. `load_salt`, the three setters and `clear_junction` change just what they name. All of them leave the rest alone.
+- A call succeeds just when what it names exists and its numbers and codes are within the limits. A load must also fit its truck, a junction must fit along its side of the road, and a table must follow the rule in NOTES.md.
+- A refused call changes nothing.
+- No order can overflow a number, index out of range or otherwise crash the library.
+- Adding a road, a junction or a truck adds a bare one of the given size, returns its number, and changes nothing else.
+- `load_salt` and the three setters change just what they name. `clear_junction` just moves that junction's ridge to the bank.
 
-**Reports and warnings**
-- Each figure in a lane, junction, truck or road report is the exercise's own. A lane's freezing point is the table's, and its surface is named by the rule in NOTES.md.
-- The lanes that are warned of are exactly those that are due a pass by the rule in NOTES.md. Each is listed once, in order, with its own reason and last pass.
-- A wait lasts 20 minutes. It can only take a warning away, and never one for a ridge, deep snow or `too_cold`. A lane that isn't in one has the warning that its weights and pavement call for.
-- A lane with 50 g of water and glaze together on each square meter is never called `dry`. It has a warning if it's colder than its brine's freezing point, however much or little snow lies on it, and even in a wait. Outside a wait, it also has one if less than 50 g of that is water. A lane with no snow, ice or water never has one.
-- A lane with 50 g of water and ice together on each square meter, or 250 g of snow, ridge and ice together, is never called `dry`. With 50 g of ice and less than 50 g of water, it has a warning, even in a wait. Outside a wait, it also has one with 50 g of water and ice, of which less than 50 g is water.
-- A lane with 2,500 g of loose snow and ridge together on each square meter is warned of a ridge or of deep snow.
-- No warning says "salt it" on pavement that's less than 1 °C above the table's last row, or colder. None has the name of a surface in its advice, unless that's its lane's own.
+**Reports and surfaces**
+- Each figure in a lane, junction, truck or road report is the exercise's own.
+- A lane's surface is named by the rule in NOTES.md, and doesn't depend on a wait.
+- A lane is never called `dry` if it has 50 g of water and ice together, or 250 g of snow, ridge and ice together.
+
+**Warnings**
+- The lanes that are warned of are exactly those that are due a pass by the rules in NOTES.md. Each is listed once, in order, with its own reason and last pass.
+- These lanes always have a warning, even in a wait:
+  - One with 2,500 g of loose snow and ridge together. Its reason is `ridge` or `deep_snow`.
+  - One with 50 g of water and glaze together that's colder than its brine's freezing point, however much snow lies on it.
+  - One with 50 g of ice and less than 50 g of water.
+- Outside a wait, so does every `glazed` or `packed` lane, and every lane with 50 g of water that's less than 1 °C above its freezing point.
+- A lane with no snow, ice or water never has a warning.
+- No lane gets a reason to salt (`refrozen`, `packed_ice` or `weak_brine`) on pavement that's less than 1 °C above the table's last row, or colder.
+- A warning's advice never names a surface other than its lane's own.
 - The junctions that are listed as blocked are exactly those with at least 5 kg of ridge for each meter of width. Each is listed once, in order.
 
+**The wait**
+- A pass begins its lane's wait, or begins it again, just when at least 10 g for each square meter left the truck. The wait lasts 20 minutes, and nothing else ends or lengthens it.
+- A wait hides the three reasons to salt, except on the lanes above that always have a warning. So a salted lane isn't sure to be off the list for all 20 minutes.
+- A wait changes no other warning, so it never hides `ridge`, `deep_snow` or `too_cold`.
+
 **Outlooks**
-- An outlook comes true. In each minute of its span, the spells that are on are exactly the warnings and blocked junctions that a console would get by making the plan's calls at their minutes. The shortfalls, their order and the salt left are that console's too.
+- An outlook comes true. A console that makes just the plan's calls at their minutes gets exactly its warnings and blocked junctions in each minute, its shortfalls in order, and its salt left.
 - Each spell is a whole run of minutes within the span. They're listed by first minute, and then as warnings or blocked junctions are.
 - An outlook is refused just when its span is bad, a step has a bad minute or kind, or that console would have a call refused. It gives the first of those, with the right step and problem.
-- Asking for one changes nothing, even if it's refused. That needs no claim, since the compiler only lets the call read the exercise.
+- Asking for one changes nothing, even if it's refused. The compiler only lets the call read the exercise.
 
-The proofs are about the Stet source. They stop at the C interface, and don't cover running out of memory. The only checks that can stop a call at run time are there, in the two `describe` calls.
-
-out/plow.h lists the two `every method` claims of `Storm` under "not proved". They say that the freezing table never changes, and that only `advance` changes a lane's glaze. The header is mistaken: both are proved for each call that they cover, as `stet prove --list-claims` shows, and a release fails if a call breaks either.
+out/plow.h lists two claims as "not proved": that the freezing table never changes, and that only `advance` changes glaze. The header is mistaken. Both are proved, as `stet prove --list-claims` shows.
 
 ## What's only tested
-- How much melts, freezes, dissolves, drains, packs and scatters in a minute, and which lane or bank traffic throws it to. The proofs only say that none of it is lost, and when glaze grows. src/road.tests compares random roads with a slow, plain reading of the rates in NOTES.md.
+- How much melts, freezes, dissolves, drains, packs and scatters in a minute, and where on the road it ends up. That includes which lane the snow falls on, and what traffic drags out of a junction. src/road.tests compares random roads with a slow, plain reading of the rates in NOTES.md.
 - That a wait changes no weight as time passes. Random orders are compared with a twin exercise, which gets the same salt in passes too light to begin one.
 - That drainage and traffic work at the same rates on a short bridge as on a long road, and that a map which is drawn the other way round gives the mirror image.
 - Which `plow_Problem` a refused call gives, other than `outlook`, which is proved to pass on the same one. The limits that the problems' sentences give are checked, but the wording of only a few problems is.
-- The sentence that `plow_Reason_describe` gives for each reason, and that doing what it says takes the reason away, unless that's `too_cold`.
-- The C interface, by the programs in hosts/c, which test/hosts.sh runs. They include a whole county, the largest road for 366 days, and the longest outlook for each. A day's outlook for the county has to take two seconds at most.
+- That `plow_Reason_describe` gives each reason's own advice, and that following it takes the reason away, unless that's `too_cold`.
+- The C interface, and that only its two `describe` calls can abort for a bad argument. test/hosts.sh checks that, and runs the programs in hosts/c. They include a whole county, the largest road for 366 days, and the longest outlook for each. A day's outlook for the county has to take two seconds at most.
