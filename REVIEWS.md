@@ -28,3 +28,26 @@ README.md or NOTES.md names each of these, and each could mislead a dispatcher.
 4. **A table's first row needn't be near 0 °C.** NOTES.md says that it must start at plain water, but only its strength is checked. A table typed in Fahrenheit, as 0 at 320 and 233 at -60, is accepted, and then snow lies unmelted on pavement at +10.0 °C.
 
 I also saw `plow_Reason_describe(6)` abort the process, as README.md says it will. No order can reach that.
+
+## 2027-01-09, at 3231fea
+No new bug, and four more gaps for the owner to decide on. The code is as it was for the review above, so its bug and gaps still stand.
+
+**Tried,** from C against a release build, where that review hadn't looked:
+- A floating-point model of a minute, written out from NOTES.md's rules. It ran on 4,000 roads of up to six unequal lanes, with junctions on both sides and random freezing tables, some with flat stretches. In 8.5 million lane-minutes every surface, warning and freezing point agreed, and each whole lane's weights were within 7 g.
+- 130,000 nights of steady weather, most with snow falling, on one to three lanes. No warning flickered for long.
+- 30,000 of those nights on roads of 30 m, 250 m and 20 km. In 13, the shortest and longest roads' warnings differed for half an hour or more. In the five that I reran, roads of 250 m and up agreed, but for blinks like the one above. One 30 m road differed only by 100.00 g of glaze against 99.99.
+- A dispatcher who does just what each warning advises, with ordinary amounts of salt.
+- The sample console's reports, against its own outlook.
+- The header as C99, C11 and C++, a shared object, a storm that's moved in memory, an outlook that outlives its storm, and four threads each changing its own storm. Valgrind found no leak or race.
+- Speed. A million trucks loaded in 0.01 s, a plan of two million steps took 0.3 s in its slowest order, and a four-hour outlook for 200,000 lanes took 3.8 s.
+
+Roads, the table and salt are as above, and weights are per square meter.
+
+### For the owner to decide
+None of these breaks a rule in README.md or NOTES.md. The first matters most.
+1. **"Salt it" is the only advice for a lane that needs a plow.** Spread 20 on a bare lane at -5.0 °C, let 2,400 fall for 60 minutes, and stop the snow. The lane has 2,143 g of loose snow, which is short of deep, so it's warned "the water on it is close to freezing, so salt it". Spread 20 each time that it says so, at least 20 minutes apart, and it takes 13 passes and over five hours to leave the list for good. At -11.0 °C it takes 22. One pass that also plows ends the warning at once, but no warning suggests that. On 1,503 such lanes, from -2 to -12 °C, with 1,000 to 2,500 g fallen and up to 300 vehicles an hour, following the advice took 7.3 passes on average, and plowing as well took 1.5. This too teaches dispatchers to empty their trucks. The test that advice works spreads 1,000 g at once, so it doesn't see this. Should loose snow on such a lane call for a plow first?
+2. **A blade never takes salt, so salting ahead of the plow wastes none.** NOTES.md gives this rule. Let 10,000 fall at -5.0 °C for 60 minutes, stop the snow, spread 20 on top, and plow to the right a minute later. The blade takes 9,952 g of snow, and all 20 g of salt stays on the lane, as if it had gone down behind the blade. plow.h says that "salt is wasted on deep snow", but a dispatcher who sends the trucks in that order won't learn it.
+3. **Two easy slips in C are taken as other good orders,** and aren't refused.
+   - Sides and blades number left and right differently, and both are plain integers. A pass with `.blade = plow_Side_right` plows to the *left*, with no warning from `-Wall -Wextra`, and `plow_Side_left` raises the blade. A junction that's added on `plow_Blade_left` goes on the right.
+   - A plan's step with no `.kind` is `set_weather`, with no snow at 0 °C. Let 1,000 fall at -5.0 °C, and plan a pass to the right at 60 without its kind. An outlook of 360 minutes is all clear. With the kind, it has deep snow from 210.
+4. **The sample console's night seems to contradict its own outlook.** The outlook warns of Highway 9 lane 0 from 10:00, and the 10:00 report doesn't. It ends lane 1's warning at 06:00, and the 06:00 report still has it. The library is right both times, since the console prints each report before it sets that hour's weather. But README.md offers it as the console to start from.
