@@ -808,6 +808,20 @@ test "a lane that was frozen solid or packed dry is warned of until its salt has
   expect not storm.warnings().is_empty()
 }
 
+// Returns a lane at minute 60 that was salted, and has since been snowed on until it's nearly deep.
+fn snowed_over_brine() -> Storm {
+  var storm = exercise()
+  storm.spread(20)
+  storm.let_fall(only_lane, 2400, -50)
+  storm
+}
+
+test "a lane with loose snow over weak brine is told to plow before it salts" {
+  storm = snowed_over_brine()
+  expect storm.lane(only_lane).snow == 2_143_100
+  expect storm.advice() == "loose snow lies on it, so plow it and then salt it"
+}
+
 // Returns a storm with an empty truck, and one road with a single lane that's 3.5 m wide.
 fn lane_of_length(length_m: Int) -> Storm {
   var storm = Storm.new(rock_salt)
