@@ -133,6 +133,11 @@ pub fn reason_for_pass(lane: Lane, curve: Curve, now: Minutes) -> Reason? {
     not is_too_cold_for_salt(lane, curve)
   }
 
+  // Salt isn't spent on melting snow that a blade could take. Such advice is to plow first.
+  claim if result is some(reason) and reason.advice.contains("salt it") {
+    lane.snow + lane.ridge < 250 * lane.area or reason.advice.contains("plow it and then salt it")
+  }
+
   // Advice that names a surface names the lane's own.
   claim if result is some(reason) {
     every named: Surface {
