@@ -24,6 +24,7 @@ A dispatcher could still send a second truck to such a lane. If either rule shou
 14. **A wait changes no weight and no surface.**
 15. **A ridge, deep snow and `too_cold` are warned of, wait or no wait.**
 16. **A lane that isn't in a wait has just the warning that it would have if there were no waits.**
+17. **Snow is plowed before it's salted.** With 250 g of loose snow and ridge on each square meter of a lane, advice to salt always says to plow first.
 
 ## Other rules
 Weights here are per square meter of lane unless they say otherwise. "Ice" is packed ice and glaze together.
@@ -58,7 +59,8 @@ Weights here are per square meter of lane unless they say otherwise. "Ice" is pa
 - A surface is the first that fits of `glazed` (100 g of glaze), `packed` (100 g of ice), `snowy` (250 g of snow and ridge), `wet` (50 g of water) and `dry`.
 - A lane with less than 50 g of water is also `glazed` from 50 g of water and glaze together, `packed` from 50 g of water and ice together, and `snowy` from 250 g of snow, ridge and ice together.
 - A lane gets one warning, the first that fits of a ridge of 250 g, 2,500 g of loose snow and ridge together, a `glazed` surface, a `packed` one, and weak brine. That's 50 g of water that's less than 1 °C above its freezing point, whatever the surface is called.
-- On pavement that's less than 1 °C above the table's last row, or colder, `too_cold` takes the place of the last three. Salting such a lane is still allowed.
+- With 250 g of loose snow and ridge together, `loose_snow` takes the place of the last three. Those four are the reasons to salt.
+- On pavement that's less than 1 °C above the table's last row, or colder, `too_cold` takes the place of a reason to salt. Salting such a lane is still allowed.
 - A lane that has had no pass is warned of too, and its warning says that it has had none.
 - A warning's last pass is the last one that lowered a blade or spread some salt.
 - A junction is blocked by 5 kg of ridge for each meter of its width.
@@ -66,7 +68,7 @@ Weights here are per square meter of lane unless they say otherwise. "Ice" is pa
 **The wait after salting**
 - A pass that spreads at least 10 g begins a wait of 20 minutes on its own lane, at once and whatever the blade does. It goes by what left the truck, and lighter passes don't add up.
 - Another such pass begins the 20 minutes again. No other pass ends or lengthens a wait.
-- A lane in a wait doesn't need another pass for `refrozen`, `packed_ice` or `weak_brine`, so it isn't warned of them, except where rule 8 or 9 promises a warning. Then it has its usual reason, and the wait runs on.
+- A lane in a wait doesn't need another pass for a reason to salt, so it isn't warned of one, except where rule 8 or 9 promises a warning. Then it has its usual reason, and the wait runs on.
 
 **Outlooks**
 - An outlook spans 0 to 4,320 minutes from now, within the exercise's 366 days. Each step of its plan has a minute from now to the end inclusive, and works as the call of the same name does.

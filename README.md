@@ -126,13 +126,14 @@ A day's outlook for 5,000 lanes, with hourly weather and eight passes for each, 
 
 ## When a lane ices over
 Weights here are per square meter, and "ice" is packed ice and glaze together.
-- A lane is `glazed` if it has 100 g of glaze, or if it has less than 50 g of water but 50 g of water and glaze together. That comes before every other surface, and the lane is warned of as `refrozen` unless a ridge or deep snow comes first, or it's in a wait (below).
+- A lane is `glazed` if it has 100 g of glaze, or if it has less than 50 g of water but 50 g of water and glaze together. That comes before every other surface, and the lane is warned of as `refrozen` unless a ridge or deep snow comes first, another reason takes its place, or it's in a wait (below).
 - Otherwise it's `packed` if it has 100 g of ice, or less than 50 g of water but 50 g of water and ice together, and is warned of as `packed_ice` in the same way.
 - A lane with 50 g of water that's less than 1 °C above its freezing point is warned of `weak_brine`, whatever its surface is called. That comes after the other reasons, and a lane gets one warning at most.
-- On pavement that's less than 1 °C above the freezing table's last row, or colder, `too_cold` takes the place of those three reasons. Its advice is to warn drivers, since a pass with salt wouldn't make the lane safe.
+- With 250 g of loose snow and ridge together, `loose_snow` takes the place of those three reasons. Its advice is to plow and then salt, which one pass can do.
+- On pavement that's less than 1 °C above the freezing table's last row, or colder, `too_cold` takes the place of all four. Its advice is to warn drivers, since a pass with salt wouldn't make the lane safe.
 
 ## The wait after salting
-A salted lane gets 20 minutes for the salt to work. In that wait it's left off the warnings if its reason would be `refrozen`, `packed_ice` or `weak_brine`, so that a second truck isn't sent behind the first. Its weights and surface are as they would have been, so `plow_Storm_lane` may still call it `glazed`.
+A salted lane gets 20 minutes for the salt to work. In that wait it's left off the warnings if its reason would be `refrozen`, `packed_ice`, `weak_brine` or `loose_snow`, so that a second truck isn't sent behind the first. Its weights and surface are as they would have been, so `plow_Storm_lane` may still call it `glazed`.
 - **It begins at once,** with a pass that spreads at least 10 g on each square meter, whatever the blade does. After a pass at minute 110 it covers 110 to 129. What counts is the salt that left the truck, and lighter passes don't add up.
 - **Another such pass** begins the 20 minutes again. No other pass ends or lengthens the wait, and it's that lane's alone.
 - **A ridge, deep snow and `too_cold`** are warned of, wait or no wait.
@@ -181,13 +182,14 @@ The proofs are about the Stet source. They stop at the C interface, and don't co
   - One with 50 g of ice and less than 50 g of water.
 - Outside a wait, so does every `glazed` or `packed` lane, and every lane with 50 g of water that's less than 1 °C above its freezing point.
 - A lane with no snow, ice or water never has a warning.
-- No lane gets a reason to salt (`refrozen`, `packed_ice` or `weak_brine`) on pavement that's less than 1 °C above the table's last row, or colder.
+- No lane gets a reason to salt (`refrozen`, `packed_ice`, `weak_brine` or `loose_snow`) on pavement that's less than 1 °C above the table's last row, or colder.
+- With 250 g of loose snow and ridge together on a lane, advice to salt it always says to plow first.
 - A warning's advice never names a surface other than its lane's own.
 - The junctions that are listed as blocked are exactly those with at least 5 kg of ridge for each meter of width. Each is listed once, in order.
 
 **The wait**
 - A pass begins its lane's wait, or begins it again, just when at least 10 g for each square meter left the truck. The wait lasts 20 minutes, and nothing else ends or lengthens it.
-- A wait hides the three reasons to salt, except on the lanes above that always have a warning. So a salted lane isn't sure to be off the list for all 20 minutes.
+- A wait hides the four reasons to salt, except on the lanes above that always have a warning. So a salted lane isn't sure to be off the list for all 20 minutes.
 - A wait changes no other warning, so it never hides `ridge`, `deep_snow` or `too_cold`.
 
 **Outlooks**

@@ -145,13 +145,14 @@ test "one minute's steps are carried out in the order listed" {
 }
 
 test "twice the salt puts off refreezing by half an hour, as it does in the exercise" {
-  (salt_rate, weak_at, frozen_at) = each((20, 28, 65), (40, 52, 95))
+  (salt_rate, weak_at, frozen_at, snowy_at) = each((20, 28, 65, 100), (40, 52, 95, 130))
   var storm = exercise()
   storm.set_weather(only_lane, 500, -40)
   traffic = Step { minute: 0, kind: Int(StepKind.set_traffic), vehicles_per_hour: 300 }
   spells = [
     lane_spell(only_lane, :weak_brine, weak_at, frozen_at),
-    lane_spell(only_lane, :refrozen, frozen_at),
+    lane_spell(only_lane, :refrozen, frozen_at, snowy_at),
+    lane_spell(only_lane, :loose_snow, snowy_at),
   ]
 
   expect storm.outlook(240, [traffic, salting(0, salt_rate)])
@@ -162,9 +163,11 @@ test "twice the salt puts off refreezing by half an hour, as it does in the exer
   for minute in 0..=240 {
     if minute < weak_at {
       expect storm.warnings().is_empty()
-    } else {
+    } else if minute < snowy_at {
       reason: Reason = if minute < frozen_at { :weak_brine } else { :refrozen }
       expect storm.warnings() == [warning_of(reason, 0)]
+    } else {
+      expect storm.warnings() == [warning_of(:loose_snow, 0)]
     }
 
     storm.advance(1)

@@ -422,7 +422,7 @@ test "fresh snow doesn't hide thin glaze" {
   storm.set_weather(only_lane, 300, -50)
   storm.advance(60)
   expect storm.lane(only_lane) is LaneReport { surface: :glazed, snow: 300_000, glaze: 90_000, .. }
-  expect storm.warnings() == [warning_of(:refrozen)]
+  expect storm.warnings() == [warning_of(:loose_snow)]
 }
 
 test "a blade leaves thin glaze and its warning, and enough salt clears both" {
@@ -452,14 +452,14 @@ test "a little snow doesn't hide brine that's close to freezing" {
   storm.advance(30)
   expect storm.lane(only_lane)
     is LaneReport { surface: :snowy, snow: 577_067, water: 340_835, freezing_point: -26, .. }
-  expect storm.warnings() == [warning_of(:weak_brine, 0)]
+  expect storm.warnings() == [warning_of(:loose_snow, 0)]
 
   storm.set_weather(only_lane, 2000, -16)
   expect storm.lane(only_lane).surface == :snowy and storm.warnings().is_empty()
 
   storm.set_weather(only_lane, 2000, each(-17, -100))
   expect storm.lane(only_lane).surface == :snowy
-  expect storm.warnings() == [warning_of(:weak_brine, 0)]
+  expect storm.warnings() == [warning_of(:loose_snow, 0)]
 }
 
 test "a little cold snow with no water under it gets no warning" {
@@ -493,7 +493,7 @@ test "traffic turns a light fall from snowy to packed, and it stays packed" {
 
   storm.advance(1)
   expect storm.lane(only_lane) is LaneReport { surface: :packed, packed: 50_329, .. }
-  expect storm.warnings() == [warning_of(:packed_ice)]
+  expect storm.warnings() == [warning_of(:loose_snow)]
 
   storm.advance(66)
   expect storm.lane(only_lane) is LaneReport { surface: :packed, packed: 94_440, snow: 245_560, .. }
@@ -625,13 +625,13 @@ test "a small ridge counts toward deep snow" {
   expect ridge_on_snow(240, 2259).warnings().is_empty()
 }
 
-test "the advice on weak brine is true of a snowy lane" {
+test "the advice for weak brine on a snowy lane is true of that lane" {
   var storm = one_lane()
   storm.salt(only_lane, 20)
   storm.set_weather(only_lane, 2000, -20)
   storm.advance(30)
   expect storm.lane(only_lane).surface == :snowy
-  expect storm.advice() == "the water on it is close to freezing, so salt it"
+  expect storm.advice() == "loose snow lies on it, so plow it and then salt it"
 }
 
 test "each reason gives its own advice" {
@@ -646,6 +646,7 @@ test "each reason gives its own advice" {
       chilled.set_weather(only_lane, 0, -50)
       (chilled, "the water on it is close to freezing, so salt it")
     }
+    :loose_snow => (snowed_over_brine(), "loose snow lies on it, so plow it and then salt it")
     :too_cold => {
       var plowed = bitter_lane()
       _ = plowed.plow(only_lane, :right)
@@ -664,10 +665,11 @@ fn exercise(lanes: Size = 1, salt: Int = 1_000_000) -> Storm {
   storm
 }
 
-// Returns lanes at minute 110 and -2 °C whose meltwater has half frozen, and a full truck.
-fn icy_lanes(lanes: Size = 1, salt: Int = 1_000_000) -> Storm {
+// Returns lanes at minute 110 whose meltwater has had 20 minutes to freeze, and a full truck. At
+// -2 °C, half of it has.
+fn icy_lanes(lanes: Size = 1, salt: Int = 1_000_000, cold: Int = -20) -> Storm {
   var storm = exercise(lanes, salt)
-  for (snowfall, pavement, minutes) in [(400, 20, 60), (0, 20, 30), (0, -20, 20)] {
+  for (snowfall, pavement, minutes) in [(400, 20, 60), (0, 20, 30), (0, cold, 20)] {
     for lane in 0..lanes {
       storm.set_weather(LaneId { road: 0, lane }, snowfall, pavement)
     }
@@ -797,8 +799,14 @@ test "a lane that's still freezing is warned of in a wait, which runs on" {
 }
 
 test "a lane that was frozen solid or packed dry is warned of until its salt has melted 50 g" {
-  (icy, reason) =
-    each((frozen_lane(140), Reason.refrozen), (driven_lane(1000, 130), Reason.packed_ice))
+  var plowed = driven_lane(1000, 130)
+  _ = plowed.plow(only_lane, :right)
+  (icy, reason) = each(
+    (frozen_lane(140), Reason.refrozen),
+    (driven_lane(1000, 130), Reason.loose_snow),
+    (plowed, Reason.packed_ice),
+  )
+
   var storm = copy icy
   began = storm.clock()
   storm.salt(only_lane, 10)
@@ -819,7 +827,32 @@ fn snowed_over_brine() -> Storm {
 test "a lane with loose snow over weak brine is told to plow before it salts" {
   storm = snowed_over_brine()
   expect storm.lane(only_lane).snow == 2_143_100
+  expect storm.warnings() == [warning_of(:loose_snow, 0)]
   expect storm.advice() == "loose snow lies on it, so plow it and then salt it"
+}
+
+test "one pass that plows and salts ends that warning, and salt alone only hides it for the wait" {
+  var plowed = snowed_over_brine(), salted = snowed_over_brine()
+  plowed.spread(20, :right)
+  plowed.expect_until(421, [])
+
+  salted.spread(20)
+  salted.expect_until(80, [])
+  expect salted.warnings() == [warning_of(:loose_snow, 60)]
+}
+
+test "250 g of loose snow on glaze calls for a plow first, unless it's too cold for salt" {
+  (snowfall, pavement, snow, reason) = each(
+    (15_000, -50, 250_000, Reason.loose_snow),
+    (14_999, -50, 249_983, Reason.refrozen),
+    (15_000, -230, 250_000, Reason.too_cold),
+  )
+
+  var storm = icy_lanes(cold: -50)
+  storm.set_weather(only_lane, snowfall, pavement)
+  storm.advance(1)
+  expect storm.lane(only_lane).snow == snow and storm.lane(only_lane).surface == :glazed
+  expect storm.warnings() == [warning_of(reason)]
 }
 
 // Returns a storm with an empty truck, and one road with a single lane that's 3.5 m wide.
@@ -1058,7 +1091,7 @@ fn can_wait(reason: Reason, lane: LaneReport) -> Bool {
   least = 50 * lane.area_m2
   if lane.water + lane.glaze >= least and lane.pavement < lane.freezing_point { return false }
   if lane.packed + lane.glaze >= least and lane.water < least { return false }
-  reason is :refrozen | :packed_ice | :weak_brine
+  reason is :refrozen | :packed_ice | :weak_brine | :loose_snow
 }
 
 test "a wait hides just what it should, and changes no weight or surface" (orders: List<Order>) {

@@ -22,9 +22,11 @@ export const safe_margin = 10
 export const wait_from = 10
 export const wait_minutes = 20
 
-// Why a lane is due a pass. If several fit, it's the first. Plowing comes before salting, since
-// salt is wasted on deep snow. Where salt can't work, `too_cold` takes the place of the three
-// reasons that call for it. Consoles rely on the codes, so a new reason goes at the end.
+// Why a lane is due a pass. If several of the first five fit, it's the first. Plowing comes before
+// salting, since salt is wasted on deep snow. So under `snowy_from` of loose snow and ridge
+// together, `loose_snow` takes the place of `refrozen`, `packed_ice` and `weak_brine`. Where salt
+// can't work, `too_cold` takes the place of all four. Consoles rely on the codes, so a new reason
+// goes at the end.
 pub table Reason | advice: Str {
   ridge          | "a ridge lies in the lane, so plow it"
   deep_snow      | "the snow is deep, so plow it"
@@ -32,6 +34,7 @@ pub table Reason | advice: Str {
   packed_ice     | "snow is packed to ice, so salt it and then plow"
   weak_brine     | "the water on it is close to freezing, so salt it"
   too_cold       | "it's too cold for salt, so warn drivers of ice"
+  loose_snow     | "loose snow lies on it, so plow it and then salt it"
 }
 
 // Returns a sentence to show the dispatcher.
@@ -40,7 +43,7 @@ export fn Reason.describe(self) -> Str { @advice }
 // The reason by the rule in NOTES.md, with its numbers written out and none of the code's helpers.
 pub spec fn due_reason(lane: Lane, curve: Curve, now: Int) -> Reason? {
   usual = usual_reason(lane, curve)
-  is_for_salt = usual is some(:refrozen | :packed_ice | :weak_brine)
+  is_for_salt = usual is some(:refrozen | :packed_ice | :weak_brine | :loose_snow)
   is_promised = (lane.water + lane.glaze >= 50 * lane.area and lane.is_freezing(curve))
     or lane.water < 50 * lane.area <= lane.packed + lane.glaze
   if is_for_salt and is_in_wait(lane, now) and not is_promised { none } else { usual }
@@ -59,6 +62,7 @@ spec fn usual_reason(lane: Lane, curve: Curve) -> Reason? {
   }
 
   if is_too_cold_for_salt(lane, curve) { return :too_cold }
+  if lane.snow + lane.ridge >= 250 * lane.area { return :loose_snow }
   if lane.named_surface() == :glazed { return :refrozen }
   if lane.named_surface() == :packed { :packed_ice } else { :weak_brine }
 }
@@ -100,6 +104,7 @@ pub fn reason_for_pass(lane: Lane, curve: Curve, now: Minutes) -> Reason? {
   // wait, and one with no glaze never is.
   claim if lane.surface() == :glazed {
     result is some(:ridge | :deep_snow | :refrozen)
+      or (result is some(:loose_snow) and lane.snow + lane.ridge >= 250 * lane.area)
       or (result is some(:too_cold) and is_too_cold_for_salt(lane, curve))
       or is_left_to_wait
   }
@@ -152,7 +157,8 @@ pub fn reason_for_pass(lane: Lane, curve: Curve, now: Minutes) -> Reason? {
   if lane.pavement - curve.lowest_point() < safe_margin { return :too_cold }
 
   is_salt_fresh = lane.wait_began is some(began) and now - began < wait_minutes
-  if is_salt_fresh and not cannot_wait(lane, curve) { none } else { reason }
+  if is_salt_fresh and not cannot_wait(lane, curve) { return none }
+  if lane.snow + lane.ridge >= snowy_from * lane.area { :loose_snow } else { reason }
 }
 
 // Whether the lane is still freezing, or has ice and too little water to be wet. Rules 8 and 9 in

@@ -14,16 +14,21 @@ test reason {
   Lane { area: 10 }                                         => none
   Lane { area: 10, glaze: 1000, packed: 1000, ridge: 2500, snow: 25_000 } => some(:ridge)
   Lane { area: 10, glaze: 1000, packed: 1000, ridge: 2499, snow: 25_000 } => some(:deep_snow)
-  Lane { area: 10, glaze: 1000, packed: 1000, ridge: 2499, snow: 22_500 } => some(:refrozen)
+  Lane { area: 10, glaze: 1000, packed: 1000, ridge: 2499, snow: 22_500 } => some(:loose_snow)
+  Lane { area: 10, glaze: 1000, packed: 1000, ridge: 2499 } => some(:refrozen)
   Lane { area: 10, glaze: 1000, packed: 1000, ridge: 2499, snow: 22_501 } => some(:deep_snow)
   Lane { area: 10, ridge: 2499, snow: 24_999 }              => some(:deep_snow)
   Lane { area: 10, ridge: 1, snow: 24_999 }                 => some(:deep_snow)
   Lane { area: 10, glaze: 500, ridge: 2500 }                => some(:ridge)
   Lane { area: 10, glaze: 500, snow: 25_000 }               => some(:deep_snow)
-  Lane { area: 10, glaze: 999, packed: 1, ridge: 2499, snow: 22_500 } => some(:refrozen)
-  Lane { area: 10, glaze: 999, ridge: 2499, snow: 22_500 }  => some(:refrozen)
-  Lane { area: 10, glaze: 499, packed: 501, ridge: 2499, snow: 22_500 } => some(:packed_ice)
-  Lane { area: 10, glaze: 499, packed: 500, ridge: 2499, snow: 22_500 } => some(:packed_ice)
+  Lane { area: 10, glaze: 999, packed: 1, ridge: 2499, snow: 22_500 } => some(:loose_snow)
+  Lane { area: 10, glaze: 999, packed: 1, ridge: 2499 }     => some(:refrozen)
+  Lane { area: 10, glaze: 999, ridge: 2499, snow: 22_500 }  => some(:loose_snow)
+  Lane { area: 10, glaze: 999, ridge: 2499 }                => some(:refrozen)
+  Lane { area: 10, glaze: 499, packed: 501, ridge: 2499, snow: 22_500 } => some(:loose_snow)
+  Lane { area: 10, glaze: 499, packed: 501, ridge: 2499 }   => some(:packed_ice)
+  Lane { area: 10, glaze: 499, packed: 500, ridge: 2499, snow: 22_500 } => some(:loose_snow)
+  Lane { area: 10, glaze: 499, packed: 500, ridge: 2499 }   => some(:packed_ice)
   Lane { area: 10, glaze: 499, packed: 1 }                  => some(:packed_ice)
   Lane { area: 10, packed: 499, ridge: 2499, snow: 22_500 } => none
   Lane { area: 10, glaze: 499, packed: 501, water: 500, pavement: 10 } => some(:packed_ice)
@@ -32,7 +37,8 @@ test reason {
   Lane { area: 10, water: 500, pavement: 9 }                => some(:weak_brine)
   Lane { area: 10, water: 500, pavement: 10 }               => none
   Lane { area: 10, water: 499, pavement: -50 }              => none
-  Lane { area: 10, water: 500, snow: 24_999, pavement: 9 }  => some(:weak_brine)
+  Lane { area: 10, water: 500, snow: 24_999, pavement: 9 }  => some(:loose_snow)
+  Lane { area: 10, water: 500, snow: 2499, pavement: 9 }    => some(:weak_brine)
   Lane { area: 10, water: 500, snow: 24_999, pavement: 10 } => none
   Lane { area: 10, water: 499, snow: 24_999, pavement: -50 } => none
   Lane { area: 10, water: 500, snow: 25_000, pavement: -50 } => some(:deep_snow)
@@ -40,11 +46,24 @@ test reason {
   Lane { area: 10, water: 500, packed: 1000, pavement: -50 } => some(:packed_ice)
 }
 
+test "loose_snow takes the place of each reason to salt, from 250 g of snow and ridge together" {
+  (lane, usual) = each(
+    (Lane { area: 10, glaze: 500 }, Reason.refrozen),
+    (Lane { area: 10, packed: 500 }, Reason.packed_ice),
+    (Lane { area: 10, water: 500 }, Reason.weak_brine),
+  )
+
+  ridge = each(0, 1250, 2499)
+  expect reason(Lane { ..lane, ridge, snow: 2499 - ridge }) == usual
+  expect reason(Lane { ..lane, ridge, snow: 2500 - ridge }) == :loose_snow
+}
+
 test "too_cold takes the place of each reason to salt, from a degree above the table's end" {
   (lane, milder) = each(
     (Lane { area: 10, glaze: 500 }, Reason.refrozen),
     (Lane { area: 10, packed: 500 }, Reason.packed_ice),
     (Lane { area: 10, water: 500 }, Reason.weak_brine),
+    (Lane { area: 10, water: 500, snow: 2500 }, Reason.loose_snow),
   )
 
   expect reason(Lane { ..lane, pavement: -190 }) == milder
@@ -84,6 +103,8 @@ test reason_in_wait {
   Lane { area: 10, packed: 100, glaze: 250, water: 250, pavement: -1 }  => some(:refrozen)
   Lane { area: 10, glaze: 1000, water: 500, salt: 500, pavement: -190 } => none
   Lane { area: 10, glaze: 1000, water: 500, salt: 500, pavement: -191 } => some(:too_cold)
+  Lane { area: 10, glaze: 1000, water: 500, snow: 2500 }                => none
+  Lane { area: 10, glaze: 1000, water: 499, snow: 2500 }                => some(:loose_snow)
   Lane { area: 10, water: 500, ridge: 2499 }                            => none
   Lane { area: 10, water: 500, ridge: 2500 }                            => some(:ridge)
   Lane { area: 10, water: 500, snow: 24_999 }                           => none
@@ -99,12 +120,14 @@ test "a wait is over 20 minutes after it began, even at either end of the exerci
 
 // Does what a sentence says, as a dispatcher would, with plenty of salt and time for it to work.
 fn Lane.follow(edit self, advice: Str) {
+  if advice.contains("plow it and then") { _ = @scrape() }
+
   if advice.contains("salt it") {
     @salt += 1000 * @area
     for _ in 0..180 { @melt_or_freeze(curve()) }
   }
 
-  if advice.contains("plow") { _ = @scrape() }
+  if advice.ends_with("plow it") or advice.ends_with("then plow") { _ = @scrape() }
 }
 
 test "doing what a warning advises takes its reason away, unless it's too cold for salt" {

@@ -79,6 +79,7 @@ static void clearing_a_junction_returns_a_plain_number(plow_Storm *storm) {
 static void the_reasons_keep_their_codes(plow_Storm *storm) {
   EXPECT(plow_Reason_ridge == 0 && plow_Reason_deep_snow == 1 && plow_Reason_refrozen == 2);
   EXPECT(plow_Reason_packed_ice == 3 && plow_Reason_weak_brine == 4 && plow_Reason_too_cold == 5);
+  EXPECT(plow_Reason_loose_snow == 6);
 
   DO(plow_Storm_set_weather(storm, &left_lane, 1000, -230));
   DO(plow_Storm_set_traffic(storm, &left_lane, 300));
