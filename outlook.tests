@@ -189,6 +189,14 @@ test "an outlook follows a wait that's already running" {
     == outlook_of([lane_spell(only_lane, :weak_brine, 130)], salt: 990_000)
 }
 
+test "traffic on a salted lane doesn't bring its warning back for a minute at a time" {
+  var storm = icy_lanes(cold: -110, length_m: each(250, 249, 8000))
+  storm.set_traffic(only_lane, 150)
+  storm.spread(10)
+  expect storm.outlook(25, []).lane_spells
+    == [lane_spell(only_lane, :refrozen, 110, 112), lane_spell(only_lane, :refrozen, 130)]
+}
+
 fn loading(minute: Int, grams: Int) -> Step {
   Step { minute, kind: Int(StepKind.load_salt), grams }
 }

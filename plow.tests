@@ -657,18 +657,23 @@ test "each reason gives its own advice" {
   expect storm.warnings()[0].reason == reason and storm.advice() == advice
 }
 
-// Returns a storm with a full truck, and one road whose lanes have 1,000 m² each.
-fn exercise(lanes: Size = 1, salt: Int = 1_000_000) -> Storm {
+// Returns a storm with a full truck, and one road. At 250 m, its lanes have 1,000 m² each.
+fn exercise(lanes: Size = 1, salt: Int = 1_000_000, length_m: Int = 250) -> Storm {
   var storm = Storm.new(rock_salt)
-  _ = storm.add_road(250, List.filled(lanes, 400))
+  _ = storm.add_road(length_m, List.filled(lanes, 400))
   storm.load_salt(storm.add_truck(salt), salt)
   storm
 }
 
 // Returns lanes at minute 110 whose meltwater has had 20 minutes to freeze, and a full truck. At
 // -2 °C, half of it has.
-fn icy_lanes(lanes: Size = 1, salt: Int = 1_000_000, cold: Int = -20) -> Storm {
-  var storm = exercise(lanes, salt)
+fn icy_lanes(
+  lanes: Size = 1,
+  salt: Int = 1_000_000,
+  cold: Int = -20,
+  length_m: Int = 250,
+) -> Storm {
+  var storm = exercise(lanes, salt, length_m)
   for (snowfall, pavement, minutes) in [(400, 20, 60), (0, 20, 30), (0, cold, 20)] {
     for lane in 0..lanes {
       storm.set_weather(LaneId { road: 0, lane }, snowfall, pavement)
