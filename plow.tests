@@ -821,6 +821,36 @@ test "a lane that was frozen solid or packed dry is warned of until its salt has
   expect not storm.warnings().is_empty()
 }
 
+// These are where a light dose melts part of the ice, and its brine then stays at freezing point.
+type Frost = Int where -130 <= it <= -20
+type LightDose = Int where 10 <= it <= 20
+type RoadLength = Int where 1 <= it <= 50_000
+
+test "in steady weather, a wet lane that has left the list stays off it until its wait is over" (
+  length_m: RoadLength,
+  cold: Frost,
+  salt_rate: LightDose,
+  traffic: Traffic,
+) {
+  var storm = icy_lanes(salt: 4_000_000, cold: cold, length_m: length_m)
+  storm.set_traffic(only_lane, traffic)
+  storm.spread(salt_rate)
+
+  var has_left = false
+  for _ in 0..20 {
+    lane = storm.lane(only_lane)
+
+    // On a few square meters, one gram of salt is worth 0.2 °C, and rule 8 promises a warning.
+    is_a_gram_short = lane.area_m2 < 20 and lane.pavement <= lane.freezing_point - 2
+    if has_left and lane.water >= 50 * lane.area_m2 and not is_a_gram_short {
+      expect storm.warnings().is_empty()
+    }
+
+    has_left = has_left or storm.warnings().is_empty()
+    storm.advance(1)
+  }
+}
+
 // Returns a lane at minute 60 that was salted, and has since been snowed on until it's nearly deep.
 fn snowed_over_brine() -> Storm {
   var storm = exercise()
