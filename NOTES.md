@@ -1,11 +1,7 @@
 # Notes
 
 ## Open questions
-**Should a wait also hide the warnings that rules 8 and 9 promise?** The ticket for the wait hides every reason to salt, but it doesn't name those rules, and none of its cases meets them. So they stand, and a lane in a wait still says "salt it" while:
-- it has 50 g of ice and less than 50 g of water (rule 9). That's any lane that was frozen solid or packed dry, until the salt has melted 50 g. With the tests' table of rock salt, that takes a minute or two from -2 to -10 °C, and eight at -19 °C. At -15 °C, 10 g of salt never melts that much.
-- it has 50 g of water and glaze together, and is colder than its brine's freezing point (rule 8). Its salt isn't enough to stop it freezing.
-
-A dispatcher could still send a second truck to such a lane. If either rule should give way, add "unless it's in a wait" to it.
+**Should a wait allow more than a tenth of a degree on a very small lane?** On less than 20 m², such as 4 m of road, one gram of salt can move the freezing point by 0.2 °C. Rule 8 then promises a warning, so under traffic "salt it" can still blink back on in a wait.
 
 ## What must always hold
 1. **No snow is lost.** Every gram that fell on a road is on a lane, on a shoulder, across a junction or counted as runoff.
@@ -15,7 +11,7 @@ A dispatcher could still send a second truck to such a lane. If either rule shou
 5. **No place that needs another pass goes without a warning,** and no clear place gets one.
 6. **A mistyped order doesn't spoil the exercise.** It's refused with a reason, and changes nothing.
 7. **Black ice is never called dry.** A lane with 50 g of water and glaze together on each square meter is never `dry`.
-8. **Snow never hides freezing water.** If such a lane is colder than its brine's freezing point, it has a warning, however much or little snow lies on it.
+8. **Snow never hides freezing water.** If such a lane is colder than its brine's freezing point, it has a warning, however much or little snow lies on it. In a wait, that takes pavement at least 0.2 °C below the freezing point in its report.
 9. **Packed snow is never called dry.** A lane with 50 g of ice on each square meter, or 250 g of snow, ridge and ice together, is never `dry`. With 50 g of ice and less than 50 g of water, it has a warning.
 10. **Salt isn't advised where it can't work.** No warning advises it on pavement that's less than 1 °C above the freezing table's last row, or colder. Cold takes no warning away, and gives a bare lane none.
 11. **Half-melted ice is never called dry.** A lane with 50 g of water and ice together on each square meter is never `dry`.

@@ -137,7 +137,8 @@ A salted lane gets 20 minutes for the salt to work. In that wait it's left off t
 - **It begins at once,** with a pass that spreads at least 10 g on each square meter, whatever the blade does. After a pass at minute 110 it covers 110 to 129. What counts is the salt that left the truck, and lighter passes don't add up.
 - **Another such pass** begins the 20 minutes again. No other pass ends or lengthens the wait, and it's that lane's alone.
 - **A ridge, deep snow and `too_cold`** are warned of, wait or no wait.
-- **Two kinds of lane keep their warning in a wait.** One has 50 g of ice and less than 50 g of water, so a lane that was frozen solid stays on the list until its salt has melted 50 g, which is often a minute or two. The other has 50 g of water and glaze together, and is colder than its brine's freezing point. A warning's `last_pass` shows that a truck has just been there.
+- **Two kinds of lane keep their warning in a wait.** One has 50 g of ice and less than 50 g of water, so a lane that was frozen solid stays on the list until its salt has melted 50 g, which is often a minute or two. The other has 50 g of water and glaze together, and its pavement is at least 0.2 °C below the `freezing_point` in its report, so its salt isn't enough. A warning's `last_pass` shows that a truck has just been there.
+- **A lane that's right at a threshold can still go on and off the list,** in a wait or outside one. The 0.2 °C only stops rounding from doing that to the freezing point in a wait, and on a lane of less than 20 m² it may not be enough.
 - **An outlook** follows a wait that's already running, and those that its plan begins.
 
 [NOTES.md](NOTES.md) has all the rates and thresholds.
@@ -178,7 +179,7 @@ The proofs are about the Stet source. They stop at the C interface, and don't co
 - The lanes that are warned of are exactly those that are due a pass by the rules in NOTES.md. Each is listed once, in order, with its own reason and last pass.
 - These lanes always have a warning, even in a wait:
   - One with 2,500 g of loose snow and ridge together. Its reason is `ridge` or `deep_snow`.
-  - One with 50 g of water and glaze together that's colder than its brine's freezing point, however much snow lies on it.
+  - One with 50 g of water and glaze together that's at least 0.2 °C below the freezing point in its report, however much snow lies on it.
   - One with 50 g of ice and less than 50 g of water.
 - Outside a wait, so does every `glazed` or `packed` lane, and every lane with 50 g of water that's less than 1 °C above its freezing point.
 - A lane with no snow, ice or water never has a warning.
@@ -203,6 +204,7 @@ out/plow.h lists two claims as "not proved": that the freezing table never chang
 ## What's only tested
 - How much melts, freezes, dissolves, drains, packs and scatters in a minute, and where on the road it ends up. That includes which lane the snow falls on, and what traffic drags out of a junction. src/road.tests compares random roads with a slow, plain reading of the rates in NOTES.md.
 - That a wait changes no weight as time passes. Random orders are compared with a twin exercise, which gets the same salt in passes too light to begin one.
+- That in steady weather from -2 to -13 °C, traffic doesn't bring a wet lane of 20 m² or more back onto the list in its wait.
 - That drainage and traffic work at the same rates on a short bridge as on a long road, and that a map which is drawn the other way round gives the mirror image.
 - Which `plow_Problem` a refused call gives, other than `outlook`, which is proved to pass on the same one. The limits that the problems' sentences give are checked, but the wording of only a few problems is.
 - That `plow_Reason_describe` gives each reason's own advice, and that following it takes the reason away, unless that's `too_cold`.

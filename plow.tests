@@ -803,6 +803,22 @@ test "a lane that's still freezing is warned of in a wait, which runs on" {
   expect storm.warnings() == [warning_of(:weak_brine, 110)]
 }
 
+test "a lane whose salt never melts 50 g is warned of all through its wait" {
+  var storm = icy_lanes(cold: -140)
+  storm.spread(10)
+  storm.expect_until(136, [warning_of(:refrozen, 110)])
+}
+
+test "falling snow brings a warning back in a wait, once the lane is 0.2 °C below freezing" {
+  var storm = icy_lanes(cold: -50)
+  storm.set_weather(only_lane, 1000, -50)
+  storm.spread(20)
+  storm.expect_until(112, [warning_of(:refrozen, 110)])
+  storm.expect_until(121, [])
+  expect storm.warnings() == [warning_of(:weak_brine, 110)]
+  expect storm.lane(only_lane).freezing_point == -48
+}
+
 test "a lane that was frozen solid or packed dry is warned of until its salt has melted 50 g" {
   var plowed = driven_lane(1000, 130)
   _ = plowed.plow(only_lane, :right)
@@ -1124,7 +1140,7 @@ fn Storm.trickle(edit self, lane: LaneId, blade: Blade, salt_rate: Int) {
 // Whether a wait hides this warning by the rules in NOTES.md, going by the lane's report alone.
 fn can_wait(reason: Reason, lane: LaneReport) -> Bool {
   least = 50 * lane.area_m2
-  if lane.water + lane.glaze >= least and lane.pavement < lane.freezing_point { return false }
+  if lane.water + lane.glaze >= least and lane.pavement <= lane.freezing_point - 2 { return false }
   if lane.packed + lane.glaze >= least and lane.water < least { return false }
   reason is :refrozen | :packed_ice | :weak_brine | :loose_snow
 }

@@ -22,6 +22,11 @@ export const safe_margin = 10
 export const wait_from = 10
 export const wait_minutes = 20
 
+// How far below its brine's freezing point a lane in a wait has to be to count as freezing, in
+// tenths of a degree. Brine that's melting ice stays right at that point, and rounding to whole
+// grams can move it by a tenth.
+export const wait_margin = 2
+
 // Why a lane is due a pass. If several of the first five fit, it's the first. Plowing comes before
 // salting, since salt is wasted on deep snow. So under `snowy_from` of loose snow and ridge
 // together, `loose_snow` takes the place of `refrozen`, `packed_ice` and `weak_brine`. Where salt
@@ -44,13 +49,18 @@ export fn Reason.describe(self) -> Str { @advice }
 pub spec fn due_reason(lane: Lane, curve: Curve, now: Int) -> Reason? {
   usual = usual_reason(lane, curve)
   is_for_salt = usual is some(:refrozen | :packed_ice | :weak_brine | :loose_snow)
-  is_promised = (lane.water + lane.glaze >= 50 * lane.area and lane.is_freezing(curve))
+  is_promised = (lane.water + lane.glaze >= 50 * lane.area and is_well_below_freezing(lane, curve))
     or lane.water < 50 * lane.area <= lane.packed + lane.glaze
   if is_for_salt and is_in_wait(lane, now) and not is_promised { none } else { usual }
 }
 
 spec fn is_in_wait(lane: Lane, now: Int) -> Bool {
   lane.wait_began is some(began) and now < began + 20
+}
+
+// Whether the pavement is at least 0.2 °C below the freezing point in the lane's report.
+spec fn is_well_below_freezing(lane: Lane, curve: Curve) -> Bool {
+  curve.is_colder(lane.pavement + 1, lane.salt, lane.water)
 }
 
 // The reason that a lane would have if there were no waits.
@@ -124,9 +134,10 @@ pub fn reason_for_pass(lane: Lane, curve: Curve, now: Minutes) -> Reason? {
   // Even in a wait, 50 g of ice on a lane that isn't wet has a warning.
   claim if lane.water < 50 * lane.area <= lane.packed + lane.glaze { result is not none }
 
-  // Whatever lies on top of it, and wait or no wait, water is never refreezing without a warning.
+  // Whatever lies on top of it, water is never refreezing without a warning, except in a wait and
+  // by just a tenth of a degree.
   claim if lane.water + lane.glaze >= 50 * lane.area and lane.is_freezing(curve) {
-    result is not none
+    result is not none or (is_left_to_wait and not is_well_below_freezing(lane, curve))
   }
 
   // Outside a wait the warning comes a degree early, and no other brine is called weak.
@@ -166,7 +177,8 @@ pub fn reason_for_pass(lane: Lane, curve: Curve, now: Minutes) -> Reason? {
 fn cannot_wait(lane: Lane, curve: Curve) -> Bool {
   least = wet_from * lane.area
   if not lane.has_brine() and lane.packed + lane.glaze >= least { return true }
-  lane.water + lane.glaze >= least and lane.pavement < curve.freezing_point(lane.salt, lane.water)
+  lane.water + lane.glaze >= least
+    and curve.freezing_point(lane.salt, lane.water) - lane.pavement >= wait_margin
 }
 
 // Returns why a lane needs salt, whether or not salt would work there.

@@ -89,7 +89,8 @@ test "with a table of plain water alone, salt isn't advised below 1 °C" {
 
 fn reason_in_wait(lane: Lane) -> Reason? { reason(Lane { ..lane, wait_began: 0 }) }
 
-// Each pair of rows is the two sides of an edge. A tenth of salt in the brine freezes at -10.0 °C.
+// Rows next to each other are the two sides of an edge. A tenth of salt in the brine freezes
+// at -10.0 °C.
 test reason_in_wait {
   Lane { area: 10, glaze: 1000, water: 500 }                            => none
   Lane { area: 10, glaze: 1000, water: 499 }                            => some(:refrozen)
@@ -98,9 +99,12 @@ test reason_in_wait {
   Lane { area: 10, glaze: 250, packed: 249, water: 100 }                => none
   Lane { area: 10, glaze: 250, packed: 250, water: 100 }                => some(:packed_ice)
   Lane { area: 10, water: 900, salt: 100, pavement: -100 }              => none
-  Lane { area: 10, water: 900, salt: 100, pavement: -101 }              => some(:weak_brine)
+  Lane { area: 10, water: 900, salt: 100, pavement: -101 }              => none
+  Lane { area: 10, water: 900, salt: 100, pavement: -102 }              => some(:weak_brine)
   Lane { area: 10, packed: 100, glaze: 249, water: 250, pavement: -1 }  => none
-  Lane { area: 10, packed: 100, glaze: 250, water: 250, pavement: -1 }  => some(:refrozen)
+  Lane { area: 10, packed: 100, glaze: 250, water: 250, pavement: -1 }  => none
+  Lane { area: 10, packed: 100, glaze: 249, water: 250, pavement: -2 }  => none
+  Lane { area: 10, packed: 100, glaze: 250, water: 250, pavement: -2 }  => some(:refrozen)
   Lane { area: 10, glaze: 1000, water: 500, salt: 500, pavement: -190 } => none
   Lane { area: 10, glaze: 1000, water: 500, salt: 500, pavement: -191 } => some(:too_cold)
   Lane { area: 10, glaze: 1000, water: 500, snow: 2500 }                => none

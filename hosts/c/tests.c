@@ -99,7 +99,7 @@ static size_t count_warnings(const plow_Storm *storm) {
 }
 
 static void a_salted_lane_waits(plow_Storm *storm) {
-  EXPECT(plow_wait_from == 10 && plow_wait_minutes == 20);
+  EXPECT(plow_wait_from == 10 && plow_wait_minutes == 20 && plow_wait_margin == 2);
   int64_t truck = OK(Int, plow_Storm_add_truck(storm, 10000));
   DO(plow_Storm_load_salt(storm, truck, 10000));
   DO(plow_Storm_set_weather(storm, &left_lane, 400, 20));
