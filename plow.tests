@@ -119,6 +119,24 @@ test "a raised blade moves nothing" {
   expect storm.lane(left_lane).snow == 1_000_000
 }
 
+test "a side that's given as a blade plows to that side, and a blade that's left out is raised" {
+  (blade, left_bank, right_bank) =
+    each((right_side, 0, 1_000_000), (left_side, 1_000_000, 0), (0, 0, 0))
+  var storm = exercise()
+  storm.let_fall(only_lane, 1000, -50)
+  _ = storm.make_pass(Pass { truck: 0, lane: only_lane, blade, salt_rate: 0 })
+  expect (storm.road(0).left_bank, storm.road(0).right_bank) == (left_bank, right_bank)
+}
+
+test "a blade that's given as a side puts a junction on that side, and a raised one is refused" {
+  var storm = exercise()
+  storm.let_fall(only_lane, 1000, -50)
+  street = storm.add_junction(0, Int(Blade.left), 10)
+  _ = storm.plow(only_lane, :left)
+  expect street.side == left_side and storm.junction(street).ridge == 40_000
+  expect storm.add_junction(0, Int(Blade.raised), 10) fails :bad_side
+}
+
 test "a junction gets the snow that's thrown across its mouth, until it's cleared" {
   var storm = snowy_lanes()
   street = storm.add_junction(0, right_side, 10)
