@@ -69,6 +69,14 @@ export fn Blade.from_code(code: Int) -> Blade? {
   Blade.all.get(code)
 }
 
+// C can't tell a side's code from a blade's, so left and right have to mean the same in both. A
+// field that's left out is 0, which is a raised blade and no side.
+claim every code: Int {
+  Side.from_code(code)?.name == Blade.from_code(code)?.name or code == 0
+}
+
+claim Side.from_code(0) is none and Blade.from_code(0) == :raised
+
 // One trip down the whole length of a lane. The salt goes down behind the blade.
 pub data Pass {
   truck: Int,
