@@ -21,6 +21,7 @@
 15. **A ridge, deep snow and `too_cold` are warned of, wait or no wait.**
 16. **A lane that isn't in a wait has just the warning that it would have if there were no waits.**
 17. **Snow is plowed before it's salted.** With 250 g of loose snow and ridge on each square meter of a lane, advice to salt always says to plow first.
+18. **No order is carried out on the opposite side from the one that it names,** whether that's written as a side or as a blade.
 
 ## Other rules
 Weights here are per square meter of lane unless they say otherwise. "Ice" is packed ice and glaze together.

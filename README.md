@@ -14,6 +14,8 @@ It's for the storm itself, and not the thaw that follows. Banks and junction rid
 
 [hosts/c/console.c](hosts/c/console.c) is a small console to start from, which prints the outlook for its night and then plays it. out/plow.h describes every call.
 
+**Consoles must be rebuilt** against the new plow.h, since the codes of sides have changed. Their names haven't, but a console that wrote or saved them as numbers has to convert those.
+
 ## Call it
 
 ```c
@@ -64,7 +66,8 @@ It prints `Lane 1: a ridge lies in the lane, so plow it`.
 | Try a plan first | `outlook` |
 
 - **Units** are whole numbers: grams, minutes and tenths of a degree Celsius. Snowfall is in grams per square meter per hour, where 1,000 is about a centimeter.
-- **Left and right** are the map's, whichever way a truck drives. Lanes are numbered from the left, and each road has a shoulder on both sides.
+- **Left and right** are the map's, whichever way a truck drives. Lanes are numbered from the left, and each road has a shoulder on both sides. `plow_Side_left` and `plow_Side_right` have the same codes as `plow_Blade_left` and `plow_Blade_right`, so either will do for the other.
+- **A field that's left out** is 0. A blade is then raised, and a side is refused as `bad_side`, as is one that's given as `plow_Blade_raised`.
 - **A bad number, `blade` or `side` is refused** with a `plow_Problem`, which `plow_Problem_describe` puts in words. Give the two `describe` calls only codes that the library returned, since any other aborts the process. So does running out of memory.
 - **Free** the storm, the two kinds of list and each outlook with their `plow_drop_…` functions. Don't use a storm from another thread while a call changes it.
 
@@ -166,6 +169,7 @@ The proofs are about the Stet source. They stop at the C interface, and don't co
 **Orders**
 - A call succeeds just when what it names exists and its numbers and codes are within the limits. A load must also fit its truck, a junction must fit along its side of the road, and a table must follow the rule in NOTES.md.
 - A refused call changes nothing.
+- Left and right have the same codes as sides and as blades. A blade of 0 is raised, and a side of 0 is refused.
 - No order can overflow a number, index out of range or otherwise crash the library.
 - Adding a road, a junction or a truck adds a bare one of the given size, returns its number, and changes nothing else.
 - `load_salt` and the three setters change just what they name. `clear_junction` just moves that junction's ridge to the bank.

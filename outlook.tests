@@ -253,6 +253,16 @@ test "a plan is refused at its first step that's out of place, or else its first
   expect storm.truck(0).salt == 30_000 and storm.clock() == 0
 }
 
+test "a step that reads a side is refused if that's left out" {
+  kind = Int(each(StepKind.set_junction_traffic, StepKind.clear_junction))
+  var storm = snow_by_street(1)
+  _ = storm.add_junction(0, left_side, 10)
+  expect storm.outlook(0, [Step { minute: 0, kind }]) fails Refusal {
+    problem: :bad_side,
+    step: some(0),
+  }
+}
+
 test "a step can't be in the past, and can be in the span's last minute" {
   var storm = exercise()
   storm.advance(100)
@@ -279,7 +289,7 @@ fn random_county(edit rng: random.Rng) -> Storm {
   for road in 0..2 {
     _ = storm.add_road(37, [310, 365])
     storm.load_salt(storm.add_truck(20_000), 5000)
-    for side in [0, 1, 0, 1] { _ = storm.add_junction(road, side, 3) }
+    for side in [1, 2, 1, 2] { _ = storm.add_junction(road, side, 3) }
     for lane in 0..2 {
       storm.set_weather(LaneId { road, lane }, rng.below(9000), 20 - rng.below(60))
     }
@@ -306,7 +316,7 @@ fn random_step(edit rng: random.Rng, now: Int, span: Int) -> Step {
     lane: LaneId { road: mostly_within(edit rng, 0, 1), lane: mostly_within(edit rng, 0, 1) },
     junction: JunctionId {
       road: mostly_within(edit rng, 0, 1),
-      side: mostly_within(edit rng, 0, 1),
+      side: mostly_within(edit rng, 1, 2),
       junction: mostly_within(edit rng, 0, 1),
     },
     truck: mostly_within(edit rng, 0, 1),

@@ -15,7 +15,7 @@ import ./src/road {
   mild_lanes_never_froze, minutes_add_up, only_lane_changed, only_shoulder_changed,
   refroze_only_once_cold, refroze_only_where_cold, refroze_wherever_cold,
 }
-import ./src/shoulder { Junction, Shoulder, Side }
+import ./src/shoulder { Junction, LeftOrRight, Shoulder, Side }
 import ./src/spells { Spell, SpellLog }
 import ./src/truck { Truck }
 import ./src/units {
@@ -643,7 +643,7 @@ export fn Storm.blocked_junctions(self) -> List<JunctionId> {
   blocked
 }
 
-fn Storm.blocked_beside(self, road: Size, side: Side) -> List<JunctionId> {
+fn Storm.blocked_beside(self, road: Size, side: LeftOrRight) -> List<JunctionId> {
   proved require road < @roads.size
   claim every id: JunctionId {
     result.has(id) == (id.road == road and id.side == Int(side) and @has_blocked(id))
@@ -738,8 +738,8 @@ spec fn Storm.shoulder_at(self, road: Int, side: Int) -> Shoulder {
 }
 
 // What a good code stands for. These write out the header's constants, and don't call `from_code`.
-spec fn coded_side(code: Int) -> Side {
-  if code == 0 { :left } else { :right }
+spec fn coded_side(code: Int) -> LeftOrRight {
+  if code == 1 { :left } else { :right }
 }
 
 spec fn coded_blade(code: Int) -> Blade {
@@ -751,7 +751,7 @@ spec fn Storm.has_lane(self, id: LaneId) -> Bool {
 }
 
 spec fn Storm.has_shoulder(self, road: Int, side: Int) -> Bool {
-  0 <= road < @roads.size and 0 <= side <= 1
+  0 <= road < @roads.size and 1 <= side <= 2
 }
 
 spec fn Storm.has_junction(self, id: JunctionId) -> Bool {
@@ -767,7 +767,7 @@ fn Storm.check_lane(self, id: LaneId) fails Problem {
 }
 
 // Returns the side that the junction is on.
-fn Storm.check_junction(self, id: JunctionId) -> Side fails Problem {
+fn Storm.check_junction(self, id: JunctionId) -> LeftOrRight fails Problem {
   claim succeeds == @has_junction(id)
   claim if succeeds { result == coded_side(id.side) }
 

@@ -10,6 +10,7 @@ const left_lane = LaneId { road: 0, lane: 0 }
 const right_lane = LaneId { road: 0, lane: 1 }
 const left_side = Int(Side.left)
 const right_side = Int(Side.right)
+const both_sides = [Side.left, Side.right]
 
 // Returns a storm with an empty truck, and one road of two lanes. Each lane has 1,000 m², so a
 // kilogram is 1 g/m².
@@ -70,7 +71,7 @@ test "there's no report on a place or a truck that doesn't exist" {
   expect storm.truck(wrong) fails :unknown_truck
   expect storm.lane(LaneId { road: 0, lane: 2 * wrong }) fails :unknown_lane
   expect storm.junction(JunctionId { ..street, road: wrong }) fails :unknown_road
-  expect storm.junction(JunctionId { ..street, side: 2 * wrong }) fails :bad_side
+  expect storm.junction(JunctionId { ..street, side: each(-2, 0, 3) }) fails :bad_side
   expect storm.junction(JunctionId { ..street, junction: wrong }) fails :unknown_junction
 }
 
@@ -979,7 +980,7 @@ type Order =
   | traffic(Which, Traffic)
   | pass(Which, Blade, Dose)
   | load(Load)
-  | clear(Side)
+  | clear(LeftOrRight)
   | wait(Pause)
 
 const hopper = 10_000
@@ -989,7 +990,7 @@ fn busy_road() -> Storm {
   var storm = Storm.new(rock_salt)
   _ = storm.add_road(37, [310, 365, 290])
   _ = storm.add_truck(hopper)
-  for side in Side.all {
+  for side in both_sides {
     storm.set_junction_traffic(storm.add_junction(0, Int(side), 7), 90)
   }
 
@@ -1042,7 +1043,7 @@ test "the reports account for all the snow that was forecast and salt that was l
 
     road = storm.road(0)
     on_lanes = lanes.sum(lane => lane.snow + lane.ridge + lane.packed + lane.glaze + lane.water)
-    ridges = Side.all.sum(
+    ridges = both_sides.sum(
       side => storm.junction(JunctionId { road: 0, side: Int(side), junction: 0 }).ridge
     )
     expect on_lanes + ridges + road.left_bank + road.right_bank + road.runoff
@@ -1103,11 +1104,11 @@ test "one long step is the same as many short ones" (orders: List<Order>) {
 }
 
 // Returns a storm on three lanes, with a busy junction on one side.
-fn lopsided_road(widths: [Int], side: Side) -> Storm {
+fn lopsided_road(widths: [Int], side: LeftOrRight) -> Storm {
   var storm = Storm.new(rock_salt)
   _ = storm.add_road(37, widths)
   storm.load_salt(storm.add_truck(hopper), hopper)
-  for other in Side.all {
+  for other in both_sides {
     _ = storm.add_junction(0, Int(other), if other == side { 7 } else { 2 })
   }
 
@@ -1128,8 +1129,7 @@ fn Order.mirrored(self) -> Order {
     :pass(lane, :raised, dose) => :pass(2 - lane, :raised, dose)
     :pass(lane, :left, dose) => :pass(2 - lane, :right, dose)
     :pass(lane, :right, dose) => :pass(2 - lane, :left, dose)
-    :clear(:left) => :clear(:right)
-    :clear(:right) => :clear(:left)
+    :clear(side) => :clear(if side == :left { :right } else { :left })
     :load(_) | :wait(_) => self
   }
 }

@@ -2,7 +2,7 @@
 
 import ./brine { Curve }
 import ./lane { Lane, Remainders, max_fall }
-import ./shoulder { Junction, Shoulder, Side }
+import ./shoulder { Junction, LeftOrRight, Shoulder }
 import ./units {
   Grams, Meters, Minutes, Snowfall, Temperature, Traffic, WidthCm, max_grams, max_lanes,
 }
@@ -41,7 +41,7 @@ spec fn Road.held_at(self, place: Int) -> Int {
 
 // Whether `moved` grams went from the lane `at` to the next place on `side`, leaving no loose snow
 // behind, while every other place kept what it had.
-pub spec fn is_plowed(before: Road, after: Road, at: Int, side: Side, moved: Int) -> Bool {
+pub spec fn is_plowed(before: Road, after: Road, at: Int, side: LeftOrRight, moved: Int) -> Bool {
   next = if side == :left { at - 1 } else { at + 1 }
   0 <= at < after.lanes.size
     and after.lanes.size == before.lanes.size
@@ -142,7 +142,7 @@ pub spec fn only_lane_changed(before: Road, after: Road, at: Int, lane: Lane) ->
 pub spec fn only_shoulder_changed(
   before: Road,
   after: Road,
-  side: Side,
+  side: LeftOrRight,
   bank: Int,
   junctions: [Junction],
 ) -> Bool {
@@ -170,17 +170,18 @@ pub fn Road.new(length: Meters, widths: [WidthCm]) -> Road {
   Road { lanes, left: Shoulder(length), right: Shoulder(length) }
 }
 
-pub fn Road.shoulder(self, side: Side) -> read Shoulder {
+pub fn Road.shoulder(self, side: LeftOrRight) -> read Shoulder {
   claim identical(result, match side {
     :left => @left
     :right => @right
+    :left_out => never
   })
 
   if side == :left { @left } else { @right }
 }
 
 // Returns false, and adds nothing, if that side has no room for it.
-pub fn Road.add_junction(edit self, side: Side, width: Meters) -> Bool {
+pub fn Road.add_junction(edit self, side: LeftOrRight, width: Meters) -> Bool {
   claim result or identical(self, old self)
 
   if side == :left { @left.add_junction(width) } else { @right.add_junction(width) }
@@ -199,14 +200,14 @@ pub fn Road.set_traffic(edit self, at: Size, traffic: Traffic) {
   @lanes[at].traffic = traffic
 }
 
-pub fn Road.set_junction_traffic(edit self, side: Side, at: Size, traffic: Traffic) {
+pub fn Road.set_junction_traffic(edit self, side: LeftOrRight, at: Size, traffic: Traffic) {
   proved require at < @shoulder(side).junctions.size
 
   if side == :left { @left.set_traffic(at, traffic) } else { @right.set_traffic(at, traffic) }
 }
 
 // Pushes a lane's snow to one side, and returns its weight. On a lane, it lands as a ridge.
-pub fn Road.plow(edit self, at: Size, side: Side) -> Grams {
+pub fn Road.plow(edit self, at: Size, side: LeftOrRight) -> Grams {
   proved require at < @lanes.size
   claim is_plowed(old self, self, at, side, result)
 
@@ -216,6 +217,7 @@ pub fn Road.plow(edit self, at: Size, side: Side) -> Grams {
     :left => @lanes[at - 1].ridge += moved
     :right if at == @lanes.size - 1 => @right.receive(moved)
     :right => @lanes[at + 1].ridge += moved
+    :left_out => never
   }
 
   moved
@@ -241,7 +243,7 @@ pub fn Road.begin_wait(edit self, at: Size, minute: Minutes) {
   @lanes[at].wait_began = minute
 }
 
-pub fn Road.clear_junction(edit self, side: Side, at: Size) -> Grams {
+pub fn Road.clear_junction(edit self, side: LeftOrRight, at: Size) -> Grams {
   proved require at < @shoulder(side).junctions.size
 
   if side == :left { @left.clear_junction(at) } else { @right.clear_junction(at) }

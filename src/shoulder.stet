@@ -5,14 +5,18 @@ import ./units { Grams, Meters, Remainder, Traffic, flow, max_grams, share }
 // The millionths of a junction's ridge that each vehicle drags into the road.
 const dragging = 1000
 
-// A side of a road, as the console's map has it, whichever way a truck is driving.
-pub type Side = left | right
+// A side of a road, as the console's map has it, whichever way a truck is driving. Left and
+// right have a blade's codes. `left_out` is the 0 of a field that C leaves out, and is refused.
+pub type Side = left_out | left | right
+pub type LeftOrRight = Side where it != :left_out
 
 // Returns the side that has this code, if there is one. Exporting it also gives C the constants.
 export fn Side.from_code(code: Int) -> Side? {
-  claim every side: Side { (result == side) == (code == Int(side)) }
+  claim every side: Side {
+    (result == side) == (code == Int(side) and side != :left_out)
+  }
 
-  Side.all.get(code)
+  if code == Int(Side.left_out) { none } else { Side.all.get(code) }
 }
 
 // The mouth of a side road or a driveway.

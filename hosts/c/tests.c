@@ -154,6 +154,26 @@ static void a_mistyped_blade_or_side_is_refused(plow_Storm *storm) {
   EXPECT(OK(LaneReport, plow_Storm_lane(storm, &left_lane)).snow == 1500000);
 }
 
+static void sides_and_blades_agree_on_left_and_right(plow_Storm *storm) {
+  EXPECT((int)plow_Side_left == (int)plow_Blade_left && (int)plow_Side_right == (int)plow_Blade_right);
+  EXPECT(plow_Side_from_code(plow_Side_right).value == plow_Side_right && !plow_Side_from_code(0).is_some);
+  EXPECT(OK(JunctionId, plow_Storm_add_junction(storm, 0, plow_Blade_left, 10)).side == plow_Side_left);
+  EXPECT(OK(JunctionId, plow_Storm_add_junction(storm, 0, plow_Blade_right, 10)).side == plow_Side_right);
+  snow_piles_up(storm);
+
+  plow_Pass pass = {.truck = OK(Int, plow_Storm_add_truck(storm, 0)), .lane = left_lane};
+  EXPECT(OK(PassReport, plow_Storm_make_pass(storm, &pass)).snow_moved == 0);
+  pass.blade = plow_Side_right;
+  OK(PassReport, plow_Storm_make_pass(storm, &pass));
+  EXPECT(OK(LaneReport, plow_Storm_lane(storm, &right_lane)).ridge == 1500000);
+
+  plow_JunctionId no_side = {.road = 0, .junction = 0};
+  REFUSED(JunctionId, plow_Storm_add_junction(storm, 0, plow_Blade_raised, 10), bad_side);
+  REFUSED(Nothing, plow_Storm_set_junction_traffic(storm, &no_side, 20), bad_side);
+  REFUSED(JunctionReport, plow_Storm_junction(storm, &no_side), bad_side);
+  REFUSED(Int, plow_Storm_clear_junction(storm, &no_side), bad_side);
+}
+
 static void an_outlook_comes_back_as_lists(plow_Storm *storm) {
   plow_JunctionId street = OK(JunctionId, plow_Storm_add_junction(storm, 0, plow_Side_right, 10));
   OK(Int, plow_Storm_add_truck(storm, 0));
@@ -230,6 +250,7 @@ int main(void) {
       a_salted_lane_waits,
       mistakes_are_refused_and_the_exercise_goes_on,
       a_mistyped_blade_or_side_is_refused,
+      sides_and_blades_agree_on_left_and_right,
       an_outlook_comes_back_as_lists,
       a_refused_outlook_names_the_step_at_fault,
   };
