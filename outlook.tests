@@ -253,6 +253,17 @@ test "a plan is refused at its first step that's out of place, or else its first
   expect storm.truck(0).salt == 30_000 and storm.clock() == 0
 }
 
+test "a planned pass whose kind is left out is refused, and doesn't stop the snow" {
+  var storm = steady_snow(1)
+  storm.advance(60)
+  pass = plowing(60, only_lane)
+  expect storm.outlook(360, [pass]) == outlook_of([lane_spell(only_lane, :deep_snow, 210)])
+  expect storm.outlook(360, [Step { ..pass, kind: 0 }]) fails Refusal {
+    problem: :bad_step_kind,
+    step: some(0),
+  }
+}
+
 test "a step that reads a side is refused if that's left out" {
   kind = Int(each(StepKind.set_junction_traffic, StepKind.clear_junction))
   var storm = snow_by_street(1)
