@@ -94,6 +94,11 @@ export fn Storm.outlook(self, span: Int, plan: [Step]) -> Outlook fails Refusal 
   claim if @rehearse(span, plan) fails refusal { fails refusal }
   claim if @rehearse(span, plan) succeeds { succeeds }
 
+  // No outlook rests on a step whose kind was left out, which C gives as 0.
+  claim if succeeds {
+    every step in plan { step.kind != 0 }
+  }
+
   // It ends with the shortfalls and the salt that the console would have.
   claim if succeeds {
     last = @rehearse(span, plan)
