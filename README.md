@@ -14,7 +14,7 @@ It's for the storm itself, and not the thaw that follows. Banks and junction rid
 
 [hosts/c/console.c](hosts/c/console.c) is a small console to start from, which prints the outlook for its night and then plays it. out/plow.h describes every call.
 
-**Consoles must be rebuilt** against the new plow.h, since the codes of sides have changed. Their names haven't, but a console that wrote or saved them as numbers has to convert those.
+**Consoles must be rebuilt** against the new plow.h, since the codes of sides and of steps' kinds have changed. Their names haven't, but a console that wrote or saved them as numbers has to convert those.
 
 ## Call it
 
@@ -67,7 +67,7 @@ It prints `Lane 1: a ridge lies in the lane, so plow it`.
 
 - **Units** are whole numbers: grams, minutes and tenths of a degree Celsius. Snowfall is in grams per square meter per hour, where 1,000 is about a centimeter.
 - **Left and right** are the map's, whichever way a truck drives. Lanes are numbered from the left, and each road has a shoulder on both sides. `plow_Side_left` and `plow_Side_right` have the same codes as `plow_Blade_left` and `plow_Blade_right`, so either will do for the other.
-- **A field that's left out** is 0. A blade is then raised, and a side is refused as `bad_side`, as is one that's given as `plow_Blade_raised`.
+- **A field that's left out** is 0. A blade is then raised, and a side is refused as `bad_side`, as is one that's given as `plow_Blade_raised`. A step with no `kind` is refused as `bad_step_kind`.
 - **A bad number, `blade` or `side` is refused** with a `plow_Problem`, which `plow_Problem_describe` puts in words. Give the two `describe` calls only codes that the library returned, since any other aborts the process. So does running out of memory.
 - **Free** the storm, the two kinds of list and each outlook with their `plow_drop_…` functions. Don't use a storm from another thread while a call changes it.
 
@@ -200,7 +200,7 @@ The proofs are about the Stet source. They stop at the C interface, and don't co
 **Outlooks**
 - An outlook comes true. A console that makes just the plan's calls at their minutes gets exactly its warnings and blocked junctions in each minute, its shortfalls in order, and its salt left.
 - Each spell is a whole run of minutes within the span. They're listed by first minute, and then as warnings or blocked junctions are.
-- An outlook is refused just when its span is bad, a step has a bad minute or kind, or that console would have a call refused. It gives the first of those, with the right step and problem.
+- An outlook is refused just when its span is bad, a step has a bad minute or kind, or that console would have a call refused. It gives the first of those, with the right step and problem. A kind of 0, which is one that's left out, is bad.
 - Asking for one changes nothing, even if it's refused. The compiler only lets the call read the exercise.
 
 out/plow.h lists two claims as "not proved": that the freezing table never changes, and that only `advance` changes glaze. The header is mistaken. Both are proved, as `stet prove --list-claims` shows.

@@ -2,8 +2,10 @@
 
 part of plow
 
-// Which call a step of a plan stands for.
+// Which call a step of a plan stands for. `left_out` is the 0 of a field that C leaves out, and is
+// refused.
 pub type StepKind =
+  | left_out
   | set_weather
   | set_traffic
   | set_junction_traffic
@@ -13,9 +15,11 @@ pub type StepKind =
 
 // Returns the kind that has this code, if there is one. Exporting it also gives C the constants.
 export fn StepKind.from_code(code: Int) -> StepKind? {
-  claim every kind: StepKind { (result == kind) == (code == Int(kind)) }
+  claim every kind: StepKind {
+    (result == kind) == (code == Int(kind) and kind != :left_out)
+  }
 
-  StepKind.all.get(code)
+  if code == Int(StepKind.left_out) { none } else { StepKind.all.get(code) }
 }
 
 // One step of a plan. It works as the call of its kind does, and reads just these fields:
@@ -250,6 +254,7 @@ fn Storm.carry_out(edit self, step: Step) -> Int fails Problem {
 
   kind = StepKind.from_code(step.kind) else fail :bad_step_kind
   match kind {
+    :left_out => never
     :set_weather => @set_weather(step.lane, step.snowfall, step.pavement)
     :set_traffic => @set_traffic(step.lane, step.vehicles_per_hour)
     :set_junction_traffic => @set_junction_traffic(step.junction, step.vehicles_per_hour)

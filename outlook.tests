@@ -240,7 +240,7 @@ test "a plan is refused at its first step that's out of place, or else its first
   late = Step { ..stray, minute: each(61, -1, Int.min_value(), Int.max_value()) }
   expect storm.outlook(60, plan + [late]) fails Refusal { problem: :bad_step_minute, step: some(5) }
 
-  odd = Step { ..stray, kind: each(6, -1, 256) }
+  odd = Step { ..stray, kind: each(0, 7, -1, 256) }
   expect storm.outlook(60, plan + [odd]) fails Refusal { problem: :bad_step_kind, step: some(5) }
   expect storm.outlook(60, [odd, late]) fails Refusal { problem: :bad_step_kind, step: some(0) }
   expect storm.outlook(60, [late, odd]) fails Refusal { problem: :bad_step_minute, step: some(0) }
@@ -323,7 +323,7 @@ fn mostly_within(edit rng: random.Rng, low: Int, high: Int) -> Int {
 fn random_step(edit rng: random.Rng, now: Int, span: Int) -> Step {
   Step {
     minute: mostly_within(edit rng, now, now + span),
-    kind: if rng.below(3) == 0 { 4 } else { mostly_within(edit rng, 0, 5) },
+    kind: if rng.below(3) == 0 { 5 } else { mostly_within(edit rng, 1, 6) },
     lane: LaneId { road: mostly_within(edit rng, 0, 1), lane: mostly_within(edit rng, 0, 1) },
     junction: JunctionId {
       road: mostly_within(edit rng, 0, 1),
@@ -342,12 +342,12 @@ fn random_step(edit rng: random.Rng, now: Int, span: Int) -> Step {
 
 // Makes a step's call as a console would, and returns the grams short.
 fn Storm.give_order(edit self, step: Step) -> Int fails Problem {
-  if step.kind == 0 { @set_weather(step.lane, step.snowfall, step.pavement) }
-  if step.kind == 1 { @set_traffic(step.lane, step.vehicles_per_hour) }
-  if step.kind == 2 { @set_junction_traffic(step.junction, step.vehicles_per_hour) }
-  if step.kind == 3 { @load_salt(step.truck, step.grams) }
-  if step.kind == 5 { _ = @clear_junction(step.junction) }
-  if step.kind != 4 { return 0 }
+  if step.kind == 1 { @set_weather(step.lane, step.snowfall, step.pavement) }
+  if step.kind == 2 { @set_traffic(step.lane, step.vehicles_per_hour) }
+  if step.kind == 3 { @set_junction_traffic(step.junction, step.vehicles_per_hour) }
+  if step.kind == 4 { @load_salt(step.truck, step.grams) }
+  if step.kind == 6 { _ = @clear_junction(step.junction) }
+  if step.kind != 5 { return 0 }
 
   pass = Pass { truck: step.truck, lane: step.lane, blade: step.blade, salt_rate: step.salt_rate }
   @make_pass(pass).salt_short
@@ -375,7 +375,7 @@ fn Storm.live_through(edit self, span: Int, plan: [Step]) -> Outlook fails Refus
       fail Refusal { problem: :bad_step_minute, step: at }
     }
 
-    if step.kind < 0 or step.kind > 5 { fail Refusal { problem: :bad_step_kind, step: at } }
+    if step.kind < 1 or step.kind > 6 { fail Refusal { problem: :bad_step_kind, step: at } }
   }
 
   var warned = List<List<(LaneId, Reason)>>(), blocked = List<List<JunctionId>>()

@@ -17,7 +17,7 @@ spec fn Storm.rehearse(self, span: Int, plan: [Step]) -> Rehearsal fails Refusal
 }
 
 spec fn first_malformed(plan: [Step], now: Int, span: Int) -> Refusal? {
-  at = try plan.find_where(step => not (now <= step.minute <= now + span and 0 <= step.kind <= 5))
+  at = try plan.find_where(step => not (now <= step.minute <= now + span and 1 <= step.kind <= 6))
   is_on_time = now <= plan[at].minute <= now + span
   Refusal { problem: if is_on_time { :bad_step_kind } else { :bad_step_minute }, step: at }
 }
@@ -61,15 +61,15 @@ spec fn Rehearsal.after_steps(self, plan: [Step], numbers: [Int]) -> Rehearsal f
 fn Storm.ordered(self, step: Step) -> (Storm, Int) fails Problem {
   var next = copy self, short = 0
   match step.kind {
-    0 => next.set_weather(step.lane, step.snowfall, step.pavement)
-    1 => next.set_traffic(step.lane, step.vehicles_per_hour)
-    2 => next.set_junction_traffic(step.junction, step.vehicles_per_hour)
-    3 => next.load_salt(step.truck, step.grams)
-    4 => {
+    1 => next.set_weather(step.lane, step.snowfall, step.pavement)
+    2 => next.set_traffic(step.lane, step.vehicles_per_hour)
+    3 => next.set_junction_traffic(step.junction, step.vehicles_per_hour)
+    4 => next.load_salt(step.truck, step.grams)
+    5 => {
       Step { truck, lane, blade, salt_rate, .. } = step
       short = next.make_pass(Pass { truck, lane, blade, salt_rate }).salt_short
     }
-    5 => _ = next.clear_junction(step.junction)
+    6 => _ = next.clear_junction(step.junction)
     else => fail :bad_step_kind
   }
 

@@ -220,6 +220,7 @@ static void a_refused_outlook_names_the_step_at_fault(plow_Storm *storm) {
     plow_Problem problem;
   } mistakes[] = {
       {{.minute = INT64_MIN}, plow_Problem_bad_step_minute},
+      {{.lane = right_lane, .blade = plow_Blade_right}, plow_Problem_bad_step_kind},
       {{.kind = 256}, plow_Problem_bad_step_kind},
       {{.minute = 30, .kind = plow_StepKind_clear_junction, .junction = {.side = 257}}, plow_Problem_bad_side},
   };
