@@ -35,6 +35,10 @@ test "a table must start at pure water, and get stronger and no warmer" {
   expect curve_of([(0, 0), (50, -1001)]) fails :bad_temperature
 }
 
+test "a table in Fahrenheit is refused" {
+  expect curve_of([(0, 320), (233, -60)]) fails :bad_freezing_table
+}
+
 test "the liquid limit is the last gram before the brine freezes" (salt: u32, degrees: u8) {
   curve = rock_salt()
   temperature = -Int(degrees)
