@@ -503,6 +503,11 @@ export fn Storm.lane(self, id: LaneId) -> LaneReport fails Problem {
     }
   }
 
+  // Whatever table was supplied, nothing freezes above +1.0 °C, and plain water does below -1.0.
+  claim if succeeds {
+    result.freezing_point <= 10 and if result.salt == 0 { result.freezing_point >= -10 }
+  }
+
   // Water that would make a lane wet never passes for dry, however much of it is ice.
   claim if succeeds and result.water + result.glaze + result.packed >= 50 * result.area_m2 {
     result.surface != :dry
