@@ -39,7 +39,7 @@ Weights here are per square meter of lane unless they say otherwise. "Ice" is pa
 - Banks and junction ridges get no snowfall.
 
 **Salt and water**
-- The freezing table must start at plain water and never turn warmer. Brine that's stronger than its last row, and dry salt, freeze as that row does.
+- The freezing table must start at plain water, from -1.0 to +1.0 °C inclusive, and never turn warmer. Brine that's stronger than its last row, and dry salt, freeze as that row does.
 - Each minute, a lane melts or freezes, then catches snow, then drains, and then carries traffic. Snow that traffic throws lands once every lane has had its turn, so neither side is favored.
 - 3 g melts or freezes in a minute for each degree between the pavement and the freezing point, until the two meet. Glaze melts first, then packed ice, loose snow and ridges. Salt stays in the water that's left.
 - A `wet` lane dissolves up to 10 g of falling snow a minute, even when that makes its brine weak enough to freeze.

@@ -65,7 +65,7 @@ It prints `Lane 1: a ridge lies in the lane, so plow it`.
 | See the result | `lane`, `junction`, `truck`, `road`, `warnings`, `blocked_junctions` |
 | Try a plan first | `outlook` |
 
-- **Units** are whole numbers: grams, minutes and tenths of a degree Celsius. Snowfall is in grams per square meter per hour, where 1,000 is about a centimeter.
+- **Units** are whole numbers: grams, minutes and tenths of a degree Celsius. Snowfall is in grams per square meter per hour, where 1,000 is about a centimeter. A freezing table is refused unless its first row is from -1.0 to +1.0 °C, which catches one in Fahrenheit.
 - **Left and right** are the map's, whichever way a truck drives. Lanes are numbered from the left, and each road has a shoulder on both sides. `plow_Side_left` and `plow_Side_right` have the same codes as `plow_Blade_left` and `plow_Blade_right`, so either will do for the other.
 - **A field that's left out** is 0. A blade is then raised, and a side is refused as `bad_side`, as is one that's given as `plow_Blade_raised`. A step with no `kind` is refused as `bad_step_kind`.
 - **A bad number, `blade` or `side` is refused** with a `plow_Problem`, which `plow_Problem_describe` puts in words. Give the two `describe` calls only codes that the library returned, since any other aborts the process. So does running out of memory.
@@ -164,7 +164,7 @@ The proofs are about the Stet source. They stop at the C interface, and don't co
 - One long `advance` gives exactly the same exercise as shorter ones that add up to it.
 - Time changes no truck, weather, traffic or last pass.
 - A lane gains glaze only in a minute that it begins colder than its brine's freezing point. If it has water on it then, it does gain some. No call but `advance` changes glaze.
-- Freezing points come from the supplied table, which no call changes. Salt never makes water freeze at a warmer temperature than the table's first row. That row is taken on trust, and needn't be 0 °C.
+- Freezing points come from the supplied table, which no call changes. Salt never makes water freeze at a warmer temperature than the table's first row. That row is from -1.0 to +1.0 °C, so no lane's freezing point is above +1.0 °C, and no unsalted lane's is below -1.0 °C.
 
 **Orders**
 - A call succeeds just when what it names exists and its numbers and codes are within the limits. A load must also fit its truck, a junction must fit along its side of the road, and a table must follow the rule in NOTES.md.

@@ -148,8 +148,8 @@ pub type Storm {
   // This is why no road's totals can overflow.
   claim every road in @roads { road.fallen <= @minute * max_road_fall }
 
-// Begins an exercise. The table of freezing points starts with pure water, and ends at the strength
-// that freezes lowest, which is at most 1,000. Straight lines join its rows.
+// Begins an exercise. The table of freezing points starts with pure water, at -1.0 to +1.0 °C, and
+// ends at the strength that freezes lowest, which is at most 1,000. Straight lines join its rows.
 export fn Storm.new(freezing_points: [FreezingPoint]) -> Storm fails Problem {
   claim succeeds == is_usable_table(freezing_points)
   claim if succeeds { result.curve.is_from(freezing_points) }

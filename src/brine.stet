@@ -9,12 +9,17 @@ pub data FreezingPoint { strength: Int, temperature: Int }
 
 pub const max_strength = 1000
 
+// How far from 0 °C a table may have plain water freeze, in tenths of a degree. One that's further
+// off is probably in Fahrenheit.
+pub const max_water_offset = 10
+
 type Strength = Int where 0 <= it <= max_strength
 data Row { strength: Strength, temperature: Temperature }
 
 // Straight lines join the rows, and brine that's stronger than the last row freezes as that does.
 pub type Curve { rows: List<Row> }
   claim @rows.size > 0 and @rows[0].strength == 0
+  claim -10 <= @rows[0].temperature <= 10
   claim every weak in 0..@rows.size {
     every strong in weak + 1..@rows.size {
       @rows[weak].strength < @rows[strong].strength
@@ -40,12 +45,16 @@ pub fn Curve.new(points: [FreezingPoint]) -> Curve fails Problem {
   }
 
   if rows.is_empty() or rows[0].strength != 0 { fail :bad_freezing_table }
+  if rows[0].temperature.abs() > max_water_offset { fail :bad_freezing_table }
   Curve { rows }
 }
 
-// Whether a table starts at plain water, stays in range, and gets stronger and no warmer.
+// Whether a table starts at plain water within a degree of 0 °C, stays in range, and gets stronger
+// and no warmer.
 pub spec fn is_usable_table(points: [FreezingPoint]) -> Bool {
-  points.size > 0 and points[0].strength == 0 and every at, point in points {
+  if points.is_empty() { return false }
+
+  points[0].strength == 0 and -10 <= points[0].temperature <= 10 and every at, point in points {
     0 <= point.strength <= 1000
       and -1000 <= point.temperature <= 1000
       and if at > 0 {

@@ -39,6 +39,16 @@ test "a table in Fahrenheit is refused" {
   expect curve_of([(0, 320), (233, -60)]) fails :bad_freezing_table
 }
 
+test "a table's first row must be from -1.0 to +1.0 °C" {
+  expect curve_of([(0, each(-10, 10)), (233, -211)]) succeeds
+  expect curve_of([(0, each(-11, 11)), (233, -211)]) fails :bad_freezing_table
+}
+
+test "a temperature that's out of range is refused as that, whatever the first row is" {
+  expect curve_of([(0, 1001), (233, -211)]) fails :bad_temperature
+  expect curve_of([(0, 320), (233, -1001)]) fails :bad_temperature
+}
+
 test "the liquid limit is the last gram before the brine freezes" (salt: u32, degrees: u8) {
   curve = rock_salt()
   temperature = -Int(degrees)

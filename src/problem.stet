@@ -4,7 +4,7 @@ pub table Problem    | message: Str {
   unknown_lane       | "the road has no such lane"
   unknown_junction   | "that side of the road has no such junction"
   unknown_truck      | "there's no such truck"
-  bad_freezing_table | "strengths must rise from 0 to at most 1,000, and never freeze warmer"
+  bad_freezing_table | "the first row must be from -1.0 to +1.0 degrees Celsius, and strengths must rise from 0 to at most 1,000, and never freeze warmer"
   bad_length         | "a road must be 1 to 50,000 m long"
   bad_lane_count     | "a road must have 1 to 32 lanes"
   bad_width          | "a lane must be 100 to 2,000 cm wide"

@@ -1,4 +1,4 @@
-import ./brine { max_strength }
+import ./brine { max_strength, max_water_offset }
 import ./units
 
 // Returns the limits that a call can break to be given this problem.
@@ -26,4 +26,9 @@ fn Problem.limits(self) -> List<Int> {
 test "each problem's sentence gives the limits that the code enforces" {
   problem = each(Problem.all)
   for limit in problem.limits() { expect problem.describe().contains(limit.with_commas()) }
+}
+
+test "a bad table's sentence gives the first row's limits, in degrees" {
+  degrees = (F64(max_water_offset) / 10.0).to_fixed(1)
+  expect Problem.bad_freezing_table.describe().contains("from -{degrees} to +{degrees} degrees")
 }
