@@ -19,8 +19,14 @@ if grep '^static inline plow_[A-Za-z]*OrProblem[^ ]' dist/c/plow.h >&2; then
   exit 1
 fi
 
+fail() {
+  echo "$1" >&2
+  exit 1
+}
+
+# Builds a program, whose source is in hosts/c unless another folder is given.
 compile() {
-  cc -O2 -Wall -Wextra -Werror -iquote dist/c "hosts/c/$1.c" dist/c/plow_rt.c dist/c/libplow.a -pthread -o "dist/$1"
+  cc -O2 -Wall -Wextra -Werror -iquote dist/c "${2:-hosts/c}/$1.c" dist/c/plow_rt.c dist/c/libplow.a -pthread -o "dist/$1"
 }
 
 compile tests
@@ -40,3 +46,24 @@ grep -q 'Farm Road lane 0 is due another pass: meltwater has refrozen' dist/nigh
 grep -q '^04:10 on  *Mill Street would be blocked' dist/night.txt
 grep -q '^07:00 The pass on Farm Road lane 0 would be 244 kg short' dist/night.txt
 grep -q '^10:05 on  *Farm Road lane 0: meltwater has refrozen' dist/night.txt
+
+# Prints the report for one time, from a night's printout.
+report() { sed -n "/^$1 Grams/,/The truck has/p" "dist/$2.txt"; }
+
+# Plays a copy of the console that a sed command has changed, and saves what it prints.
+play_variant() {
+  sed "$2" hosts/c/console.c > "dist/$1.c"
+  if cmp -s hosts/c/console.c "dist/$1.c"; then fail "$2 no longer changes the console"; fi
+  compile "$1" dist
+  "dist/$1" > "dist/$1.txt"
+}
+
+# The weather changes at 06:00 and at 10:00, and those reports come after it.
+report 10:00 night | grep -q '! Highway 9 lane 0 .*close to freezing' || fail "10:00 has no weak brine"
+report 06:00 night | grep -q 'Highway 9 lane 1' || fail "There's no report at 06:00"
+if report 06:00 night | grep '! Highway 9 lane 1' >&2; then fail "That warning is over by 06:00"; fi
+
+# A lane that's too cold for salt isn't due a pass.
+play_variant bitter 's/{0, -140}/{0, -230}/'
+[ "$(report 12:00 bitter | grep -c "! .* it's too cold for salt")" = 3 ] || fail "12:00 isn't too cold on 3 lanes"
+if report 12:00 bitter | grep 'due' >&2; then fail "Those lanes are too cold for a pass"; fi
