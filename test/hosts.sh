@@ -67,3 +67,8 @@ if report 06:00 night | grep '! Highway 9 lane 1' >&2; then fail "That warning i
 play_variant bitter 's/{0, -140}/{0, -230}/'
 [ "$(report 12:00 bitter | grep -c "! .* it's too cold for salt")" = 3 ] || fail "12:00 isn't too cold on 3 lanes"
 if report 12:00 bitter | grep 'due' >&2; then fail "Those lanes are too cold for a pass"; fi
+
+# Every report agrees with the outlook, even with one in each minute, or a pass in the last minute.
+play_variant each_minute 's/% (2 \* HOUR) == 0/% 1 == 0/'
+play_variant last_pass 's/{420, FARM_ROAD/{720, FARM_ROAD/'
+for night in night bitter each_minute last_pass; do awk -f hosts/c/check_night.awk "dist/$night.txt"; done
