@@ -12,7 +12,7 @@ It's for the storm itself, and not the thaw that follows. Banks and junction rid
     cc -O2 -iquote out hosts/c/console.c out/plow_rt.c out/libplow.a -pthread -o out/console
     out/console
 
-[hosts/c/console.c](hosts/c/console.c) is a small console to start from, which prints the outlook for its night and then plays it. out/plow.h describes every call.
+[hosts/c/console.c](hosts/c/console.c) is a small console to start from, which prints the outlook for its night and then plays it. Each report comes after its minute's weather and orders, as the outlook does. out/plow.h describes every call.
 
 **Consoles must be rebuilt** against the new plow.h, since the codes of sides and of steps' kinds have changed. Their names haven't, but a console that wrote or saved them as numbers has to convert those.
 
@@ -180,7 +180,7 @@ The proofs are about the Stet source. They stop at the C interface, and don't co
 - A lane is never called `dry` if it has 50 g of water and ice together, or 250 g of snow, ridge and ice together.
 
 **Warnings**
-- The lanes that are warned of are exactly those that are due a pass by the rules in NOTES.md. Each is listed once, in order, with its own reason and last pass.
+- The lanes that are warned of are exactly those that are due a pass or too cold for salt, by the rules in NOTES.md. Each is listed once, in order, with its own reason and last pass.
 - These lanes always have a warning, even in a wait:
   - One with 2,500 g of loose snow and ridge together. Its reason is `ridge` or `deep_snow`.
   - One with 50 g of water and glaze together that's at least 0.2 °C below the freezing point in its report, however much snow lies on it.
@@ -212,4 +212,5 @@ out/plow.h lists two claims as "not proved": that the freezing table never chang
 - That drainage and traffic work at the same rates on a short bridge as on a long road, and that a map which is drawn the other way round gives the mirror image.
 - Which `plow_Problem` a refused call gives, other than `outlook`, which is proved to pass on the same one. The limits that the problems' sentences give are checked, but the wording of only a few problems is.
 - That `plow_Reason_describe` gives each reason's own advice, and that following it takes the reason away, unless that's `too_cold`.
+- That each of the sample console's reports warns of just what its outlook gave, and calls no `too_cold` lane due a pass.
 - The C interface, and that only its two `describe` calls can abort for a bad argument. test/hosts.sh checks that, and runs the programs in hosts/c. They include a whole county, the largest road for 366 days, and the longest outlook for each. A day's outlook for the county has to take two seconds at most.

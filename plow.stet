@@ -117,7 +117,7 @@ pub data RoadReport {
   salt_lost: Grams,
 }
 
-// A lane that's due a pass.
+// A lane that's due a pass, or that's `too_cold` for one to help.
 pub data Warning {
   lane: LaneId,
   reason: Reason,
@@ -593,9 +593,9 @@ export fn Storm.truck(self, id: Int) -> Truck fails Problem {
   @trucks.get(id) else fail :unknown_truck
 }
 
-// Returns the lanes that are due a pass, by road and then from left to right. A lane that was
-// salted less than `wait_minutes` ago isn't due more salt, unless it's still freezing, or is icy
-// with too little water to be wet.
+// Returns the lanes that are due a pass or too cold for salt, by road and then from left to right.
+// A lane that was salted less than `wait_minutes` ago isn't due more salt, unless it's at least
+// `wait_margin` below its freezing point, or is icy with too little water to be wet.
 export fn Storm.warnings(self) -> List<Warning> {
   claim every id: LaneId { result.any(warning => warning.lane == id) == @is_due(id) }
   claim every warning in result { @is_true(warning) }

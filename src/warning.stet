@@ -27,11 +27,11 @@ export const wait_minutes = 20
 // grams can move it by a tenth.
 export const wait_margin = 2
 
-// Why a lane is due a pass. If several of the first five fit, it's the first. Plowing comes before
-// salting, since salt is wasted on deep snow. So under `snowy_from` of loose snow and ridge
+// Why a lane is warned of. If several of the first five fit, it's the first. Plowing comes before
+// salting, since salt is wasted on deep snow. So with at least `snowy_from` of loose snow and ridge
 // together, `loose_snow` takes the place of `refrozen`, `packed_ice` and `weak_brine`. Where salt
-// can't work, `too_cold` takes the place of all four. Consoles rely on the codes, so a new reason
-// goes at the end.
+// can't work, `too_cold` takes the place of all four, and it alone doesn't call for a pass.
+// Consoles rely on the codes, so a new reason goes at the end.
 pub table Reason | advice: Str {
   ridge          | "a ridge lies in the lane, so plow it"
   deep_snow      | "the snow is deep, so plow it"

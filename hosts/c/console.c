@@ -136,8 +136,14 @@ static void print_warnings(const plow_Storm *storm) {
   for (size_t i = 0; i < warnings.size; i++) {
     plow_Warning warning = warnings.data[i];
     plow_Str advice = plow_Reason_describe(warning.reason);
-    printf("    ! %s lane %d is due %s pass: %.*s\n", roads[warning.lane.road].name, (int)warning.lane.lane,
-           warning.last_pass.is_some ? "another" : "its first", (int)advice.size, advice.data);
+    printf("    ! %s lane %d", roads[warning.lane.road].name, (int)warning.lane.lane);
+
+    // No pass would help a lane that's too cold for salt.
+    if (warning.reason != plow_Reason_too_cold) {
+      printf(" is due %s pass", warning.last_pass.is_some ? "another" : "its first");
+    }
+
+    printf(": %.*s\n", (int)advice.size, advice.data);
   }
 
   plow_drop_WarningList(&warnings);
@@ -229,12 +235,14 @@ int main(void) {
   lay_out_county(&storm);
   print_outlook(&storm);
 
-  for (int64_t minute = 0; minute < (int64_t)COUNT(forecast) * HOUR; minute++) {
-    if (minute % HOUR == 0) set_weather(&storm, minute / HOUR);
+  // A report comes after its minute's weather and orders, since that's when an outlook looks.
+  const int64_t end = COUNT(forecast) * HOUR;
+  for (int64_t minute = 0; minute <= end; minute++) {
+    if (minute > 0) check(plow_Storm_advance(&storm, 1));
+    if (minute < end && minute % HOUR == 0) set_weather(&storm, minute / HOUR);
     carry_out_orders(&storm, minute);
-    check(plow_Storm_advance(&storm, 1));
 
-    if (plow_Storm_clock(&storm) % (2 * HOUR) == 0) {
+    if (minute > 0 && minute % (2 * HOUR) == 0) {
       print_lanes(&storm);
       print_warnings(&storm);
       printf("      The truck has %.0f kg of salt.\n\n", OK(Truck, plow_Storm_truck(&storm, TRUCK)).salt / 1e3);
