@@ -1,31 +1,22 @@
 # Notes
 
-## Open questions
-**Should a wait allow more than a tenth of a degree on a very small lane?** On less than 20 m², such as 4 m of road, one gram of salt can move the freezing point by 0.2 °C. Rule 8 then promises a warning, so under traffic "salt it" can still blink back on in a wait.
+Weights here are per square meter of lane unless they say otherwise. "Ice" is packed ice and glaze together.
 
 ## What must always hold
 1. **No snow is lost.** Every gram that fell on a road is on a lane, on a shoulder, across a junction or counted as runoff.
-2. **A blade moves snow next door.** What it takes off a lane lands on the neighboring lane or shoulder, on the side that was ordered, and nowhere else.
+2. **A blade moves snow next door, on the side that was ordered.** What it takes off a lane lands on the neighboring lane or shoulder, and nowhere else. No order mistakes left for right, whether they're written as sides or as blades.
 3. **An empty truck spreads no salt.** No truck spreads more than it carries, and all the salt on the roads came out of a truck.
 4. **A wet lane refreezes only when it's colder than the supplied freezing point for its brine.**
-5. **No place that needs another pass goes without a warning,** and no clear place gets one.
-6. **A mistyped order doesn't spoil the exercise.** It's refused with a reason, and changes nothing.
-7. **Black ice is never called dry.** A lane with 50 g of water and glaze together on each square meter is never `dry`.
-8. **Snow never hides freezing water.** If such a lane is colder than its brine's freezing point, it has a warning, however much or little snow lies on it. In a wait, that takes pavement at least 0.2 °C below the freezing point in its report.
-9. **Packed snow is never called dry.** A lane with 50 g of ice on each square meter, or 250 g of snow, ridge and ice together, is never `dry`. With 50 g of ice and less than 50 g of water, it has a warning.
-10. **Salt isn't advised where it can't work.** No warning advises it on pavement that's less than 1 °C above the freezing table's last row, or colder. Cold takes no warning away, and gives a bare lane none.
-11. **Half-melted ice is never called dry.** A lane with 50 g of water and ice together on each square meter is never `dry`.
-12. **An outlook comes true.** If the console carries out just the plan's steps at their minutes, the warnings, blocked junctions, shortfalls and salt left are exactly as the outlook said.
-13. **Asking for an outlook changes nothing** in the exercise, even if it's refused.
-14. **A wait changes no weight and no surface.**
-15. **A ridge, deep snow and `too_cold` are warned of, wait or no wait.**
-16. **A lane that isn't in a wait has just the warning that it would have if there were no waits.**
-17. **Snow is plowed before it's salted.** With 250 g of loose snow and ridge on each square meter of a lane, advice to salt always says to plow first.
-18. **No order is carried out on the opposite side from the one that it names,** whether that's written as a side or as a blade.
+5. **A slippery lane is never called dry.** That's one with 50 g of water and ice together, or 250 g of snow, ridge and ice together.
+6. **No place that needs another pass goes without a warning,** and no clear place gets one. However much or little snow lies on them, these lanes always have a warning:
+   - One with 50 g of ice and less than 50 g of water.
+   - One with 50 g of water and glaze together that's colder than its brine's freezing point. In a wait, that takes pavement at least 0.2 °C below the freezing point in its report.
+7. **Salt is only advised where it can work.** No warning advises it on pavement that's less than 1 °C above the freezing table's last row, or colder, though such cold neither adds a warning nor takes one away. With 250 g of loose snow and ridge together, advice to salt always says to plow first.
+8. **A wait only hides advice to salt, on its own lane and while it lasts.** It changes no weight, no surface and no other warning.
+9. **A mistyped order doesn't spoil the exercise.** It's refused with a reason, and changes nothing.
+10. **An outlook comes true, and asking for one changes nothing,** even if it's refused. If the console carries out just the plan's steps at their minutes, the warnings, blocked junctions, shortfalls and salt left are exactly as the outlook said.
 
 ## Other rules
-Weights here are per square meter of lane unless they say otherwise. "Ice" is packed ice and glaze together.
-
 **Roads and trucks**
 - A lane is the same from end to end, so a bridge or a partly plowed stretch should be a road of its own. Its area is rounded down to whole square meters.
 - A road is 1 to 50,000 m long, with 1 to 32 lanes of 1 to 20 m, and an exercise lasts up to 366 days. These and the other limits in src/units.stet keep the totals within 64 bits.
@@ -57,7 +48,7 @@ Weights here are per square meter of lane unless they say otherwise. "Ice" is pa
 - A lane with less than 50 g of water is also `glazed` from 50 g of water and glaze together, `packed` from 50 g of water and ice together, and `snowy` from 250 g of snow, ridge and ice together.
 - A lane gets one warning, the first that fits of a ridge of 250 g, 2,500 g of loose snow and ridge together, a `glazed` surface, a `packed` one, and weak brine. That's 50 g of water that's less than 1 °C above its freezing point, whatever the surface is called.
 - With 250 g of loose snow and ridge together, `loose_snow` takes the place of the last three. Those four are the reasons to salt.
-- On pavement that's less than 1 °C above the table's last row, or colder, `too_cold` takes the place of a reason to salt. Salting such a lane is still allowed.
+- On pavement that's less than 1 °C above the table's last row, or colder, `too_cold` takes the place of a reason to salt.
 - A lane that has had no pass is warned of too, and its warning says that it has had none.
 - A warning's last pass is the last one that lowered a blade or spread some salt.
 - A junction is blocked by 5 kg of ridge for each meter of its width.
@@ -65,7 +56,7 @@ Weights here are per square meter of lane unless they say otherwise. "Ice" is pa
 **The wait after salting**
 - A pass that spreads at least 10 g begins a wait of 20 minutes on its own lane, at once and whatever the blade does. It goes by what left the truck, and lighter passes don't add up.
 - Another such pass begins the 20 minutes again. No other pass ends or lengthens a wait.
-- A lane in a wait doesn't need another pass for a reason to salt, so it isn't warned of one, except where rule 8 or 9 promises a warning. Then it has its usual reason, and the wait runs on.
+- A lane in a wait doesn't need another pass for a reason to salt, so it isn't warned of one, except on the lanes above that always have a warning. Then it has its usual reason, and the wait runs on.
 
 **Outlooks**
 - An outlook spans 0 to 4,320 minutes from now, within the exercise's 366 days. Each step of its plan has a minute from now to the end inclusive, and works as the call of the same name does.

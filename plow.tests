@@ -875,7 +875,7 @@ test "in steady weather, a wet lane that has left the list stays off it until it
   for _ in 0..20 {
     lane = storm.lane(only_lane)
 
-    // On a few square meters, one gram of salt is worth 0.2 °C, and rule 8 promises a warning.
+    // On a few square meters, one gram of salt is worth 0.2 °C, which brings a warning back.
     is_a_gram_short = lane.area_m2 < 20 and lane.pavement <= lane.freezing_point - 2
     if has_left and lane.water >= 50 * lane.area_m2 and not is_a_gram_short {
       expect storm.warnings().is_empty()

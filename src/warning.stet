@@ -172,8 +172,8 @@ pub fn reason_for_pass(lane: Lane, curve: Curve, now: Minutes) -> Reason? {
   if lane.snow + lane.ridge >= snowy_from * lane.area { :loose_snow } else { reason }
 }
 
-// Whether the lane is still freezing, or has ice and too little water to be wet. Rules 8 and 9 in
-// NOTES.md promise such a lane a warning, and a wait doesn't override them.
+// Whether the lane is still freezing, or has ice and too little water to be wet. Such a lane
+// always has a warning, even in a wait.
 fn cannot_wait(lane: Lane, curve: Curve) -> Bool {
   least = wet_from * lane.area
   if not lane.has_brine() and lane.packed + lane.glaze >= least { return true }
