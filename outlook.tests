@@ -35,23 +35,23 @@ fn outlook_of(
 test "an outlook sees deep snow coming, as late as its last minute" {
   storm = steady_snow(1)
   expect storm.outlook(149, []) == outlook_of([])
-  expect storm.outlook(each(150, 180), []) == outlook_of([lane_spell(only_lane, :deep_snow, 150)])
-  expect storm.clock() == 0 and storm.lane(only_lane) is LaneReport { surface: :dry, snow: 0, .. }
+  expect storm.outlook(each(150, 180), []) == outlook_of([lane_spell(left_lane, :deep_snow, 150)])
+  expect storm.clock() == 0 and storm.lane(left_lane) is LaneReport { surface: :dry, snow: 0, .. }
 }
 
 test "spells go by the exercise's clock, and one that's already on begins now" {
   var storm = steady_snow(1)
   storm.advance(100)
-  expect storm.outlook(80, []) == outlook_of([lane_spell(only_lane, :deep_snow, 150)])
+  expect storm.outlook(80, []) == outlook_of([lane_spell(left_lane, :deep_snow, 150)])
 
   storm.advance(60)
-  expect storm.outlook(0, []) == outlook_of([lane_spell(only_lane, :deep_snow, 160)])
+  expect storm.outlook(0, []) == outlook_of([lane_spell(left_lane, :deep_snow, 160)])
 }
 
 test "a junction that's blocked now is open once traffic has worn its ridge down" {
   var storm = snow_by_street(1)
   storm.advance(120)
-  _ = storm.plow(only_lane, :right)
+  _ = storm.plow(left_lane, :right)
   expect storm.outlook(60, []).junction_spells == [street_spell(120)]
 
   // Each minute takes 1% of the 80 kg, and 47 of them leave less than 50 kg.
@@ -81,30 +81,30 @@ fn plowing(minute: Int, lane: LaneId) -> Step {
   Step { minute, kind: Int(StepKind.make_pass), lane, blade: Int(Blade.right) }
 }
 
-fn salting(minute: Int, salt_rate: Int, lane: LaneId = only_lane) -> Step {
+fn salting(minute: Int, salt_rate: Int, lane: LaneId = left_lane) -> Step {
   Step { minute, kind: Int(StepKind.make_pass), lane, blade: Int(Blade.raised), salt_rate }
 }
 
 test "a minute is looked at once its steps are done, even if it's now" {
   var storm = steady_snow(1)
   storm.advance(160)
-  expect storm.outlook(0, [plowing(160, only_lane)]) == outlook_of([])
+  expect storm.outlook(0, [plowing(160, left_lane)]) == outlook_of([])
 }
 
 test "a new reason begins a new spell, and salt in good time heads off the first two" {
   var storm = exercise()
-  storm.let_fall(only_lane, 90, 20)
+  storm.let_fall(left_lane, 90, 20)
   storm.advance(5)
-  forecast = [weather(100, only_lane, 0, -50), weather(200, only_lane, 0, -230)]
+  forecast = [weather(100, left_lane, 0, -50), weather(200, left_lane, 0, -230)]
   expect storm.outlook(180, forecast) == outlook_of([
-    lane_spell(only_lane, :weak_brine, 100, 103),
-    lane_spell(only_lane, :refrozen, 103, 200),
-    lane_spell(only_lane, :too_cold, 200),
+    lane_spell(left_lane, :weak_brine, 100, 103),
+    lane_spell(left_lane, :refrozen, 103, 200),
+    lane_spell(left_lane, :too_cold, 200),
   ])
 
   salted = storm.outlook(180, forecast + [salting(90, 20)])
-  expect salted == outlook_of([lane_spell(only_lane, :too_cold, 200)], salt: 980_000)
-  expect storm.truck(0).salt == 1_000_000 and storm.lane(only_lane).pavement == 20
+  expect salted == outlook_of([lane_spell(left_lane, :too_cold, 200)], salt: 980_000)
+  expect storm.truck(0).salt == 1_000_000 and storm.lane(left_lane).pavement == 20
 }
 
 test "an outlook follows a ridge across the road, in whatever order the steps are listed" {
@@ -147,19 +147,19 @@ test "one minute's steps are carried out in the order listed" {
 test "twice the salt puts off refreezing by half an hour, as it does in the exercise" {
   (salt_rate, weak_at, frozen_at, snowy_at) = each((20, 28, 65, 100), (40, 52, 95, 130))
   var storm = exercise()
-  storm.set_weather(only_lane, 500, -40)
+  storm.set_weather(left_lane, 500, -40)
   traffic = Step { minute: 0, kind: Int(StepKind.set_traffic), vehicles_per_hour: 300 }
   spells = [
-    lane_spell(only_lane, :weak_brine, weak_at, frozen_at),
-    lane_spell(only_lane, :refrozen, frozen_at, snowy_at),
-    lane_spell(only_lane, :loose_snow, snowy_at),
+    lane_spell(left_lane, :weak_brine, weak_at, frozen_at),
+    lane_spell(left_lane, :refrozen, frozen_at, snowy_at),
+    lane_spell(left_lane, :loose_snow, snowy_at),
   ]
 
   expect storm.outlook(240, [traffic, salting(0, salt_rate)])
     == outlook_of(spells, salt: 1_000_000 - 1000 * salt_rate)
 
-  storm.set_traffic(only_lane, 300)
-  _ = storm.make_pass(Pass { truck: 0, lane: only_lane, blade: Int(Blade.raised), salt_rate })
+  storm.set_traffic(left_lane, 300)
+  _ = storm.make_pass(Pass { truck: 0, lane: left_lane, blade: Int(Blade.raised), salt_rate })
   for minute in 0..=240 {
     if minute < weak_at {
       expect storm.warnings().is_empty()
@@ -176,7 +176,7 @@ test "twice the salt puts off refreezing by half an hour, as it does in the exer
 
 test "an outlook follows the wait that a pass in its plan begins, and begins none itself" {
   storm = icy_lanes()
-  spells = [lane_spell(only_lane, :refrozen, 110, 115), lane_spell(only_lane, :weak_brine, 135)]
+  spells = [lane_spell(left_lane, :refrozen, 110, 115), lane_spell(left_lane, :weak_brine, 135)]
   expect storm.outlook(60, [salting(115, 10)]) == outlook_of(spells, salt: 990_000)
   expect storm == icy_lanes()
 }
@@ -186,27 +186,19 @@ test "an outlook follows a wait that's already running" {
   storm.spread(10)
   storm.advance(10)
   expect storm.outlook(30, [])
-    == outlook_of([lane_spell(only_lane, :weak_brine, 130)], salt: 990_000)
+    == outlook_of([lane_spell(left_lane, :weak_brine, 130)], salt: 990_000)
 }
 
 test "traffic on a salted lane doesn't bring its warning back for a minute at a time" {
   var storm = icy_lanes(cold: -110, length_m: each(250, 249, 8000))
-  storm.set_traffic(only_lane, 150)
+  storm.set_traffic(left_lane, 150)
   storm.spread(10)
   expect storm.outlook(25, []).lane_spells
-    == [lane_spell(only_lane, :refrozen, 110, 112), lane_spell(only_lane, :refrozen, 130)]
+    == [lane_spell(left_lane, :refrozen, 110, 112), lane_spell(left_lane, :refrozen, 130)]
 }
 
 fn loading(minute: Int, grams: Int) -> Step {
   Step { minute, kind: Int(StepKind.load_salt), grams }
-}
-
-// Returns a storm whose truck has 30 kg of salt, and room for 20 kg more.
-fn small_truck() -> Storm {
-  var storm = Storm.new(rock_salt)
-  _ = storm.add_road(250, [400])
-  storm.load_salt(storm.add_truck(50_000), 30_000)
-  storm
 }
 
 // Returns three passes and two loads, which are out of order.
@@ -215,14 +207,14 @@ fn salt_run(reload_at: Int) -> List<Step> {
 }
 
 test "shortfalls are listed in the order that the passes are made" {
-  expect small_truck().outlook(60, salt_run(reload_at: 30)) == Outlook {
+  expect exercise(salt: 30_000, room: 20_000).outlook(60, salt_run(reload_at: 30)) == Outlook {
     ..outlook_of([], salt: 7000),
     shortfalls: [Shortfall { step: 2, grams: 10_000 }, Shortfall { step: 0, grams: 10_000 }],
   }
 }
 
 test "each truck has its own salt left, and one that has just enough isn't short" {
-  var storm = small_truck()
+  var storm = exercise(salt: 30_000, room: 20_000)
   storm.load_salt(storm.add_truck(9000), 9000)
   _ = storm.add_truck(0)
   outlook = storm.outlook(0, [salting(0, 30), Step { ..salting(0, 4), truck: 1 }])
@@ -230,7 +222,7 @@ test "each truck has its own salt left, and one that has just enough isn't short
 }
 
 test "a plan is refused at its first step that's out of place, or else its first that would fail" {
-  storm = small_truck()
+  storm = exercise(salt: 30_000, room: 20_000)
   plan = salt_run(reload_at: 15)
   expect storm.outlook(60, plan) fails Refusal { problem: :overloaded, step: some(3) }
 
@@ -256,8 +248,8 @@ test "a plan is refused at its first step that's out of place, or else its first
 test "a planned pass whose kind is left out is refused, and doesn't stop the snow" {
   var storm = steady_snow(1)
   storm.advance(60)
-  pass = plowing(60, only_lane)
-  expect storm.outlook(360, [pass]) == outlook_of([lane_spell(only_lane, :deep_snow, 210)])
+  pass = plowing(60, left_lane)
+  expect storm.outlook(360, [pass]) == outlook_of([lane_spell(left_lane, :deep_snow, 210)])
   expect storm.outlook(360, [Step { ..pass, kind: 0 }]) fails Refusal {
     problem: :bad_step_kind,
     step: some(0),

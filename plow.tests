@@ -6,23 +6,31 @@ const rock_salt: [FreezingPoint; 5] = [
   FreezingPoint { strength: 233, temperature: -211 },
 ]
 
+// On a road of one lane, that one is `left_lane`.
 const left_lane = LaneId { road: 0, lane: 0 }
 const right_lane = LaneId { road: 0, lane: 1 }
 const left_side = Int(Side.left)
 const right_side = Int(Side.right)
 const both_sides = [Side.left, Side.right]
 
-// Returns a storm with an empty truck, and one road of two lanes. Each lane has 1,000 m², so a
-// kilogram is 1 g/m².
-fn two_lanes() -> Storm {
-  var storm = Storm.new(rock_salt)
-  _ = storm.add_road(250, [400, 400])
-  _ = storm.add_truck(100_000)
+// Returns an exercise with one road, and one truck that has `salt` on board and `room` for more.
+// A lane of the usual size has 1,000 m², so a kilogram on it is 1 g/m².
+fn exercise(
+  lanes: Size = 1,
+  length_m: Int = 250,
+  width_cm: Int = 400,
+  salt: Int = 1_000_000,
+  room: Int = 0,
+  table: [FreezingPoint] = rock_salt,
+) -> Storm {
+  var storm = Storm.new(table)
+  _ = storm.add_road(length_m, List.filled(lanes, width_cm))
+  storm.load_salt(storm.add_truck(salt + room), salt)
   storm
 }
 
 test "snow piles up on each lane at its own rate" {
-  var storm = two_lanes()
+  var storm = exercise(2)
   storm.set_weather(left_lane, 1000, -50)
   storm.set_weather(right_lane, 600, -50)
   storm.advance(90)
@@ -32,8 +40,7 @@ test "snow piles up on each lane at its own rate" {
 }
 
 test "a flurry of less than a gram a minute still adds up" {
-  var storm = Storm.new(rock_salt)
-  _ = storm.add_road(1, [100])
+  var storm = exercise(length_m: 1, width_cm: 100)
   storm.set_weather(left_lane, 7, -50)
   storm.advance(120)
   expect storm.lane(left_lane).snow == 14
@@ -56,7 +63,7 @@ test "trucks are numbered from 0, and one that makes no sense takes no number" {
 }
 
 test "weather that makes no sense is refused" {
-  var storm = two_lanes()
+  var storm = exercise(2)
   expect storm.set_weather(LaneId { road: each(-1, 1), lane: 0 }, 0, 0) fails :unknown_road
   expect storm.set_weather(LaneId { road: 0, lane: each(-1, 2) }, 0, 0) fails :unknown_lane
   expect storm.set_weather(left_lane, each(-1, 60_001), 0) fails :bad_snowfall
@@ -64,7 +71,7 @@ test "weather that makes no sense is refused" {
 }
 
 test "there's no report on a place or a truck that doesn't exist" {
-  var storm = two_lanes()
+  var storm = exercise(2)
   street = storm.add_junction(0, left_side, 10)
   wrong = each(-1, 1)
   expect storm.road(wrong) fails :unknown_road
@@ -83,8 +90,8 @@ test "the clock only goes forward, for up to 366 days" {
 }
 
 // Returns two cold lanes with 1,000 kg of snow on each, and no more falling.
-fn snowy_lanes() -> Storm {
-  var storm = two_lanes()
+fn snowy_lanes(salt: Int = 1_000_000) -> Storm {
+  var storm = exercise(2, salt: salt)
   for lane in [left_lane, right_lane] { storm.set_weather(lane, 1000, -50) }
   storm.advance(60)
   for lane in [left_lane, right_lane] { storm.set_weather(lane, 0, -50) }
@@ -124,16 +131,16 @@ test "a side that's given as a blade plows to that side, and a blade that's left
   (blade, left_bank, right_bank) =
     each((right_side, 0, 1_000_000), (left_side, 1_000_000, 0), (0, 0, 0))
   var storm = exercise()
-  storm.let_fall(only_lane, 1000, -50)
-  _ = storm.make_pass(Pass { truck: 0, lane: only_lane, blade, salt_rate: 0 })
+  storm.let_fall(left_lane, 1000, -50)
+  _ = storm.make_pass(Pass { truck: 0, lane: left_lane, blade, salt_rate: 0 })
   expect (storm.road(0).left_bank, storm.road(0).right_bank) == (left_bank, right_bank)
 }
 
 test "a blade that's given as a side puts a junction on that side, and a raised one is refused" {
   var storm = exercise()
-  storm.let_fall(only_lane, 1000, -50)
+  storm.let_fall(left_lane, 1000, -50)
   street = storm.add_junction(0, Int(Blade.left), 10)
-  _ = storm.plow(only_lane, :left)
+  _ = storm.plow(left_lane, :left)
   expect street.side == left_side and storm.junction(street).ridge == 40_000
   expect storm.add_junction(0, Int(Blade.raised), 10) fails :bad_side
 }
@@ -157,9 +164,7 @@ test "a junction gets the snow that's thrown across its mouth, until it's cleare
 }
 
 test "snow that won't divide among junctions goes to the bank" {
-  var storm = Storm.new(rock_salt)
-  _ = storm.add_road(3, [100])
-  _ = storm.add_truck(0)
+  var storm = exercise(length_m: 3, width_cm: 100)
   for _ in 0..3 { _ = storm.add_junction(0, left_side, 1) }
   storm.set_weather(left_lane, 100, -50)
   storm.advance(1)
@@ -168,7 +173,7 @@ test "snow that won't divide among junctions goes to the bank" {
 }
 
 test "the junctions on one side must fit along the road" {
-  var storm = two_lanes()
+  var storm = exercise(2)
   _ = storm.add_junction(0, left_side, 200)
   expect storm.add_junction(0, left_side, each(0, 51)) fails :bad_junction
   expect storm.add_junction(1, left_side, 5) fails :unknown_road
@@ -182,7 +187,7 @@ test "the junctions on one side must fit along the road" {
 }
 
 test "a truck spreads what's ordered, then what's left, and then nothing" {
-  var storm = two_lanes()
+  var storm = exercise(2, salt: 0, room: 100_000)
   storm.load_salt(0, 50_000)
   pass = Pass { truck: 0, lane: left_lane, blade: Int(Blade.raised), salt_rate: 30 }
   expect storm.make_pass(pass) is PassReport { salt_spread: 30_000, salt_short: 0, .. }
@@ -193,14 +198,14 @@ test "a truck spreads what's ordered, then what's left, and then nothing" {
 }
 
 test "an empty truck still plows" {
-  var storm = snowy_lanes()
+  var storm = snowy_lanes(salt: 0)
   report =
     storm.make_pass(Pass { truck: 0, lane: left_lane, blade: Int(Blade.left), salt_rate: 30 })
   expect report == PassReport { snow_moved: 1_000_000, salt_spread: 0, salt_short: 30_000 }
 }
 
 test "a truck can be filled to the brim, and no further" {
-  var storm = two_lanes()
+  var storm = exercise(2, salt: 0, room: 100_000)
   storm.load_salt(0, 60_000)
   expect storm.load_salt(0, 40_001) fails :overloaded
   expect storm.load_salt(0, -1) fails :bad_weight
@@ -210,7 +215,7 @@ test "a truck can be filled to the brim, and no further" {
 }
 
 test "salt that would overflow the totals is refused" {
-  var storm = two_lanes()
+  var storm = exercise(2, salt: 0, room: 100_000)
   huge = storm.add_truck(100_000_000_000_000_000)
   storm.load_salt(huge, 100_000_000_000_000_000)
   expect storm.load_salt(0, 1) fails :too_much_salt
@@ -225,15 +230,9 @@ test "a pass with a mistake in it doesn't plow" {
   expect storm.lane(left_lane).snow == 1_000_000
 }
 
-// Spreads salt with the blade up.
-fn Storm.salt(edit self, lane: LaneId, salt_rate: Int) {
-  @load_salt(0, salt_rate * @lane(lane).area_m2)
-  _ = @make_pass(Pass { truck: 0, lane, blade: Int(Blade.raised), salt_rate })
-}
-
 test "steady snow dilutes a salted lane until it refreezes, with no change of temperature" {
-  var storm = two_lanes()
-  storm.salt(left_lane, 20)
+  var storm = exercise(2)
+  storm.spread(20)
   storm.set_weather(left_lane, 400, -40)
   storm.advance(30)
   expect storm.lane(left_lane) is LaneReport { surface: :wet, glaze: 0, .. }
@@ -246,7 +245,7 @@ test "steady snow dilutes a salted lane until it refreezes, with no change of te
   storm.advance(120)
   expect storm.lane(left_lane).surface == :glazed
 
-  storm.salt(left_lane, 60)
+  storm.spread(60)
   storm.advance(20)
   expect storm.lane(left_lane).glaze == 0
 }
@@ -285,7 +284,7 @@ test "traffic throws a ridge back onto the lane that it came from" {
 test "two lanes with the same slush and traffic stay the same, and so do their banks" {
   var storm = snowy_lanes()
   for lane in [left_lane, right_lane] {
-    storm.salt(lane, 40)
+    storm.spread(40, lane: lane)
     storm.set_traffic(lane, 1800)
   }
 
@@ -296,7 +295,7 @@ test "two lanes with the same slush and traffic stay the same, and so do their b
 
 test "traffic ices an unsalted lane, and helps to clear a salted one" {
   var plain = snowy_lanes(), salted = snowy_lanes()
-  salted.salt(left_lane, 40)
+  salted.spread(40)
   plain.set_traffic(left_lane, 600)
   salted.set_traffic(left_lane, 600)
   plain.advance(120)
@@ -317,7 +316,7 @@ test "cars from a side street drag its ridge into the nearest lane" {
 }
 
 test "traffic that makes no sense is refused" {
-  var storm = two_lanes()
+  var storm = exercise(2)
   street = storm.add_junction(0, left_side, 10)
   expect storm.set_junction_traffic(street, each(-1, 6001)) fails :bad_traffic
   expect storm.set_traffic(left_lane, each(-1, 6001)) fails :bad_traffic
@@ -340,7 +339,7 @@ test "warnings follow a ridge across the road and into a junction" {
 }
 
 test "blocked junctions are listed by road, with the left side's first" {
-  var storm = two_lanes()
+  var storm = exercise(2)
   _ = storm.add_road(250, [400, 400])
   var expected = List<JunctionId>()
   for road in 0..2 {
@@ -364,9 +363,9 @@ test "blocked junctions are listed by road, with the left side's first" {
 }
 
 test "a warning says when the lane was last worked, and driving through doesn't count" {
-  var storm = snowy_lanes()
+  var storm = snowy_lanes(salt: 0)
   _ = storm.plow(left_lane, :left)
-  _ = storm.make_pass(Pass { truck: 0, lane: right_lane, blade: Int(Blade.raised), salt_rate: 20 })
+  storm.spread(20, lane: right_lane)
   for lane in [left_lane, right_lane] { storm.set_weather(lane, 2500, -50) }
   storm.advance(60)
   expect storm.warnings() == [
@@ -375,22 +374,12 @@ test "a warning says when the lane was last worked, and driving through doesn't 
   ]
 }
 
-const only_lane = LaneId { road: 0, lane: 0 }
-
-// Returns a storm with an empty truck, and one road with a single lane of 1,000 m².
-fn one_lane(table: [FreezingPoint] = rock_salt) -> Storm {
-  var storm = Storm.new(table)
-  _ = storm.add_road(250, [400])
-  _ = storm.add_truck(100_000)
-  storm
-}
-
 // Returns one lane at minute 65, on which `grams` of snow have melted on each square meter.
 fn damp_lane(grams: Int, table: [FreezingPoint] = rock_salt) -> Storm {
-  var storm = one_lane(table)
-  storm.set_weather(only_lane, grams, 20)
+  var storm = exercise(table: table)
+  storm.set_weather(left_lane, grams, 20)
   storm.advance(60)
-  storm.set_weather(only_lane, 0, 20)
+  storm.set_weather(left_lane, 0, 20)
   storm.advance(5)
   storm
 }
@@ -398,94 +387,95 @@ fn damp_lane(grams: Int, table: [FreezingPoint] = rock_salt) -> Storm {
 // Returns that lane after a further hour at -5 °C.
 fn frozen_lane(grams: Int) -> Storm {
   var storm = damp_lane(grams)
-  storm.set_weather(only_lane, 0, -50)
+  storm.set_weather(left_lane, 0, -50)
   storm.advance(60)
   storm
 }
 
 fn warning_of(reason: Reason, last_pass: Int? = none) -> Warning {
-  Warning { lane: only_lane, reason, last_pass }
+  Warning { lane: left_lane, reason, last_pass }
 }
 
 test "a thin film of water is warned of all the way from wet to glazed" {
   var storm = damp_lane(90)
-  expect storm.lane(only_lane) is LaneReport { surface: :wet, water: 90_000, .. }
+  expect storm.lane(left_lane) is LaneReport { surface: :wet, water: 90_000, .. }
   expect storm.warnings().is_empty()
 
-  storm.set_weather(only_lane, 0, -50)
+  storm.set_weather(left_lane, 0, -50)
   storm.advance(1)
-  expect storm.lane(only_lane) is LaneReport { surface: :wet, glaze: 15_000, water: 75_000, .. }
+  expect storm.lane(left_lane) is LaneReport { surface: :wet, glaze: 15_000, water: 75_000, .. }
   expect storm.warnings() == [warning_of(:weak_brine)]
 
   storm.advance(2)
-  expect storm.lane(only_lane) is LaneReport { surface: :glazed, glaze: 45_000, water: 45_000, .. }
+  expect storm.lane(left_lane) is LaneReport { surface: :glazed, glaze: 45_000, water: 45_000, .. }
   expect storm.warnings() == [warning_of(:refrozen)]
 
   storm.advance(57)
-  expect storm.lane(only_lane) is LaneReport { surface: :glazed, glaze: 90_000, water: 0, .. }
+  expect storm.lane(left_lane) is LaneReport { surface: :glazed, glaze: 90_000, water: 0, .. }
   expect storm.warnings() == [warning_of(:refrozen)]
 }
 
 test "the least water that makes a lane wet is enough to glaze it" {
   enough = frozen_lane(50)
-  expect enough.lane(only_lane) is LaneReport { surface: :glazed, glaze: 50_000, .. }
+  expect enough.lane(left_lane) is LaneReport { surface: :glazed, glaze: 50_000, .. }
   expect enough.warnings() == [warning_of(:refrozen)]
 
   too_little = frozen_lane(49)
-  expect too_little.lane(only_lane) is LaneReport { surface: :dry, glaze: 49_000, .. }
+  expect too_little.lane(left_lane) is LaneReport { surface: :dry, glaze: 49_000, .. }
   expect too_little.warnings().is_empty()
 }
 
 test "fresh snow doesn't hide thin glaze" {
   var storm = frozen_lane(90)
-  storm.set_weather(only_lane, 300, -50)
+  storm.set_weather(left_lane, 300, -50)
   storm.advance(60)
-  expect storm.lane(only_lane) is LaneReport { surface: :glazed, snow: 300_000, glaze: 90_000, .. }
+  expect storm.lane(left_lane) is LaneReport { surface: :glazed, snow: 300_000, glaze: 90_000, .. }
   expect storm.warnings() == [warning_of(:loose_snow)]
 }
 
 test "a blade leaves thin glaze and its warning, and enough salt clears both" {
   var storm = frozen_lane(90)
-  expect storm.plow(only_lane, :right) == 0
+  expect storm.plow(left_lane, :right) == 0
   expect storm.warnings() == [warning_of(:refrozen, 125)]
 
-  storm.salt(only_lane, 20)
+  storm.spread(20)
   storm.advance(30)
-  expect storm.lane(only_lane) is LaneReport { surface: :wet, glaze: 0, water: 90_000, .. }
+  expect storm.lane(left_lane) is LaneReport { surface: :wet, glaze: 0, water: 90_000, .. }
   expect storm.warnings().is_empty()
 }
 
 test "too little salt leaves a lane glazed, though its brine has stopped freezing" {
   var storm = damp_lane(90)
-  storm.salt(only_lane, 3)
-  storm.set_weather(only_lane, 0, -50)
+  storm.spread(3)
+  storm.set_weather(left_lane, 0, -50)
   storm.advance(120)
-  expect storm.lane(only_lane) is LaneReport { surface: :glazed, glaze: 54_429, water: 35_571, .. }
+  expect storm.lane(left_lane) is LaneReport { surface: :glazed, glaze: 54_429, water: 35_571, .. }
   expect storm.warnings() == [warning_of(:refrozen, 65)]
 }
 
 test "a little snow doesn't hide brine that's close to freezing" {
-  var storm = one_lane()
-  storm.salt(only_lane, 20)
-  storm.set_weather(only_lane, 2000, -20)
+  var storm = exercise()
+  storm.spread(20)
+  storm.set_weather(left_lane, 2000, -20)
   storm.advance(30)
-  expect storm.lane(only_lane)
+  expect storm.lane(left_lane)
     is LaneReport { surface: :snowy, snow: 577_067, water: 340_835, freezing_point: -26, .. }
   expect storm.warnings() == [warning_of(:loose_snow, 0)]
+  expect storm.advice() == "loose snow lies on it, so plow it and then salt it"
 
-  storm.set_weather(only_lane, 2000, -16)
-  expect storm.lane(only_lane).surface == :snowy and storm.warnings().is_empty()
+  storm.set_weather(left_lane, 2000, -16)
+  expect storm.lane(left_lane).surface == :snowy and storm.warnings().is_empty()
 
-  storm.set_weather(only_lane, 2000, each(-17, -100))
-  expect storm.lane(only_lane).surface == :snowy
+  storm.set_weather(left_lane, 2000, each(-17, -100))
+  expect storm.lane(left_lane).surface == :snowy
   expect storm.warnings() == [warning_of(:loose_snow, 0)]
 }
 
 test "a little cold snow with no water under it gets no warning" {
-  var storm = one_lane()
-  storm.set_weather(only_lane, 1000, -50)
+  var storm = exercise()
+  storm.set_weather(left_lane, 1000, -50)
   storm.advance(60)
-  expect storm.lane(only_lane) is LaneReport { surface: :snowy, water: 0, .. }
+  expect storm.lane(left_lane) is LaneReport { surface: :snowy, water: 0, .. }
   expect storm.warnings().is_empty()
 }
 
@@ -498,57 +488,56 @@ fn Storm.let_fall(edit self, lane: LaneId, grams: Int, pavement: Int) {
 
 // Returns one lane at -5 °C, on which `grams` of snow fell and traffic then drove for `minutes`.
 fn driven_lane(grams: Int, minutes: Int) -> Storm {
-  var storm = one_lane()
-  storm.let_fall(only_lane, grams, -50)
-  storm.set_traffic(only_lane, 300)
+  var storm = exercise()
+  storm.let_fall(left_lane, grams, -50)
+  storm.set_traffic(left_lane, 300)
   storm.advance(minutes)
   storm
 }
 
 test "traffic turns a light fall from snowy to packed, and it stays packed" {
   var storm = driven_lane(340, 63)
-  expect storm.lane(only_lane) is LaneReport { surface: :snowy, packed: 49_603, .. }
+  expect storm.lane(left_lane) is LaneReport { surface: :snowy, packed: 49_603, .. }
   expect storm.warnings().is_empty()
 
   storm.advance(1)
-  expect storm.lane(only_lane) is LaneReport { surface: :packed, packed: 50_329, .. }
+  expect storm.lane(left_lane) is LaneReport { surface: :packed, packed: 50_329, .. }
   expect storm.warnings() == [warning_of(:loose_snow)]
 
   storm.advance(66)
-  expect storm.lane(only_lane) is LaneReport { surface: :packed, packed: 94_440, snow: 245_560, .. }
+  expect storm.lane(left_lane) is LaneReport { surface: :packed, packed: 94_440, snow: 245_560, .. }
   expect storm.warnings() == [warning_of(:packed_ice)]
 }
 
 test "a blade leaves thin packed ice and its warning, and enough salt clears both" {
   var storm = driven_lane(340, 130)
-  storm.set_traffic(only_lane, 0)
-  _ = storm.plow(only_lane, :right)
-  expect storm.lane(only_lane) is LaneReport { surface: :packed, packed: 94_440, .. }
+  storm.set_traffic(left_lane, 0)
+  _ = storm.plow(left_lane, :right)
+  expect storm.lane(left_lane) is LaneReport { surface: :packed, packed: 94_440, .. }
   expect storm.warnings() == [warning_of(:packed_ice, 190)]
 
-  storm.salt(only_lane, 20)
+  storm.spread(20)
   storm.advance(30)
-  expect storm.lane(only_lane) is LaneReport { surface: :wet, water: 94_440, .. }
+  expect storm.lane(left_lane) is LaneReport { surface: :wet, water: 94_440, .. }
   expect storm.warnings().is_empty()
 }
 
 test "packed ice that a little salt has half melted is still packed" {
   var storm = driven_lane(340, 130)
-  storm.set_traffic(only_lane, 0)
-  storm.load_salt(0, 4000)
-  _ = storm.make_pass(Pass { truck: 0, lane: only_lane, blade: Int(Blade.right), salt_rate: 4 })
+  storm.set_traffic(left_lane, 0)
+  storm.spread(4, :right)
   storm.advance(30)
-  expect storm.lane(only_lane) is LaneReport { surface: :packed, packed: 47_012, water: 47_428, .. }
+  expect storm.lane(left_lane) is LaneReport { surface: :packed, packed: 47_012, water: 47_428, .. }
   expect storm.warnings() == [warning_of(:packed_ice, 190)]
 }
 
 test "snow that traffic has packed still counts toward a snowy lane" {
   enough = driven_lane(260, 30)
-  expect enough.lane(only_lane) is LaneReport { surface: :snowy, snow: 241_191, packed: 18_809, .. }
+  expect enough.lane(left_lane) is LaneReport { surface: :snowy, snow: 241_191, packed: 18_809, .. }
   expect enough.warnings().is_empty()
 
   too_little = driven_lane(249, 30)
-  expect too_little.lane(only_lane).surface == :dry and too_little.warnings().is_empty()
+  expect too_little.lane(left_lane).surface == :dry and too_little.warnings().is_empty()
 }
 
 // Returns the sentence of the storm's one warning.
@@ -559,41 +548,41 @@ fn Storm.advice(self) -> Text {
 
 // Returns one lane at -23 °C, on which deep snow has fallen under traffic.
 fn bitter_lane() -> Storm {
-  var storm = one_lane()
-  storm.set_traffic(only_lane, 300)
-  storm.let_fall(only_lane, 3000, -230)
+  var storm = exercise()
+  storm.set_traffic(left_lane, 300)
+  storm.let_fall(left_lane, 3000, -230)
   storm
 }
 
 test "a dispatcher isn't told to go on salting a lane where it melts nothing" {
   var storm = bitter_lane()
-  _ = storm.plow(only_lane, :right)
+  _ = storm.plow(left_lane, :right)
   for _ in 0..4 {
-    storm.salt(only_lane, 40)
+    storm.spread(40)
     storm.advance(60)
-    expect storm.lane(only_lane) is LaneReport { packed: 217_899, water: 0, .. }
+    expect storm.lane(left_lane) is LaneReport { packed: 217_899, water: 0, .. }
     expect storm.advice() == "it's too cold for salt, so warn drivers of ice"
   }
 }
 
 test "a lane that freezes in bitter cold is too cold for salt, until it's mild enough" {
   var storm = damp_lane(90)
-  storm.set_weather(only_lane, 0, -230)
-  expect storm.lane(only_lane).surface == :wet and storm.warnings() == [warning_of(:too_cold)]
+  storm.set_weather(left_lane, 0, -230)
+  expect storm.lane(left_lane).surface == :wet and storm.warnings() == [warning_of(:too_cold)]
 
   storm.advance(60)
-  expect storm.lane(only_lane) is LaneReport { surface: :glazed, glaze: 90_000, .. }
+  expect storm.lane(left_lane) is LaneReport { surface: :glazed, glaze: 90_000, .. }
   expect storm.warnings() == [warning_of(:too_cold)]
 
-  storm.salt(only_lane, 40)
+  storm.spread(40)
   storm.advance(60)
-  expect storm.lane(only_lane) is LaneReport { surface: :glazed, glaze: 90_000, salt: 40_000, .. }
+  expect storm.lane(left_lane) is LaneReport { surface: :glazed, glaze: 90_000, salt: 40_000, .. }
   expect storm.warnings() == [warning_of(:too_cold, 125)]
 
-  storm.set_weather(only_lane, 0, -202)
+  storm.set_weather(left_lane, 0, -202)
   expect storm.warnings() == [warning_of(:too_cold, 125)]
 
-  storm.set_weather(only_lane, 0, -201)
+  storm.set_weather(left_lane, 0, -201)
   expect storm.warnings() == [warning_of(:refrozen, 125)]
 }
 
@@ -604,32 +593,32 @@ fn frozen_lane_with_strong_salt() -> Storm {
     FreezingPoint { strength: 300, temperature: -500 },
   ])
 
-  storm.set_weather(only_lane, 0, -230)
+  storm.set_weather(left_lane, 0, -230)
   storm.advance(60)
   storm
 }
 
 test "it's the supplied table that says how cold is too cold" {
   storm = frozen_lane_with_strong_salt()
-  expect storm.lane(only_lane).surface == :glazed and storm.warnings() == [warning_of(:refrozen)]
+  expect storm.lane(left_lane).surface == :glazed and storm.warnings() == [warning_of(:refrozen)]
 }
 
 test "in bitter cold, deep snow is still plowed first, and a bare lane has no warning" {
   var storm = bitter_lane()
-  expect storm.lane(only_lane).surface == :packed and storm.warnings() == [warning_of(:deep_snow)]
+  expect storm.lane(left_lane).surface == :packed and storm.warnings() == [warning_of(:deep_snow)]
 
-  _ = storm.plow(only_lane, :right)
-  expect storm.lane(only_lane) is LaneReport { surface: :packed, packed: 217_899, .. }
+  _ = storm.plow(left_lane, :right)
+  expect storm.lane(left_lane) is LaneReport { surface: :packed, packed: 217_899, .. }
   expect storm.warnings() == [warning_of(:too_cold, 60)]
 
-  var bare = one_lane()
-  bare.let_fall(only_lane, 0, -230)
-  expect bare.lane(only_lane).surface == :dry and bare.warnings().is_empty()
+  var bare = exercise()
+  bare.let_fall(left_lane, 0, -230)
+  expect bare.lane(left_lane).surface == :dry and bare.warnings().is_empty()
 }
 
 // Returns two lanes on which these weights fell, after the left one's was plowed onto the right.
 fn ridge_on_snow(ridge: Int, snow: Int) -> Storm {
-  var storm = two_lanes()
+  var storm = exercise(2)
   storm.set_weather(left_lane, ridge, -50)
   storm.let_fall(right_lane, snow, -50)
   storm.set_weather(left_lane, 0, -50)
@@ -644,15 +633,6 @@ test "a small ridge counts toward deep snow" {
   expect ridge_on_snow(240, 2259).warnings().is_empty()
 }
 
-test "the advice for weak brine on a snowy lane is true of that lane" {
-  var storm = one_lane()
-  storm.salt(only_lane, 20)
-  storm.set_weather(only_lane, 2000, -20)
-  storm.advance(30)
-  expect storm.lane(only_lane).surface == :snowy
-  expect storm.advice() == "loose snow lies on it, so plow it and then salt it"
-}
-
 test "each reason gives its own advice" {
   reason = each(Reason.all)
   (storm, advice) = match reason {
@@ -662,26 +642,18 @@ test "each reason gives its own advice" {
     :packed_ice => (driven_lane(340, 130), "snow is packed to ice, so salt it and then plow")
     :weak_brine => {
       var chilled = damp_lane(90)
-      chilled.set_weather(only_lane, 0, -50)
+      chilled.set_weather(left_lane, 0, -50)
       (chilled, "the water on it is close to freezing, so salt it")
     }
     :loose_snow => (snowed_over_brine(), "loose snow lies on it, so plow it and then salt it")
     :too_cold => {
       var plowed = bitter_lane()
-      _ = plowed.plow(only_lane, :right)
+      _ = plowed.plow(left_lane, :right)
       (plowed, "it's too cold for salt, so warn drivers of ice")
     }
   }
 
   expect storm.warnings()[0].reason == reason and storm.advice() == advice
-}
-
-// Returns a storm with a full truck, and one road. At 250 m, its lanes have 1,000 m² each.
-fn exercise(lanes: Size = 1, salt: Int = 1_000_000, length_m: Int = 250) -> Storm {
-  var storm = Storm.new(rock_salt)
-  _ = storm.add_road(length_m, List.filled(lanes, 400))
-  storm.load_salt(storm.add_truck(salt), salt)
-  storm
 }
 
 // Returns lanes at minute 110 whose meltwater has had 20 minutes to freeze, and a full truck. At
@@ -692,7 +664,7 @@ fn icy_lanes(
   cold: Int = -20,
   length_m: Int = 250,
 ) -> Storm {
-  var storm = exercise(lanes, salt, length_m)
+  var storm = exercise(lanes, length_m, salt: salt)
   for (snowfall, pavement, minutes) in [(400, 20, 60), (0, 20, 30), (0, cold, 20)] {
     for lane in 0..lanes {
       storm.set_weather(LaneId { road: 0, lane }, snowfall, pavement)
@@ -705,7 +677,7 @@ fn icy_lanes(
 }
 
 // Makes a pass with the salt that's on the truck.
-fn Storm.spread(edit self, salt_rate: Int, blade: Blade = :raised, lane: LaneId = only_lane) {
+fn Storm.spread(edit self, salt_rate: Int, blade: Blade = :raised, lane: LaneId = left_lane) {
   _ = @make_pass(Pass { truck: 0, lane, blade: Int(blade), salt_rate })
 }
 
@@ -721,11 +693,11 @@ fn Storm.expect_until(edit self, minute: Int, warnings: [Warning]) {
 test "a salted lane leaves the warnings at once, though it's as icy as before" {
   var storm = icy_lanes()
   expect storm.clock() == 110 and storm.warnings() == [warning_of(:refrozen)]
-  expect storm.lane(only_lane)
+  expect storm.lane(left_lane)
     is LaneReport { surface: :glazed, glaze: 120_000, water: 112_902, .. }
 
   storm.spread(20)
-  expect storm.lane(only_lane)
+  expect storm.lane(left_lane)
     is LaneReport { surface: :glazed, glaze: 120_000, water: 112_902, .. }
   storm.expect_until(171, [])
 }
@@ -765,14 +737,14 @@ test "a truck that's short still begins a wait if 10 g left it" {
 
 test "packed ice waits too, and another 10 g begins the 20 minutes again" {
   var storm = exercise()
-  storm.set_weather(only_lane, 1000, -40)
-  storm.set_traffic(only_lane, 600)
+  storm.set_weather(left_lane, 1000, -40)
+  storm.set_traffic(left_lane, 600)
   storm.advance(120)
-  storm.set_weather(only_lane, 0, -40)
-  storm.set_traffic(only_lane, 0)
+  storm.set_weather(left_lane, 0, -40)
+  storm.set_traffic(left_lane, 0)
   storm.spread(10, :right)
   storm.advance(40)
-  expect storm.lane(only_lane) is LaneReport { packed: 357_421, water: 143_400, .. }
+  expect storm.lane(left_lane) is LaneReport { packed: 357_421, water: 143_400, .. }
   expect storm.warnings() == [warning_of(:packed_ice, 120)]
 
   storm.spread(10)
@@ -805,7 +777,7 @@ test "deep snow and a ridge are warned of in a wait" {
 
 test "a lane that's too cold for salt is warned of in a wait" {
   var storm = icy_lanes()
-  storm.set_weather(only_lane, 0, -230)
+  storm.set_weather(left_lane, 0, -230)
   storm.spread(20)
   storm.expect_until(141, [warning_of(:too_cold, 110)])
 }
@@ -813,11 +785,11 @@ test "a lane that's too cold for salt is warned of in a wait" {
 test "a lane that's still freezing is warned of in a wait, which runs on" {
   var storm = icy_lanes()
   storm.spread(10)
-  storm.set_weather(only_lane, 0, -100)
+  storm.set_weather(left_lane, 0, -100)
   storm.expect_until(112, [warning_of(:refrozen, 110)])
-  expect storm.lane(only_lane).glaze > 120_000
+  expect storm.lane(left_lane).glaze > 120_000
 
-  storm.set_weather(only_lane, 0, -20)
+  storm.set_weather(left_lane, 0, -20)
   storm.expect_until(130, [])
   expect storm.warnings() == [warning_of(:weak_brine, 110)]
 }
@@ -830,17 +802,17 @@ test "a lane whose salt never melts 50 g is warned of all through its wait" {
 
 test "falling snow brings a warning back in a wait, once the lane is 0.2 °C below freezing" {
   var storm = icy_lanes(cold: -50)
-  storm.set_weather(only_lane, 1000, -50)
+  storm.set_weather(left_lane, 1000, -50)
   storm.spread(20)
   storm.expect_until(112, [warning_of(:refrozen, 110)])
   storm.expect_until(121, [])
   expect storm.warnings() == [warning_of(:weak_brine, 110)]
-  expect storm.lane(only_lane).freezing_point == -48
+  expect storm.lane(left_lane).freezing_point == -48
 }
 
 test "a lane that was frozen solid or packed dry is warned of until its salt has melted 50 g" {
   var plowed = driven_lane(1000, 130)
-  _ = plowed.plow(only_lane, :right)
+  _ = plowed.plow(left_lane, :right)
   (icy, reason) = each(
     (frozen_lane(140), Reason.refrozen),
     (driven_lane(1000, 130), Reason.loose_snow),
@@ -849,9 +821,9 @@ test "a lane that was frozen solid or packed dry is warned of until its salt has
 
   var storm = copy icy
   began = storm.clock()
-  storm.salt(only_lane, 10)
+  storm.spread(10)
   storm.expect_until(began + 2, [warning_of(reason, began)])
-  expect storm.lane(only_lane).water >= 50_000
+  expect storm.lane(left_lane).water >= 50_000
   storm.expect_until(began + 20, [])
   expect not storm.warnings().is_empty()
 }
@@ -868,12 +840,12 @@ test "in steady weather, a wet lane that has left the list stays off it until it
   traffic: Traffic,
 ) {
   var storm = icy_lanes(salt: 4_000_000, cold: cold, length_m: length_m)
-  storm.set_traffic(only_lane, traffic)
+  storm.set_traffic(left_lane, traffic)
   storm.spread(salt_rate)
 
   var has_left = false
   for _ in 0..20 {
-    lane = storm.lane(only_lane)
+    lane = storm.lane(left_lane)
 
     // On a few square meters, one gram of salt is worth 0.2 °C, which brings a warning back.
     is_a_gram_short = lane.area_m2 < 20 and lane.pavement <= lane.freezing_point - 2
@@ -890,13 +862,13 @@ test "in steady weather, a wet lane that has left the list stays off it until it
 fn snowed_over_brine() -> Storm {
   var storm = exercise()
   storm.spread(20)
-  storm.let_fall(only_lane, 2400, -50)
+  storm.let_fall(left_lane, 2400, -50)
   storm
 }
 
 test "a lane with loose snow over weak brine is told to plow before it salts" {
   storm = snowed_over_brine()
-  expect storm.lane(only_lane).snow == 2_143_100
+  expect storm.lane(left_lane).snow == 2_143_100
   expect storm.warnings() == [warning_of(:loose_snow, 0)]
   expect storm.advice() == "loose snow lies on it, so plow it and then salt it"
 }
@@ -919,39 +891,31 @@ test "250 g of loose snow on glaze calls for a plow first, unless it's too cold 
   )
 
   var storm = icy_lanes(cold: -50)
-  storm.set_weather(only_lane, snowfall, pavement)
+  storm.set_weather(left_lane, snowfall, pavement)
   storm.advance(1)
-  expect storm.lane(only_lane).snow == snow and storm.lane(only_lane).surface == :glazed
+  expect storm.lane(left_lane).snow == snow and storm.lane(left_lane).surface == :glazed
   expect storm.warnings() == [warning_of(reason)]
-}
-
-// Returns a storm with an empty truck, and one road with a single lane that's 3.5 m wide.
-fn lane_of_length(length_m: Int) -> Storm {
-  var storm = Storm.new(rock_salt)
-  _ = storm.add_road(length_m, [350])
-  _ = storm.add_truck(1_000_000)
-  storm
 }
 
 // A bridge, a block and a stretch of highway.
 const lengths = [20, 200, 2000]
 
 test "a flurry washes the salt off a bridge until it glazes, as on a long road" {
-  var storm = lane_of_length(each(lengths))
-  storm.salt(only_lane, 20)
-  storm.set_weather(only_lane, 60, -5)
+  var storm = exercise(length_m: each(lengths), width_cm: 350)
+  storm.spread(20)
+  storm.set_weather(left_lane, 60, -5)
   storm.advance(24 * 60)
-  expect storm.lane(only_lane).surface == :glazed
+  expect storm.lane(left_lane).surface == :glazed
 }
 
 test "a day's traffic takes half the salt off a bridge, as off a long road" {
-  var storm = lane_of_length(each(lengths))
-  storm.salt(only_lane, 20)
-  storm.set_traffic(only_lane, 100)
+  var storm = exercise(length_m: each(lengths), width_cm: 350)
+  storm.spread(20)
+  storm.set_traffic(left_lane, 100)
   storm.advance(24 * 60)
 
   // 2,400 vehicles that each take 0.03% leave 9.73 g of the 20.
-  lane = storm.lane(only_lane)
+  lane = storm.lane(left_lane)
   expect 10 * lane.salt / lane.area_m2 == 97
 }
 
@@ -981,7 +945,7 @@ type Order =
   | pass(Which, Blade, Dose)
   | load(Load)
   | clear(LeftOrRight)
-  | wait(Pause)
+  | advance(Pause)
 
 const hopper = 10_000
 
@@ -996,7 +960,8 @@ fn busy_road() -> Storm {
 
   for lane in 0..3 {
     storm.set_weather(LaneId { road: 0, lane }, 500, -30)
-    storm.salt(LaneId { road: 0, lane }, 5 * lane)
+    storm.load_salt(0, 5 * lane * storm.lane(LaneId { road: 0, lane }).area_m2)
+    storm.spread(5 * lane, lane: LaneId { road: 0, lane })
   }
 
   storm
@@ -1013,7 +978,7 @@ fn Storm.obey(edit self, order: Order) {
     }
     :load(grams) => @load_salt(0, grams)
     :clear(side) => _ = @clear_junction(JunctionId { road: 0, side: Int(side), junction: 0 })
-    :wait(minutes) => @advance(minutes)
+    :advance(minutes) => @advance(minutes)
   }
 }
 
@@ -1035,7 +1000,7 @@ test "the reports account for all the snow that was forecast and salt that was l
     match order {
       :weather(lane, snowfall, _) => rates[lane] = snowfall
       :load(grams) => if grams <= room { loaded += grams }
-      :wait(minutes) => for at, lane in lanes {
+      :advance(minutes) => for at, lane in lanes {
         sixtieths[at] += minutes * rates[at] * lane.area_m2
       }
       :traffic(..) | :pass(..) | :clear(_) => {}
@@ -1093,7 +1058,7 @@ test "one long step is the same as many short ones" (orders: List<Order>) {
   var long = busy_road(), short = busy_road()
   for order in orders {
     long.obey(order)
-    if order is :wait(minutes) {
+    if order is :advance(minutes) {
       for _ in 0..minutes { short.advance(1) }
     } else {
       short.obey(order)
@@ -1130,7 +1095,7 @@ fn Order.mirrored(self) -> Order {
     :pass(lane, :left, dose) => :pass(2 - lane, :right, dose)
     :pass(lane, :right, dose) => :pass(2 - lane, :left, dose)
     :clear(side) => :clear(if side == :left { :right } else { :left })
-    :load(_) | :wait(_) => self
+    :load(_) | :advance(_) => self
   }
 }
 
