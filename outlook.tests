@@ -1,4 +1,8 @@
 import random
+import ./tests/helpers {
+  exercise, icy_lanes, left_lane, left_side, let_fall, plow_lane, right_lane, right_side, rock_salt,
+  spread_salt, warning_of,
+}
 
 // Returns an exercise with a centimeter an hour falling on every lane.
 fn steady_snow(lanes: Size) -> Storm {
@@ -51,7 +55,7 @@ test "spells go by the exercise's clock, and one that's already on begins now" {
 test "a junction that's blocked now is open once traffic has worn its ridge down" {
   var storm = snow_by_street(1)
   storm.advance(120)
-  _ = storm.plow(left_lane, :right)
+  _ = plow_lane(edit storm, left_lane, :right)
   expect storm.outlook(60, []).junction_spells == [street_spell(120)]
 
   // Each minute takes 1% of the 80 kg, and 47 of them leave less than 50 kg.
@@ -93,7 +97,7 @@ test "a minute is looked at once its steps are done, even if it's now" {
 
 test "a new reason begins a new spell, and salt in good time heads off the first two" {
   var storm = exercise()
-  storm.let_fall(left_lane, 90, 20)
+  let_fall(edit storm, left_lane, 90, 20)
   storm.advance(5)
   forecast = [weather(100, left_lane, 0, -50), weather(200, left_lane, 0, -230)]
   expect storm.outlook(180, forecast) == outlook_of([
@@ -183,7 +187,7 @@ test "an outlook follows the wait that a pass in its plan begins, and begins non
 
 test "an outlook follows a wait that's already running" {
   var storm = icy_lanes()
-  storm.spread(10)
+  spread_salt(edit storm, 10)
   storm.advance(10)
   expect storm.outlook(30, [])
     == outlook_of([lane_spell(left_lane, :weak_brine, 130)], salt: 990_000)
@@ -192,7 +196,7 @@ test "an outlook follows a wait that's already running" {
 test "traffic on a salted lane doesn't bring its warning back for a minute at a time" {
   var storm = icy_lanes(cold: -110, length_m: each(250, 249, 8000))
   storm.set_traffic(left_lane, 150)
-  storm.spread(10)
+  spread_salt(edit storm, 10)
   expect storm.outlook(25, []).lane_spells
     == [lane_spell(left_lane, :refrozen, 110, 112), lane_spell(left_lane, :refrozen, 130)]
 }

@@ -1,32 +1,7 @@
-const rock_salt: [FreezingPoint; 5] = [
-  FreezingPoint { strength: 0, temperature: 0 },
-  FreezingPoint { strength: 50, temperature: -30 },
-  FreezingPoint { strength: 100, temperature: -66 },
-  FreezingPoint { strength: 200, temperature: -165 },
-  FreezingPoint { strength: 233, temperature: -211 },
-]
-
-// On a road of one lane, that one is `left_lane`.
-const left_lane = LaneId { road: 0, lane: 0 }
-const right_lane = LaneId { road: 0, lane: 1 }
-const left_side = Int(Side.left)
-const right_side = Int(Side.right)
-const both_sides = [Side.left, Side.right]
-
-// Returns an exercise with one road, and one truck that has `salt` on board and `room` for more.
-// A lane of the usual size has 1,000 m², so a kilogram on it is 1 g/m².
-fn exercise(
-  lanes: Size = 1,
-  length_m: Int = 250,
-  width_cm: Int = 400,
-  salt: Int = 1_000_000,
-  room: Int = 0,
-  table: [FreezingPoint] = rock_salt,
-) -> Storm {
-  var storm = Storm.new(table)
-  _ = storm.add_road(length_m, List.filled(lanes, width_cm))
-  storm.load_salt(storm.add_truck(salt + room), salt)
-  storm
+import ./tests/helpers {
+  both_sides, damp_lane, driven_lane, exercise, expect_until, frozen_lane, icy_lanes, left_lane,
+  left_side, let_fall, plow_lane, right_lane, right_side, rock_salt, snowy_lanes, spread_salt,
+  warning_of,
 }
 
 test "snow piles up on each lane at its own rate" {
@@ -89,41 +64,27 @@ test "the clock only goes forward, for up to 366 days" {
   expect storm.advance(1) fails :bad_minutes
 }
 
-// Returns two cold lanes with 1,000 kg of snow on each, and no more falling.
-fn snowy_lanes(salt: Int = 1_000_000) -> Storm {
-  var storm = exercise(2, salt: salt)
-  for lane in [left_lane, right_lane] { storm.set_weather(lane, 1000, -50) }
-  storm.advance(60)
-  for lane in [left_lane, right_lane] { storm.set_weather(lane, 0, -50) }
-  storm
-}
-
-// Makes a pass with no salt, and returns the weight of snow that it moved.
-fn Storm.plow(edit self, lane: LaneId, blade: Blade) -> Int {
-  @make_pass(Pass { truck: 0, lane, blade: Int(blade), salt_rate: 0 }).snow_moved
-}
-
 test "a second pass carries the first one's ridge on to the shoulder" {
   var storm = snowy_lanes()
-  expect storm.plow(left_lane, :right) == 1_000_000
+  expect plow_lane(edit storm, left_lane, :right) == 1_000_000
   expect storm.lane(left_lane).snow == 0
   expect storm.lane(right_lane).snow == 1_000_000 and storm.lane(right_lane).ridge == 1_000_000
 
-  expect storm.plow(right_lane, :right) == 2_000_000
+  expect plow_lane(edit storm, right_lane, :right) == 2_000_000
   expect storm.road(0) is RoadReport { on_lanes: 0, left_bank: 0, right_bank: 2_000_000, .. }
 }
 
 test "plowing in the wrong order puts a ridge on the lane that was just cleared" {
   var storm = snowy_lanes()
-  _ = storm.plow(left_lane, :left)
-  _ = storm.plow(right_lane, :left)
+  _ = plow_lane(edit storm, left_lane, :left)
+  _ = plow_lane(edit storm, right_lane, :left)
   expect storm.lane(left_lane).ridge == 1_000_000
   expect storm.road(0) is RoadReport { left_bank: 1_000_000, right_bank: 0, .. }
 }
 
 test "a raised blade moves nothing" {
   var storm = snowy_lanes()
-  expect storm.plow(left_lane, :raised) == 0
+  expect plow_lane(edit storm, left_lane, :raised) == 0
   expect storm.lane(left_lane).snow == 1_000_000
 }
 
@@ -131,16 +92,16 @@ test "a side that's given as a blade plows to that side, and a blade that's left
   (blade, left_bank, right_bank) =
     each((right_side, 0, 1_000_000), (left_side, 1_000_000, 0), (0, 0, 0))
   var storm = exercise()
-  storm.let_fall(left_lane, 1000, -50)
+  let_fall(edit storm, left_lane, 1000, -50)
   _ = storm.make_pass(Pass { truck: 0, lane: left_lane, blade, salt_rate: 0 })
   expect (storm.road(0).left_bank, storm.road(0).right_bank) == (left_bank, right_bank)
 }
 
 test "a blade that's given as a side puts a junction on that side, and a raised one is refused" {
   var storm = exercise()
-  storm.let_fall(left_lane, 1000, -50)
+  let_fall(edit storm, left_lane, 1000, -50)
   street = storm.add_junction(0, Int(Blade.left), 10)
-  _ = storm.plow(left_lane, :left)
+  _ = plow_lane(edit storm, left_lane, :left)
   expect street.side == left_side and storm.junction(street).ridge == 40_000
   expect storm.add_junction(0, Int(Blade.raised), 10) fails :bad_side
 }
@@ -150,10 +111,10 @@ test "a junction gets the snow that's thrown across its mouth, until it's cleare
   street = storm.add_junction(0, right_side, 10)
   driveway = storm.add_junction(0, right_side, 3)
   opposite = storm.add_junction(0, left_side, 10)
-  _ = storm.plow(left_lane, :right)
+  _ = plow_lane(edit storm, left_lane, :right)
   expect storm.junction(street).ridge == 0
 
-  _ = storm.plow(right_lane, :right)
+  _ = plow_lane(edit storm, right_lane, :right)
   expect storm.junction(street).ridge == 80_000 and storm.junction(driveway).ridge == 24_000
   expect storm.junction(opposite).ridge == 0
   expect storm.road(0) is RoadReport { across_junctions: 104_000, right_bank: 1_896_000, .. }
@@ -168,7 +129,7 @@ test "snow that won't divide among junctions goes to the bank" {
   for _ in 0..3 { _ = storm.add_junction(0, left_side, 1) }
   storm.set_weather(left_lane, 100, -50)
   storm.advance(1)
-  expect storm.plow(left_lane, :left) == 5
+  expect plow_lane(edit storm, left_lane, :left) == 5
   expect storm.road(0) is RoadReport { across_junctions: 3, left_bank: 2, .. }
 }
 
@@ -232,7 +193,7 @@ test "a pass with a mistake in it doesn't plow" {
 
 test "steady snow dilutes a salted lane until it refreezes, with no change of temperature" {
   var storm = exercise(2)
-  storm.spread(20)
+  spread_salt(edit storm, 20)
   storm.set_weather(left_lane, 400, -40)
   storm.advance(30)
   expect storm.lane(left_lane) is LaneReport { surface: :wet, glaze: 0, .. }
@@ -245,7 +206,7 @@ test "steady snow dilutes a salted lane until it refreezes, with no change of te
   storm.advance(120)
   expect storm.lane(left_lane).surface == :glazed
 
-  storm.spread(60)
+  spread_salt(edit storm, 60)
   storm.advance(20)
   expect storm.lane(left_lane).glaze == 0
 }
@@ -265,7 +226,7 @@ test "a thaw drains away, and what's left turns to black ice overnight" {
 test "a week's thaw melts no bank or junction ridge, and dries no lane" {
   var storm = snowy_lanes()
   street = storm.add_junction(0, left_side, 5)
-  _ = storm.plow(left_lane, :left)
+  _ = plow_lane(edit storm, left_lane, :left)
   for lane in [left_lane, right_lane] { storm.set_weather(lane, 0, 150) }
   storm.advance(7 * 24 * 60)
   expect storm.junction(street).ridge == 20_000 and storm.road(0).left_bank == 980_000
@@ -274,7 +235,7 @@ test "a week's thaw melts no bank or junction ridge, and dries no lane" {
 
 test "traffic throws a ridge back onto the lane that it came from" {
   var storm = snowy_lanes()
-  _ = storm.plow(left_lane, :right)
+  _ = plow_lane(edit storm, left_lane, :right)
   storm.set_traffic(right_lane, 600)
   storm.advance(1)
   expect storm.lane(right_lane) is LaneReport { ridge: 980_000, packed: 5000, .. }
@@ -284,7 +245,7 @@ test "traffic throws a ridge back onto the lane that it came from" {
 test "two lanes with the same slush and traffic stay the same, and so do their banks" {
   var storm = snowy_lanes()
   for lane in [left_lane, right_lane] {
-    storm.spread(40, lane: lane)
+    spread_salt(edit storm, 40, lane: lane)
     storm.set_traffic(lane, 1800)
   }
 
@@ -295,7 +256,7 @@ test "two lanes with the same slush and traffic stay the same, and so do their b
 
 test "traffic ices an unsalted lane, and helps to clear a salted one" {
   var plain = snowy_lanes(), salted = snowy_lanes()
-  salted.spread(40)
+  spread_salt(edit salted, 40)
   plain.set_traffic(left_lane, 600)
   salted.set_traffic(left_lane, 600)
   plain.advance(120)
@@ -309,7 +270,7 @@ test "cars from a side street drag its ridge into the nearest lane" {
   (side, near, blade) =
     each((Side.left, left_lane, Blade.left), (Side.right, right_lane, Blade.right))
   street = storm.add_junction(0, Int(side), 10)
-  _ = storm.plow(near, blade)
+  _ = plow_lane(edit storm, near, blade)
   storm.set_junction_traffic(street, 120)
   storm.advance(1)
   expect storm.junction(street).ridge == 39_920 and storm.lane(near).snow == 80
@@ -327,11 +288,11 @@ test "warnings follow a ridge across the road and into a junction" {
   street = storm.add_junction(0, right_side, 10)
   expect storm.warnings().is_empty()
 
-  _ = storm.plow(left_lane, :right)
+  _ = plow_lane(edit storm, left_lane, :right)
   expect storm.warnings() == [Warning { lane: right_lane, reason: :ridge, last_pass: none }]
   expect storm.blocked_junctions().is_empty()
 
-  _ = storm.plow(right_lane, :right)
+  _ = plow_lane(edit storm, right_lane, :right)
   expect storm.warnings().is_empty() and storm.blocked_junctions() == [street]
 
   _ = storm.clear_junction(street)
@@ -355,8 +316,8 @@ test "blocked junctions are listed by road, with the left side's first" {
   // That's just 5 kg for each meter of the shoulder.
   storm.advance(60)
   for road in reverse 0..2 {
-    _ = storm.plow(LaneId { road, lane: 1 }, :right)
-    _ = storm.plow(LaneId { road, lane: 0 }, :left)
+    _ = plow_lane(edit storm, LaneId { road, lane: 1 }, :right)
+    _ = plow_lane(edit storm, LaneId { road, lane: 0 }, :left)
   }
 
   expect storm.blocked_junctions() == expected
@@ -364,36 +325,14 @@ test "blocked junctions are listed by road, with the left side's first" {
 
 test "a warning says when the lane was last worked, and driving through doesn't count" {
   var storm = snowy_lanes(salt: 0)
-  _ = storm.plow(left_lane, :left)
-  storm.spread(20, lane: right_lane)
+  _ = plow_lane(edit storm, left_lane, :left)
+  spread_salt(edit storm, 20, lane: right_lane)
   for lane in [left_lane, right_lane] { storm.set_weather(lane, 2500, -50) }
   storm.advance(60)
   expect storm.warnings() == [
     Warning { lane: left_lane, reason: :deep_snow, last_pass: 60 },
     Warning { lane: right_lane, reason: :deep_snow, last_pass: none },
   ]
-}
-
-// Returns one lane at minute 65, on which `grams` of snow have melted on each square meter.
-fn damp_lane(grams: Int, table: [FreezingPoint] = rock_salt) -> Storm {
-  var storm = exercise(table: table)
-  storm.set_weather(left_lane, grams, 20)
-  storm.advance(60)
-  storm.set_weather(left_lane, 0, 20)
-  storm.advance(5)
-  storm
-}
-
-// Returns that lane after a further hour at -5 °C.
-fn frozen_lane(grams: Int) -> Storm {
-  var storm = damp_lane(grams)
-  storm.set_weather(left_lane, 0, -50)
-  storm.advance(60)
-  storm
-}
-
-fn warning_of(reason: Reason, last_pass: Int? = none) -> Warning {
-  Warning { lane: left_lane, reason, last_pass }
 }
 
 test "a thin film of water is warned of all the way from wet to glazed" {
@@ -435,10 +374,10 @@ test "fresh snow doesn't hide thin glaze" {
 
 test "a blade leaves thin glaze and its warning, and enough salt clears both" {
   var storm = frozen_lane(90)
-  expect storm.plow(left_lane, :right) == 0
+  expect plow_lane(edit storm, left_lane, :right) == 0
   expect storm.warnings() == [warning_of(:refrozen, 125)]
 
-  storm.spread(20)
+  spread_salt(edit storm, 20)
   storm.advance(30)
   expect storm.lane(left_lane) is LaneReport { surface: :wet, glaze: 0, water: 90_000, .. }
   expect storm.warnings().is_empty()
@@ -446,7 +385,7 @@ test "a blade leaves thin glaze and its warning, and enough salt clears both" {
 
 test "too little salt leaves a lane glazed, though its brine has stopped freezing" {
   var storm = damp_lane(90)
-  storm.spread(3)
+  spread_salt(edit storm, 3)
   storm.set_weather(left_lane, 0, -50)
   storm.advance(120)
   expect storm.lane(left_lane) is LaneReport { surface: :glazed, glaze: 54_429, water: 35_571, .. }
@@ -455,7 +394,7 @@ test "too little salt leaves a lane glazed, though its brine has stopped freezin
 
 test "a little snow doesn't hide brine that's close to freezing" {
   var storm = exercise()
-  storm.spread(20)
+  spread_salt(edit storm, 20)
   storm.set_weather(left_lane, 2000, -20)
   storm.advance(30)
   expect storm.lane(left_lane)
@@ -479,22 +418,6 @@ test "a little cold snow with no water under it gets no warning" {
   expect storm.warnings().is_empty()
 }
 
-// Lets `grams` of snow fall on each square meter of a lane in an hour, and then stops the snow.
-fn Storm.let_fall(edit self, lane: LaneId, grams: Int, pavement: Int) {
-  @set_weather(lane, grams, pavement)
-  @advance(60)
-  @set_weather(lane, 0, pavement)
-}
-
-// Returns one lane at -5 °C, on which `grams` of snow fell and traffic then drove for `minutes`.
-fn driven_lane(grams: Int, minutes: Int) -> Storm {
-  var storm = exercise()
-  storm.let_fall(left_lane, grams, -50)
-  storm.set_traffic(left_lane, 300)
-  storm.advance(minutes)
-  storm
-}
-
 test "traffic turns a light fall from snowy to packed, and it stays packed" {
   var storm = driven_lane(340, 63)
   expect storm.lane(left_lane) is LaneReport { surface: :snowy, packed: 49_603, .. }
@@ -512,11 +435,11 @@ test "traffic turns a light fall from snowy to packed, and it stays packed" {
 test "a blade leaves thin packed ice and its warning, and enough salt clears both" {
   var storm = driven_lane(340, 130)
   storm.set_traffic(left_lane, 0)
-  _ = storm.plow(left_lane, :right)
+  _ = plow_lane(edit storm, left_lane, :right)
   expect storm.lane(left_lane) is LaneReport { surface: :packed, packed: 94_440, .. }
   expect storm.warnings() == [warning_of(:packed_ice, 190)]
 
-  storm.spread(20)
+  spread_salt(edit storm, 20)
   storm.advance(30)
   expect storm.lane(left_lane) is LaneReport { surface: :wet, water: 94_440, .. }
   expect storm.warnings().is_empty()
@@ -525,7 +448,7 @@ test "a blade leaves thin packed ice and its warning, and enough salt clears bot
 test "packed ice that a little salt has half melted is still packed" {
   var storm = driven_lane(340, 130)
   storm.set_traffic(left_lane, 0)
-  storm.spread(4, :right)
+  spread_salt(edit storm, 4, :right)
   storm.advance(30)
   expect storm.lane(left_lane) is LaneReport { surface: :packed, packed: 47_012, water: 47_428, .. }
   expect storm.warnings() == [warning_of(:packed_ice, 190)]
@@ -550,15 +473,15 @@ fn Storm.advice(self) -> Text {
 fn bitter_lane() -> Storm {
   var storm = exercise()
   storm.set_traffic(left_lane, 300)
-  storm.let_fall(left_lane, 3000, -230)
+  let_fall(edit storm, left_lane, 3000, -230)
   storm
 }
 
 test "a dispatcher isn't told to go on salting a lane where it melts nothing" {
   var storm = bitter_lane()
-  _ = storm.plow(left_lane, :right)
+  _ = plow_lane(edit storm, left_lane, :right)
   for _ in 0..4 {
-    storm.spread(40)
+    spread_salt(edit storm, 40)
     storm.advance(60)
     expect storm.lane(left_lane) is LaneReport { packed: 217_899, water: 0, .. }
     expect storm.advice() == "it's too cold for salt, so warn drivers of ice"
@@ -574,7 +497,7 @@ test "a lane that freezes in bitter cold is too cold for salt, until it's mild e
   expect storm.lane(left_lane) is LaneReport { surface: :glazed, glaze: 90_000, .. }
   expect storm.warnings() == [warning_of(:too_cold)]
 
-  storm.spread(40)
+  spread_salt(edit storm, 40)
   storm.advance(60)
   expect storm.lane(left_lane) is LaneReport { surface: :glazed, glaze: 90_000, salt: 40_000, .. }
   expect storm.warnings() == [warning_of(:too_cold, 125)]
@@ -607,12 +530,12 @@ test "in bitter cold, deep snow is still plowed first, and a bare lane has no wa
   var storm = bitter_lane()
   expect storm.lane(left_lane).surface == :packed and storm.warnings() == [warning_of(:deep_snow)]
 
-  _ = storm.plow(left_lane, :right)
+  _ = plow_lane(edit storm, left_lane, :right)
   expect storm.lane(left_lane) is LaneReport { surface: :packed, packed: 217_899, .. }
   expect storm.warnings() == [warning_of(:too_cold, 60)]
 
   var bare = exercise()
-  bare.let_fall(left_lane, 0, -230)
+  let_fall(edit bare, left_lane, 0, -230)
   expect bare.lane(left_lane).surface == :dry and bare.warnings().is_empty()
 }
 
@@ -620,9 +543,9 @@ test "in bitter cold, deep snow is still plowed first, and a bare lane has no wa
 fn ridge_on_snow(ridge: Int, snow: Int) -> Storm {
   var storm = exercise(2)
   storm.set_weather(left_lane, ridge, -50)
-  storm.let_fall(right_lane, snow, -50)
+  let_fall(edit storm, right_lane, snow, -50)
   storm.set_weather(left_lane, 0, -50)
-  _ = storm.plow(left_lane, :right)
+  _ = plow_lane(edit storm, left_lane, :right)
   storm
 }
 
@@ -648,46 +571,12 @@ test "each reason gives its own advice" {
     :loose_snow => (snowed_over_brine(), "loose snow lies on it, so plow it and then salt it")
     :too_cold => {
       var plowed = bitter_lane()
-      _ = plowed.plow(left_lane, :right)
+      _ = plow_lane(edit plowed, left_lane, :right)
       (plowed, "it's too cold for salt, so warn drivers of ice")
     }
   }
 
   expect storm.warnings()[0].reason == reason and storm.advice() == advice
-}
-
-// Returns lanes at minute 110 whose meltwater has had 20 minutes to freeze, and a full truck. At
-// -2 °C, half of it has.
-fn icy_lanes(
-  lanes: Size = 1,
-  salt: Int = 1_000_000,
-  cold: Int = -20,
-  length_m: Int = 250,
-) -> Storm {
-  var storm = exercise(lanes, length_m, salt: salt)
-  for (snowfall, pavement, minutes) in [(400, 20, 60), (0, 20, 30), (0, cold, 20)] {
-    for lane in 0..lanes {
-      storm.set_weather(LaneId { road: 0, lane }, snowfall, pavement)
-    }
-
-    storm.advance(minutes)
-  }
-
-  storm
-}
-
-// Makes a pass with the salt that's on the truck.
-fn Storm.spread(edit self, salt_rate: Int, blade: Blade = :raised, lane: LaneId = left_lane) {
-  _ = @make_pass(Pass { truck: 0, lane, blade: Int(blade), salt_rate })
-}
-
-// Moves the clock on to `minute`, and expects just these warnings in each minute before it.
-fn Storm.expect_until(edit self, minute: Int, warnings: [Warning]) {
-  expect @clock() < minute
-  for now in @clock()..minute {
-    expect (now, @warnings()) == (now, copy warnings)
-    @advance(1)
-  }
 }
 
 test "a salted lane leaves the warnings at once, though it's as icy as before" {
@@ -696,25 +585,25 @@ test "a salted lane leaves the warnings at once, though it's as icy as before" {
   expect storm.lane(left_lane)
     is LaneReport { surface: :glazed, glaze: 120_000, water: 112_902, .. }
 
-  storm.spread(20)
+  spread_salt(edit storm, 20)
   expect storm.lane(left_lane)
     is LaneReport { surface: :glazed, glaze: 120_000, water: 112_902, .. }
-  storm.expect_until(171, [])
+  expect_until(edit storm, 171, [])
 }
 
 test "10 g begins a wait of 20 minutes, whatever the blade does" {
   var storm = icy_lanes()
-  storm.spread(10, each(Blade.all))
-  storm.expect_until(130, [])
+  spread_salt(edit storm, 10, each(Blade.all))
+  expect_until(edit storm, 130, [])
   expect storm.warnings() == [warning_of(:weak_brine, 110)]
 }
 
 test "a lighter pass neither ends nor lengthens a wait, and is still the last pass" {
   var storm = icy_lanes()
-  storm.spread(10)
-  storm.expect_until(120, [])
-  storm.spread(each(0, 1), :right)
-  storm.expect_until(130, [])
+  spread_salt(edit storm, 10)
+  expect_until(edit storm, 120, [])
+  spread_salt(edit storm, each(0, 1), :right)
+  expect_until(edit storm, 130, [])
   expect storm.warnings() == [warning_of(:weak_brine, 120)]
 }
 
@@ -722,16 +611,16 @@ test "less than 10 g begins no wait, even in two passes or when more was ordered
   (salt, passes, salt_rate, weak_at) =
     each((1_000_000, 1, 9, 122), (1_000_000, 2, 5, 125), (9999, 1, 20, 125))
   var storm = icy_lanes(salt: salt)
-  for _ in 0..passes { storm.spread(salt_rate) }
-  storm.expect_until(113, [warning_of(:refrozen, 110)])
-  storm.expect_until(weak_at, [])
-  storm.expect_until(140, [warning_of(:weak_brine, 110)])
+  for _ in 0..passes { spread_salt(edit storm, salt_rate) }
+  expect_until(edit storm, 113, [warning_of(:refrozen, 110)])
+  expect_until(edit storm, weak_at, [])
+  expect_until(edit storm, 140, [warning_of(:weak_brine, 110)])
 }
 
 test "a truck that's short still begins a wait if 10 g left it" {
   var storm = icy_lanes(salt: 10_000)
-  storm.spread(20)
-  storm.expect_until(130, [])
+  spread_salt(edit storm, 20)
+  expect_until(edit storm, 130, [])
   expect storm.warnings() == [warning_of(:weak_brine, 110)]
 }
 
@@ -742,77 +631,77 @@ test "packed ice waits too, and another 10 g begins the 20 minutes again" {
   storm.advance(120)
   storm.set_weather(left_lane, 0, -40)
   storm.set_traffic(left_lane, 0)
-  storm.spread(10, :right)
+  spread_salt(edit storm, 10, :right)
   storm.advance(40)
   expect storm.lane(left_lane) is LaneReport { packed: 357_421, water: 143_400, .. }
   expect storm.warnings() == [warning_of(:packed_ice, 120)]
 
-  storm.spread(10)
-  storm.expect_until(170, [])
+  spread_salt(edit storm, 10)
+  expect_until(edit storm, 170, [])
   (is_salted_again, last_pass, over_at) = each((false, 160, 180), (true, 170, 190))
-  if is_salted_again { storm.spread(10) }
-  storm.expect_until(over_at, [])
+  if is_salted_again { spread_salt(edit storm, 10) }
+  expect_until(edit storm, over_at, [])
   expect storm.warnings() == [warning_of(:packed_ice, last_pass)]
 }
 
 test "a wait is the salted lane's alone" {
   var storm = icy_lanes(2)
-  storm.spread(20, lane: left_lane)
-  storm.expect_until(141, [Warning { lane: right_lane, reason: :refrozen, last_pass: none }])
+  spread_salt(edit storm, 20, lane: left_lane)
+  expect_until(edit storm, 141, [Warning { lane: right_lane, reason: :refrozen, last_pass: none }])
 }
 
 test "deep snow and a ridge are warned of in a wait" {
   var storm = exercise(2)
   for lane in [left_lane, right_lane] { storm.set_weather(lane, 3000, -50) }
   storm.advance(60)
-  storm.spread(20, lane: right_lane)
-  storm.expect_until(61, [
+  spread_salt(edit storm, 20, lane: right_lane)
+  expect_until(edit storm, 61, [
     Warning { lane: left_lane, reason: :deep_snow, last_pass: none },
     Warning { lane: right_lane, reason: :deep_snow, last_pass: 60 },
   ])
 
-  _ = storm.plow(left_lane, :right)
+  _ = plow_lane(edit storm, left_lane, :right)
   expect storm.warnings() == [Warning { lane: right_lane, reason: :ridge, last_pass: 60 }]
 }
 
 test "a lane that's too cold for salt is warned of in a wait" {
   var storm = icy_lanes()
   storm.set_weather(left_lane, 0, -230)
-  storm.spread(20)
-  storm.expect_until(141, [warning_of(:too_cold, 110)])
+  spread_salt(edit storm, 20)
+  expect_until(edit storm, 141, [warning_of(:too_cold, 110)])
 }
 
 test "a lane that's still freezing is warned of in a wait, which runs on" {
   var storm = icy_lanes()
-  storm.spread(10)
+  spread_salt(edit storm, 10)
   storm.set_weather(left_lane, 0, -100)
-  storm.expect_until(112, [warning_of(:refrozen, 110)])
+  expect_until(edit storm, 112, [warning_of(:refrozen, 110)])
   expect storm.lane(left_lane).glaze > 120_000
 
   storm.set_weather(left_lane, 0, -20)
-  storm.expect_until(130, [])
+  expect_until(edit storm, 130, [])
   expect storm.warnings() == [warning_of(:weak_brine, 110)]
 }
 
 test "a lane whose salt never melts 50 g is warned of all through its wait" {
   var storm = icy_lanes(cold: -140)
-  storm.spread(10)
-  storm.expect_until(136, [warning_of(:refrozen, 110)])
+  spread_salt(edit storm, 10)
+  expect_until(edit storm, 136, [warning_of(:refrozen, 110)])
 }
 
 test "falling snow brings a warning back in a wait, once the lane is 0.2 °C below freezing" {
   var storm = icy_lanes(cold: -50)
   storm.set_weather(left_lane, 1000, -50)
-  storm.spread(20)
-  storm.expect_until(112, [warning_of(:refrozen, 110)])
-  storm.expect_until(121, [])
+  spread_salt(edit storm, 20)
+  expect_until(edit storm, 112, [warning_of(:refrozen, 110)])
+  expect_until(edit storm, 121, [])
   expect storm.warnings() == [warning_of(:weak_brine, 110)]
   expect storm.lane(left_lane).freezing_point == -48
 }
 
 test "a lane that was frozen solid or packed dry is warned of until its salt has melted 50 g" {
   var plowed = driven_lane(1000, 130)
-  _ = plowed.plow(left_lane, :right)
+  _ = plow_lane(edit plowed, left_lane, :right)
   (icy, reason) = each(
     (frozen_lane(140), Reason.refrozen),
     (driven_lane(1000, 130), Reason.loose_snow),
@@ -821,10 +710,10 @@ test "a lane that was frozen solid or packed dry is warned of until its salt has
 
   var storm = copy icy
   began = storm.clock()
-  storm.spread(10)
-  storm.expect_until(began + 2, [warning_of(reason, began)])
+  spread_salt(edit storm, 10)
+  expect_until(edit storm, began + 2, [warning_of(reason, began)])
   expect storm.lane(left_lane).water >= 50_000
-  storm.expect_until(began + 20, [])
+  expect_until(edit storm, began + 20, [])
   expect not storm.warnings().is_empty()
 }
 
@@ -841,7 +730,7 @@ test "in steady weather, a wet lane that has left the list stays off it until it
 ) {
   var storm = icy_lanes(salt: 4_000_000, cold: cold, length_m: length_m)
   storm.set_traffic(left_lane, traffic)
-  storm.spread(salt_rate)
+  spread_salt(edit storm, salt_rate)
 
   var has_left = false
   for _ in 0..20 {
@@ -861,8 +750,8 @@ test "in steady weather, a wet lane that has left the list stays off it until it
 // Returns a lane at minute 60 that was salted, and has since been snowed on until it's nearly deep.
 fn snowed_over_brine() -> Storm {
   var storm = exercise()
-  storm.spread(20)
-  storm.let_fall(left_lane, 2400, -50)
+  spread_salt(edit storm, 20)
+  let_fall(edit storm, left_lane, 2400, -50)
   storm
 }
 
@@ -875,11 +764,11 @@ test "a lane with loose snow over weak brine is told to plow before it salts" {
 
 test "one pass that plows and salts ends that warning, and salt alone only hides it for the wait" {
   var plowed = snowed_over_brine(), salted = snowed_over_brine()
-  plowed.spread(20, :right)
-  plowed.expect_until(421, [])
+  spread_salt(edit plowed, 20, :right)
+  expect_until(edit plowed, 421, [])
 
-  salted.spread(20)
-  salted.expect_until(80, [])
+  spread_salt(edit salted, 20)
+  expect_until(edit salted, 80, [])
   expect salted.warnings() == [warning_of(:loose_snow, 60)]
 }
 
@@ -902,7 +791,7 @@ const lengths = [20, 200, 2000]
 
 test "a flurry washes the salt off a bridge until it glazes, as on a long road" {
   var storm = exercise(length_m: each(lengths), width_cm: 350)
-  storm.spread(20)
+  spread_salt(edit storm, 20)
   storm.set_weather(left_lane, 60, -5)
   storm.advance(24 * 60)
   expect storm.lane(left_lane).surface == :glazed
@@ -910,7 +799,7 @@ test "a flurry washes the salt off a bridge until it glazes, as on a long road" 
 
 test "a day's traffic takes half the salt off a bridge, as off a long road" {
   var storm = exercise(length_m: each(lengths), width_cm: 350)
-  storm.spread(20)
+  spread_salt(edit storm, 20)
   storm.set_traffic(left_lane, 100)
   storm.advance(24 * 60)
 
@@ -922,7 +811,7 @@ test "a day's traffic takes half the salt off a bridge, as off a long road" {
 test "a few cars an hour wear down a driveway's ridge" {
   var storm = snowy_lanes()
   driveway = storm.add_junction(0, left_side, 3)
-  _ = storm.plow(left_lane, :left)
+  _ = plow_lane(edit storm, left_lane, :left)
   storm.set_junction_traffic(driveway, 3)
   storm.advance(72 * 60)
 
@@ -961,7 +850,7 @@ fn busy_road() -> Storm {
   for lane in 0..3 {
     storm.set_weather(LaneId { road: 0, lane }, 500, -30)
     storm.load_salt(0, 5 * lane * storm.lane(LaneId { road: 0, lane }).area_m2)
-    storm.spread(5 * lane, lane: LaneId { road: 0, lane })
+    spread_salt(edit storm, 5 * lane, lane: LaneId { road: 0, lane })
   }
 
   storm
@@ -1116,8 +1005,8 @@ test "a map that's drawn the other way round gives the mirror image" (orders: Li
 
 // Makes a pass, but spreads its salt a gram on each square meter at a time, which begins no wait.
 fn Storm.trickle(edit self, lane: LaneId, blade: Blade, salt_rate: Int) {
-  @spread(0, blade, lane)
-  for _ in 0..salt_rate { @spread(1, :raised, lane) }
+  spread_salt(edit self, 0, blade, lane)
+  for _ in 0..salt_rate { spread_salt(edit self, 1, :raised, lane) }
 }
 
 // Whether a wait hides this warning by the rules in NOTES.md, going by the lane's report alone.
@@ -1140,7 +1029,7 @@ test "a wait hides just what it should, and changes no weight or surface" (order
     if order is :pass(at, blade, salt_rate) {
       lane = LaneId { road: 0, lane: at }
       carried = storm.truck(0).salt
-      storm.spread(salt_rate, blade, lane)
+      spread_salt(edit storm, salt_rate, blade, lane)
       twin.trickle(lane, blade, salt_rate)
       if carried - storm.truck(0).salt >= 10 * storm.lane(lane).area_m2 {
         over_at[at] = storm.clock() + 20
