@@ -3,23 +3,7 @@ import ./tests/helpers {
   left_side, let_fall, plow_lane, right_lane, right_side, rock_salt, snowy_lanes, spread_salt,
   warning_of,
 }
-
-test "snow piles up on each lane at its own rate" {
-  var storm = exercise(2)
-  storm.set_weather(left_lane, 1000, -50)
-  storm.set_weather(right_lane, 600, -50)
-  storm.advance(90)
-  expect storm.clock() == 90
-  expect storm.lane(left_lane).snow == 1_500_000 and storm.lane(right_lane).snow == 900_000
-  expect storm.road(0).fallen == 2_400_000
-}
-
-test "a flurry of less than a gram a minute still adds up" {
-  var storm = exercise(length_m: 1, width_cm: 100)
-  storm.set_weather(left_lane, 7, -50)
-  storm.advance(120)
-  expect storm.lane(left_lane).snow == 14
-}
+import ./tests/random_orders { Order, all_lanes, busy_road, hopper, obey }
 
 test "a road that makes no sense is refused" {
   var storm = Storm.new(rock_salt)
@@ -819,93 +803,6 @@ test "a few cars an hour wear down a driveway's ridge" {
   expect storm.junction(driveway).ridge is 9669..=9670
 }
 
-type Which = Int where 0 <= it <= 2
-
-// These are narrow so that a short run crosses the freezing table and empties the truck.
-type Wintry = Int where -250 <= it <= 50
-type Dose = Int where 0 <= it <= 60
-type Load = Int where 0 <= it <= 5000
-type Pause = Int where 0 <= it <= 40
-
-// Something that a dispatcher can do to one of three lanes.
-type Order =
-  | weather(Which, Snowfall, Wintry)
-  | traffic(Which, Traffic)
-  | pass(Which, Blade, Dose)
-  | load(Load)
-  | clear(LeftOrRight)
-  | advance(Pause)
-
-const hopper = 10_000
-
-// Returns a storm in full swing on one road of three lanes, with a junction on each side.
-fn busy_road() -> Storm {
-  var storm = Storm.new(rock_salt)
-  _ = storm.add_road(37, [310, 365, 290])
-  _ = storm.add_truck(hopper)
-  for side in both_sides {
-    storm.set_junction_traffic(storm.add_junction(0, Int(side), 7), 90)
-  }
-
-  for lane in 0..3 {
-    storm.set_weather(LaneId { road: 0, lane }, 500, -30)
-    storm.load_salt(0, 5 * lane * storm.lane(LaneId { road: 0, lane }).area_m2)
-    spread_salt(edit storm, 5 * lane, lane: LaneId { road: 0, lane })
-  }
-
-  storm
-}
-
-fn Storm.obey(edit self, order: Order) {
-  match order {
-    :weather(lane, snowfall, pavement) => @set_weather(LaneId { road: 0, lane }, snowfall, pavement)
-    :traffic(lane, vehicles) => @set_traffic(LaneId { road: 0, lane }, vehicles)
-    :pass(lane, blade, salt_rate) => _ =
-      @make_pass(Pass { truck: 0, lane: LaneId { road: 0, lane }, blade: Int(blade), salt_rate })
-    :load(grams) if @truck(0).salt + grams > hopper => {
-      expect @load_salt(0, grams) fails :overloaded
-    }
-    :load(grams) => @load_salt(0, grams)
-    :clear(side) => _ = @clear_junction(JunctionId { road: 0, side: Int(side), junction: 0 })
-    :advance(minutes) => @advance(minutes)
-  }
-}
-
-fn Storm.all_lanes(self) -> List<LaneReport> {
-  [0, 1, 2].map(lane => @lane(LaneId { road: 0, lane }))
-}
-
-test "the reports account for all the snow that was forecast and salt that was loaded" (
-  orders: List<Order>,
-) {
-  var storm = busy_road()
-  var rates = [500, 500, 500]
-  var sixtieths = [0, 0, 0]
-  var loaded = storm.truck(0).spread
-  for order in orders {
-    room = hopper - storm.truck(0).salt
-    storm.obey(order)
-    lanes = storm.all_lanes()
-    match order {
-      :weather(lane, snowfall, _) => rates[lane] = snowfall
-      :load(grams) => if grams <= room { loaded += grams }
-      :advance(minutes) => for at, lane in lanes {
-        sixtieths[at] += minutes * rates[at] * lane.area_m2
-      }
-      :traffic(..) | :pass(..) | :clear(_) => {}
-    }
-
-    road = storm.road(0)
-    on_lanes = lanes.sum(lane => lane.snow + lane.ridge + lane.packed + lane.glaze + lane.water)
-    ridges = both_sides.sum(
-      side => storm.junction(JunctionId { road: 0, side: Int(side), junction: 0 }).ridge
-    )
-    expect on_lanes + ridges + road.left_bank + road.right_bank + road.runoff
-      == sixtieths.sum(n => n / 60)
-    expect lanes.sum(lane => lane.salt) + road.salt_lost + storm.truck(0).salt == loaded
-  }
-}
-
 // Reads the table as a person would, in floating point and with none of the library's code.
 fn plain_freezing_point(lane: LaneReport) -> F64 {
   strength = if lane.salt == 0 {
@@ -930,10 +827,10 @@ test "a wet lane refreezes when it's colder than the table says, and only then" 
 ) {
   var storm = busy_road()
   for order in orders {
-    storm.obey(order)
-    before = storm.all_lanes()
+    obey(edit storm, order)
+    before = all_lanes(storm)
     storm.advance(1)
-    for at, after in storm.all_lanes() {
+    for at, after in all_lanes(storm) {
       degrees_under = plain_freezing_point(before[at]) - F64(before[at].pavement)
 
       // Floating point can't settle a tie. The tests of a lane have one.
@@ -941,20 +838,6 @@ test "a wet lane refreezes when it's colder than the table says, and only then" 
       expect (after.glaze > before[at].glaze) == (before[at].water > 0 and degrees_under > 0.0)
     }
   }
-}
-
-test "one long step is the same as many short ones" (orders: List<Order>) {
-  var long = busy_road(), short = busy_road()
-  for order in orders {
-    long.obey(order)
-    if order is :advance(minutes) {
-      for _ in 0..minutes { short.advance(1) }
-    } else {
-      short.obey(order)
-    }
-  }
-
-  expect long == short
 }
 
 // Returns a storm on three lanes, with a busy junction on one side.
@@ -991,13 +874,13 @@ fn Order.mirrored(self) -> Order {
 test "a map that's drawn the other way round gives the mirror image" (orders: List<Order>) {
   var storm = lopsided_road([310, 365, 290], :left), mirror = lopsided_road([290, 365, 310], :right)
   for order in orders {
-    storm.obey(order)
-    mirror.obey(order.mirrored())
+    obey(edit storm, order)
+    obey(edit mirror, order.mirrored())
     storm.advance(5)
     mirror.advance(5)
 
     road = storm.road(0)
-    expect mirror.all_lanes() == storm.all_lanes().reversed()
+    expect all_lanes(mirror) == all_lanes(storm).reversed()
     expect mirror.road(0)
       == RoadReport { ..road, left_bank: road.right_bank, right_bank: road.left_bank }
   }
@@ -1035,14 +918,14 @@ test "a wait hides just what it should, and changes no weight or surface" (order
         over_at[at] = storm.clock() + 20
       }
     } else {
-      storm.obey(order)
-      twin.obey(order)
+      obey(edit storm, order)
+      obey(edit twin, order)
     }
 
     for _ in 0..7 {
-      expect storm.all_lanes() == twin.all_lanes() and storm.road(0) == twin.road(0)
+      expect all_lanes(storm) == all_lanes(twin) and storm.road(0) == twin.road(0)
 
-      lanes = twin.all_lanes()
+      lanes = all_lanes(twin)
       expect storm.warnings() == twin.warnings().filter(warning => {
         at = warning.lane.lane
         storm.clock() >= over_at[at] or not can_wait(warning.reason, lanes[at])
