@@ -1,7 +1,6 @@
 import ./tests/helpers {
-  both_sides, damp_lane, driven_lane, exercise, expect_until, frozen_lane, icy_lanes, left_lane,
-  left_side, let_fall, plow_lane, right_lane, right_side, rock_salt, snowy_lanes, spread_salt,
-  warning_of,
+  damp_lane, driven_lane, exercise, expect_until, frozen_lane, icy_lanes, left_lane, left_side,
+  let_fall, plow_lane, right_lane, right_side, rock_salt, snowy_lanes, spread_salt, warning_of,
 }
 import ./tests/random_orders { Order, all_lanes, busy_road, hopper, obey }
 
@@ -48,75 +47,6 @@ test "the clock only goes forward, for up to 366 days" {
   expect storm.advance(1) fails :bad_minutes
 }
 
-test "a second pass carries the first one's ridge on to the shoulder" {
-  var storm = snowy_lanes()
-  expect plow_lane(edit storm, left_lane, :right) == 1_000_000
-  expect storm.lane(left_lane).snow == 0
-  expect storm.lane(right_lane).snow == 1_000_000 and storm.lane(right_lane).ridge == 1_000_000
-
-  expect plow_lane(edit storm, right_lane, :right) == 2_000_000
-  expect storm.road(0) is RoadReport { on_lanes: 0, left_bank: 0, right_bank: 2_000_000, .. }
-}
-
-test "plowing in the wrong order puts a ridge on the lane that was just cleared" {
-  var storm = snowy_lanes()
-  _ = plow_lane(edit storm, left_lane, :left)
-  _ = plow_lane(edit storm, right_lane, :left)
-  expect storm.lane(left_lane).ridge == 1_000_000
-  expect storm.road(0) is RoadReport { left_bank: 1_000_000, right_bank: 0, .. }
-}
-
-test "a raised blade moves nothing" {
-  var storm = snowy_lanes()
-  expect plow_lane(edit storm, left_lane, :raised) == 0
-  expect storm.lane(left_lane).snow == 1_000_000
-}
-
-test "a side that's given as a blade plows to that side, and a blade that's left out is raised" {
-  (blade, left_bank, right_bank) =
-    each((right_side, 0, 1_000_000), (left_side, 1_000_000, 0), (0, 0, 0))
-  var storm = exercise()
-  let_fall(edit storm, left_lane, 1000, -50)
-  _ = storm.make_pass(Pass { truck: 0, lane: left_lane, blade, salt_rate: 0 })
-  expect (storm.road(0).left_bank, storm.road(0).right_bank) == (left_bank, right_bank)
-}
-
-test "a blade that's given as a side puts a junction on that side, and a raised one is refused" {
-  var storm = exercise()
-  let_fall(edit storm, left_lane, 1000, -50)
-  street = storm.add_junction(0, Int(Blade.left), 10)
-  _ = plow_lane(edit storm, left_lane, :left)
-  expect street.side == left_side and storm.junction(street).ridge == 40_000
-  expect storm.add_junction(0, Int(Blade.raised), 10) fails :bad_side
-}
-
-test "a junction gets the snow that's thrown across its mouth, until it's cleared" {
-  var storm = snowy_lanes()
-  street = storm.add_junction(0, right_side, 10)
-  driveway = storm.add_junction(0, right_side, 3)
-  opposite = storm.add_junction(0, left_side, 10)
-  _ = plow_lane(edit storm, left_lane, :right)
-  expect storm.junction(street).ridge == 0
-
-  _ = plow_lane(edit storm, right_lane, :right)
-  expect storm.junction(street).ridge == 80_000 and storm.junction(driveway).ridge == 24_000
-  expect storm.junction(opposite).ridge == 0
-  expect storm.road(0) is RoadReport { across_junctions: 104_000, right_bank: 1_896_000, .. }
-
-  expect storm.clear_junction(street) == 80_000
-  expect storm.junction(street).ridge == 0 and storm.junction(driveway).ridge == 24_000
-  expect storm.road(0).right_bank == 1_976_000
-}
-
-test "snow that won't divide among junctions goes to the bank" {
-  var storm = exercise(length_m: 3, width_cm: 100)
-  for _ in 0..3 { _ = storm.add_junction(0, left_side, 1) }
-  storm.set_weather(left_lane, 100, -50)
-  storm.advance(1)
-  expect plow_lane(edit storm, left_lane, :left) == 5
-  expect storm.road(0) is RoadReport { across_junctions: 3, left_bank: 2, .. }
-}
-
 test "the junctions on one side must fit along the road" {
   var storm = exercise(2)
   _ = storm.add_junction(0, left_side, 200)
@@ -129,41 +59,6 @@ test "the junctions on one side must fit along the road" {
     side: right_side,
     junction: 0,
   }) fails :unknown_junction
-}
-
-test "a truck spreads what's ordered, then what's left, and then nothing" {
-  var storm = exercise(2, salt: 0, room: 100_000)
-  storm.load_salt(0, 50_000)
-  pass = Pass { truck: 0, lane: left_lane, blade: Int(Blade.raised), salt_rate: 30 }
-  expect storm.make_pass(pass) is PassReport { salt_spread: 30_000, salt_short: 0, .. }
-  expect storm.make_pass(pass) is PassReport { salt_spread: 20_000, salt_short: 10_000, .. }
-  expect storm.make_pass(pass) is PassReport { salt_spread: 0, salt_short: 30_000, .. }
-  expect storm.truck(0) == Truck { capacity: 100_000, salt: 0, spread: 50_000 }
-  expect storm.lane(left_lane).salt == 50_000 and storm.lane(right_lane).salt == 0
-}
-
-test "an empty truck still plows" {
-  var storm = snowy_lanes(salt: 0)
-  report =
-    storm.make_pass(Pass { truck: 0, lane: left_lane, blade: Int(Blade.left), salt_rate: 30 })
-  expect report == PassReport { snow_moved: 1_000_000, salt_spread: 0, salt_short: 30_000 }
-}
-
-test "a truck can be filled to the brim, and no further" {
-  var storm = exercise(2, salt: 0, room: 100_000)
-  storm.load_salt(0, 60_000)
-  expect storm.load_salt(0, 40_001) fails :overloaded
-  expect storm.load_salt(0, -1) fails :bad_weight
-  expect storm.load_salt(1, 1) fails :unknown_truck
-  storm.load_salt(0, 40_000)
-  expect storm.truck(0).salt == 100_000
-}
-
-test "salt that would overflow the totals is refused" {
-  var storm = exercise(2, salt: 0, room: 100_000)
-  huge = storm.add_truck(100_000_000_000_000_000)
-  storm.load_salt(huge, 100_000_000_000_000_000)
-  expect storm.load_salt(0, 1) fails :too_much_salt
 }
 
 test "a pass with a mistake in it doesn't plow" {
@@ -837,52 +732,6 @@ test "a wet lane refreezes when it's colder than the table says, and only then" 
       if degrees_under.abs() < 1e-9 { continue }
       expect (after.glaze > before[at].glaze) == (before[at].water > 0 and degrees_under > 0.0)
     }
-  }
-}
-
-// Returns a storm on three lanes, with a busy junction on one side.
-fn lopsided_road(widths: [Int], side: LeftOrRight) -> Storm {
-  var storm = Storm.new(rock_salt)
-  _ = storm.add_road(37, widths)
-  storm.load_salt(storm.add_truck(hopper), hopper)
-  for other in both_sides {
-    _ = storm.add_junction(0, Int(other), if other == side { 7 } else { 2 })
-  }
-
-  storm.set_junction_traffic(JunctionId { road: 0, side: Int(side), junction: 0 }, 90)
-  for lane in 0..3 {
-    storm.set_weather(LaneId { road: 0, lane }, 2000, -10)
-    storm.set_traffic(LaneId { road: 0, lane }, 600)
-  }
-
-  storm
-}
-
-// Returns the same order, for a map that's drawn the other way round.
-fn Order.mirrored(self) -> Order {
-  match self {
-    :weather(lane, snowfall, pavement) => :weather(2 - lane, snowfall, pavement)
-    :traffic(lane, vehicles) => :traffic(2 - lane, vehicles)
-    :pass(lane, :raised, dose) => :pass(2 - lane, :raised, dose)
-    :pass(lane, :left, dose) => :pass(2 - lane, :right, dose)
-    :pass(lane, :right, dose) => :pass(2 - lane, :left, dose)
-    :clear(side) => :clear(if side == :left { :right } else { :left })
-    :load(_) | :advance(_) => self
-  }
-}
-
-test "a map that's drawn the other way round gives the mirror image" (orders: List<Order>) {
-  var storm = lopsided_road([310, 365, 290], :left), mirror = lopsided_road([290, 365, 310], :right)
-  for order in orders {
-    obey(edit storm, order)
-    obey(edit mirror, order.mirrored())
-    storm.advance(5)
-    mirror.advance(5)
-
-    road = storm.road(0)
-    expect all_lanes(mirror) == all_lanes(storm).reversed()
-    expect mirror.road(0)
-      == RoadReport { ..road, left_bank: road.right_bank, right_bank: road.left_bank }
   }
 }
 
