@@ -70,91 +70,6 @@ test "a pass with a mistake in it doesn't plow" {
   expect storm.lane(left_lane).snow == 1_000_000
 }
 
-test "steady snow dilutes a salted lane until it refreezes, with no change of temperature" {
-  var storm = exercise(2)
-  spread_salt(edit storm, 20)
-  storm.set_weather(left_lane, 400, -40)
-  storm.advance(30)
-  expect storm.lane(left_lane) is LaneReport { surface: :wet, glaze: 0, .. }
-
-  while storm.lane(left_lane).freezing_point <= -40 and storm.clock() < 120 { storm.advance(1) }
-  expect storm.lane(left_lane).glaze == 0
-  storm.advance(1)
-  expect storm.lane(left_lane).glaze > 0
-
-  storm.advance(120)
-  expect storm.lane(left_lane).surface == :glazed
-
-  spread_salt(edit storm, 60)
-  storm.advance(20)
-  expect storm.lane(left_lane).glaze == 0
-}
-
-test "a thaw drains away, and what's left turns to black ice overnight" {
-  var storm = snowy_lanes()
-  storm.set_weather(left_lane, 0, 30)
-  storm.advance(600)
-  expect storm.lane(left_lane) is LaneReport { surface: :wet, snow: 0, .. }
-  expect storm.road(0).runoff == 1_000_000 - storm.lane(left_lane).water
-
-  storm.set_weather(left_lane, 0, -20)
-  storm.advance(60)
-  expect storm.lane(left_lane) is LaneReport { surface: :glazed, water: 0, .. }
-}
-
-test "a week's thaw melts no bank or junction ridge, and dries no lane" {
-  var storm = snowy_lanes()
-  street = storm.add_junction(0, left_side, 5)
-  _ = plow_lane(edit storm, left_lane, :left)
-  for lane in [left_lane, right_lane] { storm.set_weather(lane, 0, 150) }
-  storm.advance(7 * 24 * 60)
-  expect storm.junction(street).ridge == 20_000 and storm.road(0).left_bank == 980_000
-  expect storm.lane(right_lane) is LaneReport { surface: :wet, snow: 0, .. }
-}
-
-test "traffic throws a ridge back onto the lane that it came from" {
-  var storm = snowy_lanes()
-  _ = plow_lane(edit storm, left_lane, :right)
-  storm.set_traffic(right_lane, 600)
-  storm.advance(1)
-  expect storm.lane(right_lane) is LaneReport { ridge: 980_000, packed: 5000, .. }
-  expect storm.lane(left_lane).snow == 5000 and storm.road(0).right_bank == 5000
-}
-
-test "two lanes with the same slush and traffic stay the same, and so do their banks" {
-  var storm = snowy_lanes()
-  for lane in [left_lane, right_lane] {
-    spread_salt(edit storm, 40, lane: lane)
-    storm.set_traffic(lane, 1800)
-  }
-
-  storm.advance(60)
-  expect storm.road(0).left_bank > 0 and storm.road(0).left_bank == storm.road(0).right_bank
-  expect storm.lane(left_lane) == storm.lane(right_lane)
-}
-
-test "traffic ices an unsalted lane, and helps to clear a salted one" {
-  var plain = snowy_lanes(), salted = snowy_lanes()
-  spread_salt(edit salted, 40)
-  plain.set_traffic(left_lane, 600)
-  salted.set_traffic(left_lane, 600)
-  plain.advance(120)
-  salted.advance(120)
-  expect plain.lane(left_lane).surface == :packed and plain.road(0).left_bank == 0
-  expect salted.lane(left_lane).surface == :wet and salted.road(0).left_bank > 0
-}
-
-test "cars from a side street drag its ridge into the nearest lane" {
-  var storm = snowy_lanes()
-  (side, near, blade) =
-    each((Side.left, left_lane, Blade.left), (Side.right, right_lane, Blade.right))
-  street = storm.add_junction(0, Int(side), 10)
-  _ = plow_lane(edit storm, near, blade)
-  storm.set_junction_traffic(street, 120)
-  storm.advance(1)
-  expect storm.junction(street).ridge == 39_920 and storm.lane(near).snow == 80
-}
-
 test "traffic that makes no sense is refused" {
   var storm = exercise(2)
   street = storm.add_junction(0, left_side, 10)
@@ -663,76 +578,6 @@ test "250 g of loose snow on glaze calls for a plow first, unless it's too cold 
   storm.advance(1)
   expect storm.lane(left_lane).snow == snow and storm.lane(left_lane).surface == :glazed
   expect storm.warnings() == [warning_of(reason)]
-}
-
-// A bridge, a block and a stretch of highway.
-const lengths = [20, 200, 2000]
-
-test "a flurry washes the salt off a bridge until it glazes, as on a long road" {
-  var storm = exercise(length_m: each(lengths), width_cm: 350)
-  spread_salt(edit storm, 20)
-  storm.set_weather(left_lane, 60, -5)
-  storm.advance(24 * 60)
-  expect storm.lane(left_lane).surface == :glazed
-}
-
-test "a day's traffic takes half the salt off a bridge, as off a long road" {
-  var storm = exercise(length_m: each(lengths), width_cm: 350)
-  spread_salt(edit storm, 20)
-  storm.set_traffic(left_lane, 100)
-  storm.advance(24 * 60)
-
-  // 2,400 vehicles that each take 0.03% leave 9.73 g of the 20.
-  lane = storm.lane(left_lane)
-  expect 10 * lane.salt / lane.area_m2 == 97
-}
-
-test "a few cars an hour wear down a driveway's ridge" {
-  var storm = snowy_lanes()
-  driveway = storm.add_junction(0, left_side, 3)
-  _ = plow_lane(edit storm, left_lane, :left)
-  storm.set_junction_traffic(driveway, 3)
-  storm.advance(72 * 60)
-
-  // 216 cars that each drag 0.1% leave 9,669 g of the 12,000.
-  expect storm.junction(driveway).ridge is 9669..=9670
-}
-
-// Reads the table as a person would, in floating point and with none of the library's code.
-fn plain_freezing_point(lane: LaneReport) -> F64 {
-  strength = if lane.salt == 0 {
-    0.0
-  } else {
-    1000.0 * F64(lane.salt) / F64(lane.salt + lane.water)
-  }
-
-  for at in 1..rock_salt.size {
-    (weak, strong) = (rock_salt[at - 1], rock_salt[at])
-    along = (strength - F64(weak.strength)) / F64(strong.strength - weak.strength)
-    if along <= 1.0 {
-      return F64(weak.temperature) + along * F64(strong.temperature - weak.temperature)
-    }
-  }
-
-  -211.0
-}
-
-test "a wet lane refreezes when it's colder than the table says, and only then" (
-  orders: List<Order>,
-) {
-  var storm = busy_road()
-  for order in orders {
-    obey(edit storm, order)
-    before = all_lanes(storm)
-    storm.advance(1)
-    for at, after in all_lanes(storm) {
-      degrees_under = plain_freezing_point(before[at]) - F64(before[at].pavement)
-
-      // Floating point can't settle a tie. The tests of a lane have one.
-      if degrees_under.abs() < 1e-9 { continue }
-      expect (after.glaze > before[at].glaze) == (before[at].water > 0 and degrees_under > 0.0)
-    }
-  }
 }
 
 // Makes a pass, but spreads its salt a gram on each square meter at a time, which begins no wait.

@@ -126,3 +126,6 @@ pub fn icy_lanes(
 
   storm
 }
+
+// The lengths of a bridge, a block and a stretch of highway.
+pub const lengths = [20, 200, 2000]
