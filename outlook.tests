@@ -201,6 +201,19 @@ test "traffic on a salted lane doesn't bring its warning back for a minute at a 
     == [lane_spell(left_lane, :refrozen, 110, 112), lane_spell(left_lane, :refrozen, 130)]
 }
 
+test "on a very small lane, traffic can still bring the warning back for a minute" {
+  (length_m, blinks) = each((2, true), (5, false))
+  var storm = icy_lanes(cold: -110, length_m: length_m)
+  storm.set_traffic(left_lane, 600)
+  spread_salt(edit storm, 10)
+
+  first = lane_spell(left_lane, :refrozen, 110, 112)
+  blink = lane_spell(left_lane, :refrozen, 127, 128)
+  last = lane_spell(left_lane, :refrozen, 130)
+  spells: List<LaneSpell> = if blinks { [first, blink, last] } else { [first, last] }
+  expect storm.outlook(25, []).lane_spells == spells
+}
+
 fn loading(minute: Int, grams: Int) -> Step {
   Step { minute, kind: Int(StepKind.load_salt), grams }
 }

@@ -1,6 +1,8 @@
 // What each call accepts and refuses. The tests of the storm's own rules are in tests/.
 
-import ./tests/helpers { exercise, left_lane, left_side, right_side, rock_salt, snowy_lanes }
+import ./tests/helpers {
+  exercise, left_lane, left_side, right_lane, right_side, rock_salt, snowy_lanes,
+}
 
 test "a road that makes no sense is refused" {
   var storm = Storm.new(rock_salt)
@@ -73,4 +75,23 @@ test "traffic that makes no sense is refused" {
   street = storm.add_junction(0, left_side, 10)
   expect storm.set_junction_traffic(street, each(-1, 6001)) fails :bad_traffic
   expect storm.set_traffic(left_lane, each(-1, 6001)) fails :bad_traffic
+}
+
+test "a pass with several mistakes is refused for its lane, truck, salt rate and blade in turn" {
+  var storm = exercise()
+  var pass = Pass { truck: 1, lane: right_lane, blade: 3, salt_rate: 1001 }
+  expect storm.make_pass(pass) fails :unknown_lane
+  pass.lane = left_lane
+  expect storm.make_pass(pass) fails :unknown_truck
+  pass.truck = 0
+  expect storm.make_pass(pass) fails :bad_salt_rate
+  pass.salt_rate = 0
+  expect storm.make_pass(pass) fails :bad_blade
+}
+
+test "a junction with several mistakes is refused for its road, side and width in turn" {
+  var storm = exercise()
+  expect storm.add_junction(1, 5, 0) fails :unknown_road
+  expect storm.add_junction(0, 5, 0) fails :bad_side
+  expect storm.add_junction(0, left_side, 0) fails :bad_junction
 }

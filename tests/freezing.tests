@@ -1,9 +1,12 @@
 // Snow melts and dilutes the brine, which refreezes just when it's colder than the table says.
 
 import /plow { LaneReport }
+import /src/brine { FreezingPoint }
+import /src/lane { Surface }
+import /src/warning { Reason }
 import ./helpers {
-  exercise, left_lane, left_side, lengths, plow_lane, right_lane, rock_salt, snowy_lanes,
-  spread_salt,
+  exercise, left_lane, left_side, lengths, let_fall, plow_lane, right_lane, rock_salt, snowy_lanes,
+  spread_salt, warning_of,
 }
 import ./random_orders { Order, all_lanes, busy_road, obey }
 
@@ -55,6 +58,25 @@ test "a week's thaw melts no bank or junction ridge, and dries no lane" {
   storm.advance(7 * 24 * 60)
   expect storm.junction(street).ridge == 20_000 and storm.road(0).left_bank == 980_000
   expect storm.lane(right_lane) is LaneReport { surface: :wet, snow: 0, .. }
+}
+
+test "plain water freezes where the table's first row says, which needn't be 0 °C" {
+  (first_row, surface, water, glaze, reason) = each(
+    (-10, Surface.wet, 90_000, 0, Reason.weak_brine),
+    (10, Surface.glazed, 0, 90_000, Reason.refrozen),
+  )
+
+  var storm = exercise(table: [
+    FreezingPoint { strength: 0, temperature: first_row },
+    FreezingPoint { strength: 233, temperature: -211 },
+  ])
+
+  let_fall(edit storm, left_lane, 90, 30)
+  storm.set_weather(left_lane, 0, -5)
+  storm.advance(60)
+  lane = storm.lane(left_lane)
+  expect (lane.surface, lane.water, lane.glaze) == (surface, water, glaze)
+  expect storm.warnings() == [warning_of(reason)]
 }
 
 // Reads the table as a person would, in floating point and with none of the library's code.

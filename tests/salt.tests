@@ -1,8 +1,8 @@
 // A truck spreads no more salt than it carries, and carries no more than it has room for.
 
-import /plow { Blade, Pass, PassReport }
+import /plow { Blade, LaneReport, Pass, PassReport }
 import /src/truck { Truck }
-import ./helpers { exercise, left_lane, right_lane, snowy_lanes }
+import ./helpers { exercise, left_lane, let_fall, plow_lane, right_lane, snowy_lanes, spread_salt }
 
 test "a truck spreads what's ordered, then what's left, and then nothing" {
   var storm = exercise(2, salt: 0, room: 100_000)
@@ -37,4 +37,14 @@ test "salt that would overflow the totals is refused" {
   huge = storm.add_truck(100_000_000_000_000_000)
   storm.load_salt(huge, 100_000_000_000_000_000)
   expect storm.load_salt(0, 1) fails :too_much_salt
+}
+
+test "salt that's spread just ahead of the plow stays on the lane" {
+  var storm = exercise()
+  let_fall(edit storm, left_lane, 10_000, -50)
+  spread_salt(edit storm, 20)
+  storm.advance(1)
+  expect plow_lane(edit storm, left_lane, :right) == 9_951_700
+  expect storm.lane(left_lane) is LaneReport { water: 48_300, salt: 20_000, .. }
+  expect storm.road(0).salt_lost == 0
 }

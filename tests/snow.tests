@@ -1,7 +1,9 @@
 // Snow falls as it was forecast, and none of it is lost as time passes.
 
-import /plow { JunctionId }
-import ./helpers { both_sides, exercise, left_lane, right_lane }
+import /plow { JunctionId, LaneId, LaneReport }
+import ./helpers {
+  both_sides, exercise, left_lane, let_fall, plow_lane, right_lane, right_side, spread_salt,
+}
 import ./random_orders { Order, all_lanes, busy_road, hopper, obey }
 
 test "snow piles up on each lane at its own rate" {
@@ -19,6 +21,32 @@ test "a flurry of less than a gram a minute still adds up" {
   storm.set_weather(left_lane, 7, -50)
   storm.advance(120)
   expect storm.lane(left_lane).snow == 14
+}
+
+test "a lane's area is rounded down to whole square meters, for its snow and its salt" {
+  var storm = exercise(length_m: 3, width_cm: 150)
+  let_fall(edit storm, left_lane, 1000, -50)
+  expect storm.lane(left_lane) is LaneReport { area_m2: 4, snow: 4000, .. }
+
+  spread_salt(edit storm, 20)
+  expect storm.truck(0).salt == 1_000_000 - 80
+}
+
+test "a junction or a road that's added in mid-storm starts bare" {
+  var storm = exercise()
+  storm.set_weather(left_lane, 1000, -50)
+  storm.advance(60)
+  _ = plow_lane(edit storm, left_lane, :right)
+  street = storm.add_junction(0, right_side, 10)
+  new_lane = LaneId { road: storm.add_road(250, [400]), lane: 0 }
+  expect storm.junction(street).ridge == 0 and storm.road(0).right_bank == 1_000_000
+
+  storm.advance(60)
+  expect storm.lane(new_lane) is LaneReport { surface: :dry, pavement: 0, salt: 0, .. }
+  expect storm.road(new_lane.road).on_lanes == 0
+
+  _ = plow_lane(edit storm, left_lane, :right)
+  expect storm.junction(street).ridge == 40_000 and storm.road(0).right_bank == 1_960_000
 }
 
 test "the reports account for all the snow that was forecast and salt that was loaded" (
