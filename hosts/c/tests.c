@@ -11,32 +11,44 @@ static bool says(plow_Str text, const char *expected) {
   return text.size == strlen(expected) && memcmp(text.data, expected, text.size) == 0;
 }
 
-// Starts a storm with one road of two lanes, of 1,000 square meters each.
-static void start(plow_Storm *storm) {
+// Starts a storm with one road of one or two lanes, of 1,000 square meters each.
+static void start(plow_Storm *storm, size_t lanes) {
   const int64_t widths[] = {400, 400};
   const plow_FreezingPoint table[] = {
       {.strength = 0, .temperature = 0},
       {.strength = 50, .temperature = -30},
+      {.strength = 100, .temperature = -66},
+      {.strength = 200, .temperature = -165},
       {.strength = 233, .temperature = -211},
   };
 
-  *storm = OK(Storm, plow_Storm_new((plow_FreezingPointSlice){table, 3}));
-  EXPECT(OK(Int, plow_Storm_add_road(storm, 250, (plow_IntSlice){widths, 2})) == 0);
+  *storm = OK(Storm, plow_Storm_new((plow_FreezingPointSlice){table, 5}));
+  EXPECT(OK(Int, plow_Storm_add_road(storm, 250, (plow_IntSlice){widths, lanes})) == 0);
 }
 
-static void snow_piles_up(plow_Storm *storm) {
+// Lets 1,500 kg of snow fall on the left lane in 90 minutes, and leaves it falling.
+static void let_snow_fall(plow_Storm *storm) {
   DO(plow_Storm_set_weather(storm, &left_lane, 1000, -50));
   DO(plow_Storm_advance(storm, 90));
+}
+
+// Expects that snow, and no sign that anything else has happened to the clock or the lanes.
+static void expect_only_that_snow(const plow_Storm *storm) {
   EXPECT(plow_Storm_clock(storm) == 90);
   EXPECT(OK(LaneReport, plow_Storm_lane(storm, &left_lane)).snow == 1500000);
   EXPECT(OK(LaneReport, plow_Storm_lane(storm, &right_lane)).snow == 0);
+}
+
+static void snow_piles_up(plow_Storm *storm) {
+  let_snow_fall(storm);
+  expect_only_that_snow(storm);
 }
 
 static void a_pass_leaves_a_ridge_and_empties_the_truck(plow_Storm *storm) {
   plow_JunctionId street = OK(JunctionId, plow_Storm_add_junction(storm, 0, plow_Side_left, 10));
   int64_t truck = OK(Int, plow_Storm_add_truck(storm, 100000));
   DO(plow_Storm_load_salt(storm, truck, 25000));
-  snow_piles_up(storm);
+  let_snow_fall(storm);
 
   plow_Pass pass = {.truck = truck, .lane = left_lane, .blade = plow_Blade_left, .salt_rate = 30};
   plow_PassReport done = OK(PassReport, plow_Storm_make_pass(storm, &pass));
@@ -50,7 +62,7 @@ static void a_pass_leaves_a_ridge_and_empties_the_truck(plow_Storm *storm) {
 static void warnings_come_back_as_lists(plow_Storm *storm) {
   plow_JunctionId street = OK(JunctionId, plow_Storm_add_junction(storm, 0, plow_Side_left, 10));
   plow_Pass pass = {.truck = OK(Int, plow_Storm_add_truck(storm, 0)), .lane = left_lane, .blade = plow_Blade_left};
-  snow_piles_up(storm);
+  let_snow_fall(storm);
   OK(PassReport, plow_Storm_make_pass(storm, &pass));
   DO(plow_Storm_advance(storm, 150));
 
@@ -69,7 +81,7 @@ static void warnings_come_back_as_lists(plow_Storm *storm) {
 static void clearing_a_junction_returns_a_plain_number(plow_Storm *storm) {
   plow_JunctionId street = OK(JunctionId, plow_Storm_add_junction(storm, 0, plow_Side_left, 10));
   plow_Pass pass = {.truck = OK(Int, plow_Storm_add_truck(storm, 0)), .lane = left_lane, .blade = plow_Blade_left};
-  snow_piles_up(storm);
+  let_snow_fall(storm);
   OK(PassReport, plow_Storm_make_pass(storm, &pass));
 
   EXPECT(OK(Int, plow_Storm_clear_junction(storm, &street)) == 60000);
@@ -119,6 +131,23 @@ static void a_salted_lane_waits(plow_Storm *storm) {
   EXPECT(count_warnings(storm) == 1);
 }
 
+// A new problem goes at the end, since consoles rely on the codes.
+static void the_problems_keep_their_codes(void) {
+  const plow_Problem in_order[] = {
+      plow_Problem_unknown_road,    plow_Problem_unknown_lane,       plow_Problem_unknown_junction,
+      plow_Problem_unknown_truck,   plow_Problem_bad_freezing_table, plow_Problem_bad_length,
+      plow_Problem_bad_lane_count,  plow_Problem_bad_width,          plow_Problem_bad_junction,
+      plow_Problem_bad_snowfall,    plow_Problem_bad_temperature,    plow_Problem_bad_traffic,
+      plow_Problem_bad_weight,      plow_Problem_bad_salt_rate,      plow_Problem_overloaded,
+      plow_Problem_too_much_salt,   plow_Problem_bad_minutes,        plow_Problem_bad_blade,
+      plow_Problem_bad_side,        plow_Problem_bad_span,           plow_Problem_bad_step_minute,
+      plow_Problem_bad_step_kind,
+  };
+
+  EXPECT(sizeof in_order / sizeof *in_order == 22);
+  for (size_t code = 0; code < 22; code++) EXPECT(in_order[code] == code);
+}
+
 static void mistakes_are_refused_and_the_exercise_goes_on(plow_Storm *storm) {
   REFUSED(Storm, plow_Storm_new((plow_FreezingPointSlice){NULL, 0}), bad_freezing_table);
   REFUSED(Int, plow_Storm_add_road(storm, 100, (plow_IntSlice){NULL, 0}), bad_lane_count);
@@ -129,14 +158,15 @@ static void mistakes_are_refused_and_the_exercise_goes_on(plow_Storm *storm) {
   EXPECT(says(plow_Problem_describe(plow_Problem_unknown_road), "there's no such road"));
   EXPECT(says(plow_Problem_describe(plow_Problem_overloaded), "the truck has no room for that much salt"));
 
-  snow_piles_up(storm);
+  let_snow_fall(storm);
+  expect_only_that_snow(storm);
 }
 
 static void a_mistyped_blade_or_side_is_refused(plow_Storm *storm) {
   int64_t truck = OK(Int, plow_Storm_add_truck(storm, 0));
   OK(JunctionId, plow_Storm_add_junction(storm, 0, plow_Side_left, 10));
   OK(JunctionId, plow_Storm_add_junction(storm, 0, plow_Side_right, 10));
-  snow_piles_up(storm);
+  let_snow_fall(storm);
 
   // The last two would pass for good codes if they were cut down to a byte.
   const int64_t codes[] = {3, -1, 'L', 256, 257};
@@ -151,7 +181,7 @@ static void a_mistyped_blade_or_side_is_refused(plow_Storm *storm) {
     REFUSED(Int, plow_Storm_clear_junction(storm, &street), bad_side);
   }
 
-  EXPECT(OK(LaneReport, plow_Storm_lane(storm, &left_lane)).snow == 1500000);
+  expect_only_that_snow(storm);
 }
 
 static void sides_and_blades_agree_on_left_and_right(plow_Storm *storm) {
@@ -159,7 +189,7 @@ static void sides_and_blades_agree_on_left_and_right(plow_Storm *storm) {
   EXPECT(plow_Side_from_code(plow_Side_right).value == plow_Side_right && !plow_Side_from_code(0).is_some);
   EXPECT(OK(JunctionId, plow_Storm_add_junction(storm, 0, plow_Blade_left, 10)).side == plow_Side_left);
   EXPECT(OK(JunctionId, plow_Storm_add_junction(storm, 0, plow_Blade_right, 10)).side == plow_Side_right);
-  snow_piles_up(storm);
+  let_snow_fall(storm);
 
   plow_Pass pass = {.truck = OK(Int, plow_Storm_add_truck(storm, 0)), .lane = left_lane};
   EXPECT(OK(PassReport, plow_Storm_make_pass(storm, &pass)).snow_moved == 0);
@@ -207,7 +237,8 @@ static void an_outlook_comes_back_as_lists(plow_Storm *storm) {
   plow_drop_Outlook(outlook);
 
   EXPECT(plow_Storm_clock(storm) == 0 && OK(Truck, plow_Storm_truck(storm, truck)).salt == 0);
-  snow_piles_up(storm);
+  let_snow_fall(storm);
+  expect_only_that_snow(storm);
 }
 
 static void a_refused_outlook_names_the_step_at_fault(plow_Storm *storm) {
@@ -236,12 +267,33 @@ static void a_refused_outlook_names_the_step_at_fault(plow_Storm *storm) {
     EXPECT(answer.failed.step.is_some && answer.failed.step.value == 1);
   }
 
-  // New problems go after the old ones, which keep their codes.
-  EXPECT(plow_Problem_bad_side == 18);
-  snow_piles_up(storm);
+  let_snow_fall(storm);
+  expect_only_that_snow(storm);
+}
+
+static void an_outlook_outlives_its_storm(void) {
+  plow_Storm storm;
+  start(&storm, 1);
+  DO(plow_Storm_load_salt(&storm, OK(Int, plow_Storm_add_truck(&storm, 1000000)), 1000000));
+  DO(plow_Storm_set_weather(&storm, &left_lane, 1000, -50));
+  plow_OutlookOrRefusal answer = plow_Storm_outlook(&storm, 180, (plow_StepSlice){NULL, 0});
+  plow_drop_Storm(&storm);
+
+  EXPECT(answer.kind == plow_OutlookOrRefusal_ok);
+  plow_Outlook *outlook = &answer.ok;
+  const plow_LaneSpell *deep = outlook->lane_spells.data;
+  EXPECT(outlook->lane_spells.size == 1 && deep->reason == plow_Reason_deep_snow);
+  EXPECT(deep->first_minute == 150 && !deep->over_at.is_some);
+  EXPECT(outlook->junction_spells.size == 0 && outlook->shortfalls.size == 0);
+  EXPECT(outlook->salt_left.size == 1 && outlook->salt_left.data[0] == 1000000);
+  plow_drop_Outlook(outlook);
 }
 
 int main(void) {
+  the_problems_keep_their_codes();
+  an_outlook_outlives_its_storm();
+
+  // Each of these gets a new storm with two lanes.
   void (*const tests[])(plow_Storm *) = {
       snow_piles_up,
       a_pass_leaves_a_ridge_and_empties_the_truck,
@@ -258,7 +310,7 @@ int main(void) {
 
   for (size_t i = 0; i < sizeof tests / sizeof *tests; i++) {
     plow_Storm storm;
-    start(&storm);
+    start(&storm, 2);
     tests[i](&storm);
     plow_drop_Storm(&storm);
   }
