@@ -2,23 +2,6 @@
 # Builds the library for C, and runs the programs in hosts/c against it.
 set -eu
 
-stet build --lib c plow.stet -o dist/c
-
-# An argument that's tested in the entry point aborts the console if it's wrong. Only the calls that
-# describe the library's own codes may have one, so that no order can.
-may_abort=$(sed -n 's|^// \([A-Za-z_.]*\) may stop:.* entry point.*|\1|p' dist/c/plow.h | tr '\n' ' ')
-if [ "$may_abort" != 'Problem.describe Reason.describe ' ]; then
-  echo "These calls abort on a bad argument: $may_abort" >&2
-  exit 1
-fi
-
-# A console's OK macro needs each call that can be refused to return a plow_<Type>OrProblem. Only
-# an outlook doesn't, since its refusal also names a step.
-if grep '^static inline plow_[A-Za-z]*OrProblem[^ ]' dist/c/plow.h >&2; then
-  echo "Those calls return a type that the OK macro can't take" >&2
-  exit 1
-fi
-
 fail() {
   echo "$1" >&2
   exit 1
@@ -29,27 +12,6 @@ compile() {
   cc -O2 -Wall -Wextra -Werror -iquote dist/c "${2:-hosts/c}/$1.c" dist/c/plow_rt.c dist/c/libplow.a -pthread -o "dist/$1"
 }
 
-compile tests
-dist/tests
-
-compile scale
-dist/scale
-
-# The demo's night has a ridge, a truck that runs out, and a lane that refreezes for want of salt.
-compile console
-dist/console > dist/night.txt
-grep -q 'Mill Street is blocked by a ridge' dist/night.txt
-grep -q '116 kg of salt spread, 244 kg SHORT' dist/night.txt
-grep -q 'Farm Road lane 0 is due another pass: meltwater has refrozen' dist/night.txt
-
-# Its outlook sees all three coming.
-grep -q '^04:10 on  *Mill Street would be blocked' dist/night.txt
-grep -q '^07:00 The pass on Farm Road lane 0 would be 244 kg short' dist/night.txt
-grep -q '^10:05 on  *Farm Road lane 0: meltwater has refrozen' dist/night.txt
-
-# Prints the report for one time, from a night's printout.
-report() { sed -n "/^$1 Grams/,/The truck has/p" "dist/$2.txt"; }
-
 # Plays a copy of the console that a sed command has changed, and saves what it prints.
 play_variant() {
   sed "$2" hosts/c/console.c > "dist/$1.c"
@@ -57,6 +19,44 @@ play_variant() {
   compile "$1" dist
   "dist/$1" > "dist/$1.txt"
 }
+
+# Prints the report for one time, from a night's printout.
+report() { sed -n "/^$1 Grams/,/The truck has/p" "dist/$2.txt"; }
+
+expect_line() { grep -q "$1" dist/night.txt || fail "The console printed no line like: $1"; }
+
+stet build --lib c plow.stet -o dist/c
+
+# An argument that's tested in the entry point aborts the console if it's wrong. Only the calls that
+# describe the library's own codes may have one, so that no order can.
+may_abort=$(sed -n 's|^// \([A-Za-z_.]*\) may stop:.* entry point.*|\1|p' dist/c/plow.h | tr '\n' ' ')
+[ "$may_abort" = 'Problem.describe Reason.describe ' ] || fail "These calls abort on a bad argument: $may_abort"
+
+# A console's OK macro needs each call that can be refused to return a plow_<Type>OrProblem. Only
+# an outlook doesn't, since its refusal also names a step.
+if grep '^static inline plow_[A-Za-z]*OrProblem[^ ]' dist/c/plow.h >&2; then
+  fail "Those calls return a type that the OK macro can't take"
+fi
+
+compile tests
+dist/tests
+
+compile scale
+dist/scale
+
+compile console
+dist/console > dist/night.txt
+diff hosts/c/night.txt dist/night.txt >&2 || fail "The console no longer prints hosts/c/night.txt"
+
+# The demo's night has a ridge, a truck that runs out, and a lane that refreezes for want of salt.
+expect_line 'Mill Street is blocked by a ridge'
+expect_line '116 kg of salt spread, 244 kg SHORT'
+expect_line 'Farm Road lane 0 is due another pass: meltwater has refrozen'
+
+# Its outlook sees all three coming.
+expect_line '^04:10 on  *Mill Street would be blocked'
+expect_line '^07:00 The pass on Farm Road lane 0 would be 244 kg short'
+expect_line '^10:05 on  *Farm Road lane 0: meltwater has refrozen'
 
 # The weather changes at 06:00 and at 10:00, and those reports come after it.
 report 10:00 night | grep -q '! Highway 9 lane 0 .*close to freezing' || fail "10:00 has no weak brine"
