@@ -68,7 +68,11 @@ play_variant bitter 's/{0, -140}/{0, -230}/'
 [ "$(report 12:00 bitter | grep -c "! .* it's too cold for salt")" = 3 ] || fail "12:00 isn't too cold on 3 lanes"
 if report 12:00 bitter | grep 'due' >&2; then fail "Those lanes are too cold for a pass"; fi
 
-# Every report agrees with the outlook, even with one in each minute, or a pass in the last minute.
+# Every report agrees with the outlook, even with one in each minute, a pass in the last minute, or
+# the kinds of step that the demo's plan doesn't have.
 play_variant each_minute 's/% (2 \* HOUR) == 0/% 1 == 0/'
 play_variant last_pass 's/{420, FARM_ROAD/{720, FARM_ROAD/'
-for night in night bitter each_minute last_pass; do awk -f hosts/c/check_night.awk "dist/$night.txt"; done
+play_variant every_kind '/size_t size = 0;/r hosts/c/other_steps.inc'
+for night in night bitter each_minute last_pass every_kind; do
+  awk -f hosts/c/check_night.awk "dist/$night.txt"
+done

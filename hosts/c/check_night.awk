@@ -1,5 +1,6 @@
 # Reads what the sample console printed. It fails unless each report warns of just what the outlook
-# gave for that minute, and calls a lane due a pass just when its advice is to plow or salt it.
+# gave for that minute, and calls a lane due a pass just when its advice is to plow or salt it. The
+# truck also has to end with the salt that the outlook gave.
 
 function complain(what) {
   print FILENAME ", " now ": " what > "/dev/stderr"
@@ -14,6 +15,8 @@ function complain(what) {
   subject[spells] = substr($0, 16)
   sub(/ would be blocked$/, "", subject[spells])
 }
+
+/^The truck would have/ { salt_foreseen = $5 }
 
 # A report begins.
 /^..:.. Grams/ {
@@ -33,11 +36,13 @@ function complain(what) {
 
 # A report ends.
 /The truck has/ {
+  salt_left = $4
   for (warning in foreseen) complain("the report left out " warning)
   split("", foreseen)
 }
 
 END {
   if (!spells || !reports) complain("there's no outlook, or no report")
+  if (salt_left != salt_foreseen) complain("the truck has " salt_left " kg, and not " salt_foreseen)
   exit failed
 }

@@ -1,5 +1,6 @@
-// A small dispatcher's console. It keeps a map, a forecast and a night's route orders. It prints
-// the outlook for that plan, and then plays the night and prints the conditions every two hours.
+// A small dispatcher's console. It keeps a map, a forecast and a night's route orders, and writes
+// the last two as one plan. It prints the outlook for that plan, and then carries out the same
+// steps and prints the conditions every two hours.
 #include <stdio.h>
 #include <stdlib.h>
 
@@ -55,6 +56,11 @@ static const struct {
     {420, FARM_ROAD, 0, plow_Blade_right, 40},
 };
 
+enum {
+  NIGHT = COUNT(forecast) * HOUR,
+  MAX_STEPS = COUNT(orders) + COUNT(forecast) * COUNT(roads) * plow_max_lanes,
+};
+
 static void refuse(plow_Problem problem) {
   plow_Str why = plow_Problem_describe(problem);
   fprintf(stderr, "Refused: %.*s\n", (int)why.size, why.data);
@@ -85,30 +91,70 @@ static void lay_out_county(plow_Storm *storm) {
   check(plow_Storm_load_salt(storm, TRUCK, 5300 * KG));
 }
 
-static void set_weather(plow_Storm *storm, int64_t hour) {
-  for (size_t road = 0; road < COUNT(roads); road++) {
-    for (plow_LaneId id = {.road = road}; id.lane < roads[road].lanes; id.lane++) {
-      check(plow_Storm_set_weather(storm, &id, forecast[hour].snowfall, forecast[hour].pavement));
-    }
-  }
-}
-
-static void carry_out_orders(plow_Storm *storm, int64_t minute) {
+// Writes the orders and the forecast as a plan, in room for MAX_STEPS steps.
+static plow_StepSlice write_plan(plow_Step *steps) {
+  size_t size = 0;
   for (size_t i = 0; i < COUNT(orders); i++) {
-    if (orders[i].minute != minute) continue;
-    plow_Pass pass = {
+    steps[size++] = (plow_Step){
+        .minute = orders[i].minute,
+        .kind = plow_StepKind_make_pass,
         .truck = TRUCK,
         .lane = {.road = orders[i].road, .lane = orders[i].lane},
         .blade = orders[i].blade,
         .salt_rate = orders[i].salt_rate,
     };
+  }
 
-    plow_PassReport done = OK(PassReport, plow_Storm_make_pass(storm, &pass));
-    print_time(minute);
-    printf(" Pass on %s lane %d: %.1f t of snow moved, %.0f kg of salt spread", roads[pass.lane.road].name,
-           (int)pass.lane.lane, done.snow_moved / 1e6, done.salt_spread / 1e3);
-    if (done.salt_short > 0) printf(", %.0f kg SHORT", done.salt_short / 1e3);
-    printf("\n");
+  for (size_t hour = 0; hour < COUNT(forecast); hour++) {
+    for (size_t road = 0; road < COUNT(roads); road++) {
+      for (plow_LaneId id = {.road = road}; id.lane < roads[road].lanes; id.lane++) {
+        steps[size++] = (plow_Step){
+            .minute = hour * HOUR,
+            .kind = plow_StepKind_set_weather,
+            .lane = id,
+            .snowfall = forecast[hour].snowfall,
+            .pavement = forecast[hour].pavement,
+        };
+      }
+    }
+  }
+
+  return (plow_StepSlice){steps, size};
+}
+
+static void make_pass(plow_Storm *storm, const plow_Step *step) {
+  plow_Pass pass = {.truck = step->truck, .lane = step->lane, .blade = step->blade, .salt_rate = step->salt_rate};
+  plow_PassReport done = OK(PassReport, plow_Storm_make_pass(storm, &pass));
+  print_time(step->minute);
+  printf(" Pass on %s lane %d: %.1f t of snow moved, %.0f kg of salt spread", roads[pass.lane.road].name,
+         (int)pass.lane.lane, done.snow_moved / 1e6, done.salt_spread / 1e3);
+  if (done.salt_short > 0) printf(", %.0f kg SHORT", done.salt_short / 1e3);
+  printf("\n");
+}
+
+// Makes the call that a step stands for.
+static void carry_out(plow_Storm *storm, const plow_Step *step) {
+  switch (step->kind) {
+    case plow_StepKind_set_weather:
+      check(plow_Storm_set_weather(storm, &step->lane, step->snowfall, step->pavement));
+      break;
+    case plow_StepKind_set_traffic:
+      check(plow_Storm_set_traffic(storm, &step->lane, step->vehicles_per_hour));
+      break;
+    case plow_StepKind_set_junction_traffic:
+      check(plow_Storm_set_junction_traffic(storm, &step->junction, step->vehicles_per_hour));
+      break;
+    case plow_StepKind_load_salt:
+      check(plow_Storm_load_salt(storm, step->truck, step->grams));
+      break;
+    case plow_StepKind_make_pass:
+      make_pass(storm, step);
+      break;
+    case plow_StepKind_clear_junction:
+      OK(Int, plow_Storm_clear_junction(storm, &step->junction));
+      break;
+    default:
+      refuse(plow_Problem_bad_step_kind);
   }
 }
 
@@ -157,47 +203,14 @@ static void print_warnings(const plow_Storm *storm) {
   plow_drop_JunctionIdList(&blocked);
 }
 
-// Writes the orders and the forecast as a plan, and returns its size.
-static size_t write_plan(plow_Step *plan) {
-  size_t size = 0;
-  for (size_t i = 0; i < COUNT(orders); i++) {
-    plan[size++] = (plow_Step){
-        .minute = orders[i].minute,
-        .kind = plow_StepKind_make_pass,
-        .truck = TRUCK,
-        .lane = {.road = orders[i].road, .lane = orders[i].lane},
-        .blade = orders[i].blade,
-        .salt_rate = orders[i].salt_rate,
-    };
-  }
-
-  for (size_t hour = 0; hour < COUNT(forecast); hour++) {
-    for (size_t road = 0; road < COUNT(roads); road++) {
-      for (plow_LaneId id = {.road = road}; id.lane < roads[road].lanes; id.lane++) {
-        plan[size++] = (plow_Step){
-            .minute = hour * HOUR,
-            .kind = plow_StepKind_set_weather,
-            .lane = id,
-            .snowfall = forecast[hour].snowfall,
-            .pavement = forecast[hour].pavement,
-        };
-      }
-    }
-  }
-
-  return size;
-}
-
 static void print_spell_times(int64_t first_minute, plow_IntOrNone over_at) {
   print_time(first_minute);
   printf(over_at.is_some ? " to " : " on      ");
   if (over_at.is_some) print_time(over_at.value);
 }
 
-static void print_outlook(const plow_Storm *storm) {
-  plow_Step plan[COUNT(orders) + COUNT(forecast) * COUNT(roads) * plow_max_lanes];
-  size_t steps = write_plan(plan);
-  plow_OutlookOrRefusal answer = plow_Storm_outlook(storm, COUNT(forecast) * HOUR, (plow_StepSlice){plan, steps});
+static void print_outlook(const plow_Storm *storm, plow_StepSlice plan) {
+  plow_OutlookOrRefusal answer = plow_Storm_outlook(storm, NIGHT, plan);
   if (answer.kind == plow_OutlookOrRefusal_failed) {
     if (answer.failed.step.is_some) fprintf(stderr, "Step %d: ", (int)answer.failed.step.value);
     refuse(answer.failed.problem);
@@ -220,7 +233,7 @@ static void print_outlook(const plow_Storm *storm) {
 
   for (size_t i = 0; i < outlook->shortfalls.size; i++) {
     plow_Shortfall shortfall = outlook->shortfalls.data[i];
-    const plow_Step *step = &plan[shortfall.step];
+    const plow_Step *step = &plan.data[shortfall.step];
     print_time(step->minute);
     printf(" The pass on %s lane %d would be %.0f kg short\n", roads[step->lane.road].name, (int)step->lane.lane,
            shortfall.grams / 1e3);
@@ -230,24 +243,30 @@ static void print_outlook(const plow_Storm *storm) {
   plow_drop_Outlook(outlook);
 }
 
+// Plays the night as an outlook does. A minute's steps are carried out in the order listed, and its
+// report comes after them.
+static void play(plow_Storm *storm, plow_StepSlice plan) {
+  for (int64_t minute = 0; minute <= NIGHT; minute++) {
+    if (minute > 0) check(plow_Storm_advance(storm, 1));
+    for (size_t i = 0; i < plan.size; i++) {
+      if (plan.data[i].minute == minute) carry_out(storm, &plan.data[i]);
+    }
+
+    if (minute > 0 && minute % (2 * HOUR) == 0) {
+      print_lanes(storm);
+      print_warnings(storm);
+      printf("      The truck has %.0f kg of salt.\n\n", OK(Truck, plow_Storm_truck(storm, TRUCK)).salt / 1e3);
+    }
+  }
+}
+
 int main(void) {
   plow_Storm storm = OK(Storm, plow_Storm_new((plow_FreezingPointSlice){rock_salt, COUNT(rock_salt)}));
   lay_out_county(&storm);
-  print_outlook(&storm);
 
-  // A report comes after its minute's weather and orders, since that's when an outlook looks.
-  const int64_t end = COUNT(forecast) * HOUR;
-  for (int64_t minute = 0; minute <= end; minute++) {
-    if (minute > 0) check(plow_Storm_advance(&storm, 1));
-    if (minute < end && minute % HOUR == 0) set_weather(&storm, minute / HOUR);
-    carry_out_orders(&storm, minute);
-
-    if (minute > 0 && minute % (2 * HOUR) == 0) {
-      print_lanes(&storm);
-      print_warnings(&storm);
-      printf("      The truck has %.0f kg of salt.\n\n", OK(Truck, plow_Storm_truck(&storm, TRUCK)).salt / 1e3);
-    }
-  }
-
+  plow_Step steps[MAX_STEPS];
+  plow_StepSlice plan = write_plan(steps);
+  print_outlook(&storm, plan);
+  play(&storm, plan);
   plow_drop_Storm(&storm);
 }
