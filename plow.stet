@@ -22,7 +22,7 @@ import ./src/units {
   Grams, Meters, Minutes, SaltRate, Snowfall, Temperature, Traffic, WidthCm, max_lanes, max_minutes,
   max_span,
 }
-import ./src/warning { Reason, due_reason, is_blocked, reason_for_pass, wait_from }
+import ./src/warning { Reason, due_reason, is_blocked, reason_to_warn, wait_from }
 
 // A road's lanes are numbered from 0, from its left to its right as the console's map has them.
 pub data LaneId { road: Int, lane: Int }
@@ -611,7 +611,7 @@ export fn Storm.warnings(self) -> List<Warning> {
           == ((id.road, id.lane) < (road, at) and @is_due(id))
       }
 
-      reason = reason_for_pass(lane, @curve, @minute) else continue
+      reason = reason_to_warn(lane, @curve, @minute) else continue
       warnings.push(Warning { lane: LaneId { road, lane: at }, reason, last_pass: lane.last_pass })
     }
   }

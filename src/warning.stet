@@ -1,4 +1,4 @@
-// When a lane or a junction is due another pass.
+// When a lane is warned of and why, and when a junction is blocked.
 
 import ./brine { Curve }
 import ./lane { Lane, Surface, icy_from, snowy_from, wet_from }
@@ -27,10 +27,12 @@ export const wait_minutes = 20
 // grams can move it by a tenth.
 export const wait_margin = 2
 
-// Why a lane is warned of. If several of the first five fit, it's the first. Plowing comes before
-// salting, since salt is wasted on deep snow. So with at least `snowy_from` of loose snow and ridge
-// together, `loose_snow` takes the place of `refrozen`, `packed_ice` and `weak_brine`. Where salt
-// can't work, `too_cold` takes the place of all four, and it alone doesn't call for a pass.
+// Why a lane is warned of. A lane has one reason at most, and `ridge` and then `deep_snow` come
+// before any other. Ice or weak brine otherwise gives the first of these that fits:
+// - `too_cold`, where salt can't work. It's the only reason that doesn't call for a pass.
+// - `loose_snow`, with at least `snowy_from` of loose snow and ridge together.
+// - `refrozen`, then `packed_ice`, and then `weak_brine`.
+//
 // Consoles rely on the codes, so a new reason goes at the end.
 pub table Reason | advice: Str {
   ridge          | "a ridge lies in the lane, so plow it"
@@ -45,48 +47,8 @@ pub table Reason | advice: Str {
 // Returns a sentence to show the dispatcher.
 export fn Reason.describe(self) -> Str { @advice }
 
-// The reason by the rule in NOTES.md, with its numbers written out and none of the code's helpers.
-pub spec fn due_reason(lane: Lane, curve: Curve, now: Int) -> Reason? {
-  usual = usual_reason(lane, curve)
-  is_for_salt = usual is some(:refrozen | :packed_ice | :weak_brine | :loose_snow)
-  is_promised = (lane.water + lane.glaze >= 50 * lane.area and is_well_below_freezing(lane, curve))
-    or lane.water < 50 * lane.area <= lane.packed + lane.glaze
-  if is_for_salt and is_in_wait(lane, now) and not is_promised { none } else { usual }
-}
-
-spec fn is_in_wait(lane: Lane, now: Int) -> Bool {
-  lane.wait_began is some(began) and now < began + 20
-}
-
-// Whether the pavement is at least 0.2 °C below the freezing point in the lane's report.
-spec fn is_well_below_freezing(lane: Lane, curve: Curve) -> Bool {
-  curve.is_colder(lane.pavement + 1, lane.salt, lane.water)
-}
-
-// The reason that a lane would have if there were no waits.
-spec fn usual_reason(lane: Lane, curve: Curve) -> Reason? {
-  if lane.ridge >= 250 * lane.area { return :ridge }
-  if lane.snow + lane.ridge >= 2500 * lane.area { return :deep_snow }
-  if lane.named_surface() is not (:glazed | :packed) and not has_weak_brine(lane, curve) {
-    return none
-  }
-
-  if is_too_cold_for_salt(lane, curve) { return :too_cold }
-  if lane.snow + lane.ridge >= 250 * lane.area { return :loose_snow }
-  if lane.named_surface() == :glazed { return :refrozen }
-  if lane.named_surface() == :packed { :packed_ice } else { :weak_brine }
-}
-
-// Dry salt freezes as the table's last row does.
-spec fn is_too_cold_for_salt(lane: Lane, curve: Curve) -> Bool {
-  curve.is_colder(lane.pavement - 10, salt: 1, water: 0)
-}
-
-spec fn has_weak_brine(lane: Lane, curve: Curve) -> Bool {
-  lane.water >= 50 * lane.area and curve.is_colder(lane.pavement - 10, lane.salt, lane.water)
-}
-
-pub fn reason_for_pass(lane: Lane, curve: Curve, now: Minutes) -> Reason? {
+// Returns why a lane is warned of at the minute `now`, if it is.
+pub fn reason_to_warn(lane: Lane, curve: Curve, now: Minutes) -> Reason? {
   claim result == due_reason(lane, curve, now)
 
   // A wait can only take a warning away, and never one for a ridge, deep snow or cold.
@@ -192,3 +154,48 @@ fn reason_for_salt(lane: Lane, curve: Curve) -> Reason? {
 }
 
 pub fn is_blocked(junction: Junction) -> Bool { junction.ridge >= blocked_from * junction.width }
+
+// The rest of this file is terms for claims, and isn't in the built library.
+
+// The reason by the rule in NOTES.md, with its numbers written out and none of the code's helpers.
+pub spec fn due_reason(lane: Lane, curve: Curve, now: Int) -> Reason? {
+  usual = usual_reason(lane, curve)
+  is_for_salt = usual is some(:refrozen | :packed_ice | :weak_brine | :loose_snow)
+  is_promised = (lane.water + lane.glaze >= 50 * lane.area and is_well_below_freezing(lane, curve))
+    or lane.water < 50 * lane.area <= lane.packed + lane.glaze
+  if is_for_salt and is_in_wait(lane, now) and not is_promised { none } else { usual }
+}
+
+spec fn is_in_wait(lane: Lane, now: Int) -> Bool {
+  lane.wait_began is some(began) and now < began + 20
+}
+
+// Whether the pavement is at least 0.2 °C below the freezing point in the lane's report.
+// `is_colder` takes a whole tenth of a degree below that point, so adding one tenth here asks for
+// two.
+spec fn is_well_below_freezing(lane: Lane, curve: Curve) -> Bool {
+  curve.is_colder(lane.pavement + 1, lane.salt, lane.water)
+}
+
+// The reason that a lane would have if there were no waits.
+spec fn usual_reason(lane: Lane, curve: Curve) -> Reason? {
+  if lane.ridge >= 250 * lane.area { return :ridge }
+  if lane.snow + lane.ridge >= 2500 * lane.area { return :deep_snow }
+  if lane.named_surface() is not (:glazed | :packed) and not has_weak_brine(lane, curve) {
+    return none
+  }
+
+  if is_too_cold_for_salt(lane, curve) { return :too_cold }
+  if lane.snow + lane.ridge >= 250 * lane.area { return :loose_snow }
+  if lane.named_surface() == :glazed { return :refrozen }
+  if lane.named_surface() == :packed { :packed_ice } else { :weak_brine }
+}
+
+// Dry salt freezes as the table's last row does.
+spec fn is_too_cold_for_salt(lane: Lane, curve: Curve) -> Bool {
+  curve.is_colder(lane.pavement - 10, salt: 1, water: 0)
+}
+
+spec fn has_weak_brine(lane: Lane, curve: Curve) -> Bool {
+  lane.water >= 50 * lane.area and curve.is_colder(lane.pavement - 10, lane.salt, lane.water)
+}

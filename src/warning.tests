@@ -8,7 +8,7 @@ fn curve() -> Curve {
   ])
 }
 
-fn reason(lane: Lane) -> Reason? { reason_for_pass(lane, curve(), now: 0) }
+fn reason(lane: Lane) -> Reason? { reason_to_warn(lane, curve(), now: 0) }
 
 test reason {
   Lane { area: 10 }                                         => none
@@ -83,8 +83,8 @@ test "cold neither hides a reason to plow nor makes a warning of its own" {
 
 test "with a table of plain water alone, salt isn't advised below 1 °C" {
   water_only = Curve([FreezingPoint { strength: 0, temperature: 0 }])
-  expect reason_for_pass(Lane { area: 10, glaze: 500, pavement: 9 }, water_only, 0) == :too_cold
-  expect reason_for_pass(Lane { area: 10, glaze: 500, pavement: 10 }, water_only, 0) == :refrozen
+  expect reason_to_warn(Lane { area: 10, glaze: 500, pavement: 9 }, water_only, 0) == :too_cold
+  expect reason_to_warn(Lane { area: 10, glaze: 500, pavement: 10 }, water_only, 0) == :refrozen
 }
 
 fn reason_in_wait(lane: Lane) -> Reason? { reason(Lane { ..lane, wait_began: 0 }) }
@@ -118,8 +118,8 @@ test reason_in_wait {
 test "a wait is over 20 minutes after it began, even at either end of the exercise" {
   began = each(0, 110, 366 * 24 * 60 - 20)
   lane = Lane { area: 10, glaze: 1000, water: 500, wait_began: began }
-  expect reason_for_pass(lane, curve(), began + each(0, 19)) is none
-  expect reason_for_pass(lane, curve(), began + 20) == :refrozen
+  expect reason_to_warn(lane, curve(), began + each(0, 19)) is none
+  expect reason_to_warn(lane, curve(), began + 20) == :refrozen
 }
 
 // Does what a sentence says, as a dispatcher would, with plenty of salt and time for it to work.
