@@ -51,72 +51,39 @@ export fn Reason.describe(self) -> Str { @advice }
 pub fn reason_to_warn(lane: Lane, curve: Curve, now: Minutes) -> Reason? {
   claim result == due_reason(lane, curve, now)
 
-  // A wait can only take a warning away, and never one for a ridge, deep snow or cold.
-  spec usual = usual_reason(lane, curve)
-  spec is_left_to_wait = is_in_wait(lane, now) and result is none
-  claim result == usual or is_left_to_wait
-  claim if usual is some(:ridge | :deep_snow | :too_cold) { result == usual }
-
-  // Ice is only passed over in a wait, and a ridge or deep snow never is. A lane with nothing on it
-  // is left in peace.
-  claim if lane.glaze + lane.packed >= icy_from * lane.area {
-    result is not none or is_left_to_wait
+  // The other claims are what drivers and dispatchers count on, in case that rule has a slip.
+  // First, the worst lanes have a warning even in a wait.
+  claim if lane.ridge >= 250 * lane.area or lane.snow + lane.ridge >= 2500 * lane.area {
+    result is some(:ridge | :deep_snow)
   }
 
-  claim if lane.ridge >= snowy_from * lane.area or lane.snow >= deep_from * lane.area {
+  claim if lane.water < 50 * lane.area <= lane.packed + lane.glaze { result is not none }
+  claim if lane.water + lane.glaze >= 50 * lane.area and is_well_below_freezing(lane, curve) {
+    result is not none
+  }
+
+  // Outside a wait, so does any lane with ice or weak brine. A bare lane never does.
+  claim if not is_in_wait(lane, now) and (has_ice(lane) or has_weak_brine(lane, curve)) {
     result is not none
   }
 
   claim if lane.held() == 0 { result is none }
 
-  // Deep snow calls for a plow, however it's split between loose snow and a ridge.
-  claim if lane.snow + lane.ridge >= 2500 * lane.area { result is some(:ridge | :deep_snow) }
-
-  // A glazed lane is warned of as refrozen unless it's due a plow, too cold for salt or in a
-  // wait, and one with no glaze never is.
-  claim if lane.surface() == :glazed {
-    result is some(:ridge | :deep_snow | :refrozen)
-      or (result is some(:loose_snow) and lane.snow + lane.ridge >= 250 * lane.area)
-      or (result is some(:too_cold) and is_too_cold_for_salt(lane, curve))
-      or is_left_to_wait
+  // A wait can only take a warning away, and never one for a ridge, deep snow or cold.
+  spec usual = usual_reason(lane, curve)
+  claim if result != usual {
+    is_in_wait(lane, now) and result is none and usual is not some(:ridge | :deep_snow | :too_cold)
   }
 
-  claim if result is some(:refrozen) { lane.glaze > 0 }
-
-  // Outside a wait, a lane that has frozen until it's no longer wet isn't taken to be safe.
-  claim if lane.water < 50 * lane.area <= lane.water + lane.glaze {
-    result is not none or is_left_to_wait
-  }
-
-  // Nor is ice of either kind on a lane that isn't wet, even if some of it has melted.
-  claim if lane.water < 50 * lane.area <= lane.water + lane.packed + lane.glaze {
-    result is not none or is_left_to_wait
-  }
-
-  // Even in a wait, 50 g of ice on a lane that isn't wet has a warning.
-  claim if lane.water < 50 * lane.area <= lane.packed + lane.glaze { result is not none }
-
-  // Whatever lies on top of it, water is never refreezing without a warning, except in a wait and
-  // by just a tenth of a degree.
-  claim if lane.water + lane.glaze >= 50 * lane.area and lane.is_freezing(curve) {
-    result is not none or (is_left_to_wait and not is_well_below_freezing(lane, curve))
-  }
-
-  // Outside a wait the warning comes a degree early, and no other brine is called weak.
-  claim if has_weak_brine(lane, curve) { result is not none or is_left_to_wait }
-  claim if result is some(:weak_brine) { has_weak_brine(lane, curve) }
-
-  // Salt is only advised where enough of it would leave the lane a degree clear of freezing.
+  // Salt is only advised where it can work, and after a blade has taken any loose snow.
   claim if result is some(reason) and reason.advice.contains("salt it") {
     not is_too_cold_for_salt(lane, curve)
+      and (lane.snow + lane.ridge < 250 * lane.area
+        or reason.advice.contains("plow it and then salt it"))
   }
 
-  // Salt isn't spent on melting snow that a blade could take. Such advice is to plow first.
-  claim if result is some(reason) and reason.advice.contains("salt it") {
-    lane.snow + lane.ridge < 250 * lane.area or reason.advice.contains("plow it and then salt it")
-  }
-
-  // Advice that names a surface names the lane's own.
+  // What a warning says is true of its lane, and so is any surface that its advice names.
+  claim if result is some(reason) { fits_lane(reason, lane, curve) }
   claim if result is some(reason) {
     every named: Surface {
       named == lane.surface() or not reason.advice.contains(named.name)
@@ -198,4 +165,23 @@ spec fn is_too_cold_for_salt(lane: Lane, curve: Curve) -> Bool {
 
 spec fn has_weak_brine(lane: Lane, curve: Curve) -> Bool {
   lane.water >= 50 * lane.area and curve.is_colder(lane.pavement - 10, lane.salt, lane.water)
+}
+
+// Whether the lane has thick ice, or isn't wet but would be if its ice melted.
+spec fn has_ice(lane: Lane) -> Bool {
+  ice = lane.packed + lane.glaze
+  ice >= 100 * lane.area or lane.water < 50 * lane.area <= lane.water + ice
+}
+
+// Whether the lane has what the reason speaks of.
+spec fn fits_lane(reason: Reason, lane: Lane, curve: Curve) -> Bool {
+  match reason {
+    :ridge => lane.ridge >= 250 * lane.area
+    :deep_snow => lane.snow + lane.ridge >= 2500 * lane.area
+    :refrozen => lane.glaze > 0
+    :packed_ice => lane.packed > 0
+    :weak_brine => has_weak_brine(lane, curve) and not has_ice(lane)
+    :too_cold => is_too_cold_for_salt(lane, curve)
+    :loose_snow => lane.snow + lane.ridge >= 250 * lane.area
+  }
 }
