@@ -5,7 +5,7 @@
 
 must not panic
 
-part outlook, rehearsal
+part outlook, rehearsal, terms
 
 import ./src/brine { Curve, FreezingPoint, is_usable_table }
 import ./src/lane { Lane, Surface }
@@ -463,13 +463,6 @@ pub proof fn two_steps_equal_one(storm: Storm, first: Minutes, second: Minutes) 
   }
 }
 
-// Claims can't call a method that edits, so they call `advance` through this.
-fn Storm.advanced(self, minutes: Int) -> Storm fails Problem {
-  var later = copy self
-  later.advance(minutes)
-  later
-}
-
 // Returns the minutes since the exercise began.
 export fn Storm.clock(self) -> Int {
   claim result == @minute
@@ -619,19 +612,6 @@ export fn Storm.warnings(self) -> List<Warning> {
   warnings
 }
 
-spec fn Storm.is_due(self, id: LaneId) -> Bool {
-  @has_lane(id) and due_reason(@lane_at(id), @curve, @minute) is not none
-}
-
-// Whether a warning gives its own lane's reason and last pass.
-spec fn Storm.is_true(self, warning: Warning) -> Bool {
-  @has_lane(warning.lane)
-    and due_reason(@lane_at(warning.lane), @curve, @minute) == warning.reason
-    and @lane_at(warning.lane).last_pass == warning.last_pass
-}
-
-spec fn is_before(a: LaneId, b: LaneId) -> Bool { (a.road, a.lane) < (b.road, b.lane) }
-
 // Returns the junctions that a ridge is blocking, by road, with the left side's first.
 export fn Storm.blocked_junctions(self) -> List<JunctionId> {
   claim every id: JunctionId { result.has(id) == @has_blocked(id) }
@@ -669,99 +649,6 @@ fn Storm.blocked_beside(self, road: Size, side: LeftOrRight) -> List<JunctionId>
   }
 
   blocked
-}
-
-// This doesn't call `is_blocked` or name its constant, so a slip in either breaks the claims.
-spec fn Storm.has_blocked(self, id: JunctionId) -> Bool {
-  @has_junction(id) and @junction_at(id).ridge >= 5000 * @junction_at(id).width
-}
-
-// Whether they go by road, then left before right, then by number, with none twice.
-spec fn are_in_order(ids: [JunctionId]) -> Bool {
-  every at in 1..ids.size {
-    (a, b) = (ids[at - 1], ids[at])
-    (a.road, a.side, a.junction) < (b.road, b.side, b.junction)
-  }
-}
-
-// Whether the trucks, the clock and every road but this one are as they were.
-spec fn only_road_changed(before: Storm, after: Storm, road: Int) -> Bool {
-  after.trucks == before.trucks
-    and after.minute == before.minute
-    and after.roads.size == before.roads.size
-    and every other in 0..after.roads.size {
-      other == road or identical(after.roads[other], before.roads[other])
-    }
-}
-
-// Whether `lane` has taken the place of the one at `id`, and nothing else changed.
-spec fn is_lane_set(before: Storm, after: Storm, id: LaneId, lane: Lane) -> Bool {
-  before.has_lane(id)
-    and only_road_changed(before, after, id.road)
-    and only_lane_changed(before.roads[id.road], after.roads[id.road], id.lane, lane)
-}
-
-// Whether `junction` has taken the place of the one at `id`, the bank beside it has gained
-// `banked`, and nothing else changed.
-spec fn is_junction_set(
-  before: Storm,
-  after: Storm,
-  id: JunctionId,
-  junction: Junction,
-  banked: Int,
-) -> Bool {
-  if not before.has_junction(id) { return false }
-
-  shoulder = before.shoulder_at(id.road, id.side)
-  junctions = shoulder.junctions.with_item_at(id.junction, junction)
-  only_road_changed(before, after, id.road)
-    and only_shoulder_changed(
-      before.roads[id.road],
-      after.roads[id.road],
-      coded_side(id.side),
-      shoulder.bank + banked,
-      junctions,
-    )
-}
-
-spec fn Storm.lane_at(self, id: LaneId) -> Lane {
-  require @has_lane(id)
-
-  @roads[id.road].lanes[id.lane]
-}
-
-spec fn Storm.junction_at(self, id: JunctionId) -> Junction {
-  require @has_junction(id)
-
-  @shoulder_at(id.road, id.side).junctions[id.junction]
-}
-
-spec fn Storm.shoulder_at(self, road: Int, side: Int) -> Shoulder {
-  require @has_shoulder(road, side)
-
-  @roads[road].shoulder(coded_side(side))
-}
-
-// What a good code stands for. These write out the header's constants, and don't call `from_code`.
-spec fn coded_side(code: Int) -> LeftOrRight {
-  if code == 1 { :left } else { :right }
-}
-
-spec fn coded_blade(code: Int) -> Blade {
-  if code == 0 { :raised } else if code == 1 { :left } else { :right }
-}
-
-spec fn Storm.has_lane(self, id: LaneId) -> Bool {
-  0 <= id.road < @roads.size and 0 <= id.lane < @roads[id.road].lanes.size
-}
-
-spec fn Storm.has_shoulder(self, road: Int, side: Int) -> Bool {
-  0 <= road < @roads.size and 1 <= side <= 2
-}
-
-spec fn Storm.has_junction(self, id: JunctionId) -> Bool {
-  @has_shoulder(id.road, id.side)
-    and 0 <= id.junction < @shoulder_at(id.road, id.side).junctions.size
 }
 
 fn Storm.check_lane(self, id: LaneId) fails Problem {

@@ -90,11 +90,6 @@ proof fn step_refusal_stands(start: Rehearsal, plan: [Step], numbers: [Int], don
   }
 }
 
-// `warnings` is claimed to list just these.
-spec fn Storm.is_warned(self, id: LaneId, reason: Reason) -> Bool {
-  @has_lane(id) and due_reason(@lane_at(id), @curve, @minute) == reason
-}
-
 spec fn foresees_warning(spells: [LaneSpell], id: LaneId, reason: Reason, minute: Int) -> Bool {
   any spell in spells {
     spell.lane == id and spell.reason == reason and is_on(spell.first_minute, spell.over_at, minute)
@@ -161,8 +156,4 @@ spec fn are_blocked_in_order(spells: [Spell<JunctionId>]) -> Bool {
     (a, b) = (spells[at - 1], spells[at])
     a.first < b.first or (a.first == b.first and is_junction_before(a.what, b.what))
   }
-}
-
-spec fn is_junction_before(a: JunctionId, b: JunctionId) -> Bool {
-  (a.road, a.side, a.junction) < (b.road, b.side, b.junction)
 }
