@@ -305,7 +305,7 @@ fn Storm.note_warnings(self, edit log: SpellLog<(LaneId, Reason)>) {
 
     // Warnings come in order, so one that begins a spell belongs at the end of the log.
     invariant if log.spells.last() is some(spell) and spell.first == @minute {
-      done > 0 and not is_before(warnings[done - 1].lane, spell.what.0)
+      done > 0 and not is_lane_before(warnings[done - 1].lane, spell.what.0)
     }
 
     invariant every id: LaneId {

@@ -590,18 +590,28 @@ export fn Storm.truck(self, id: Int) -> Truck fails Problem {
 // A lane that was salted less than `wait_minutes` ago isn't due more salt, unless it's at least
 // `wait_margin` below its freezing point, or is icy with too little water to be wet.
 export fn Storm.warnings(self) -> List<Warning> {
-  claim every id: LaneId { result.any(warning => warning.lane == id) == @is_due(id) }
-  claim every warning in result { @is_true(warning) }
+  claim every id: LaneId {
+    every reason: Reason {
+      result.any(warning => warning.lane == id and warning.reason == reason)
+        == @is_warned(id, reason)
+    }
+  }
+
+  claim every warning in result {
+    @has_lane(warning.lane) and warning.last_pass == @lane_at(warning.lane).last_pass
+  }
 
   // They're in order, so no lane has two.
-  claim every at in 1..result.size { is_before(result[at - 1].lane, result[at].lane) }
+  claim every at in 1..result.size { is_lane_before(result[at - 1].lane, result[at].lane) }
 
   var warnings = List<Warning>()
   for road in 0..@roads.size {
     for at, lane in @roads[road].lanes {
       invariant every id: LaneId {
-        warnings.any(warning => warning.lane == id)
-          == ((id.road, id.lane) < (road, at) and @is_due(id))
+        every reason: Reason {
+          warnings.any(warning => warning.lane == id and warning.reason == reason)
+            == ((id.road, id.lane) < (road, at) and @is_warned(id, reason))
+        }
       }
 
       reason = reason_to_warn(lane, @curve, @minute) else continue
@@ -615,7 +625,7 @@ export fn Storm.warnings(self) -> List<Warning> {
 // Returns the junctions that a ridge is blocking, by road, with the left side's first.
 export fn Storm.blocked_junctions(self) -> List<JunctionId> {
   claim every id: JunctionId { result.has(id) == @has_blocked(id) }
-  claim are_in_order(result)
+  claim are_junctions_in_order(result)
 
   var blocked = List<JunctionId>()
   for road in 0..@roads.size {
@@ -634,7 +644,7 @@ fn Storm.blocked_beside(self, road: Size, side: LeftOrRight) -> List<JunctionId>
     result.has(id) == (id.road == road and id.side == Int(side) and @has_blocked(id))
   }
 
-  claim are_in_order(result)
+  claim are_junctions_in_order(result)
 
   var blocked = List<JunctionId>()
   for at, junction in @roads[road].shoulder(side).junctions {

@@ -147,7 +147,7 @@ spec fn is_in_span(first_minute: Int, over_at: Int?, now: Int, end: Int) -> Bool
 spec fn are_warned_in_order(spells: [Spell<(LaneId, Reason)>]) -> Bool {
   every at in 1..spells.size {
     (a, b) = (spells[at - 1], spells[at])
-    a.first < b.first or (a.first == b.first and is_before(a.what.0, b.what.0))
+    a.first < b.first or (a.first == b.first and is_lane_before(a.what.0, b.what.0))
   }
 }
 

@@ -89,18 +89,7 @@ fn Storm.advanced(self, minutes: Int) -> Storm fails Problem {
   later
 }
 
-spec fn Storm.is_due(self, id: LaneId) -> Bool {
-  @has_lane(id) and due_reason(@lane_at(id), @curve, @minute) is not none
-}
-
-// Whether a warning gives its own lane's reason and last pass.
-spec fn Storm.is_true(self, warning: Warning) -> Bool {
-  @has_lane(warning.lane)
-    and due_reason(@lane_at(warning.lane), @curve, @minute) == warning.reason
-    and @lane_at(warning.lane).last_pass == warning.last_pass
-}
-
-// `warnings` is claimed to list just these.
+// Whether the lane exists, and should be warned of for this reason now.
 spec fn Storm.is_warned(self, id: LaneId, reason: Reason) -> Bool {
   @has_lane(id) and due_reason(@lane_at(id), @curve, @minute) == reason
 }
@@ -110,16 +99,15 @@ spec fn Storm.has_blocked(self, id: JunctionId) -> Bool {
   @has_junction(id) and @junction_at(id).ridge >= 5000 * @junction_at(id).width
 }
 
-spec fn is_before(a: LaneId, b: LaneId) -> Bool { (a.road, a.lane) < (b.road, b.lane) }
+// Lanes are listed by road, and then from left to right.
+spec fn is_lane_before(a: LaneId, b: LaneId) -> Bool { (a.road, a.lane) < (b.road, b.lane) }
 
+// Junctions are listed by road, then left before right, and then by number.
 spec fn is_junction_before(a: JunctionId, b: JunctionId) -> Bool {
   (a.road, a.side, a.junction) < (b.road, b.side, b.junction)
 }
 
-// Whether they go by road, then left before right, then by number, with none twice.
-spec fn are_in_order(ids: [JunctionId]) -> Bool {
-  every at in 1..ids.size {
-    (a, b) = (ids[at - 1], ids[at])
-    (a.road, a.side, a.junction) < (b.road, b.side, b.junction)
-  }
+// Whether they're in that order, with none twice.
+spec fn are_junctions_in_order(ids: [JunctionId]) -> Bool {
+  every at in 1..ids.size { is_junction_before(ids[at - 1], ids[at]) }
 }
