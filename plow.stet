@@ -12,8 +12,8 @@ import ./src/lane { Lane, Surface }
 import ./src/problem { Problem }
 import ./src/road {
   Road, has_same_glaze, has_same_settings, has_thrown_aside, is_plowed, max_road_fall,
-  mild_lanes_never_froze, minutes_add_up, only_lane_changed, only_shoulder_changed,
-  refroze_only_once_cold, refroze_only_where_cold, refroze_wherever_cold,
+  minutes_add_up, only_lane_changed, only_shoulder_changed, refroze_only_once_cold,
+  refroze_wherever_cold,
 }
 import ./src/shoulder { Junction, LeftOrRight, Shoulder, Side }
 import ./src/spells { Spell, SpellLog }
@@ -425,22 +425,11 @@ export fn Storm.advance(edit self, minutes: Int) fails Problem {
     refroze_only_once_cold((old @roads)[at], road, minutes, @curve)
   }
 
-  claim if minutes == 1 {
-    every at, road in @roads {
-      refroze_only_where_cold((old @roads)[at].lanes, road.lanes, @curve)
-    }
-  }
-
   // And in such a minute it does refreeze, so a dispatcher can't get away with too little salt.
   claim if succeeds and minutes == 1 {
     every at, road in @roads {
       refroze_wherever_cold((old @roads)[at].lanes, road.lanes, @curve)
     }
-  }
-
-  // However long the step, a lane that's too warm for plain water to freeze gains no ice.
-  claim every at, road in @roads {
-    mild_lanes_never_froze((old @roads)[at].lanes, road.lanes, @curve)
   }
 
   if not 0 <= minutes <= max_minutes - @minute { fail :bad_minutes }

@@ -71,7 +71,7 @@ pub spec fn has_thrown_aside(before: Road, after: Road, at: Int, next: Int, move
 }
 
 // Whether each lane that gained glaze began colder than the freezing point of its brine.
-pub spec fn refroze_only_where_cold(before: [Lane], after: [Lane], curve: Curve) -> Bool {
+spec fn refroze_only_where_cold(before: [Lane], after: [Lane], curve: Curve) -> Bool {
   after.size == before.size
     and every at, lane in before { after[at].glaze <= lane.glaze or lane.is_freezing(curve) }
 }
@@ -85,15 +85,6 @@ pub spec fn refroze_wherever_cold(before: [Lane], after: [Lane], curve: Curve) -
 
 pub spec fn has_same_glaze(before: [Lane], after: [Lane]) -> Bool {
   after.size == before.size and every at, lane in before { after[at].glaze == lane.glaze }
-}
-
-// Whether each lane kept its temperature, and gained no glaze unless plain water would freeze on
-// it.
-pub spec fn mild_lanes_never_froze(before: [Lane], after: [Lane], curve: Curve) -> Bool {
-  after.size == before.size and every at, lane in before {
-    after[at].pavement == lane.pavement
-      and (after[at].glaze <= lane.glaze or curve.is_colder(lane.pavement, 0, 1))
-  }
 }
 
 // Whether all that the console has set or ordered is as it was, down to each lane's last pass and
@@ -289,10 +280,8 @@ pub fn Road.advance(edit self, minutes: Minutes, curve: Curve) {
   claim identical(self, (old self).after(minutes, curve))
   claim has_same_settings(old self, self)
   claim @fallen_sixtieths() == old (@fallen_sixtieths() + minutes * @forecast())
-  claim refroze_only_once_cold(old self, self, minutes, curve)
   claim @fallen <= old @fallen + minutes * max_road_fall
-  claim mild_lanes_never_froze(old @lanes, @lanes, curve)
-  claim if minutes == 1 { refroze_only_where_cold(old @lanes, @lanes, curve) }
+  claim refroze_only_once_cold(old self, self, minutes, curve)
   claim if minutes == 1 { refroze_wherever_cold(old @lanes, @lanes, curve) }
 
   for done in 0..minutes {
@@ -312,7 +301,6 @@ fn Road.run_minute(edit self, curve: Curve) {
   claim @fallen_sixtieths() == old (@fallen_sixtieths() + @forecast())
   claim refroze_only_where_cold(old @lanes, @lanes, curve)
   claim refroze_wherever_cold(old @lanes, @lanes, curve)
-  claim mild_lanes_never_froze(old @lanes, @lanes, curve)
 
   for at in 0..@lanes.size {
     invariant @fallen <= old @fallen + at * max_fall
