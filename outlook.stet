@@ -89,6 +89,19 @@ pub data Refusal {
   step: Int?,
 }
 
+// What a lane's spell is of. A new last pass doesn't begin a new spell.
+data WarnedLane { lane: LaneId, reason: Reason }
+
+fn Warning.subject(self) -> WarnedLane { WarnedLane { lane: @lane, reason: @reason } }
+
+WarnedLane is Listed {
+  spec fn is_listed_before(self, other: WarnedLane) -> Bool { is_lane_before(@lane, other.lane) }
+}
+
+JunctionId is Listed {
+  spec fn is_listed_before(self, other: JunctionId) -> Bool { is_junction_before(self, other) }
+}
+
 // Returns what would happen in each minute from now to `span` minutes from now, inclusive, if the
 // plan were carried out. It changes nothing in the exercise. Steps are numbered from 0, and may be
 // listed in any order. They're carried out by minute, and within a minute in the order listed, and
@@ -147,7 +160,7 @@ export fn Storm.outlook(self, span: Int, plan: [Step]) -> Outlook fails Refusal 
 
   timetable = steps_by_minute(plan, @minute, span)
   var future = copy self
-  var warned = SpellLog<(LaneId, Reason)>.new(), blocked = SpellLog<JunctionId>.new()
+  var warned = SpellLog<WarnedLane>.new(), blocked = SpellLog<JunctionId>.new()
   var shortfalls = List<Shortfall>()
   for ahead, numbers in timetable {
     // The copy is where the console would be after the minutes that have been looked at.
@@ -159,12 +172,12 @@ export fn Storm.outlook(self, span: Int, plan: [Step]) -> Outlook fails Refusal 
     // And the logs hold just what it would have been told in those minutes.
     invariant warned.is_within(@minute, @minute + ahead - 1)
     invariant blocked.is_within(@minute, @minute + ahead - 1)
-    invariant are_warned_in_order(warned.spells) and are_blocked_in_order(blocked.spells)
+    invariant warned.is_in_order() and blocked.is_in_order()
     invariant every done in 0..ahead { @played(plan, done + 1) succeeds }
     invariant every done in 0..ahead {
       every id: LaneId {
         every reason: Reason {
-          warned.has_seen((id, reason), @minute + done)
+          warned.has_seen(WarnedLane { lane: id, reason }, @minute + done)
             == @played(plan, done + 1).storm.is_warned(id, reason)
         }
       }
@@ -183,8 +196,8 @@ export fn Storm.outlook(self, span: Int, plan: [Step]) -> Outlook fails Refusal 
 
     proof refusal_stands(self, plan, ahead + 1, span + 1)
     future.carry_out_steps(plan, numbers, edit shortfalls)
-    future.note_warnings(edit warned)
-    future.note_blocked(edit blocked)
+    warned.note_all(future.warnings(), future.minute, warning => warning.subject())
+    blocked.note_all(future.blocked_junctions(), future.minute, id => id)
   }
 
   Outlook {
@@ -275,109 +288,19 @@ fn Storm.carry_out(edit self, step: Step) -> Int fails Problem {
   0
 }
 
-// Adds this minute's warnings to the log.
-fn Storm.note_warnings(self, edit log: SpellLog<(LaneId, Reason)>) {
-  proved require log.is_within(0, @minute - 1) and are_warned_in_order(log.spells)
-  claim log.is_within(0, @minute) and are_warned_in_order(log.spells)
-  claim every first in 0..=@minute {
-    if (old log).is_within(first, @minute) { log.is_within(first, @minute) }
-  }
-
-  claim every id: LaneId {
-    every reason: Reason {
-      every minute: Int {
-        log.has_seen((id, reason), minute)
-          == if minute == @minute {
-            @is_warned(id, reason)
-          } else {
-            (old log).has_seen((id, reason), minute)
-          }
-      }
-    }
-  }
-
-  warnings = @warnings()
-  for done, warning in warnings {
-    invariant log.is_within(0, @minute) and are_warned_in_order(log.spells)
-    invariant every first in 0..=@minute {
-      if (old log).is_within(first, @minute) { log.is_within(first, @minute) }
-    }
-
-    // Warnings come in order, so one that begins a spell belongs at the end of the log.
-    invariant if log.spells.last() is some(spell) and spell.first == @minute {
-      done > 0 and not is_lane_before(warnings[done - 1].lane, spell.what.0)
-    }
-
-    invariant every id: LaneId {
-      every reason: Reason {
-        every minute: Int {
-          log.has_seen((id, reason), minute)
-            == if minute == @minute {
-              any at in 0..done { warnings[at].lane == id and warnings[at].reason == reason }
-            } else {
-              (old log).has_seen((id, reason), minute)
-            }
-        }
-      }
-    }
-
-    log.note((warning.lane, warning.reason), @minute)
-  }
-}
-
-// Adds this minute's blocked junctions to the log.
-fn Storm.note_blocked(self, edit log: SpellLog<JunctionId>) {
-  proved require log.is_within(0, @minute - 1) and are_blocked_in_order(log.spells)
-  claim log.is_within(0, @minute) and are_blocked_in_order(log.spells)
-  claim every first in 0..=@minute {
-    if (old log).is_within(first, @minute) { log.is_within(first, @minute) }
-  }
-
-  claim every id: JunctionId {
-    every minute: Int {
-      log.has_seen(id, minute)
-        == if minute == @minute { @has_blocked(id) } else { (old log).has_seen(id, minute) }
-    }
-  }
-
-  junctions = @blocked_junctions()
-  for done, junction in junctions {
-    invariant log.is_within(0, @minute) and are_blocked_in_order(log.spells)
-    invariant every first in 0..=@minute {
-      if (old log).is_within(first, @minute) { log.is_within(first, @minute) }
-    }
-
-    invariant if log.spells.last() is some(spell) and spell.first == @minute {
-      done > 0 and not is_junction_before(junctions[done - 1], spell.what)
-    }
-
-    invariant every id: JunctionId {
-      every minute: Int {
-        log.has_seen(id, minute)
-          == if minute == @minute {
-            junctions[..done].has(id)
-          } else {
-            (old log).has_seen(id, minute)
-          }
-      }
-    }
-
-    log.note(junction, @minute)
-  }
-}
-
-fn lane_spells_in(log: SpellLog<(LaneId, Reason)>, end: Minutes) -> List<LaneSpell> {
+fn lane_spells_in(log: SpellLog<WarnedLane>, end: Minutes) -> List<LaneSpell> {
   claim every minute in 0..=end {
     every id: LaneId {
       every reason: Reason {
-        foresees_warning(result, id, reason, minute) == log.has_seen((id, reason), minute)
+        foresees_warning(result, id, reason, minute)
+          == log.has_seen(WarnedLane { lane: id, reason }, minute)
       }
     }
   }
 
   log.spells.map(spell => LaneSpell {
-    lane: spell.what.0,
-    reason: spell.what.1,
+    lane: spell.what.lane,
+    reason: spell.what.reason,
     first_minute: spell.first,
     over_at: spell.over(end),
   })

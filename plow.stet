@@ -16,7 +16,7 @@ import ./src/road {
   refroze_wherever_cold,
 }
 import ./src/shoulder { Junction, LeftOrRight, Shoulder, Side }
-import ./src/spells { Spell, SpellLog }
+import ./src/spells { Listed, SpellLog }
 import ./src/truck { Truck }
 import ./src/units {
   Grams, Meters, Minutes, SaltRate, Snowfall, Temperature, Traffic, WidthCm, max_lanes, max_minutes,

@@ -143,17 +143,3 @@ spec fn are_junction_spells_tidy(spells: [JunctionSpell], now: Int, end: Int) ->
 spec fn is_in_span(first_minute: Int, over_at: Int?, now: Int, end: Int) -> Bool {
   now <= first_minute <= end and if over_at is some(over) { first_minute < over <= end }
 }
-
-spec fn are_warned_in_order(spells: [Spell<(LaneId, Reason)>]) -> Bool {
-  every at in 1..spells.size {
-    (a, b) = (spells[at - 1], spells[at])
-    a.first < b.first or (a.first == b.first and is_lane_before(a.what.0, b.what.0))
-  }
-}
-
-spec fn are_blocked_in_order(spells: [Spell<JunctionId>]) -> Bool {
-  every at in 1..spells.size {
-    (a, b) = (spells[at - 1], spells[at])
-    a.first < b.first or (a.first == b.first and is_junction_before(a.what, b.what))
-  }
-}
