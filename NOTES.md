@@ -20,6 +20,7 @@ Weights here are per square meter of lane unless they say otherwise. "Ice" is pa
 **Roads and trucks**
 - A lane is the same from end to end, so a bridge or a partly plowed stretch should be a road of its own. Its area is rounded down to whole square meters.
 - A road is 1 to 50,000 m long, with 1 to 32 lanes of 1 to 20 m, and an exercise lasts up to 366 days. These and the other limits in src/units.stet keep the totals within 64 bits.
+- An outlook spans 0 to 4,320 minutes from now, within those 366 days.
 - A pass takes no time, and a truck can be anywhere. Travel and reloading times are the console's job.
 - Salt is a truck's only supply. Fuel and drivers' hours are left to the console.
 - A truck that's short of salt still plows, and spreads what it has over the whole lane. A load that doesn't fit is refused whole.
@@ -59,8 +60,7 @@ Weights here are per square meter of lane unless they say otherwise. "Ice" is pa
 - A lane in a wait doesn't need another pass for a reason to salt, so it isn't warned of one, except on the lanes above that always have a warning. Then it has its usual reason, and the wait runs on.
 
 **Outlooks**
-- An outlook spans 0 to 4,320 minutes from now, within the exercise's 366 days. Each step of its plan has a minute from now to the end inclusive, and works as the call of the same name does.
-- Steps are carried out by minute, and within a minute in the order listed. They're numbered from 0 as listed. A step's kind says which of its fields are read, and the others may hold anything.
+- A step's fields that its kind doesn't read may hold anything.
 - Each minute is looked at once all its steps are done, so a warning that comes and goes among one minute's steps makes no spell.
-- A spell is an unbroken run of minutes with the same reason on a lane, or with a junction blocked. One that's already on begins now. Spells are listed by first minute, and then as warnings or blocked junctions are.
+- A spell that's already on begins now. Spells are listed by first minute, and then as warnings or blocked junctions are.
 - A refusal is the first that applies of a bad span, the first listed step with a bad minute or kind, and the first step that's refused when its turn comes. A step with both a bad minute and a bad kind is refused for its minute.

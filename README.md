@@ -6,17 +6,17 @@ Its rates are round numbers for practice, and haven't been fitted to a real stor
 
 It's for the storm itself, and not the thaw that follows. Banks and junction ridges don't melt, and only traffic dries a lane.
 
-## Build it, and play a night's storm
+## Build it
+These commands build the library, and run a small console that prints the outlook for a night's storm and then plays it.
 
     stet release plow.stet --lib c -o out
     cc -O2 -iquote out hosts/c/console.c out/plow_rt.c out/libplow.a -pthread -o out/console
     out/console
 
-[hosts/c/console.c](hosts/c/console.c) is a small console to start from, which prints the outlook for its night and then plays it. Each report comes after its minute's weather and orders, as the outlook does. out/plow.h describes every call.
+[hosts/c/console.c](hosts/c/console.c) is a good start for your own console, and out/plow.h describes every call. Each example below is a whole program, which builds in the same way.
 
-**Consoles must be rebuilt** against the new plow.h, since the codes of sides and of steps' kinds have changed. Their names haven't, but a console that wrote or saved them as numbers has to convert those.
-
-## Call it
+## Run a storm
+This lets snow fall on one of two lanes for an hour, plows that lane, and prints the warnings.
 
 ```c
 #include <stdio.h>
@@ -54,7 +54,10 @@ int main(void) {
   plow_drop_Storm(storm);
 }
 ```
-It prints `Lane 1: a ridge lies in the lane, so plow it`.
+It prints:
+```text
+Lane 1: a ridge lies in the lane, so plow it
+```
 
 | To | Call `plow_Storm_…` |
 |-|-|
@@ -65,27 +68,35 @@ It prints `Lane 1: a ridge lies in the lane, so plow it`.
 | See the result | `lane`, `junction`, `truck`, `road`, `warnings`, `blocked_junctions` |
 | Try a plan first | `outlook` |
 
-- **Units** are whole numbers: grams, minutes and tenths of a degree Celsius. Snowfall is in grams per square meter per hour, where 1,000 is about a centimeter. A freezing table is refused unless its first row is from -1.0 to +1.0 °C, which catches one in Fahrenheit.
-- **Left and right** are the map's, whichever way a truck drives. Lanes are numbered from the left, and each road has a shoulder on both sides. `plow_Side_left` and `plow_Side_right` have the same codes as `plow_Blade_left` and `plow_Blade_right`, so either will do for the other.
-- **A field that's left out** is 0. A blade is then raised, and a side is refused as `bad_side`, as is one that's given as `plow_Blade_raised`. A step with no `kind` is refused as `bad_step_kind`.
-- **A bad number, `blade` or `side` is refused** with a `plow_Problem`, which `plow_Problem_describe` puts in words. Give the two `describe` calls only codes that the library returned, since any other aborts the process. So does running out of memory.
-- **Free** the storm, the two kinds of list and each outlook with their `plow_drop_…` functions. Don't use a storm from another thread while a call changes it.
-
-Three days on 5,000 lanes take about a second.
+- The library counts in whole grams, minutes and tenths of a degree Celsius. Snowfall is in grams per square meter per hour, and salt is spread in grams per square meter.
+- Left and right are the map's, whichever way a truck drives, and they have the same codes as sides and as blades. Lanes are numbered from the left.
+- A call with a bad number or code is refused with a `plow_Problem`, which `plow_Problem_describe` puts in words. If you leave out a blade it's raised, but a side or a step's kind that's left out is refused.
+- Free the storm, each list and each outlook with its `plow_drop_…` function. Don't use a storm from another thread while a call changes it.
 
 ## Try a plan first
-`plow_Storm_outlook` takes a span of up to 4,320 minutes and a plan, and says what would happen. It changes nothing in the exercise. In the program above, put this before the storm is freed:
+An outlook says what would happen if a plan were carried out. This one looks four hours ahead, at a plan with one pass by a truck that nobody has loaded.
 
 ```c
-  // The clock is at 60, and it's still snowing on lane 0. Would one more pass on each lane do?
+#include <stdio.h>
+#include "plow.h"
+
+int main(void) {
+  const plow_FreezingPoint brine[] = {{.strength = 0, .temperature = 0}, {.strength = 233, .temperature = -211}};
+  plow_StormOrProblem made = plow_Storm_new((plow_FreezingPointSlice){brine, 2});
+  if (made.kind != plow_StormOrProblem_ok) return 1;
+  plow_Storm *storm = &made.ok;
+
+  const int64_t widths_cm[] = {400, 400};
+  if (plow_Storm_add_road(storm, 250, (plow_IntSlice){widths_cm, 2}).kind != plow_IntOrProblem_ok) return 1;
+  if (plow_Storm_add_truck(storm, 8000000).kind != plow_IntOrProblem_ok) return 1;
+
+  plow_LaneId lane = {.road = 0, .lane = 0};
   const plow_Step plan[] = {
-      {.minute = 90, .kind = plow_StepKind_make_pass, .truck = 0, .lane = {.road = 0, .lane = 1},
-       .blade = plow_Blade_right},
-      {.minute = 75, .kind = plow_StepKind_make_pass, .truck = 0, .lane = lane,
+      {.minute = 0, .kind = plow_StepKind_set_weather, .lane = lane, .snowfall = 1000, .pavement = -50},
+      {.minute = 180, .kind = plow_StepKind_make_pass, .truck = 0, .lane = lane,
        .blade = plow_Blade_right, .salt_rate = 20},
-      {.minute = 120, .kind = plow_StepKind_set_weather, .lane = lane, .snowfall = 2000, .pavement = -50},
   };
-  plow_OutlookOrRefusal answer = plow_Storm_outlook(storm, 240, (plow_StepSlice){plan, 3});
+  plow_OutlookOrRefusal answer = plow_Storm_outlook(storm, 240, (plow_StepSlice){plan, 2});
   if (answer.kind != plow_OutlookOrRefusal_ok) return 1;
   plow_Outlook *outlook = &answer.ok;
 
@@ -103,29 +114,21 @@ Three days on 5,000 lanes take about a second.
   }
 
   plow_drop_Outlook(outlook);
+  plow_drop_Storm(storm);
+}
 ```
-It adds:
+It prints:
+```text
+Lane 0 from minute 150 to 180: the snow is deep, so plow it
+Lane 1 from minute 180: a ridge lies in the lane, so plow it
+Step 1 would be 20000 g short
+```
 
-    Lane 1 from minute 60 to 90: a ridge lies in the lane, so plow it
-    Lane 0 from minute 173: the snow is deep, so plow it
-    Step 1 would be 20000 g short
+Each step has a minute on the exercise's clock, from now to the end of the span inclusive. It works as the call of the same name does, and plow.h lists the fields that each kind reads. You can list the steps in any order. They're carried out by minute, and within a minute as listed.
 
-Each step has a `minute` on the exercise's clock, from now to the end of the span, and works as the call of its `kind` does:
+A *spell* is an unbroken run of minutes in which a lane has the same warning, or a junction is blocked. It lasts from `first_minute` until just before `over_at`, which is none if it's still on at the end. An outlook also gives the passes that would run short, and each truck's salt at the end.
 
-| `plow_StepKind_…` | The fields that it reads |
-|-|-|
-| `set_weather` | `lane`, `snowfall`, `pavement` |
-| `set_traffic` | `lane`, `vehicles_per_hour` |
-| `set_junction_traffic` | `junction`, `vehicles_per_hour` |
-| `load_salt` | `truck`, `grams` |
-| `make_pass` | `truck`, `lane`, `blade`, `salt_rate` |
-| `clear_junction` | `junction` |
-
-- **List the steps in any order.** They're numbered from 0 as listed, and carried out by minute, and within a minute as listed. Weather and traffic stay as they are until a step changes them.
-- **An outlook** has `lane_spells`, `junction_spells`, `shortfalls` and each truck's `salt_left`. It looks at each minute once that minute's steps are done. A spell lasts from its `first_minute` until just before `over_at`, which is none if it's still on at the end.
-- **A refused outlook** gives a `plow_Refusal`, with the `problem` and the `step` at fault, if it isn't the span. So it needs its own test in place of the sample console's `OK` macro. The span is checked first, then each step's minute and kind as listed, and then each step in its turn.
-
-A day's outlook for 5,000 lanes, with hourly weather and eight passes for each, takes about half a second.
+A refused outlook gives a `plow_Refusal`, which has the problem and the number of any step at fault, counting from 0.
 
 ## When a lane ices over
 Weights here are per square meter, and "ice" is packed ice and glaze together.
@@ -214,3 +217,6 @@ out/plow.h lists two claims as "not proved": that the freezing table never chang
 - That `plow_Reason_describe` gives each reason's own advice, and that following it takes the reason away, unless that's `too_cold`.
 - That each of the sample console's reports warns of just what its outlook gave, and calls no `too_cold` lane due a pass.
 - The C interface, and that only its two `describe` calls can abort for a bad argument. test/hosts.sh checks that, and runs the programs in hosts/c. They include a whole county, the largest road for 366 days, and the longest outlook for each. A day's outlook for the county has to take two seconds at most.
+
+## If your console is from an older version
+Rebuild it against the new plow.h. In early versions, sides and the kinds of step had other codes. Their names are the same, but a console that wrote or saved them as numbers has to convert those.

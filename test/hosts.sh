@@ -76,3 +76,16 @@ play_variant every_kind '/size_t size = 0;/r hosts/c/other_steps.inc'
 for night in night bitter each_minute last_pass every_kind; do
   awk -f hosts/c/check_night.awk "dist/$night.txt"
 done
+
+# Prints the README's block of this language that has this number, counting from 1.
+readme_block() {
+  awk -v fence="\`\`\`$1" -v number="$2" '/^```/ { inside = $0 == fence && ++seen == number; next } inside' README.md
+}
+
+# The README's examples run as shown.
+for number in 1 2; do
+  readme_block c $number > dist/example.c
+  compile example dist
+  dist/example > dist/example.txt || fail "The README's example $number was refused"
+  readme_block text $number | diff - dist/example.txt >&2 || fail "The README's example $number prints something else"
+done
