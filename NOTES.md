@@ -18,15 +18,13 @@ Weights here are per square meter of lane unless they say otherwise. "Ice" is pa
 
 ## Other rules
 **Roads and trucks**
-- A lane is the same from end to end, so a bridge or a partly plowed stretch should be a road of its own. Its area is rounded down to whole square meters.
-- A road is 1 to 50,000 m long, with 1 to 32 lanes of 1 to 20 m, and an exercise lasts up to 366 days. These and the other limits in src/units.stet keep the totals within 64 bits.
-- An outlook spans 0 to 4,320 minutes from now, within those 366 days.
-- A pass takes no time, and a truck can be anywhere. Travel and reloading times are the console's job.
-- Salt is a truck's only supply. Fuel and drivers' hours are left to the console.
+- A lane's area is rounded down to whole square meters.
+- A road or a junction that's added in mid-storm starts bare. A new road is at 0 °C, with no snowfall or traffic.
 - A truck that's short of salt still plows, and spreads what it has over the whole lane. A load that doesn't fit is refused whole.
+- A pass with several mistakes is refused for the first of its lane, truck, salt rate and blade. For a new junction, that's the first of its road, side and width.
 
 **Blades**
-- A blade takes all the loose snow and any ridge. It takes half the packed ice if the lane has 50 g of water, and otherwise none. It leaves glaze, water and salt.
+- A blade takes all the loose snow and any ridge. It takes half the packed ice if the lane has 50 g of water, and otherwise none. It leaves glaze and water.
 - A junction gets the share of a shoulder's snow that its width is of the road's length. Clearing it moves its ridge to that shoulder's bank.
 - Banks and junction ridges get no snowfall.
 
@@ -44,20 +42,9 @@ Weights here are per square meter of lane unless they say otherwise. "Ice" is pa
 - Sprays away 0.03% of the water and salt.
 - Drags 0.1% of the ridge at a junction that it uses into the nearest lane.
 
-**Surfaces and warnings**
+**Surfaces**
 - A surface is the first that fits of `glazed` (100 g of glaze), `packed` (100 g of ice), `snowy` (250 g of snow and ridge), `wet` (50 g of water) and `dry`.
 - A lane with less than 50 g of water is also `glazed` from 50 g of water and glaze together, `packed` from 50 g of water and ice together, and `snowy` from 250 g of snow, ridge and ice together.
-- A lane gets one warning, the first that fits of a ridge of 250 g, 2,500 g of loose snow and ridge together, a `glazed` surface, a `packed` one, and weak brine. That's 50 g of water that's less than 1 °C above its freezing point, whatever the surface is called.
-- With 250 g of loose snow and ridge together, `loose_snow` takes the place of the last three. Those four are the reasons to salt.
-- On pavement that's less than 1 °C above the table's last row, or colder, `too_cold` takes the place of a reason to salt.
-- A lane that has had no pass is warned of too, and its warning says that it has had none.
-- A warning's last pass is the last one that lowered a blade or spread some salt.
-- A junction is blocked by 5 kg of ridge for each meter of its width.
-
-**The wait after salting**
-- A pass that spreads at least 10 g begins a wait of 20 minutes on its own lane, at once and whatever the blade does. It goes by what left the truck, and lighter passes don't add up.
-- Another such pass begins the 20 minutes again. No other pass ends or lengthens a wait.
-- A lane in a wait doesn't need another pass for a reason to salt, so it isn't warned of one, except on the lanes above that always have a warning. Then it has its usual reason, and the wait runs on.
 
 **Outlooks**
 - A step's fields that its kind doesn't read may hold anything.

@@ -124,7 +124,8 @@ pub fn is_blocked(junction: Junction) -> Bool { junction.ridge >= blocked_from *
 
 // The rest of this file is terms for claims, and isn't in the built library.
 
-// The reason by the rule in NOTES.md, with its numbers written out and none of the code's helpers.
+// The reason by the rules in README.md, with their numbers written out and none of the code's
+// helpers.
 pub spec fn due_reason(lane: Lane, curve: Curve, now: Int) -> Reason? {
   usual = usual_reason(lane, curve)
   is_for_salt = usual is some(:refrozen | :packed_ice | :weak_brine | :loose_snow)

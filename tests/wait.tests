@@ -187,7 +187,7 @@ fn trickle(edit storm: Storm, lane: LaneId, blade: Blade, salt_rate: Int) {
   for _ in 0..salt_rate { spread_salt(edit storm, 1, :raised, lane) }
 }
 
-// Whether a wait hides this warning by the rules in NOTES.md, going by the lane's report alone.
+// Whether a wait hides this warning by the rules in README.md, going by the lane's report alone.
 fn can_wait(reason: Reason, lane: LaneReport) -> Bool {
   least = 50 * lane.area_m2
   if lane.water + lane.glaze >= least and lane.pavement <= lane.freezing_point - 2 { return false }
